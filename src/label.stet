@@ -1,0 +1,98 @@
+// Page labels, such as 212 and 212A, and how to make one that sorts between two others.
+
+const letters = "ABCDEFGHIJKLMNOPQRSTUVWXYZ"
+const digits = ascii_set("0123456789")
+
+// A label's parts are numbers and letters in turn, so 212A3 is [212, 1, 3]. Labels sort by their
+// parts, from the left, and a label comes before any longer one that begins with it.
+//
+// A letter of 0 is printed as a dot, which gives 212.1 a place between 212 and 212A. No label ends
+// in 0, since nothing could ever be put between 212A and 212A0.
+pub data Label { parts: List<Int> } where is_well_formed(parts)
+
+fn is_well_formed(parts: [Int]) -> Bool {
+  parts.size > 0 and parts[parts.size - 1] > 0 and every depth, part in parts { fits(depth, part) }
+}
+
+fn is_letter(depth: Int) -> Bool { depth % 2 == 1 }
+
+fn fits(depth: Int, part: Int) -> Bool {
+  part >= 0 and (not is_letter(depth) or part <= letters.size)
+}
+
+pub fn Label.is_before(self, other: Label) -> Bool { @parts < other.parts }
+
+pub proof fn order_is_transitive(a: Label, b: Label, c: Label) {
+  claim if a.is_before(b) and b.is_before(c) { a.is_before(c) }
+  claim not a.is_before(a)
+}
+
+// Returns the label for a page that comes straight after `low` and somewhere before `high`. None
+// stands for an end of the bundle.
+pub fn between(low: Label?, high: Label?) -> Label {
+  proved require if low is some(a) and high is some(b) { a.is_before(b) }
+  claim terminates
+  claim if low is some(a) { a.is_before(result) }
+  claim if high is some(b) { result.is_before(b) }
+
+  lower = if low is some(a) { a.parts[..] } else { [] }
+  upper = if high is some(b) { b.parts[..] } else { [] }
+
+  var parts = List<Int>(), is_level_with_upper = high is not none
+  loop {
+    invariant every at, part in parts { part == (lower.get(at) else 0) and fits(at, part) }
+    invariant if is_level_with_upper { parts.size < upper.size and parts == upper[..parts.size] }
+    invariant if high is not none and not is_level_with_upper {
+      any at in 0..min(parts.size, upper.size) {
+        parts[..at] == upper[..at] and parts[at] < upper[at]
+      }
+    }
+
+    decreases max(lower.size, upper.size) + 1 - parts.size
+
+    depth = parts.size
+    part = lower.get(depth) else 0
+    if fits(depth, part + 1) and (not is_level_with_upper or part + 1 < upper[depth]) {
+      parts.push(part + 1)
+      return Label { parts }
+    }
+
+    if is_level_with_upper and part < upper[depth] { is_level_with_upper = false }
+    parts.push(part)
+  }
+}
+
+pub Label is Shown {
+  fn text(self) -> Text {
+    var text = ""
+    for depth, part in @parts {
+      if not is_letter(depth) {
+        text.add_int(part)
+      } else if part == 0 {
+        text.push('.')
+      } else {
+        text.add(letters[part - 1..part])
+      }
+    }
+
+    text
+  }
+}
+
+// Reads a label as it's printed, or with small letters or leading zeros. Returns none for any other
+// text.
+pub fn parse(text: [u8]) -> Label? {
+  var parts = List<Int>(), at = 0
+  while at < text.size {
+    if is_letter(parts.size) {
+      parts.push(if text[at] == '.' { 0 } else { (try letters.find(text[at].upper_ascii())) + 1 })
+      at += 1
+    } else {
+      end = text.skip(at, digits)
+      parts.push(try text[at..end].to_int())
+      at = end
+    }
+  }
+
+  if is_well_formed(parts) { Label { parts } } else { none }
+}
