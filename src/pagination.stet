@@ -1,0 +1,109 @@
+// Keeps pages in reading order, and gives them labels. Only this module can change a label.
+
+import ./label { Label }
+
+// Pages are counted from 0 as they are added, wherever they go, and an id is never used again.
+pub type PageId = Int
+
+pub type Pagination {
+  // A circulated page stays here even if it's withdrawn, so that no other page can get its label.
+  pub readonly order: List<PageId> = [],
+  // The labels that have been circulated, by page.
+  pub readonly frozen: List<Label?> = [],
+}
+  claim every page in @order { 0 <= page < @frozen.size }
+  claim every i in 0..@order.size {
+    every j in i + 1..@order.size { @order[i] != @order[j] }
+  }
+  claim every page in 0..@frozen.size { @frozen[page] is none or @order.has(page) }
+  claim sort_in_order(@frozen, @order)
+  claim every method { keeps_labels(old @frozen, @frozen) }
+
+// Of any two pages that have labels, the one that's read first has the earlier label.
+pub spec fn sort_in_order(labels: [Label?], order: [PageId]) -> Bool {
+  every i in 0..order.size {
+    every j in i + 1..order.size {
+      if labels.get(order[i]) is some(some(a)) and labels.get(order[j]) is some(some(b)) {
+        a.is_before(b)
+      }
+    }
+  }
+}
+
+// Each page that had a label still has that label.
+pub spec fn keeps_labels(before: [Label?], after: [Label?]) -> Bool {
+  before.size <= after.size
+    and every page in 0..before.size { before[page] is none or after[page] == before[page] }
+}
+
+pub fn Pagination.new() -> Pagination { Pagination {} }
+
+pub fn Pagination.is_frozen(self, page: PageId) -> Bool { @frozen[page] is not none }
+
+// Puts new pages at a position in the order. They get the next ids.
+pub fn Pagination.insert(edit self, at: Size, count: Size) {
+  require at <= @order.size
+
+  first = @frozen.size
+  @frozen.grow_by(count, none)
+  @order = @order[..at] + List.filled_by(count, offset => first + offset) + @order[at..]
+}
+
+// Forgets those of the pages that were never circulated.
+pub fn Pagination.discard(edit self, pages: Set<PageId>) {
+  @order.retain(page => @frozen[page] is not none or not pages.has(page))
+}
+
+// Returns the label that each page would have if it were circulated now, by page. A page that was
+// discarded has none.
+pub fn Pagination.labels(self) -> List<Label?> {
+  claim result.size == @frozen.size and keeps_labels(@frozen, result)
+  claim every page in 0..result.size { (result[page] is not none) == @order.has(page) }
+  claim sort_in_order(result, @order)
+
+  var labels = copy @frozen, previous: Label? = none, next_frozen = 0
+  for at, page in @order {
+    invariant labels.size == @frozen.size and keeps_labels(@frozen, labels)
+    invariant every other in 0..labels.size { labels[other] is none or @order.has(other) }
+    invariant every i in 0..at { labels[@order[i]] is not none }
+    invariant every i in at..@order.size { labels[@order[i]] == @frozen[@order[i]] }
+    invariant previous == if at == 0 { none } else { labels[@order[at - 1]] }
+    invariant 0 <= next_frozen <= @order.size
+    invariant if at < next_frozen { @is_first_frozen_from(at, next_frozen) }
+    invariant sort_in_order(labels, @order)
+
+    if next_frozen <= at { next_frozen = @first_frozen_from(at) }
+    if labels[page] is none {
+      limit = if next_frozen < @order.size { @frozen[@order[next_frozen]] } else { none }
+      labels[page] = label.between(previous, limit)
+    }
+
+    previous = labels[page]
+  }
+
+  labels
+}
+
+// Returns the position of the next circulated page, or the end if there's none.
+fn Pagination.first_frozen_from(self, start: Size) -> Size {
+  require start <= @order.size
+  claim @is_first_frozen_from(start, result)
+
+  for at in start..@order.size {
+    if @is_frozen(@order[at]) { return at }
+  }
+
+  @order.size
+}
+
+spec fn Pagination.is_first_frozen_from(self, start: Int, at: Int) -> Bool {
+  0 <= start <= at <= @order.size
+    and (at == @order.size or @frozen[@order[at]] is not none)
+    and every i in start..at { @frozen[@order[i]] is none }
+}
+
+pub fn Pagination.freeze(edit self) {
+  claim @order == old @order and @frozen == (old self).labels()
+
+  @frozen = @labels()
+}
