@@ -1,1 +1,77 @@
 // Numbers the pages of a hearing bundle, for a C++ program that keeps the images and prints them.
+
+part editing
+
+import ./src/label { Label }
+import ./src/page { BinderId, DocumentId, Edition, Filing, ImageId, Page }
+import ./src/pagination { PageId, Pagination }
+import ./src/problem { Problem }
+import ./src/sheet { Sheet }
+
+pub data Binder { id: BinderId, name: Text }
+
+pub type Bundle {
+  // In reading order. Each binder's pages come before the next one's.
+  binders: List<Binder> = [],
+  // By document. No document's pages have another's among them, unless those are withdrawn.
+  titles: List<Text> = [],
+  // By page.
+  pages: List<Page> = [],
+  pagination: Pagination = Pagination(),
+  latest_edition: Size = 0,
+}
+
+export fn Bundle.new() -> Bundle { Bundle {} }
+
+// Returns the binders in reading order.
+export fn Bundle.list_binders(self) -> List<Binder> { @binders }
+
+// Returns the pages of a document that haven't been withdrawn, in reading order.
+export fn Bundle.pages_of(self, document: DocumentId) -> List<PageId> fails Problem {
+  if not 0 <= document < @titles.size { fail :unknown_document }
+
+  @pagination.order.filter(id => @pages[id].document == document and not @pages[id].is_withdrawn)
+}
+
+// Freezes every label, and returns the number of the new edition.
+export fn Bundle.circulate(edit self) -> Edition {
+  @latest_edition += 1
+  @pagination.freeze()
+  for edit page in @pages { page.circulate(@latest_edition) }
+  @latest_edition
+}
+
+// Returns the number of the last edition that was circulated, or 0 before the first.
+export fn Bundle.edition(self) -> Edition { @latest_edition }
+
+// Returns whether the current set differs from the last one that was circulated.
+export fn Bundle.has_uncirculated_changes(self) -> Bool {
+  @pages.any(page => page.current_filing() != page.filing_in(@latest_edition))
+}
+
+// Returns the current set. The labels of pages that haven't been circulated may still change.
+export fn Bundle.sheets(self) -> List<Sheet> {
+  @set_of(@pagination.labels(), page => page.current_filing())
+}
+
+// Returns a set as it was circulated.
+export fn Bundle.sheets_in(self, edition: Edition) -> List<Sheet> fails Problem {
+  if not 1 <= edition <= @latest_edition { fail :unknown_edition }
+
+  @set_of(@pagination.frozen, page => page.filing_in(edition))
+}
+
+fn Bundle.set_of(self, labels: [Label?], filing_of: pure fn(Page) -> Filing?) -> List<Sheet> {
+  var sheets = List<Sheet>()
+  for id in @pagination.order {
+    page = @pages[id]
+    Filing { binder, image } = filing_of(page) else continue
+    label = labels[id] else panic("a page that's in a set has a label")
+    sheets.push(Sheet { label, page: id, document: page.document, image, binder })
+  }
+
+  sheets
+}
+
+// Returns a label as it's printed, such as "212A".
+export fn label_text(label: Label) -> Text { "{label}" }

@@ -1,0 +1,41 @@
+// What a page shows and where it's filed, now and in each edition that was circulated.
+
+pub type BinderId = Int
+pub type DocumentId = Int
+
+// The caller's own key for a page image. It has to give a new key to an image that has changed.
+pub type ImageId = Int
+
+// Editions are counted from 1, as they are circulated.
+pub type Edition = Int
+
+pub data Filing { binder: BinderId, image: ImageId }
+
+// How a page was filed from this edition on. None means that it was left out.
+pub data Change { edition: Edition, filing: Filing? }
+
+pub data Page {
+  document: DocumentId,
+  // A withdrawn page keeps its binder, so that the index can show where it was.
+  filing: Filing,
+  is_withdrawn: Bool = false,
+  history: List<Change> = [],
+}
+
+pub fn Page.current_filing(self) -> Filing? {
+  if @is_withdrawn { none } else { @filing }
+}
+
+pub fn Page.filing_in(self, edition: Edition) -> Filing? {
+  (try @history.last_where(change => change.edition <= edition)).filing
+}
+
+// Records that the page, as it is now, went out in a new edition.
+pub fn Page.circulate(edit self, edition: Edition) {
+  claim @filing_in(edition) == @current_filing()
+  claim every earlier in 0..edition { @filing_in(earlier) == (old self).filing_in(earlier) }
+  claim self == Page { ..old self, history: @history }
+
+  filing = @current_filing()
+  if @filing_in(edition) != filing { @history.push(Change { edition, filing }) }
+}
