@@ -1,6 +1,6 @@
 // Numbers the pages of a hearing bundle, for a C++ program that keeps the images and prints them.
 
-part editing
+part editing, places
 
 import ./src/label { Label }
 import ./src/page { BinderId, DocumentId, Edition, Filing, ImageId, Page }
@@ -30,7 +30,23 @@ export fn Bundle.list_binders(self) -> List<Binder> { @binders }
 export fn Bundle.pages_of(self, document: DocumentId) -> List<PageId> fails Problem {
   if not 0 <= document < @titles.size { fail :unknown_document }
 
+  @standing_in(document)
+}
+
+// A page or a document is standing until it's withdrawn.
+fn Bundle.standing_in(self, document: DocumentId) -> List<PageId> {
   @pagination.order.filter(id => @pages[id].document == document and not @pages[id].is_withdrawn)
+}
+
+fn Bundle.standing_pages_of(self, document: DocumentId) -> List<PageId> fails Problem {
+  pages = @pages_of(document)
+  if pages.is_empty() { fail :withdrawn_document }
+  pages
+}
+
+fn Bundle.check_standing(self, page: PageId) fails Problem {
+  if not 0 <= page < @pages.size { fail :unknown_page }
+  if @pages[page].is_withdrawn { fail :withdrawn_page }
 }
 
 // Freezes every label, and returns the number of the new edition.

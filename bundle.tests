@@ -80,3 +80,71 @@ test "bad additions are refused" {
   expect bundle.add_document("Reply", [1], :end_of(2)) fails :unknown_binder
   expect bundle.add_document("Reply", [1], :after(each(-1, 3))) fails :unknown_document
 }
+
+test "a withdrawal closes the gap before circulation, and leaves it afterward" {
+  var early = draft(), late = circulated()
+  early.withdraw_document(defence)
+  late.withdraw_document(defence)
+  expect early.shown() == "1 2 3 | 4 5 6 7"
+  expect late.shown() == "1 2 3 | 6 7 8 9"
+}
+
+test "a withdrawn label isn't used again, even at the end" {
+  var bundle = circulated()
+  bundle.withdraw_pages([4, 8])
+  _ = bundle.circulate()
+  _ = bundle.add_document("Reply", [1], :after(defence))
+  _ = bundle.add_document("Invoice", [2], :end_of(1))
+  expect bundle.shown() == "1 2 3 4 5A | 6 7 8 10"
+}
+
+test "a page that's added and withdrawn between editions leaves no trace" {
+  var bundle = circulated()
+  added = bundle.insert_pages([1, 2], :after, 0)
+  bundle.withdraw_pages(added)
+  expect not bundle.has_uncirculated_changes()
+  _ = bundle.insert_pages([3], :before, 1)
+  expect bundle.shown() == "1 1A 2 3 4 5 | 6 7 8 9"
+}
+
+test "a replaced page keeps its label" {
+  var bundle = circulated()
+  bundle.replace_page(1, 202)
+  expect bundle.shown() == "1 2 3 4 5 | 6 7 8 9"
+  expect bundle.images()[..3] == [101, 202, 103]
+  expect bundle.sheets_in(1) == circulated().sheets()
+}
+
+fn added(image: ImageId) -> NewPage { NewPage { image, replaces: none } }
+fn standing_for(page: PageId, image: ImageId) -> NewPage { NewPage { image, replaces: page } }
+
+test "a new version keeps the labels of the pages that it replaces, and no others" {
+  var bundle = circulated()
+  version = [added(1), standing_for(5, 106), added(2), standing_for(7, 3), added(4)]
+  expect bundle.replace_document(contract, version) == [9, 5, 10, 7, 11]
+  expect bundle.shown() == "1 2 3 4 5 | 5A 6 7A 8 10"
+  expect bundle.images()[5..] == [1, 106, 2, 3, 4]
+}
+
+test "a version that shares no page with the old one gets labels of its own" {
+  var bundle = circulated()
+  _ = bundle.replace_document(claim_form, [added(1), added(2)])
+  expect bundle.shown() == "3A 3B 4 5 | 6 7 8 9"
+}
+
+test "bad withdrawals and replacements are refused" {
+  var bundle = circulated()
+  bundle.withdraw_document(defence)
+  expect bundle.withdraw_document(defence) fails :withdrawn_document
+  expect bundle.add_document("Reply", [1], :after(defence)) fails :withdrawn_document
+  expect bundle.withdraw_pages([0, 3]) fails :withdrawn_page
+  expect bundle.replace_page(each(-1, 9), 1) fails :unknown_page
+  expect bundle.insert_pages([], :after, 0) fails :no_pages
+  expect bundle.replace_document(contract, []) fails :no_pages
+  expect bundle.replace_document(contract, [standing_for(0, 1)]) fails :not_in_document
+  expect bundle.replace_document(contract, [
+    standing_for(6, 1),
+    standing_for(each(5, 6), 2),
+  ]) fails :out_of_order
+  expect bundle.shown() == "1 2 3 | 6 7 8 9"
+}

@@ -4,12 +4,6 @@ part of bundle
 
 import unicode
 
-// Where a document goes.
-pub type Place = end_of(BinderId) | before(DocumentId) | after(DocumentId)
-
-// A position in the reading order, and the binder that pages go in if they are put there.
-data Gap { at: Size, binder: BinderId }
-
 // Adds an empty binder after the others.
 export fn Bundle.add_binder(edit self, name: [u8]) -> BinderId fails Problem {
   claim if fails { identical(self, old self) }
@@ -32,6 +26,91 @@ export fn Bundle.add_document(edit self, title: [u8], images: [ImageId], place: 
   @titles.push(checked_title)
   @fill(gap, document, images)
   document
+}
+
+// Adds pages to a document, on one side of a page that it already has. Returns the new pages.
+export fn Bundle.insert_pages(
+  edit self,
+  images: [ImageId],
+  side: Side,
+  page: PageId,
+) -> List<PageId> fails Problem {
+  claim if fails { identical(self, old self) }
+
+  if images.is_empty() { fail :no_pages }
+  @check_standing(page)
+
+  first = @pages.size
+  gap = match side {
+    :before => @gap_before(page)
+    :after => @gap_after(page)
+  }
+
+  @fill(gap, @pages[page].document, images)
+  List.filled_by(images.size, offset => first + offset)
+}
+
+// Withdraws pages. The labels of those that were circulated are never used again.
+export fn Bundle.withdraw_pages(edit self, pages: [PageId]) fails Problem {
+  claim if fails { identical(self, old self) }
+
+  for page in pages { @check_standing(page) }
+  @withdraw(Set.of(pages))
+}
+
+export fn Bundle.withdraw_document(edit self, document: DocumentId) fails Problem {
+  claim if fails { identical(self, old self) }
+
+  @withdraw(Set.of(@standing_pages_of(document)))
+}
+
+// Gives a page a corrected image. It's still the same page, so it keeps its label and citations.
+export fn Bundle.replace_page(edit self, page: PageId, image: ImageId) fails Problem {
+  claim if fails { identical(self, old self) }
+
+  @check_standing(page)
+  @pages[page].filing.image = image
+}
+
+// A page in a new version of a document, and the page of the old version that it stands for, if
+// any.
+pub data NewPage { image: ImageId, replaces: PageId? }
+
+// Replaces a document with a new version, and returns its pages. Old pages that nothing replaces
+// are withdrawn. The caller says which page is which, since matching them by position would pass a
+// label to an unrelated page as soon as one was added in the middle.
+export fn Bundle.replace_document(
+  edit self,
+  document: DocumentId,
+  version: [NewPage],
+) -> List<PageId> fails Problem {
+  claim if fails { identical(self, old self) }
+
+  old_pages = @standing_pages_of(document)
+  if version.is_empty() { fail :no_pages }
+  kept = version.filter_map(page => page.replaces)
+  for page in kept {
+    @check_standing(page)
+    if @pages[page].document != document { fail :not_in_document }
+  }
+
+  is_kept = Set.of(kept)
+  if old_pages.filter(page => is_kept.has(page)) != kept { fail :out_of_order }
+
+  var added = List<ImageId>()
+  for new_page in version {
+    if new_page.replaces is some(page) {
+      if not added.is_empty() { @fill(@gap_before(page), document, added) }
+      added.clear()
+      @pages[page].filing.image = new_page.image
+    } else {
+      added.push(new_page.image)
+    }
+  }
+
+  @fill(@gap_after(old_pages[old_pages.size - 1]), document, added)
+  @withdraw(Set.of(old_pages).difference(is_kept))
+  @standing_in(document)
 }
 
 // Names come in as bytes, since text that isn't UTF-8 would stop the caller's process.
@@ -57,36 +136,7 @@ fn Bundle.fill(edit self, gap: Gap, document: DocumentId, images: [ImageId]) {
   }))
 }
 
-fn Bundle.page_at(self, at: Int) -> read Page { @pages[@pagination.order[at]] }
-
-fn Bundle.position_of(self, page: PageId) -> Size {
-  @pagination.order.find(page) else panic("a page that isn't withdrawn is in the order")
-}
-
-fn Bundle.gap_at(self, place: Place) -> Gap fails Problem {
-  match place {
-    :end_of(binder) => @gap_at_end_of(binder)
-    :before(document) => @gap_before(@pages_of(document)[0])
-    :after(document) => {
-      pages = @pages_of(document)
-      @gap_after(pages[pages.size - 1])
-    }
-  }
-}
-
-fn Bundle.gap_before(self, page: PageId) -> Gap {
-  Gap { at: @position_of(page), binder: @pages[page].filing.binder }
-}
-
-fn Bundle.gap_after(self, page: PageId) -> Gap {
-  Gap { at: @position_of(page) + 1, binder: @pages[page].filing.binder }
-}
-
-fn Bundle.gap_at_end_of(self, binder: BinderId) -> Gap fails Problem {
-  rank = @binders.find_where(each => each.id == binder) else fail :unknown_binder
-  later = Set.of(@binders[rank + 1..].map(each => each.id))
-
-  var at = @pagination.order.size
-  while at > 0 and later.has(@page_at(at - 1).filing.binder) { at -= 1 }
-  Gap { at, binder }
+fn Bundle.withdraw(edit self, pages: Set<PageId>) {
+  for page in pages { @pages[page].is_withdrawn = true }
+  @pagination.discard(pages)
 }

@@ -22,6 +22,10 @@ pub data Page {
   history: List<Change> = [],
 }
 
+pub fn Page.is_in(self, document: DocumentId, binder: BinderId) -> Bool {
+  @document == document and @filing.binder == binder
+}
+
 pub fn Page.current_filing(self) -> Filing? {
   if @is_withdrawn { none } else { @filing }
 }
