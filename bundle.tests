@@ -148,3 +148,32 @@ test "bad withdrawals and replacements are refused" {
   ]) fails :out_of_order
   expect bundle.shown() == "1 2 3 | 6 7 8 9"
 }
+
+test "a document can be moved until it's circulated" {
+  var bundle = draft()
+  bundle.move_document(contract, :before(defence))
+  expect bundle.images() == [101, 102, 103, 106, 107, 108, 109, 104, 105]
+  bundle.move_document(claim_form, :end_of(1))
+  bundle.move_document(defence, each(Place.before(defence), Place.after(defence)))
+  expect bundle.images() == [106, 107, 108, 109, 104, 105, 101, 102, 103]
+  expect bundle.shown() == "1 2 3 4 5 6 | 7 8 9"
+
+  _ = bundle.circulate()
+  expect bundle.move_document(contract, :end_of(1)) fails :already_circulated
+  late = bundle.add_document("Reply", [1], :end_of(1))
+  bundle.move_document(late, :after(contract))
+  expect bundle.shown() == "1 2 3 4 4A 5 6 | 7 8 9"
+}
+
+test "a binder can be split, even in the middle of a document" {
+  var bundle = circulated()
+  second = bundle.split_binder(1, "Pleadings 2")
+  expect bundle.shown() == "1 | 2 3 4 5 | 6 7 8 9"
+  expect bundle.list_binders().map(binder => binder.id) == [0, second, 1]
+  expect bundle.add_document("Reply", [1], :end_of(0)) fails :inside_document
+  expect bundle.split_binder(3, "Exhibits") fails :duplicate_binder
+
+  bundle.withdraw_pages([1, 2])
+  _ = bundle.add_document("Reply", [1], :end_of(0))
+  expect bundle.shown() == "1 1A | 4 5 | 6 7 8 9"
+}

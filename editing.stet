@@ -13,6 +13,23 @@ export fn Bundle.add_binder(edit self, name: [u8]) -> BinderId fails Problem {
   binder.id
 }
 
+// Starts a new binder at a page, for when one is too full. The page and those behind it in its
+// binder move to the new one, which comes next. No label changes.
+export fn Bundle.split_binder(edit self, page: PageId, name: [u8]) -> BinderId fails Problem {
+  claim if fails { identical(self, old self) }
+
+  @check_standing(page)
+  binder = @new_binder(name)
+
+  full = @pages[page].filing.binder
+  @binders.insert(@rank_of(full) + 1, binder)
+  for id in @pagination.order[@position_of(page)..] {
+    if @pages[id].filing.binder == full { @pages[id].filing.binder = binder.id }
+  }
+
+  binder.id
+}
+
 // Adds a document that has a page for each image.
 export fn Bundle.add_document(edit self, title: [u8], images: [ImageId], place: Place) -> DocumentId
     fails Problem {
@@ -26,6 +43,22 @@ export fn Bundle.add_document(edit self, title: [u8], images: [ImageId], place: 
   @titles.push(checked_title)
   @fill(gap, document, images)
   document
+}
+
+// Moves a document that hasn't been circulated. Its citations go with it.
+export fn Bundle.move_document(edit self, document: DocumentId, place: Place) fails Problem {
+  claim if fails { identical(self, old self) }
+
+  pages = @standing_pages_of(document)
+  if @pagination.order.any(id => @pages[id].document == document and @pagination.is_frozen(id)) {
+    fail :already_circulated
+  }
+
+  gap = @gap_at(place)
+
+  start = @position_of(pages[0])
+  @pagination.move(start, start + pages.size, gap.at)
+  for page in pages { @pages[page].filing.binder = gap.binder }
 }
 
 // Adds pages to a document, on one side of a page that it already has. Returns the new pages.

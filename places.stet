@@ -51,10 +51,22 @@ fn Bundle.gap_after(self, page: PageId) -> Gap {
 }
 
 fn Bundle.gap_at_end_of(self, binder: BinderId) -> Gap fails Problem {
-  rank = @binders.find_where(each => each.id == binder) else fail :unknown_binder
-  later = Set.of(@binders[rank + 1..].map(each => each.id))
+  if not 0 <= binder < @binders.size { fail :unknown_binder }
+  later = Set.of(@binders[@rank_of(binder) + 1..].map(each => each.id))
 
   var at = @pagination.order.size
   while at > 0 and later.has(@page_at(at - 1).filing.binder) { at -= 1 }
+  if @is_inside_document(at) { fail :inside_document }
   Gap { at, binder }
+}
+
+fn Bundle.is_inside_document(self, at: Size) -> Bool {
+  order = @pagination.order
+  before = order[..at].last_where(id => not @pages[id].is_withdrawn) else return false
+  after = order[at..].first_where(id => not @pages[id].is_withdrawn) else return false
+  @pages[before].document == @pages[after].document
+}
+
+fn Bundle.rank_of(self, binder: BinderId) -> Size {
+  @binders.find_where(each => each.id == binder) else panic("binders are never removed")
 }

@@ -49,6 +49,15 @@ pub fn Pagination.insert(edit self, at: Size, count: Size) {
   @order = @order[..at] + List.filled_by(count, offset => first + offset) + @order[at..]
 }
 
+// Moves the pages at `start..end`, which were never circulated, to what is now position `to`.
+pub fn Pagination.move(edit self, start: Size, end: Size, to: Size) {
+  require start <= end <= @order.size, to <= start or end <= to <= @order.size
+  require every at in start..end { not @is_frozen(@order[at]) }
+
+  (low, middle, high) = if to <= start { (to, start, end) } else { (start, end, to) }
+  @order = @order[..low] + @order[middle..high] + @order[low..middle] + @order[high..]
+}
+
 // Forgets those of the pages that were never circulated.
 pub fn Pagination.discard(edit self, pages: Set<PageId>) {
   @order.retain(page => @frozen[page] is not none or not pages.has(page))

@@ -12,6 +12,8 @@ pub table Problem    | message: Str {
   withdrawn_page     | "that page has been withdrawn"
   not_in_document    | "that page belongs to another document"
   out_of_order       | "the pages have to be in reading order"
+  already_circulated | "a document that has been circulated can't be moved"
+  inside_document    | "that binder ends in the middle of a document"
 }
 
 export fn Problem.explanation(self) -> Str { @message }
