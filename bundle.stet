@@ -1,6 +1,6 @@
 // Numbers the pages of a hearing bundle, for a C++ program that keeps the images and prints them.
 
-part editing, places
+part editing, places, updates
 
 import ./src/label { Label }
 import ./src/page { BinderId, DocumentId, Edition, Filing, ImageId, Page }
@@ -67,19 +67,34 @@ export fn Bundle.has_uncirculated_changes(self) -> Bool {
 
 // Returns the current set. The labels of pages that haven't been circulated may still change.
 export fn Bundle.sheets(self) -> List<Sheet> {
+  claim sheet.are_in_label_order(result)
+
   @set_of(@pagination.labels(), page => page.current_filing())
 }
 
 // Returns a set as it was circulated.
 export fn Bundle.sheets_in(self, edition: Edition) -> List<Sheet> fails Problem {
+  claim if succeeds { sheet.are_in_label_order(result) }
+
   if not 1 <= edition <= @latest_edition { fail :unknown_edition }
 
   @set_of(@pagination.frozen, page => page.filing_in(edition))
 }
 
 fn Bundle.set_of(self, labels: [Label?], filing_of: pure fn(Page) -> Filing?) -> List<Sheet> {
+  proved require pagination.sort_in_order(labels, @pagination.order)
+  claim sheet.are_in_label_order(result)
+
+  order = @pagination.order
   var sheets = List<Sheet>()
-  for id in @pagination.order {
+  for at, id in order {
+    invariant sheet.are_in_label_order(sheets)
+    invariant every done in sheets {
+      every later in at..order.size {
+        if labels.get(order[later]) is some(some(next)) { done.label.is_before(next) }
+      }
+    }
+
     page = @pages[id]
     Filing { binder, image } = filing_of(page) else continue
     label = labels[id] else panic("a page that's in a set has a label")

@@ -177,3 +177,56 @@ test "a binder can be split, even in the middle of a document" {
   _ = bundle.add_document("Reply", [1], :end_of(0))
   expect bundle.shown() == "1 1A | 4 5 | 6 7 8 9"
 }
+
+test "instructions say what to remove, insert and replace, a run at a time" {
+  var bundle = circulated()
+  bundle.replace_page(0, 201)
+  bundle.withdraw_pages([3, 4, 5])
+  _ = bundle.insert_pages([1, 2], :after, 1)
+  _ = bundle.insert_pages([3], :before, 6)
+  _ = bundle.circulate()
+  expect bundle.instructions_from(1).sentences == [
+    "Replace page 1 in Pleadings.",
+    "Insert the 2 pages 2A–2B after 2 in Pleadings.",
+    "Remove the 2 pages 4–5 from Pleadings.",
+    "Remove page 6 from Exhibits.",
+    "Insert page 6A at the front of Exhibits.",
+  ]
+  expect bundle.instructions_from(2).steps.is_empty()
+}
+
+test "pages that only change binders aren't printed again" {
+  var bundle = circulated()
+  _ = bundle.split_binder(6, "Exhibits 2")
+  bundle.replace_page(7, 208)
+  _ = bundle.circulate()
+  expect bundle.instructions_from(1).sentences == [
+    "Take page 7 from Exhibits, and file at the front of Exhibits 2.",
+    "Remove page 8 from Exhibits.",
+    "Insert page 8 after 7 in Exhibits 2.",
+    "Take page 9 from Exhibits, and file after 8 in Exhibits 2.",
+  ]
+}
+
+test "a set that missed an edition skips what came and went" {
+  var bundle = circulated()
+  reply = bundle.add_document("Reply", [1], :after(defence))
+  bundle.replace_page(0, 201)
+  _ = bundle.circulate()
+  bundle.withdraw_document(reply)
+  bundle.replace_page(0, 101)
+  _ = bundle.circulate()
+  expect bundle.instructions_from(1).steps.is_empty()
+  expect bundle.instructions_from(2).sentences
+    == ["Replace page 1 in Pleadings.", "Remove page 5A from Pleadings."]
+}
+
+test "instructions never carry a label that could still change" {
+  var bundle = circulated()
+  bundle.withdraw_pages([0])
+  _ = bundle.circulate()
+  _ = bundle.insert_pages([1], :after, 1)
+  expect bundle.instructions_from(1) fails :uncirculated_changes
+  expect bundle.instructions_between(1, 2).sentences == ["Remove page 1 from Pleadings."]
+  expect bundle.instructions_between(1, 3) fails :unknown_edition
+}

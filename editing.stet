@@ -57,6 +57,8 @@ export fn Bundle.move_document(edit self, document: DocumentId, place: Place) fa
   gap = @gap_at(place)
 
   start = @position_of(pages[0])
+
+  // allow(slow-guard): it only reads this document's pages.
   @pagination.move(start, start + pages.size, gap.at)
   for page in pages { @pages[page].filing.binder = gap.binder }
 }

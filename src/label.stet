@@ -79,6 +79,10 @@ pub Label is Shown {
   }
 }
 
+pub fn range_text(first: Label, last: Label) -> Text {
+  if first == last { "{first}" } else { "{first}–{last}" }
+}
+
 // Reads a label as it's printed, or with small letters or leading zeros. Returns none for any other
 // text.
 pub fn parse(text: [u8]) -> Label? {

@@ -1,19 +1,20 @@
 // Why a call was refused. A call that's refused changes nothing.
 
-pub table Problem    | message: Str {
-  bad_name           | "a name or title has to be UTF-8, and can't be blank"
-  duplicate_binder   | "another binder already has that name"
-  unknown_binder     | "there is no such binder"
-  unknown_document   | "there is no such document"
-  unknown_page       | "there is no such page"
-  unknown_edition    | "no such edition has been circulated"
-  no_pages           | "there has to be at least one page"
-  withdrawn_document | "that document has been withdrawn"
-  withdrawn_page     | "that page has been withdrawn"
-  not_in_document    | "that page belongs to another document"
-  out_of_order       | "the pages have to be in reading order"
-  already_circulated | "a document that has been circulated can't be moved"
-  inside_document    | "that binder ends in the middle of a document"
+pub table Problem      | message: Str {
+  bad_name             | "a name or title has to be UTF-8, and can't be blank"
+  duplicate_binder     | "another binder already has that name"
+  unknown_binder       | "there is no such binder"
+  unknown_document     | "there is no such document"
+  unknown_page         | "there is no such page"
+  unknown_edition      | "no such edition has been circulated"
+  no_pages             | "there has to be at least one page"
+  withdrawn_document   | "that document has been withdrawn"
+  withdrawn_page       | "that page has been withdrawn"
+  not_in_document      | "that page belongs to another document"
+  out_of_order         | "the pages have to be in reading order"
+  already_circulated   | "a document that has been circulated can't be moved"
+  inside_document      | "that binder ends in the middle of a document"
+  uncirculated_changes | "there are changes that have to be circulated first"
 }
 
 export fn Problem.explanation(self) -> Str { @message }

@@ -12,3 +12,9 @@ pub data Sheet {
   image: ImageId,
   binder: BinderId,
 }
+
+pub spec fn are_in_label_order(sheets: [Sheet]) -> Bool {
+  every i in 0..sheets.size {
+    every j in i + 1..sheets.size { sheets[i].label.is_before(sheets[j].label) }
+  }
+}

@@ -1,0 +1,86 @@
+// Works out the steps that turn an older set into a newer one.
+
+import ./sheet { Sheet }
+
+pub type Action = remove | insert | replace | move
+
+// Straight behind the sheet `after`, or at the very front if that's none, take out some sheets and
+// put in others. Each list is within one binder. A move's sheets differ only in their binder, so
+// they needn't be printed again.
+pub data Step { action: Action, after: Sheet?, take_out: List<Sheet>, put_in: List<Sheet> }
+
+// What a set becomes if the steps are followed in order. It's none if a step can't be followed.
+pub spec fn followed(set: [Sheet], steps: [Step]) -> [Sheet]? {
+  step = steps.last() else return set
+  step_followed(try followed(set, steps[..steps.size - 1]), step)
+}
+
+spec fn step_followed(set: [Sheet], step: Step) -> [Sheet]? {
+  start = if step.after is some(sheet) { (try set.find(sheet)) + 1 } else { 0 }
+  end = start + step.take_out.size
+  if end > set.size or set[start..end] != step.take_out { return none }
+  set[..start] + step.put_in + set[end..]
+}
+
+// Returns the steps from `held` to `wanted`, from front to back.
+pub fn steps_between(held: [Sheet], wanted: [Sheet]) -> List<Step> {
+  proved require sheet.are_in_label_order(wanted)
+  claim followed(held, result) == some(wanted)
+
+  var steps = List<Step>(), taken = 0, placed = 0
+  while taken < held.size or placed < wanted.size {
+    invariant 0 <= taken <= held.size and 0 <= placed <= wanted.size
+    invariant followed(held, steps) == some(wanted[..placed] + held[taken..])
+
+    if first_action(held[taken..], wanted[placed..]) is some(action) {
+      size = run_size(action, held[taken..], wanted[placed..])
+      step = Step {
+        action,
+        after: wanted[..placed].last(),
+        take_out: held[taken..taken + action.taken_of(size)],
+        put_in: wanted[placed..placed + action.placed_of(size)],
+      }
+
+      taken += step.take_out.size
+      placed += step.put_in.size
+      steps.push(step)
+    } else {
+      taken += 1
+      placed += 1
+    }
+  }
+
+  steps
+}
+
+fn Action.taken_of(self, size: Size) -> Size {
+  if self == :insert { 0 } else { size }
+}
+
+fn Action.placed_of(self, size: Size) -> Size {
+  if self == :remove { 0 } else { size }
+}
+
+// Returns what has to be done at the front of what's left of the two sets, if anything.
+fn first_action(held: [Sheet], wanted: [Sheet]) -> Action? {
+  have = held.first() else return if wanted.is_empty() { none } else { :insert }
+  want = wanted.first() else return :remove
+
+  if have == want { return none }
+  if want.label.is_before(have.label) { return :insert }
+  if have == Sheet { ..want, image: have.image } { return :replace }
+  if have == Sheet { ..want, binder: have.binder } { return :move }
+  :remove
+}
+
+// Returns how many sheets in a row need the same action in the same binders.
+fn run_size(action: Action, held: [Sheet], wanted: [Sheet]) -> Size {
+  var size = 1
+  loop {
+    (taken, placed) = (action.taken_of(size), action.placed_of(size))
+    if first_action(held[taken..], wanted[placed..]) != action { return size }
+    if taken > 0 and held[taken].binder != held[0].binder { return size }
+    if placed > 0 and wanted[placed].binder != wanted[0].binder { return size }
+    size += 1
+  }
+}
