@@ -230,3 +230,48 @@ test "instructions never carry a label that could still change" {
   expect bundle.instructions_between(1, 2).sentences == ["Remove page 1 from Pleadings."]
   expect bundle.instructions_between(1, 3) fails :unknown_edition
 }
+
+fn Bundle.index_lines(self) -> List<Text> {
+  @index().map(entry => "{entry.binder} {entry.title} {entry.pages}")
+}
+
+test "the index accounts for every circulated label" {
+  var bundle = circulated()
+  bundle.withdraw_pages([0, 2])
+  bundle.withdraw_document(defence)
+  _ = bundle.add_document("Notice", [1], :before(claim_form))
+  _ = bundle.add_document("Reply", [2, 3], :after(claim_form))
+  _ = bundle.insert_pages([4], :after, 5)
+  _ = bundle.split_binder(7, "Exhibits 2")
+  expect bundle.index_lines() == [
+    "0 Notice 0A",
+    "0 Claim 1 (withdrawn), 2, 3 (withdrawn)",
+    "0 Reply 3A–3B",
+    "0 Defence 4–5 (withdrawn)",
+    "1 Contract 6–7",
+    "2 Contract 8–9",
+  ]
+  expect bundle.index().map(entry => entry.is_provisional)
+    == [true, false, true, false, true, false]
+  expect bundle.index()[4].spans.map(span => span.page_count) == [3]
+}
+
+test "the index of a draft shows only what's in it now" {
+  var bundle = draft()
+  bundle.withdraw_document(claim_form)
+  bundle.retitle(defence, "Defence and Counterclaim")
+  expect bundle.index_lines() == ["0 Defence and Counterclaim 1–2", "1 Contract 3–6"]
+  expect bundle.retitle(3, "Reply") fails :unknown_document
+  expect bundle.retitle(defence, "") fails :bad_name
+  expect Bundle().index().is_empty()
+}
+
+test "a label finds its page" {
+  var bundle = circulated()
+  bundle.withdraw_pages([1])
+  added = bundle.insert_pages([1], :after, 0)
+  expect bundle.page_labelled("2") == 1
+  expect bundle.page_labelled("1a") == added[0]
+  expect bundle.page_labelled("1B") fails :unknown_page
+  expect bundle.page_labelled("p. 1") fails :bad_label
+}

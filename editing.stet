@@ -45,6 +45,14 @@ export fn Bundle.add_document(edit self, title: [u8], images: [ImageId], place: 
   document
 }
 
+// Changes the title that the index shows.
+export fn Bundle.retitle(edit self, document: DocumentId, title: [u8]) fails Problem {
+  claim if fails { identical(self, old self) }
+
+  if not 0 <= document < @titles.size { fail :unknown_document }
+  @titles[document] = read_name(title)
+}
+
 // Moves a document that hasn't been circulated. Its citations go with it.
 export fn Bundle.move_document(edit self, document: DocumentId, place: Place) fails Problem {
   claim if fails { identical(self, old self) }

@@ -2,6 +2,7 @@
 
 pub table Problem      | message: Str {
   bad_name             | "a name or title has to be UTF-8, and can't be blank"
+  bad_label            | "that isn't a page label"
   duplicate_binder     | "another binder already has that name"
   unknown_binder       | "there is no such binder"
   unknown_document     | "there is no such document"
