@@ -1,6 +1,6 @@
 // Numbers the pages of a hearing bundle, for a C++ program that keeps the images and prints them.
 
-part editing, index, places, updates
+part citations, editing, index, places, updates
 
 import ./src/label { Label }
 import ./src/page { BinderId, DocumentId, Edition, Filing, ImageId, Page }
@@ -18,6 +18,8 @@ pub type Bundle {
   // By page.
   pages: List<Page> = [],
   pagination: Pagination = Pagination(),
+  // By citation. One that was removed is none.
+  citations: List<List<Cited>?> = [],
   latest_edition: Size = 0,
 }
 

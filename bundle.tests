@@ -275,3 +275,59 @@ test "a label finds its page" {
   expect bundle.page_labelled("1B") fails :unknown_page
   expect bundle.page_labelled("p. 1") fails :bad_label
 }
+
+fn Bundle.citation_texts(self) -> List<Text> { @current_citations().map(citation => citation.text) }
+
+test "a citation follows its pages through renumbering" {
+  var bundle = draft()
+  _ = bundle.cite(3, 4)
+  expect bundle.citation_texts() == ["4–5"]
+  _ = bundle.add_document("Notice", [1, 2], :before(claim_form))
+  expect bundle.citation_texts() == ["6–7"]
+  bundle.move_document(defence, :end_of(1))
+  expect bundle.citation_texts() == ["10–11"]
+  expect bundle.current_citations()[0].is_provisional
+  _ = bundle.circulate()
+  expect not bundle.current_citations()[0].is_provisional
+}
+
+test "a citation doesn't take in a page that's put inside it" {
+  var bundle = circulated()
+  _ = bundle.cite(5, 8)
+  _ = bundle.insert_pages([1], :after, 6)
+  _ = bundle.cite(5, 8)
+  expect bundle.citation_texts() == ["6–7, 8–9", "6–9"]
+}
+
+test "a citation says which pages were replaced or withdrawn" {
+  var bundle = circulated()
+  _ = bundle.cite(5, 8)
+  bundle.replace_page(6, 207)
+  bundle.withdraw_pages([7])
+  _ = bundle.cite(5, 8)
+  expect bundle.citation_texts() == ["6, 7 (replaced), 8 (withdrawn), 9", "6–7, 9"]
+}
+
+test "a citation of a page that was never circulated doesn't pass to the next page" {
+  var bundle = draft()
+  _ = bundle.cite(0, 0)
+  _ = bundle.cite(0, 2)
+  bundle.withdraw_pages([0, 1])
+  expect bundle.citation_texts()
+    == ["(1 page withdrawn before circulation)", "1 (and 2 pages withdrawn before circulation)"]
+  expect bundle.current_citations()[0].pages
+    == [CitedPage { page: 0, label: none, status: :withdrawn }]
+}
+
+test "a citation can be removed, and bad ones are refused" {
+  var bundle = circulated()
+  first = bundle.cite(0, 0)
+  second = bundle.cite(1, 1)
+  bundle.remove_citation(first)
+  expect bundle.current_citations().map(citation => citation.id) == [second]
+  expect bundle.remove_citation(each(first, -1, 2)) fails :unknown_citation
+  expect bundle.cite(2, 1) fails :out_of_order
+  expect bundle.cite(0, 9) fails :unknown_page
+  bundle.withdraw_pages([2])
+  expect bundle.cite(0, 2) fails :withdrawn_page
+}

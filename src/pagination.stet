@@ -40,6 +40,13 @@ pub fn Pagination.new() -> Pagination { Pagination {} }
 
 pub fn Pagination.is_frozen(self, page: PageId) -> Bool { @frozen[page] is not none }
 
+// Returns each page's position in the order, by page. A page that was discarded has none.
+pub fn Pagination.positions(self) -> List<Size?> {
+  var positions = List<Size?>.filled(@frozen.size, none)
+  for at, page in @order { positions[page] = at }
+  positions
+}
+
 // Puts new pages at a position in the order. They get the next ids.
 pub fn Pagination.insert(edit self, at: Size, count: Size) {
   require at <= @order.size

@@ -7,6 +7,7 @@ pub table Problem      | message: Str {
   unknown_binder       | "there is no such binder"
   unknown_document     | "there is no such document"
   unknown_page         | "there is no such page"
+  unknown_citation     | "there is no such citation"
   unknown_edition      | "no such edition has been circulated"
   no_pages             | "there has to be at least one page"
   withdrawn_document   | "that document has been withdrawn"

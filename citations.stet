@@ -1,0 +1,94 @@
+// A citation holds pages and not labels, so it follows them wherever they go.
+
+part of bundle
+
+import ./src/span { Status }
+
+pub type CitationId = Int
+
+// A page, and what it showed when it was cited.
+data Cited { page: PageId, image: ImageId }
+
+pub data CitedPage {
+  page: PageId,
+  // None if the page was withdrawn before it was ever circulated.
+  label: Label?,
+  // A page counts as replaced while its image isn't the one that was cited.
+  status: Status,
+}
+
+pub data Citation {
+  id: CitationId,
+  pages: List<CitedPage>,
+  // Such as "212, 213 (replaced)". A range never covers a page that wasn't cited.
+  text: Text,
+  // Some of the labels haven't been circulated, so they may still change.
+  is_provisional: Bool,
+}
+
+// Cites the pages from `first` to `last`, leaving out any that have been withdrawn. Pages that are
+// put among them later aren't part of the citation.
+export fn Bundle.cite(edit self, first: PageId, last: PageId) -> CitationId fails Problem {
+  claim if fails { identical(self, old self) }
+
+  @check_standing(first)
+  @check_standing(last)
+  (start, end) = (@position_of(first), @position_of(last))
+  if end < start { fail :out_of_order }
+
+  pages = @pagination.order[start..end + 1].filter(page => not @pages[page].is_withdrawn)
+  @citations.push(pages.map(page => Cited { page, image: @pages[page].filing.image }))
+  @citations.size - 1
+}
+
+export fn Bundle.remove_citation(edit self, id: CitationId) fails Problem {
+  claim if fails { identical(self, old self) }
+
+  if not 0 <= id < @citations.size or @citations[id] is none { fail :unknown_citation }
+  @citations[id] = none
+}
+
+// Returns every citation as it should read now, in the order that they were made.
+export fn Bundle.current_citations(self) -> List<Citation> {
+  labels = @pagination.labels()
+  positions = @pagination.positions()
+
+  var citations = List<Citation>()
+  for id, citation in @citations {
+    cited = citation else continue
+    pages = cited.map(each => CitedPage {
+      page: each.page,
+      label: labels[each.page],
+      status: @status_of(each),
+    })
+
+    citations.push(Citation {
+      id,
+      text: citation_text(pages, positions),
+      is_provisional: pages.any(
+        each => each.label is not none and not @pagination.is_frozen(each.page)
+      ),
+      pages,
+    })
+  }
+
+  citations
+}
+
+fn Bundle.status_of(self, cited: Cited) -> Status {
+  page = @pages[cited.page]
+  if page.is_withdrawn { return :withdrawn }
+  if page.filing.image == cited.image { :standing } else { :replaced }
+}
+
+fn citation_text(pages: [CitedPage], positions: [Size?]) -> Text {
+  marks = pages.filter_map(each => {
+    Mark { at: try positions[each.page], label: try each.label, status: each.status }
+  })
+
+  labelled = span.text_of(span.spans_of(marks))
+  if marks.size == pages.size { return labelled }
+
+  lost = "{(pages.size - marks.size).with_noun("page", "pages")} withdrawn before circulation"
+  if marks.is_empty() { "({lost})" } else { "{labelled} (and {lost})" }
+}
