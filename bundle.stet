@@ -1,6 +1,6 @@
 // Numbers the pages of a hearing bundle, for a C++ program that keeps the images and prints them.
 
-part citations, editing, index, places, updates
+part citations, editing, index, places, saving, updates
 
 import ./src/label { Label }
 import ./src/page { BinderId, DocumentId, Edition, Filing, ImageId, Page }

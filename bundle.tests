@@ -331,3 +331,53 @@ test "a citation can be removed, and bad ones are refused" {
   bundle.withdraw_pages([2])
   expect bundle.cite(0, 2) fails :withdrawn_page
 }
+
+// Has something of everything that a save can hold.
+fn eventful() -> Bundle {
+  var bundle = circulated()
+  _ = bundle.cite(0, 4)
+  bundle.remove_citation(bundle.cite(1, 1))
+  bundle.withdraw_document(defence)
+  bundle.replace_page(0, 201)
+  _ = bundle.split_binder(7, "Exhibits 2")
+  _ = bundle.circulate()
+  added = bundle.insert_pages([1, 2], :after, 0)
+  bundle.withdraw_pages(added[..1])
+  bundle
+}
+
+test "a saved bundle loads as it was" {
+  bundle = each(Bundle(), draft(), eventful())
+  expect Bundle.load(bundle.save()) == bundle
+}
+
+test "a save that's cut short or has a changed byte is refused" {
+  save = eventful().save()
+  for at in 0..save.size {
+    var changed = copy save
+    changed[at] ^= 1
+    expect Bundle.load(changed) fails :bad_save
+    expect Bundle.load(save[..at]) fails :bad_save
+  }
+}
+
+test "a save that contradicts itself is refused, even with the right checksum" {
+  var saved = eventful().saved()
+  match each(0..13) {
+    0 => saved.order.swap(0, 2)
+    1 => saved.order.push(10)
+    2 => saved.order.push(99)
+    3 => { _ = saved.order.pop() }
+    4 => saved.frozen[1] = saved.frozen[0]
+    5 => saved.frozen[1] = none
+    6 => saved.frozen[8] = Label { parts: [Int.max_value()] }
+    7 => { _ = saved.pages.pop() }
+    8 => saved.pages[1].document = contract
+    9 => saved.binders.swap(0, 1)
+    10 => saved.titles.clear()
+    11 => saved.latest_edition = 1
+    else => saved.citations.push([Cited { page: 99, image: 0 }])
+  }
+
+  expect Bundle.load(saved.sealed()) fails :bad_save
+}

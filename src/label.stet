@@ -1,5 +1,7 @@
 // Page labels, such as 212 and 212A, and how to make one that sorts between two others.
 
+import bytes { Bytes }
+
 const letters = "ABCDEFGHIJKLMNOPQRSTUVWXYZ"
 const digits = ascii_set("0123456789")
 
@@ -9,6 +11,8 @@ const digits = ascii_set("0123456789")
 // A letter of 0 is printed as a dot, which gives 212.1 a place between 212 and 212A. No label ends
 // in 0, since nothing could ever be put between 212A and 212A0.
 pub data Label { parts: List<Int> } where is_well_formed(parts)
+
+pub Label is Bytes
 
 fn is_well_formed(parts: [Int]) -> Bool {
   parts.size > 0 and parts[parts.size - 1] > 0 and every depth, part in parts { fits(depth, part) }

@@ -34,6 +34,13 @@ pub fn Page.filing_in(self, edition: Edition) -> Filing? {
   (try @history.last_where(change => change.edition <= edition)).filing
 }
 
+pub fn Page.has_ids_within(self, documents: Size, binders: Size, latest: Edition) -> Bool {
+  0 <= @document < documents and 0 <= @filing.binder < binders and @history.all(change => {
+    1 <= change.edition <= latest
+      and if change.filing is some(filing) { 0 <= filing.binder < binders } else { true }
+  })
+}
+
 // Records that the page, as it is now, went out in a new edition.
 pub fn Page.circulate(edit self, edition: Edition) {
   claim @filing_in(edition) == @current_filing()

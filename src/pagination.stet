@@ -38,6 +38,41 @@ pub spec fn keeps_labels(before: [Label?], after: [Label?]) -> Bool {
 
 pub fn Pagination.new() -> Pagination { Pagination {} }
 
+// Rebuilds a pagination from its fields. Returns none if they break one of its rules.
+pub fn Pagination.restore(order: [PageId], frozen: [Label?]) -> Pagination? {
+  claim if result is some(restored) { restored.order == order and restored.frozen == frozen }
+
+  var is_seen = List.filled(frozen.size, false), previous: Label? = none
+  for at, page in order {
+    invariant is_seen.size == frozen.size
+    invariant every i in 0..at { 0 <= order[i] < frozen.size and is_seen[order[i]] }
+    invariant every other in 0..frozen.size { not is_seen[other] or order.has(other) }
+    invariant every i in 0..at {
+      every j in i + 1..at { order[i] != order[j] }
+    }
+
+    invariant every i in 0..at {
+      if frozen[order[i]] is some(a) { previous is some(b) and (a == b or a.is_before(b)) }
+    }
+
+    invariant sort_in_order(frozen, order[..at])
+
+    if not 0 <= page < frozen.size or is_seen[page] { return none }
+    is_seen[page] = true
+
+    next = frozen[page] else continue
+    if previous is some(last) and not last.is_before(next) { return none }
+
+    // It takes a page to add one to a part, so this is no limit, and it keeps parts from
+    // overflowing.
+    if next.parts.any(part => part > frozen.size) { return none }
+    previous = next
+  }
+
+  if any page in 0..frozen.size { frozen[page] is not none and not is_seen[page] } { return none }
+  Pagination { order, frozen }
+}
+
 pub fn Pagination.is_frozen(self, page: PageId) -> Bool { @frozen[page] is not none }
 
 // Returns each page's position in the order, by page. A page that was discarded has none.

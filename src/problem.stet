@@ -3,6 +3,7 @@
 pub table Problem      | message: Str {
   bad_name             | "a name or title has to be UTF-8, and can't be blank"
   bad_label            | "that isn't a page label"
+  bad_save             | "that isn't a saved bundle, or it has been damaged"
   duplicate_binder     | "another binder already has that name"
   unknown_binder       | "there is no such binder"
   unknown_document     | "there is no such document"

@@ -1,0 +1,87 @@
+// Turns a bundle into bytes for the caller to keep, and back again.
+
+part of bundle
+
+import bytes { Bytes }
+import crc
+
+// A save is this, then a Saved, and then the CRC-32 of both.
+const signature = "hearing bundle\n"
+const checksum_size = 4
+
+// The labels themselves are saved, so no later change to how they're chosen can alter them.
+data Saved is Bytes {
+  binders: List<Binder>,
+  titles: List<Text>,
+  pages: List<Page>,
+  order: List<PageId>,
+  frozen: List<Label?>,
+  citations: List<List<Cited>?>,
+  latest_edition: Size,
+}
+
+// Returns everything that the bundle knows. Store this after `circulate` and before you print,
+// since a bundle that's loaded from an earlier save doesn't know that those labels are taken.
+export fn Bundle.save(self) -> List<u8> { @saved().sealed() }
+
+export fn Bundle.load(save: [u8]) -> Bundle fails Problem {
+  end = save.size - checksum_size
+  checksum = save.be32(end) else fail :bad_save
+  if checksum != crc.crc32(0, save[..end]) { fail :bad_save }
+  body = save[..end].strip_prefix(signature) else fail :bad_save
+
+  Saved { binders, titles, pages, order, frozen, citations, latest_edition } =
+    bytes.try_decode<Saved>(body) else fail :bad_save
+  restored = Pagination.restore(order, frozen) else fail :bad_save
+  if pages.size != restored.frozen.size { fail :bad_save }
+
+  bundle = Bundle { binders, titles, pages, pagination: restored, citations, latest_edition }
+  if not (bundle.has_known_ids() and bundle.has_labels_where_due() and bundle.is_filed_in_order()) {
+    fail :bad_save
+  }
+
+  bundle
+}
+
+fn Bundle.saved(self) -> Saved {
+  Saved {
+    binders: @binders,
+    titles: @titles,
+    pages: @pages,
+    order: @pagination.order,
+    frozen: @pagination.frozen,
+    citations: @citations,
+    latest_edition: @latest_edition,
+  }
+}
+
+fn Saved.sealed(self) -> List<u8> {
+  var save = copy signature.bytes
+  bytes.encode_to(self, edit save)
+  save.put_be32(crc.crc32(0, save))
+  save
+}
+
+fn Bundle.has_known_ids(self) -> Bool {
+  @binders.map(binder => binder.id).sorted() == List.filled_by(@binders.size, id => id)
+    and @pages.all(page => page.has_ids_within(@titles.size, @binders.size, @latest_edition))
+    and @citations.all(cited => (cited else []).all(each => 0 <= each.page < @pages.size))
+}
+
+// The pages that were circulated have labels, and the order has just those and the standing ones.
+fn Bundle.has_labels_where_due(self) -> Bool {
+  positions = @pagination.positions()
+  every id, page in @pages {
+    @pagination.is_frozen(id) == not page.history.is_empty()
+      and (positions[id] is not none) == (@pagination.is_frozen(id) or not page.is_withdrawn)
+  }
+}
+
+// The binders follow each other, and so do the documents.
+fn Bundle.is_filed_in_order(self) -> Bool {
+  order = @pagination.order
+  var documents = order.filter(id => not @pages[id].is_withdrawn).map(id => @pages[id].document)
+  documents.dedup()
+  Set.of(documents).size == documents.size
+    and order.map(id => @rank_of(@pages[id].filing.binder)).is_sorted()
+}
