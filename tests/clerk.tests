@@ -1,0 +1,86 @@
+// Someone with a shelf of binders, who knows only what's printed. Binders are named B0, B1 and so
+// on.
+
+import ../src/sheet { Sheet }
+
+data Paper { label: Text, image: Int }
+
+type Shelf = Map<Text, List<Paper>>
+
+// Numbers sort by their value, and other characters as in ASCII.
+pub fn sort_key(label: Str) -> Text {
+  var key = ""
+  for run in label.bytes.chunks_by(byte => byte.is_digit()) {
+    text = run.utf8_lossy()
+    key.add(if run[0].is_digit() { text.pad_start(20, '0') } else { text })
+  }
+
+  key
+}
+
+fn shelf_of(set: [Sheet]) -> Shelf {
+  var shelf = Shelf()
+  for sheet in set {
+    shelf.get_or_insert("B{sheet.binder}", [])
+      .push(Paper { label: "{sheet.label}", image: sheet.image })
+  }
+
+  shelf
+}
+
+fn find(papers: [Paper], label: Str) -> Int {
+  papers.find_where(paper => paper.label == label) else panic("page {label} isn't there")
+}
+
+// Takes a range such as "4–5" out of a binder, and expects it to have the stated number of pages.
+fn pull(edit shelf: Shelf, binder: Str, range: Str, count: Int) -> List<Paper> {
+  edit papers = shelf.get_or_insert(binder, [])
+  (first, last) = range.cut_text("–")
+  (start, end) = (find(papers, first), find(papers, last else first) + 1)
+  expect end - start == count
+
+  pulled = copy papers[start..end]
+  papers.remove_range(start, end)
+  pulled
+}
+
+fn file(edit shelf: Shelf, papers: [Paper], words: [Str]) {
+  edit binder = shelf.get_or_insert(words[words.size - 1], [])
+  at = match words {
+    ["at", "the", "front", "of", _] => 0
+    ["after", label, "in", _] => find(binder, label) + 1
+    else => panic("can't tell where to file them")
+  }
+
+  for offset, paper in papers { binder.insert(at + offset, paper) }
+}
+
+pub fn expect_to_reach(held: [Sheet], sentences: [Text], wanted: [Sheet]) {
+  var shelf = shelf_of(held), printed = shelf_of(wanted)
+  for sentence in sentences {
+    words = sentence.trim_suffix(".").words().map(word => word.trim_suffix(","))
+    (count, rest) = match words[1..] {
+      ["page", ..] => (1, words[2..])
+      ["the", number, "pages", ..] => (number.to_int() else panic("no count"), words[4..])
+      else => panic("can't read: {sentence}")
+    }
+
+    (range, binder) = (rest[0], rest[rest.size - 1])
+
+    match words[0] {
+      "Remove" => { _ = pull(edit shelf, binder, range, count) }
+      "Insert" => file(edit shelf, pull(edit printed, binder, range, count), rest[1..])
+      "Take" => file(edit shelf, pull(edit shelf, rest[2], range, count), rest[5..])
+      "Replace" => {
+        edit papers = shelf.get_or_insert(binder, [])
+        for paper in pull(edit printed, binder, range, count) {
+          papers[find(papers, paper.label)] = paper
+        }
+      }
+      else => panic("can't read: {sentence}")
+    }
+  }
+
+  shelf.retain((_, papers) => not papers.is_empty())
+  expect shelf == shelf_of(wanted)
+}

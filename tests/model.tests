@@ -1,0 +1,268 @@
+// Runs random changes on a bundle and on plain lists of pages, and checks each rule after each one.
+// Labels and instructions are read as the text that a lawyer would see.
+
+import random
+import ../bundle { Bundle, NewPage, Place }
+import ../src/sheet { Sheet }
+import ./clerk
+
+type Kind =
+  | add
+  | move
+  | insert
+  | withdraw_page
+  | withdraw_document
+  | replace_page
+  | replace_document
+  | split
+  | cite
+  | circulate
+
+// The numbers choose among whatever pages and places there are at the time.
+data Change { kind: Kind, a: u8, b: u8, c: u8 }
+
+data Leaf { page: Int, document: Int, image: Int, binder: Int }
+
+type Model {
+  binders: List<Int> = [0, 1],
+  leaves: List<Leaf> = [],
+  last_image: Int = 0,
+  citations: List<List<Leaf>> = [],
+  editions: List<List<Sheet>> = [],
+}
+
+fn Model.new_images(edit self, count: Int) -> List<Int> {
+  @last_image += count
+  List.filled_by(count, offset => @last_image - offset)
+}
+
+fn Model.range_of(self, document: Int) -> (Int, Int) {
+  start = @leaves.find_where(leaf => leaf.document == document) else panic("it has pages")
+  (start, start + @leaves.count(leaf => leaf.document == document))
+}
+
+// Returns a place, its position and its binder.
+fn Model.place(self, change: Change) -> (Place, Int, Int) {
+  if change.b % 3 == 0 or @leaves.is_empty() {
+    rank = Int(change.a) % @binders.size
+    at = @leaves.count(leaf => @binders[..rank + 1].has(leaf.binder))
+    return (:end_of(@binders[rank]), at, @binders[rank])
+  }
+
+  document = @leaves[Int(change.a) % @leaves.size].document
+  (start, end) = @range_of(document)
+  if change.b % 3 == 1 {
+    (:before(document), start, @leaves[start].binder)
+  } else {
+    (:after(document), end, @leaves[end - 1].binder)
+  }
+}
+
+fn Model.is_inside_document(self, at: Int) -> Bool {
+  0 < at < @leaves.size and @leaves[at - 1].document == @leaves[at].document
+}
+
+fn Model.put(edit self, at: Int, pages: [Int], images: [Int], document: Int, binder: Int) {
+  for i, page in pages {
+    @leaves.insert(at + i, Leaf { page, document, image: images[i], binder })
+  }
+}
+
+fn Model.add(edit self, edit real: Bundle, change: Change) {
+  (place, at, binder) = @place(change)
+
+  // Now and then a document is long enough to run past Z.
+  images = @new_images(if change.c % 16 == 15 { 30 } else { 1 + Int(change.c) % 3 })
+  if @is_inside_document(at) {
+    expect real.add_document("Letter", images, place) fails :inside_document
+    return
+  }
+
+  document = real.add_document("Letter", images, place)
+  @put(at, real.pages_of(document), images, document, binder)
+}
+
+fn Model.move(edit self, edit real: Bundle, document: Int, change: Change) {
+  (place, at, binder) = @place(change)
+  if @editions.any(set => set.any(sheet => sheet.document == document)) {
+    expect real.move_document(document, place) fails :already_circulated
+  } else if @is_inside_document(at) {
+    expect real.move_document(document, place) fails :inside_document
+  } else {
+    real.move_document(document, place)
+    moved = @leaves.filter(leaf => leaf.document == document).map(leaf => Leaf { ..leaf, binder })
+    @leaves = @leaves[..at].filter(leaf => leaf.document != document)
+      + moved
+      + @leaves[at..].filter(leaf => leaf.document != document)
+  }
+}
+
+// Each old page is kept, corrected or dropped, and may get a new page in front of it.
+fn Model.replace_document(edit self, edit real: Bundle, document: Int, seed: Int) {
+  var rng = random.new(seed), version = List<NewPage>(), binders = List<Int>()
+  (start, end) = @range_of(document)
+  for leaf in copy @leaves[start..end] {
+    if rng.below(4) == 0 {
+      version.push(NewPage { image: @new_images(1)[0], replaces: none })
+    }
+
+    if rng.below(3) == 0 { continue }
+    image = if rng.below(2) == 0 { leaf.image } else { @new_images(1)[0] }
+    version.push(NewPage { image, replaces: leaf.page })
+    binders.grow_to(version.size, leaf.binder)
+  }
+
+  if version.is_empty() or rng.below(2) == 0 {
+    version.push(NewPage { image: @new_images(1)[0], replaces: none })
+  }
+
+  binders.grow_to(version.size, @leaves[end - 1].binder)
+
+  pages = real.replace_document(document, version)
+  expect pages.size == version.size
+  @leaves.remove_range(start, end)
+  for i, new_page in version {
+    @put(start + i, [new_page.replaces else pages[i]], [new_page.image], document, binders[i])
+  }
+}
+
+fn Model.apply(edit self, edit real: Bundle, change: Change) {
+  if @leaves.is_empty() { return @add(edit real, change) }
+
+  at = Int(change.c) % @leaves.size
+  leaf = @leaves[at]
+  match change.kind {
+    :add => @add(edit real, change)
+    :move => @move(edit real, leaf.document, change)
+    :insert => {
+      images = @new_images(1 + Int(change.a) % 2)
+      is_after = change.b % 2 == 0
+      pages = real.insert_pages(images, if is_after { :after } else { :before }, leaf.page)
+      @put(if is_after { at + 1 } else { at }, pages, images, leaf.document, leaf.binder)
+    }
+    :withdraw_page => {
+      real.withdraw_pages([leaf.page])
+      _ = @leaves.remove(at)
+    }
+    :withdraw_document => {
+      real.withdraw_document(leaf.document)
+      @leaves.retain(each => each.document != leaf.document)
+    }
+    :replace_page => {
+      @leaves[at].image = @new_images(1)[0]
+      real.replace_page(leaf.page, @leaves[at].image)
+    }
+    :replace_document => @replace_document(edit real, leaf.document, Int(change.a))
+    :split => {
+      binder = real.split_binder(leaf.page, "B{@binders.size}")
+      @binders.insert((@binders.find(leaf.binder) else panic("it's listed")) + 1, binder)
+      for edit each in @leaves[at..] {
+        if each.binder == leaf.binder { each.binder = binder }
+      }
+    }
+    :cite => {
+      end = min(at + 1 + Int(change.a) % 4, @leaves.size)
+      _ = real.cite(leaf.page, @leaves[end - 1].page)
+      @citations.push(copy @leaves[at..end])
+    }
+    :circulate => @circulate(edit real)
+  }
+}
+
+fn Model.circulate(edit self, edit real: Bundle) {
+  current = real.sheets()
+  @editions.push(current)
+  expect real.circulate() == @editions.size
+  expect real.sheets() == current
+
+  for index, held in @editions {
+    expect real.sheets_in(index + 1) == held
+    instructions = real.instructions_from(index + 1)
+    clerk.expect_to_reach(held, instructions.sentences, current)
+
+    // Sheets that are already right are left alone.
+    expect instructions.steps.all(step => step.take_out.all(sheet => not current.has(sheet)))
+  }
+}
+
+fn Model.check(self, real: Bundle) {
+  sheets = real.sheets()
+  expect @leaves == sheets.map(sheet => {
+    Leaf { page: sheet.page, document: sheet.document, image: sheet.image, binder: sheet.binder }
+  })
+
+  expect real.list_binders().map(binder => binder.id) == @binders
+  expect real.has_uncirculated_changes() == (sheets != (@editions.last() else []))
+
+  labels = sheets.map(sheet => "{sheet.label}")
+  keys = labels.map(label => clerk.sort_key(label))
+  expect every i in 1..keys.size { keys[i - 1] < keys[i] }
+  if @editions.is_empty() { expect labels == List.filled_by(labels.size, i => "{i + 1}") }
+
+  // One label for each page, and one page for each label, across everything that was ever printed.
+  var label_of = Map<Int, Text>(), page_of = Map<Text, Int>()
+  for sheet in @editions.flat_map(set => set) + sheets {
+    label = "{sheet.label}"
+    expect label_of.get_or_insert(sheet.page, label) == label
+    expect page_of.get_or_insert(label, sheet.page) == sheet.page
+  }
+
+  @check_citations(real, label_of)
+  check_index(real, sheets, page_of.size)
+}
+
+fn Model.check_citations(self, real: Bundle, label_of: Map<Int, Text>) {
+  citations = real.current_citations()
+  expect citations.size == @citations.size
+  for id, cited in @citations {
+    expect citations[id].pages.map(each => each.page) == cited.map(leaf => leaf.page)
+    for i, each in citations[id].pages {
+      expect each.label.map(label => "{label}") == label_of.get(each.page)
+      now = @leaves.first_where(leaf => leaf.page == each.page)
+      expect (each.status == :withdrawn) == (now is none)
+      expect (each.status == :standing) == (now?.image == cited[i].image)
+    }
+  }
+}
+
+fn check_index(real: Bundle, sheets: [Sheet], labels_used: Int) {
+  var at = 0, listed = 0
+  for entry in real.index() {
+    for span in entry.spans {
+      listed += span.page_count
+      if span.status == :withdrawn { continue }
+      run = sheets[at..at + span.page_count]
+      expect run[0].label == span.first and run[run.size - 1].label == span.last
+      expect run.all(sheet => sheet.document == entry.document and sheet.binder == entry.binder)
+      at += run.size
+    }
+  }
+
+  expect at == sheets.size and listed == labels_used
+}
+
+fn run(changes: [Change]) {
+  var real = Bundle(), model = Model {}
+  for name in ["B0", "B1"] { _ = real.add_binder(name) }
+  for change in changes {
+    model.apply(edit real, change)
+    model.check(real)
+    expect Bundle.load(real.save()) == real
+  }
+
+  model.circulate(edit real)
+}
+
+test "any changes keep the rules" (changes: List<Change>) { run(changes) }
+
+test "long histories keep the rules" {
+  set_time_limit(120s)
+  var rng = random.new(each(0..40))
+  kinds = Kind.all[..] + [Kind.add, Kind.circulate]
+  run(List.filled_by(120, _ => Change {
+    kind: kinds[rng.below(kinds.size)],
+    a: u8(rng.below(256)),
+    b: u8(rng.below(256)),
+    c: u8(rng.below(256)),
+  }))
+}
