@@ -1,0 +1,326 @@
+// The library as a C++17 class. It copies results into standard types, and turns a refusal into an
+// exception. The comments in bundle.h say what each call does.
+#pragma once
+
+#include <cstdint>
+#include <optional>
+#include <stdexcept>
+#include <string>
+#include <string_view>
+#include <utility>
+#include <vector>
+
+// Otherwise bundle.h hides its types, and GCC warns about every class that holds a Bundle.
+#ifndef STET_HIDES_NOTHING
+#define STET_HIDES_NOTHING
+#endif
+#include "bundle.h"
+
+namespace hearing {
+
+// Each kind of id has its own type, so that one can't be passed for another.
+enum class BinderId : int64_t {};
+enum class DocumentId : int64_t {};
+enum class PageId : int64_t {};
+enum class CitationId : int64_t {};
+using ImageId = int64_t;
+using Edition = int64_t;
+
+enum class Side : uint8_t { before = bundle_Side_before, after = bundle_Side_after };
+
+enum class Status : uint8_t {
+  standing = bundle_Status_standing,
+  replaced = bundle_Status_replaced,
+  withdrawn = bundle_Status_withdrawn,
+};
+
+enum class Action : uint8_t {
+  remove = bundle_Action_remove,
+  insert = bundle_Action_insert,
+  replace = bundle_Action_replace,
+  move = bundle_Action_move,
+};
+
+// Print `text`, and sort with `<`. Sorting the text itself would put 10 before 9.
+struct Label {
+  std::string text;
+  std::vector<int64_t> parts;
+  bool operator==(const Label &other) const { return parts == other.parts; }
+  bool operator<(const Label &other) const { return parts < other.parts; }
+};
+
+struct Sheet {
+  Label label;
+  PageId page;
+  DocumentId document;
+  ImageId image;
+  BinderId binder;
+  bool operator==(const Sheet &other) const {
+    return label == other.label && page == other.page && document == other.document &&
+           image == other.image && binder == other.binder;
+  }
+};
+
+struct Binder {
+  BinderId id;
+  std::string name;
+};
+
+struct NewPage {
+  ImageId image;
+  std::optional<PageId> replaces = std::nullopt;
+};
+
+struct Span {
+  Label first, last;
+  int64_t page_count;
+  Status status;
+};
+
+struct IndexEntry {
+  DocumentId document;
+  std::string title;
+  BinderId binder;
+  std::vector<Span> spans;
+  std::string pages;
+  bool is_provisional;
+};
+
+struct CitedPage {
+  PageId page;
+  std::optional<Label> label;
+  Status status;
+};
+
+struct Citation {
+  CitationId id;
+  std::vector<CitedPage> pages;
+  std::string text;
+  bool is_provisional;
+};
+
+struct Step {
+  Action action;
+  std::optional<Sheet> after;
+  std::vector<Sheet> take_out, put_in;
+};
+
+struct Instructions {
+  std::vector<Step> steps;
+  std::vector<std::string> sentences;
+};
+
+// A call that throws this has changed nothing. `problem` is one of bundle.h's bundle_Problem_ codes.
+struct Refused : std::runtime_error {
+  bundle_Problem problem;
+  Refused(bundle_Problem code, const std::string &why) : std::runtime_error(why), problem(code) {}
+};
+
+using Place = bundle_Place;
+
+inline Place end_of(BinderId binder) { return {bundle_Place_end_of, {int64_t(binder)}}; }
+inline Place before(DocumentId document) { return {bundle_Place_before, {int64_t(document)}}; }
+inline Place after(DocumentId document) { return {bundle_Place_after, {int64_t(document)}}; }
+
+namespace detail {
+
+// Copies a result, and frees it even if the copy throws.
+template <class Raw, class Copy> auto consume(Raw raw, void (*drop)(Raw *), Copy copy) {
+  struct Owner {
+    Raw *raw;
+    void (*drop)(Raw *);
+    ~Owner() { drop(raw); }
+  } owner{&raw, drop};
+  return copy(raw);
+}
+
+template <class List, class Copy> auto copy_each(const List &list, Copy copy) {
+  std::vector<decltype(copy(list.data[0]))> items;
+  items.reserve(list.size);
+  for (size_t i = 0; i < list.size; i++) items.push_back(copy(list.data[i]));
+  return items;
+}
+
+template <class List, class Copy> auto consume_each(List list, void (*drop)(List *), Copy copy) {
+  return consume(list, drop, [&](const List &raw) { return copy_each(raw, copy); });
+}
+
+// Every result that can fail numbers its two cases in the same way.
+template <class Result> Result checked(Result result) {
+  if (result.kind == bundle_NothingOrProblem_ok) return result;
+  bundle_Str why = bundle_Problem_explanation(result.failed);
+  throw Refused(result.failed, std::string(why.data, why.size));
+}
+
+inline bundle_Bytes bytes(std::string_view text) {
+  return {reinterpret_cast<const uint8_t *>(text.data()), text.size()};
+}
+
+inline bundle_IntSlice slice(const std::vector<int64_t> &ids) { return {ids.data(), ids.size()}; }
+
+inline std::string text(const bundle_Text &raw) { return {raw.data, raw.data + raw.size}; }
+
+inline Label label(const bundle_Label &raw) {
+  return {consume(bundle_label_text(&raw), bundle_drop_Text, text),
+          {raw.parts.data, raw.parts.data + raw.parts.size}};
+}
+
+inline Binder binder(const bundle_Binder &raw) { return {BinderId(raw.id), text(raw.name)}; }
+
+inline Sheet sheet(const bundle_Sheet &raw) {
+  return {label(raw.label), PageId(raw.page), DocumentId(raw.document), raw.image,
+          BinderId(raw.binder)};
+}
+
+inline Span span(const bundle_Span &raw) {
+  return {label(raw.first), label(raw.last), raw.page_count, Status(raw.status)};
+}
+
+inline IndexEntry entry(const bundle_IndexEntry &raw) {
+  return {DocumentId(raw.document),   text(raw.title), BinderId(raw.binder),
+          copy_each(raw.spans, span), text(raw.pages), raw.is_provisional};
+}
+
+inline CitedPage cited_page(const bundle_CitedPage &raw) {
+  CitedPage page{PageId(raw.page), std::nullopt, Status(raw.status)};
+  if (raw.label.is_some) page.label = label(raw.label.value);
+  return page;
+}
+
+inline Citation citation(const bundle_Citation &raw) {
+  return {CitationId(raw.id), copy_each(raw.pages, cited_page), text(raw.text), raw.is_provisional};
+}
+
+inline Step step(const bundle_Step &raw) {
+  Step step{Action(raw.action), std::nullopt, copy_each(raw.take_out, sheet),
+            copy_each(raw.put_in, sheet)};
+  if (raw.after.is_some) step.after = sheet(raw.after.value);
+  return step;
+}
+
+inline std::vector<PageId> pages(bundle_IntListOrProblem result) {
+  return consume_each(checked(result).ok, bundle_drop_IntList, [](int64_t id) { return PageId(id); });
+}
+
+inline Instructions instructions(bundle_InstructionsOrProblem result) {
+  return consume(checked(result).ok, bundle_drop_Instructions, [](const bundle_Instructions &raw) {
+    return Instructions{copy_each(raw.steps, step), copy_each(raw.sentences, text)};
+  });
+}
+
+}  // namespace detail
+
+// Several threads may call the const methods at once, but any other call needs it to itself.
+class Bundle {
+ public:
+  Bundle() { bundle_Bundle_new(&raw_); }
+  ~Bundle() { bundle_drop_Bundle(&raw_); }
+  Bundle(Bundle &&other) noexcept : Bundle() { std::swap(raw_, other.raw_); }
+  Bundle &operator=(Bundle &&other) noexcept {
+    std::swap(raw_, other.raw_);
+    return *this;
+  }
+
+  static Bundle load(std::string_view save) {
+    return Bundle(detail::checked(bundle_Bundle_load(detail::bytes(save))).ok);
+  }
+  std::string save() const {
+    return detail::consume(bundle_Bundle_save(&raw_), bundle_drop_U8List, [](const auto &raw) {
+      return std::string(raw.data, raw.data + raw.size);
+    });
+  }
+
+  BinderId add_binder(std::string_view name) {
+    return BinderId(detail::checked(bundle_Bundle_add_binder(&raw_, detail::bytes(name))).ok);
+  }
+  BinderId split_binder(PageId page, std::string_view name) {
+    auto result = bundle_Bundle_split_binder(&raw_, int64_t(page), detail::bytes(name));
+    return BinderId(detail::checked(result).ok);
+  }
+
+  DocumentId add_document(std::string_view title, const std::vector<ImageId> &images, Place place) {
+    auto result =
+        bundle_Bundle_add_document(&raw_, detail::bytes(title), detail::slice(images), &place);
+    return DocumentId(detail::checked(result).ok);
+  }
+  void retitle(DocumentId document, std::string_view title) {
+    detail::checked(bundle_Bundle_retitle(&raw_, int64_t(document), detail::bytes(title)));
+  }
+  void move_document(DocumentId document, Place place) {
+    detail::checked(bundle_Bundle_move_document(&raw_, int64_t(document), &place));
+  }
+  void withdraw_document(DocumentId document) {
+    detail::checked(bundle_Bundle_withdraw_document(&raw_, int64_t(document)));
+  }
+  std::vector<PageId> replace_document(DocumentId document, const std::vector<NewPage> &version) {
+    std::vector<bundle_NewPage> pages;
+    for (const NewPage &page : version) {
+      bundle_IntOrNone replaces{page.replaces.has_value(), int64_t(page.replaces.value_or(PageId()))};
+      pages.push_back({page.image, replaces});
+    }
+    return detail::pages(
+        bundle_Bundle_replace_document(&raw_, int64_t(document), {pages.data(), pages.size()}));
+  }
+
+  std::vector<PageId> insert_pages(const std::vector<ImageId> &images, Side side, PageId page) {
+    return detail::pages(
+        bundle_Bundle_insert_pages(&raw_, detail::slice(images), bundle_Side(side), int64_t(page)));
+  }
+  void withdraw_pages(const std::vector<PageId> &pages) {
+    std::vector<int64_t> ids;
+    for (PageId page : pages) ids.push_back(int64_t(page));
+    detail::checked(bundle_Bundle_withdraw_pages(&raw_, detail::slice(ids)));
+  }
+  void replace_page(PageId page, ImageId image) {
+    detail::checked(bundle_Bundle_replace_page(&raw_, int64_t(page), image));
+  }
+
+  CitationId cite(PageId first, PageId last) {
+    return CitationId(detail::checked(bundle_Bundle_cite(&raw_, int64_t(first), int64_t(last))).ok);
+  }
+  void remove_citation(CitationId citation) {
+    detail::checked(bundle_Bundle_remove_citation(&raw_, int64_t(citation)));
+  }
+
+  Edition circulate() { return bundle_Bundle_circulate(&raw_); }
+  Edition edition() const { return bundle_Bundle_edition(&raw_); }
+  bool has_uncirculated_changes() const { return bundle_Bundle_has_uncirculated_changes(&raw_); }
+
+  std::vector<Binder> list_binders() const {
+    return detail::consume_each(bundle_Bundle_list_binders(&raw_), bundle_drop_BinderList,
+                                detail::binder);
+  }
+  std::vector<PageId> pages_of(DocumentId document) const {
+    return detail::pages(bundle_Bundle_pages_of(&raw_, int64_t(document)));
+  }
+  PageId page_labelled(std::string_view label) const {
+    return PageId(detail::checked(bundle_Bundle_page_labelled(&raw_, detail::bytes(label))).ok);
+  }
+  std::vector<Sheet> sheets() const {
+    return detail::consume_each(bundle_Bundle_sheets(&raw_), bundle_drop_SheetList, detail::sheet);
+  }
+  std::vector<Sheet> sheets_in(Edition edition) const {
+    return detail::consume_each(detail::checked(bundle_Bundle_sheets_in(&raw_, edition)).ok,
+                                bundle_drop_SheetList, detail::sheet);
+  }
+  std::vector<IndexEntry> index() const {
+    return detail::consume_each(bundle_Bundle_index(&raw_), bundle_drop_IndexEntryList,
+                                detail::entry);
+  }
+  std::vector<Citation> current_citations() const {
+    return detail::consume_each(bundle_Bundle_current_citations(&raw_), bundle_drop_CitationList,
+                                detail::citation);
+  }
+  Instructions instructions_from(Edition held) const {
+    return detail::instructions(bundle_Bundle_instructions_from(&raw_, held));
+  }
+  Instructions instructions_between(Edition held, Edition wanted) const {
+    return detail::instructions(bundle_Bundle_instructions_between(&raw_, held, wanted));
+  }
+
+ private:
+  explicit Bundle(bundle_Bundle raw) : raw_(raw) {}
+  bundle_Bundle raw_;
+};
+
+}  // namespace hearing

@@ -1,0 +1,16 @@
+#!/bin/sh
+# Builds the library and its C++ callers, and runs them. It starts in the project's folder.
+set -eu
+
+stet build --lib c bundle.stet -o dist/c
+
+compile() {
+  name=$1
+  shift
+  c++ -std=c++17 -Wall -Wextra -Werror "$@" -Idist/c "hosts/cpp/$name.cpp" dist/c/libbundle.a \
+    -pthread -o "dist/$name"
+}
+
+compile demo
+dist/demo > dist/demo.txt
+diff hosts/cpp/demo.txt dist/demo.txt
