@@ -14,3 +14,9 @@ compile() {
 compile demo
 dist/demo > dist/demo.txt
 diff hosts/cpp/demo.txt dist/demo.txt
+
+compile tests -g -fsanitize=address,undefined -fno-sanitize-recover=all
+dist/tests
+
+compile large -O2
+dist/large

@@ -1,0 +1,122 @@
+// Makes every call through the C++ class. The rules themselves are tested beside the library.
+#include "expect.hpp"
+
+using namespace hearing;
+
+namespace {
+
+template <class Call> bool is_refused(bundle_Problem problem, Call call) {
+  try {
+    call();
+  } catch (const Refused &refusal) {
+    return refusal.problem == problem && refusal.what()[0] != '\0';
+  }
+  return false;
+}
+
+std::string labels(const Bundle &bundle) {
+  std::string text;
+  for (const Sheet &sheet : bundle.sheets()) text += (text.empty() ? "" : " ") + sheet.label.text;
+  return text;
+}
+
+struct Draft {
+  Bundle bundle;
+  BinderId binder = bundle.add_binder("Volume 1");
+  DocumentId claim = bundle.add_document("Claim", {11, 12, 13}, end_of(binder));
+  DocumentId contract = bundle.add_document("合同", {21, 22}, after(claim));
+};
+
+void a_draft_is_renumbered_and_citations_follow() {
+  auto [bundle, binder, claim, contract] = Draft();
+  std::vector<PageId> pages = bundle.pages_of(contract);
+  CitationId kept = bundle.cite(pages[0], pages[1]);
+  bundle.remove_citation(bundle.cite(pages[0], pages[0]));
+  EXPECT(bundle.current_citations()[0].text == "4–5");
+
+  bundle.move_document(contract, before(claim));
+  bundle.withdraw_pages({pages[0]});
+  std::vector<Citation> citations = bundle.current_citations();
+  EXPECT(citations.size() == 1 && citations[0].id == kept && citations[0].is_provisional);
+  EXPECT(!citations[0].pages[0].label && citations[0].pages[0].status == Status::withdrawn);
+  EXPECT(citations[0].pages[1].page == pages[1] && citations[0].pages[1].label->text == "1");
+  EXPECT(bundle.edition() == 0 && bundle.has_uncirculated_changes());
+}
+
+void the_index_shows_inserted_and_withdrawn_pages() {
+  auto [bundle, binder, claim, contract] = Draft();
+  bundle.circulate();
+  std::vector<PageId> pages = bundle.pages_of(claim);
+  bundle.replace_document(claim, {{11, pages[0]}, {14}, {15, pages[1]}});
+  bundle.retitle(claim, "Amended Claim");
+  EXPECT(labels(bundle) == "1 1A 2 4 5");
+
+  std::vector<IndexEntry> index = bundle.index();
+  EXPECT(index.size() == 2 && index[0].title == "Amended Claim" && index[1].title == "合同");
+  EXPECT(index[0].pages == "1–2, 3 (withdrawn)" && index[0].is_provisional);
+  EXPECT(index[1].document == contract && index[1].binder == binder && !index[1].is_provisional);
+  const Span &span = index[0].spans[0];
+  EXPECT(span.first.text == "1" && span.last.text == "2" && span.page_count == 3);
+}
+
+void every_edition_can_be_brought_up_to_date() {
+  auto [bundle, binder, claim, contract] = Draft();
+  bundle.circulate();
+  std::vector<Sheet> first = bundle.sheets();
+  bundle.insert_pages({31}, Side::before, bundle.page_labelled("1"));
+  bundle.replace_page(bundle.page_labelled("2"), 32);
+  bundle.circulate();
+  std::vector<Sheet> second = bundle.sheets();
+  bundle.withdraw_document(contract);
+  BinderId next = bundle.split_binder(bundle.page_labelled("3"), "Volume 2");
+
+  EXPECT(is_refused(bundle_Problem_uncirculated_changes, [&b = bundle] { b.instructions_from(1); }));
+  EXPECT(follow(first, bundle.instructions_between(1, 2).steps) == second);
+  EXPECT(bundle.circulate() == 3 && bundle.sheets_in(1) == first);
+
+  std::vector<Step> steps = bundle.instructions_from(1).steps;
+  EXPECT(follow(first, steps) == bundle.sheets());
+  EXPECT(follow(second, bundle.instructions_from(2).steps) == bundle.sheets());
+  EXPECT(steps.size() == 4 && steps[0].action == Action::insert && steps[0].put_in[0].image == 31);
+  EXPECT(steps[1].action == Action::replace && steps[1].put_in[0].document == claim);
+  EXPECT(steps[2].action == Action::move && steps[2].put_in[0].binder == next);
+  EXPECT(steps[3].action == Action::remove);
+  EXPECT(bundle.list_binders()[1].id == next && bundle.list_binders()[1].name == "Volume 2");
+}
+
+void a_crowded_gap_stays_in_order_across_saves() {
+  auto [bundle, binder, claim, contract] = Draft();
+  for (int round = 0; round < 200; round++) {
+    bundle.circulate();
+    bundle = Bundle::load(bundle.save());
+    bundle.insert_pages({round}, Side::after, bundle.page_labelled("2"));
+  }
+
+  std::vector<Sheet> sheets = bundle.sheets();
+  EXPECT(sheets.size() == 205 && is_in_label_order(sheets));
+  for (const Sheet &sheet : sheets) EXPECT(bundle.page_labelled(sheet.label.text) == sheet.page);
+}
+
+void bad_input_throws_and_changes_nothing() {
+  Draft draft;
+  Bundle &bundle = draft.bundle;
+  std::string save = bundle.save();
+  EXPECT(is_refused(bundle_Problem_bad_name, [&] { bundle.add_binder("caf\xe9"); }));
+  EXPECT(is_refused(bundle_Problem_bad_name, [&] { bundle.add_binder({}); }));
+  EXPECT(is_refused(bundle_Problem_no_pages, [&] { bundle.add_document("A", {}, after(draft.claim)); }));
+  EXPECT(is_refused(bundle_Problem_unknown_page, [&] { bundle.replace_page(PageId(INT64_MIN), 1); }));
+  EXPECT(is_refused(bundle_Problem_bad_label, [&] { bundle.page_labelled("\xff"); }));
+  EXPECT(is_refused(bundle_Problem_bad_save, [&] { Bundle::load(save.substr(1)); }));
+  EXPECT(is_refused(bundle_Problem_bad_save, [&] { Bundle::load({}); }));
+  EXPECT(bundle.save() == save);
+}
+
+}  // namespace
+
+int main() {
+  a_draft_is_renumbered_and_citations_follow();
+  the_index_shows_inserted_and_withdrawn_pages();
+  every_edition_can_be_brought_up_to_date();
+  a_crowded_gap_stays_in_order_across_saves();
+  bad_input_throws_and_changes_nothing();
+}
