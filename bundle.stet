@@ -22,6 +22,10 @@ pub type Bundle {
   citations: List<List<Cited>?> = [],
   latest_edition: Size = 0,
 }
+  claim every method {
+    pagination.keeps_labels(old @pagination.frozen, @pagination.frozen)
+  }
+  claim every method except [cite, remove_citation] { @citations == old @citations }
 
 export fn Bundle.new() -> Bundle { Bundle {} }
 
@@ -53,6 +57,9 @@ fn Bundle.check_standing(self, page: PageId) fails Problem {
 
 // Freezes every label, and returns the number of the new edition.
 export fn Bundle.circulate(edit self) -> Edition {
+  // The labels that are frozen are the ones that the set showed.
+  claim every each in (old self).sheets() { @pagination.frozen[each.page] == some(each.label) }
+
   @latest_edition += 1
   @pagination.freeze()
   for edit page in @pages { page.circulate(@latest_edition) }
@@ -70,6 +77,14 @@ export fn Bundle.has_uncirculated_changes(self) -> Bool {
 // Returns the current set. The labels of pages that haven't been circulated may still change.
 export fn Bundle.sheets(self) -> List<Sheet> {
   claim sheet.are_in_label_order(result)
+  claim every each in result { @pagination.labels()[each.page] == some(each.label) }
+
+  // A circulated page shows its own label, and no other page shows that label.
+  claim every each in result {
+    every id, frozen in @pagination.frozen {
+      frozen is none or (frozen == some(each.label)) == (id == each.page)
+    }
+  }
 
   @set_of(@pagination.labels(), page => page.current_filing())
 }
@@ -86,6 +101,9 @@ export fn Bundle.sheets_in(self, edition: Edition) -> List<Sheet> fails Problem 
 fn Bundle.set_of(self, labels: [Label?], filing_of: pure fn(Page) -> Filing?) -> List<Sheet> {
   proved require pagination.sort_in_order(labels, @pagination.order)
   claim sheet.are_in_label_order(result)
+  claim every each in result {
+    0 <= each.page < labels.size and labels[each.page] == some(each.label)
+  }
 
   order = @pagination.order
   var sheets = List<Sheet>()

@@ -30,6 +30,15 @@ pub data Citation {
 // put among them later aren't part of the citation.
 export fn Bundle.cite(edit self, first: PageId, last: PageId) -> CitationId fails Problem {
   claim if fails { identical(self, old self) }
+  claim if succeeds {
+    result == old @citations.size and @citations[..result] == old @citations
+  }
+
+  claim if succeeds {
+    @citations[result] is some(cited)
+      and cited.first()?.page == first
+      and cited.last()?.page == last
+  }
 
   @check_standing(first)
   @check_standing(last)
@@ -43,6 +52,7 @@ export fn Bundle.cite(edit self, first: PageId, last: PageId) -> CitationId fail
 
 export fn Bundle.remove_citation(edit self, id: CitationId) fails Problem {
   claim if fails { identical(self, old self) }
+  claim every other, cited in old @citations { other == id or @citations[other] == cited }
 
   if not 0 <= id < @citations.size or @citations[id] is none { fail :unknown_citation }
   @citations[id] = none
@@ -50,6 +60,9 @@ export fn Bundle.remove_citation(edit self, id: CitationId) fails Problem {
 
 // Returns every citation as it should read now, in the order that they were made.
 export fn Bundle.current_citations(self) -> List<Citation> {
+  claim result.size == @citations.count(cited => cited is not none)
+  claim every citation in result { @is_current(citation, @pagination.labels()) }
+
   labels = @pagination.labels()
   positions = @pagination.positions()
 
@@ -73,6 +86,19 @@ export fn Bundle.current_citations(self) -> List<Citation> {
   }
 
   citations
+}
+
+// It has just the pages that were cited, under their labels, and hides nothing that befell them.
+spec fn Bundle.is_current(self, citation: Citation, labels: [Label?]) -> Bool {
+  @citations.get(citation.id) is some(some(cited))
+    and citation.pages.size == cited.size
+    and every i, shown in citation.pages {
+      shown.page == cited[i].page
+        and labels.get(shown.page) == some(shown.label)
+        and @pages.get(shown.page) is some(page)
+        and (shown.status == :withdrawn) == page.is_withdrawn
+        and (shown.status == :standing) == (page.current_filing()?.image == cited[i].image)
+    }
 }
 
 fn Bundle.status_of(self, cited: Cited) -> Status {

@@ -111,6 +111,9 @@ pub fn Pagination.labels(self) -> List<Label?> {
   claim result.size == @frozen.size and keeps_labels(@frozen, result)
   claim every page in 0..result.size { (result[page] is not none) == @order.has(page) }
   claim sort_in_order(result, @order)
+  claim every a in 0..result.size {
+    every b in 0..result.size { a == b or result[a] is none or result[a] != result[b] }
+  }
 
   var labels = copy @frozen, previous: Label? = none, next_frozen = 0
   for at, page in @order {
