@@ -22,6 +22,8 @@ pub type Bundle {
   citations: List<List<Cited>?> = [],
   latest_edition: Size = 0,
 }
+  claim @pages.size == @pagination.frozen.size
+  claim every method { page.keeps_history(old @pages, @pages, old @latest_edition) }
   claim every method {
     pagination.keeps_labels(old @pagination.frozen, @pagination.frozen)
   }
@@ -57,6 +59,9 @@ fn Bundle.check_standing(self, page: PageId) fails Problem {
 
 // Freezes every label, and returns the number of the new edition.
 export fn Bundle.circulate(edit self) -> Edition {
+  claim result == @latest_edition and result == old @latest_edition + 1
+  claim every id, each in old @pages { @pages[id].filing_in(result) == each.current_filing() }
+
   // The labels that are frozen are the ones that the set showed.
   claim every each in (old self).sheets() { @pagination.frozen[each.page] == some(each.label) }
 

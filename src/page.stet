@@ -50,3 +50,12 @@ pub fn Page.circulate(edit self, edition: Edition) {
   filing = @current_filing()
   if @filing_in(edition) != filing { @history.push(Change { edition, filing }) }
 }
+
+// The editions up to `latest` still have the same pages, with the same images in the same binders.
+pub spec fn keeps_history(before: [Page], after: [Page], latest: Int) -> Bool {
+  before.size <= after.size and every id, page in after {
+    every edition in 1..=latest {
+      page.filing_in(edition) == if id < before.size { before[id].filing_in(edition) } else { none }
+    }
+  }
+}
