@@ -7,6 +7,7 @@ SPEC.md is silent on these. Each says what the library does until the owner deci
 - **Do documents have tab numbers?** No. Only pages are labelled, and the index finds a document by its pages.
 - **Does a withdrawn page leave a slip sheet?** No. It is taken out, and the index shows its label as withdrawn.
 - **May a circulated document be moved?** No, since its labels would have to change or fall out of order. Withdraw it and add it again.
+- **Is "the current set" the draft or the last edition?** Instructions are given only when the two are the same, or between two named editions, so that no label reaches paper while it could still change.
 
 ## Rules that must always hold
 1. Once a page has been circulated, its label never changes.
@@ -16,3 +17,17 @@ SPEC.md is silent on these. Each says what the library does until the owner deci
 5. My citation always points at the pages that I cited, and tells me if one was replaced or withdrawn.
 6. A change that is refused changes nothing.
 7. A bundle that is saved and loaded again is the same bundle, and a damaged save is refused.
+
+## Other rules
+- A page that's added after circulation is renumbered freely too, until the next edition.
+- Every `circulate` makes a new edition, even if nothing has changed.
+- A withdrawal is final. A document that comes back is a new one, with new labels.
+- A page that's withdrawn before it's ever circulated has no label, and isn't in the index. A citation of it says so.
+- A new version of a document keeps only the labels of the pages that the caller says it replaces, and those have to stay in their order. Its other pages go just before the next page that's kept, or else at its end.
+- A document that's put before or after another goes in the binder of that one's first or last page. A withdrawn document can't be used as a place.
+- A document may run across binders, and then has an index entry in each. Nothing can be put at the end of a binder that ends in the middle of one.
+- Binders have no size limit, and can't be renamed, reordered or removed. An empty one isn't mentioned in instructions.
+- Names and titles are trimmed, and can't be blank. No two binders have the same name.
+- A citation may run across documents. It doesn't take in pages that are inserted later, so "6–9" may become "6–7, 8–9".
+- A cited page counts as replaced while its image isn't the one that was cited. To accept the new one, cite it again.
+- A label may be typed with small letters or leading zeros.
