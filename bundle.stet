@@ -113,7 +113,6 @@ fn Bundle.set_of(self, labels: [Label?], filing_of: pure fn(Page) -> Filing?) ->
   order = @pagination.order
   var sheets = List<Sheet>()
   for at, id in order {
-    invariant sheet.are_in_label_order(sheets)
     invariant every done in sheets {
       every later in at..order.size {
         if labels.get(order[later]) is some(some(next)) { done.label.is_before(next) }

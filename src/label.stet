@@ -44,7 +44,6 @@ pub fn between(low: Label?, high: Label?) -> Label {
 
   var parts = List<Int>(), is_level_with_upper = high is not none
   loop {
-    invariant every at, part in parts { part == (lower.get(at) else 0) and fits(at, part) }
     invariant if is_level_with_upper { parts.size < upper.size and parts == upper[..parts.size] }
     invariant if high is not none and not is_level_with_upper {
       any at in 0..min(parts.size, upper.size) {

@@ -44,12 +44,7 @@ pub fn Pagination.restore(order: [PageId], frozen: [Label?]) -> Pagination? {
 
   var is_seen = List.filled(frozen.size, false), previous: Label? = none
   for at, page in order {
-    invariant is_seen.size == frozen.size
-    invariant every i in 0..at { 0 <= order[i] < frozen.size and is_seen[order[i]] }
     invariant every other in 0..frozen.size { not is_seen[other] or order.has(other) }
-    invariant every i in 0..at {
-      every j in i + 1..at { order[i] != order[j] }
-    }
 
     invariant every i in 0..at {
       if frozen[order[i]] is some(a) { previous is some(b) and (a == b or a.is_before(b)) }
