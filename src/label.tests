@@ -1,6 +1,10 @@
 fn read(text: Str) -> Label { parse(text) else panic("{text} isn't a label") }
 
-fn next(low: Str, high: Str) -> Text { "{between(read(low), read(high))}" }
+fn next(low: Str, high: Str) -> Text {
+  require parse(low) is some(a) and parse(high) is some(b) and a.is_before(b)
+
+  "{between(read(low), read(high))}"
+}
 
 test "pages at the end get plain numbers" {
   expect "{between(none, none)}" == "1"
