@@ -63,7 +63,7 @@ A gap never fills up. Labels grow by a character or two for each edition that pu
 These hold for every call that returns.
 - A circulated page keeps its label, and no other page ever shows that label, even after a withdrawal.
 - In every set, labels sort in reading order, and a new one fits between any two. That's for labels as the library compares them. Their printed text, and comparing them in C++, are only tested.
-- Following an update's `steps` turns the library's record of the older set into exactly the current one. Updates are refused only for an unknown edition, or by `instructions_from` while there are uncirculated changes.
+- Following an update's `steps` turns the library's record of the older set into exactly the current one. Updates are refused only for an unknown edition, or by `instructions_from` while there are uncirculated changes. Detecting those changes is only tested.
 - Circulating records each page's image and binder as they stand, and that record is never rewritten. Listing a set from the record is only tested.
 - A citation's pages never change until you remove it. It gives each one's current label, and says whether it was replaced or withdrawn. Choosing the pages between its first and last, and its printed text, are only tested.
 - A change that's refused changes nothing.
