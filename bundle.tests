@@ -291,6 +291,18 @@ test "a citation follows its pages through renumbering" {
   expect not bundle.current_citations()[0].is_provisional
 }
 
+test "a citation is provisional while any one of its labels may change" {
+  var bundle = circulated()
+  late = bundle.insert_pages([1], :after, 1)[0]
+  for (first, last) in [(1, late), (late, 2), (1, 2), (0, 1)] { _ = bundle.cite(first, last) }
+  expect bundle.citation_texts() == ["2–2A", "2A–3", "2–3", "1–2"]
+  expect bundle.current_citations().map(citation => citation.is_provisional)
+    == [true, true, true, false]
+
+  bundle.withdraw_pages([late])
+  expect bundle.current_citations().all(citation => not citation.is_provisional)
+}
+
 test "a citation doesn't take in a page that's put inside it" {
   var bundle = circulated()
   _ = bundle.cite(5, 8)
@@ -363,7 +375,7 @@ test "a save that's cut short or has a changed byte is refused" {
 
 test "a save that contradicts itself is refused, even with the right checksum" {
   var saved = eventful().saved()
-  match each(0..13) {
+  match each(0..21) {
     0 => saved.order.swap(0, 2)
     1 => saved.order.push(10)
     2 => saved.order.push(99)
@@ -376,8 +388,24 @@ test "a save that contradicts itself is refused, even with the right checksum" {
     9 => saved.binders.swap(0, 1)
     10 => saved.titles.clear()
     11 => saved.latest_edition = 1
-    else => saved.citations.push([Cited { page: 99, image: 0 }])
+    12 => saved.citations.push([Cited { page: 99, image: 0 }])
+    // Page 9 was withdrawn before it was ever circulated, and page 10 is waiting to be.
+    13 => saved.order.insert(1, 9)
+    14 => saved.order.retain(page => page != 10)
+    15 => saved.pages[10].history = saved.pages[1].history
+    16 => saved.pages[1].history.clear()
+    17 => saved.binders.push(saved.binders[0])
+    18 => saved.pages[9].filing.binder = 3
+    19 => saved.pages[1].history[0].filing = Filing { binder: 3, image: 102 }
+    else => saved.pages[1].history[0].edition = 0
   }
 
   expect Bundle.load(saved.sealed()) fails :bad_save
+}
+
+test "another kind of file is refused, even with the right checksum" {
+  body = bytes.encode(eventful().saved())
+  var file = each(concat(["hearing bungle\n", body]), concat([signature, body, "x"]))
+  file.put_be32(crc.crc32(0, file))
+  expect Bundle.load(file) fails :bad_save
 }
