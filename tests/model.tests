@@ -2,7 +2,7 @@
 // Labels and instructions are read as the text that a lawyer would see.
 
 import random
-import ../bundle { Bundle, NewPage, Place }
+import ../bundle { Bundle, Instructions, NewPage, Place }
 import ../src/sheet { Sheet }
 import ./clerk
 
@@ -14,8 +14,10 @@ type Kind =
   | withdraw_document
   | replace_page
   | replace_document
+  | retitle
   | split
   | cite
+  | remove_citation
   | circulate
 
 // The numbers choose among whatever pages and places there are at the time.
@@ -27,7 +29,9 @@ type Model {
   binders: List<Int> = [0, 1],
   leaves: List<Leaf> = [],
   last_image: Int = 0,
-  citations: List<List<Leaf>> = [],
+  titles: Map<Int, Text> = Map(),
+  citations: Map<Int, List<Leaf>> = Map(),
+  removed_citations: List<Int> = [],
   editions: List<List<Sheet>> = [],
 }
 
@@ -78,7 +82,9 @@ fn Model.add(edit self, edit real: Bundle, change: Change) {
     return
   }
 
-  document = real.add_document("Letter", images, place)
+  title = "Letter {@last_image}"
+  document = real.add_document(title, images, place)
+  @titles[document] = title
   @put(at, real.pages_of(document), images, document, binder)
 }
 
@@ -126,6 +132,16 @@ fn Model.replace_document(edit self, edit real: Bundle, document: Int, seed: Int
   }
 }
 
+fn Model.remove_citation(edit self, edit real: Bundle, choice: Int) {
+  for id in @removed_citations { expect real.remove_citation(id) fails :unknown_citation }
+  if @citations.is_empty() { return }
+
+  removed = @citations.keys()[choice % @citations.size]
+  real.remove_citation(removed)
+  @citations.retain((id, _) => id != removed)
+  @removed_citations.push(removed)
+}
+
 fn Model.apply(edit self, edit real: Bundle, change: Change) {
   if @leaves.is_empty() { return @add(edit real, change) }
 
@@ -153,6 +169,12 @@ fn Model.apply(edit self, edit real: Bundle, change: Change) {
       real.replace_page(leaf.page, @leaves[at].image)
     }
     :replace_document => @replace_document(edit real, leaf.document, Int(change.a))
+    :retitle => {
+      // A withdrawn document can be retitled too, since it may still be in the index.
+      document = @titles.keys()[Int(change.a) % @titles.size]
+      real.retitle(document, " Note {change.b} ")
+      @titles[document] = "Note {change.b}"
+    }
     :split => {
       binder = real.split_binder(leaf.page, "B{@binders.size}")
       @binders.insert((@binders.find(leaf.binder) else panic("it's listed")) + 1, binder)
@@ -162,9 +184,11 @@ fn Model.apply(edit self, edit real: Bundle, change: Change) {
     }
     :cite => {
       end = min(at + 1 + Int(change.a) % 4, @leaves.size)
-      _ = real.cite(leaf.page, @leaves[end - 1].page)
-      @citations.push(copy @leaves[at..end])
+      id = real.cite(leaf.page, @leaves[end - 1].page)
+      expect not @citations.has(id) and not @removed_citations.has(id)
+      @citations[id] = copy @leaves[at..end]
     }
+    :remove_citation => @remove_citation(edit real, Int(change.a))
     :circulate => @circulate(edit real)
   }
 }
@@ -177,15 +201,29 @@ fn Model.circulate(edit self, edit real: Bundle) {
 
   for index, held in @editions {
     expect real.sheets_in(index + 1) == held
-    instructions = real.instructions_from(index + 1)
-    clerk.expect_to_reach(held, instructions.sentences, current)
-
-    // Sheets that are already right are left alone.
-    expect instructions.steps.all(step => step.take_out.all(sheet => not current.has(sheet)))
+    check_instructions(held, real.instructions_from(index + 1), current)
   }
 }
 
-fn Model.check(self, real: Bundle) {
+fn check_instructions(held: [Sheet], instructions: Instructions, wanted: [Sheet]) {
+  clerk.expect_to_reach(held, instructions.sentences, wanted)
+
+  // Sheets that are already right are left alone.
+  expect instructions.steps.all(step => step.take_out.all(sheet => not wanted.has(sheet)))
+}
+
+// Goes forward or back between any two editions, whatever has changed since.
+fn Model.check_editions(self, real: Bundle, change: Change) {
+  expect real.edition() == @editions.size
+  if @editions.is_empty() { return }
+
+  (held, wanted) = (Int(change.a) % @editions.size, Int(change.b) % @editions.size)
+  expect real.sheets_in(held + 1) == @editions[held]
+  instructions = real.instructions_between(held + 1, wanted + 1)
+  check_instructions(@editions[held], instructions, @editions[wanted])
+}
+
+fn Model.check(self, real: Bundle, change: Change) {
   sheets = real.sheets()
   expect @leaves == sheets.map(sheet => {
     Leaf { page: sheet.page, document: sheet.document, image: sheet.image, binder: sheet.binder }
@@ -207,16 +245,38 @@ fn Model.check(self, real: Bundle) {
     expect page_of.get_or_insert(label, sheet.page) == sheet.page
   }
 
+  check_lookups(real, page_of, change)
+  @check_editions(real, change)
   @check_citations(real, label_of)
   check_index(real, sheets, page_of.size)
 }
 
+// A label finds its own page, even a withdrawn one, and a label that no page has finds nothing.
+fn check_lookups(real: Bundle, page_of: Map<Text, Int>, change: Change) {
+  labels = page_of.keys()
+  var tried: List<Text> = ["{1 + Int(change.a)}"]
+  if not labels.is_empty() {
+    chosen = labels[Int(change.b) % labels.size]
+    inserted = if chosen[chosen.size - 1].is_digit() { "{chosen}A" } else { "{chosen}1" }
+    tried.extend([chosen, inserted, labels[labels.size - 1]])
+  }
+
+  for label in tried {
+    if page_of.get(label) is some(page) {
+      expect real.page_labelled(label) == page
+    } else {
+      expect real.page_labelled(label) fails :unknown_page
+    }
+  }
+}
+
 fn Model.check_citations(self, real: Bundle, label_of: Map<Int, Text>) {
   citations = real.current_citations()
-  expect citations.size == @citations.size
-  for id, cited in @citations {
-    expect citations[id].pages.map(each => each.page) == cited.map(leaf => leaf.page)
-    for i, each in citations[id].pages {
+  expect citations.map(citation => citation.id) == @citations.keys()
+  for citation in citations {
+    cited = @citations[citation.id]
+    expect citation.pages.map(each => each.page) == cited.map(leaf => leaf.page)
+    for i, each in citation.pages {
       expect each.label.map(label => "{label}") == label_of.get(each.page)
       now = @leaves.first_where(leaf => leaf.page == each.page)
       expect (each.status == :withdrawn) == (now is none)
@@ -246,20 +306,23 @@ fn run(changes: [Change]) {
   for name in ["B0", "B1"] { _ = real.add_binder(name) }
   for change in changes {
     model.apply(edit real, change)
-    model.check(real)
+    model.check(real, change)
     expect Bundle.load(real.save()) == real
   }
 
   model.circulate(edit real)
 }
 
-test "any changes keep the rules" (changes: List<Change>) { run(changes) }
+test "any changes keep the rules" (changes: List<Change>) {
+  set_time_limit(120s)
+  run(changes)
+}
 
 test "long histories keep the rules" {
   set_time_limit(120s)
   var rng = random.new(each(0..40))
-  kinds = Kind.all[..] + [Kind.add, Kind.circulate]
-  run(List.filled_by(120, _ => Change {
+  kinds = Kind.all[..] + [Kind.add, Kind.cite, Kind.circulate]
+  run(List.filled_by(140, _ => Change {
     kind: kinds[rng.below(kinds.size)],
     a: u8(rng.below(256)),
     b: u8(rng.below(256)),
