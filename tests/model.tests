@@ -1,10 +1,11 @@
 // Runs random changes on a bundle and on plain lists of pages, and checks each rule after each one.
-// Labels and instructions are read as the text that a lawyer would see.
+// Labels, instructions, citations and the index are read as the text that a lawyer would see.
 
 import random
 import ../bundle { Bundle, Instructions, NewPage, Place }
 import ../src/sheet { Sheet }
 import ./clerk
+import ./reader { Mention }
 
 type Kind =
   | add
@@ -33,6 +34,8 @@ type Model {
   citations: Map<Int, List<Leaf>> = Map(),
   removed_citations: List<Int> = [],
   editions: List<List<Sheet>> = [],
+  // The document of each page that has been circulated.
+  circulated: Map<Int, Int> = Map(),
 }
 
 fn Model.new_images(edit self, count: Int) -> List<Int> {
@@ -196,6 +199,7 @@ fn Model.apply(edit self, edit real: Bundle, change: Change) {
 fn Model.circulate(edit self, edit real: Bundle) {
   current = real.sheets()
   @editions.push(current)
+  for leaf in copy @leaves { @circulated[leaf.page] = leaf.document }
   expect real.circulate() == @editions.size
   expect real.sheets() == current
 
@@ -247,8 +251,10 @@ fn Model.check(self, real: Bundle, change: Change) {
 
   check_lookups(real, page_of, change)
   @check_editions(real, change)
-  @check_citations(real, label_of)
+  in_use = page_of.keys().sorted_by(label => clerk.sort_key(label))
+  @check_citations(real, label_of, in_use)
   check_index(real, sheets, page_of.size)
+  @check_printed_index(real, page_of, in_use)
 }
 
 // A label finds its own page, even a withdrawn one, and a label that no page has finds nothing.
@@ -270,7 +276,7 @@ fn check_lookups(real: Bundle, page_of: Map<Text, Int>, change: Change) {
   }
 }
 
-fn Model.check_citations(self, real: Bundle, label_of: Map<Int, Text>) {
+fn Model.check_citations(self, real: Bundle, label_of: Map<Int, Text>, in_use: [Text]) {
   citations = real.current_citations()
   expect citations.map(citation => citation.id) == @citations.keys()
   for citation in citations {
@@ -282,6 +288,45 @@ fn Model.check_citations(self, real: Bundle, label_of: Map<Int, Text>) {
       expect (each.status == :withdrawn) == (now is none)
       expect (each.status == :standing) == (now?.image == cited[i].image)
     }
+
+    mentions = cited.filter_map(leaf => {
+      Mention { label: try label_of.get(leaf.page), remark: @remark_on(leaf) }
+    })
+
+    reader.expect_citation(citation.text, in_use, mentions, cited.size - mentions.size)
+    expect citation.is_provisional
+      == cited.any(leaf => label_of.has(leaf.page) and not @circulated.has(leaf.page))
+  }
+}
+
+fn Model.remark_on(self, cited: Leaf) -> Text {
+  now = @leaves.first_where(leaf => leaf.page == cited.page) else return "(withdrawn)"
+  if now.image == cited.image { "" } else { "(replaced)" }
+}
+
+// Read from top to bottom, the index names every label once, in order, under its document's title.
+fn Model.check_printed_index(self, real: Bundle, page_of: Map<Text, Int>, in_use: [Text]) {
+  standing = Map.of(@leaves, leaf => (leaf.page, leaf))
+  entries = real.index()
+  var listed = List<Text>()
+  for entry in entries {
+    expect entry.title == @titles[entry.document]
+    mentions = reader.mentions_in(entry.pages, in_use)
+    expect entry.is_provisional == mentions.any(each => not @circulated.has(page_of[each.label]))
+    for each in mentions {
+      listed.push(each.label)
+      page = page_of[each.label]
+      if standing.get(page) is some(leaf) {
+        expect each.remark == "" and (leaf.document, leaf.binder) == (entry.document, entry.binder)
+      } else {
+        expect each.remark == "(withdrawn)" and @circulated[page] == entry.document
+      }
+    }
+  }
+
+  expect listed == in_use
+  expect every i in 1..entries.size {
+    entries[i - 1].document != entries[i].document or entries[i - 1].binder != entries[i].binder
   }
 }
 
