@@ -129,4 +129,8 @@ fn Bundle.set_of(self, labels: [Label?], filing_of: pure fn(Page) -> Filing?) ->
 }
 
 // Returns a label as it's printed, such as "212A".
-export fn label_text(label: Label) -> Text { "{label}" }
+export fn label_text(label: Label) -> Text {
+  claim result == label.printed()
+
+  "{label}"
+}

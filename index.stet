@@ -47,6 +47,11 @@ export fn Bundle.index(self) -> List<IndexEntry> {
 
 // Returns the page that has a label such as "212A" now, even if it has been withdrawn.
 export fn Bundle.page_labelled(self, text: [u8]) -> PageId fails Problem {
+  // A label that's typed as it's printed finds its own page, and no other.
+  claim every id, each in @pagination.labels() {
+    if each is some(shown) and text == shown.printed() { succeeds and result == id }
+  }
+
   wanted = label.parse(text) else fail :bad_label
 
   // Most labels are frozen, and those can be searched without working out the rest.

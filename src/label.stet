@@ -1,5 +1,7 @@
 // Page labels, such as 212 and 212A, and how to make one that sorts between two others.
 
+part printed
+
 import bytes { Bytes }
 
 const letters = "ABCDEFGHIJKLMNOPQRSTUVWXYZ"
@@ -67,8 +69,12 @@ pub fn between(low: Label?, high: Label?) -> Label {
 
 pub Label is Shown {
   fn text(self) -> Text {
+    claim result == @printed()
+
     var text = ""
     for depth, part in @parts {
+      invariant text + @printed_from(depth) == @printed()
+
       if not is_letter(depth) {
         text.add_int(part)
       } else if part == 0 {
@@ -89,8 +95,25 @@ pub fn range_text(first: Label, last: Label) -> Text {
 // Reads a label as it's printed, or with small letters or leading zeros. Returns none for any other
 // text.
 pub fn parse(text: [u8]) -> Label? {
+  claim every label: Label {
+    if text == label.printed() { result == label }
+  }
+
   var parts = List<Int>(), at = 0
   while at < text.size {
+    invariant 0 <= at <= text.size
+    invariant every label: Label {
+      if text == label.printed() {
+        parts.is_prefix_of(label.parts) and text[at..] == label.printed_from(parts.size)
+      }
+    }
+
+    prove every label: Label {
+      if text == label.printed() { label.has_part_at(text, at, parts.size) }
+    } by {
+      part_is_at(label, text, at, parts.size)
+    }
+
     if is_letter(parts.size) {
       parts.push(if text[at] == '.' { 0 } else { (try letters.find(text[at].upper_ascii())) + 1 })
       at += 1
