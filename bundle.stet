@@ -1,6 +1,6 @@
 // Numbers the pages of a hearing bundle, for a C++ program that keeps the images and prints them.
 
-part citations, editing, index, places, saving, updates
+part citations, consistency, editing, index, places, saving, updates
 
 import ./src/label { Label }
 import ./src/page { BinderId, DocumentId, Edition, Filing, ImageId, Page }
@@ -23,6 +23,7 @@ pub type Bundle {
   latest_edition: Size = 0,
 }
   claim @pages.size == @pagination.frozen.size
+  claim labels_are_where_due(@pages, @pagination)
   claim every method { page.keeps_history(old @pages, @pages, old @latest_edition) }
   claim every method {
     pagination.keeps_labels(old @pagination.frozen, @pagination.frozen)
@@ -83,6 +84,7 @@ export fn Bundle.has_uncirculated_changes(self) -> Bool {
 export fn Bundle.sheets(self) -> List<Sheet> {
   claim sheet.are_in_label_order(result)
   claim every each in result { @pagination.labels()[each.page] == some(each.label) }
+  claim @lists(result, page => page.current_filing())
 
   // A circulated page shows its own label, and no other page shows that label.
   claim every each in result {
@@ -96,16 +98,35 @@ export fn Bundle.sheets(self) -> List<Sheet> {
 
 // Returns a set as it was circulated.
 export fn Bundle.sheets_in(self, edition: Edition) -> List<Sheet> fails Problem {
+  claim succeeds == (1 <= edition <= @latest_edition)
   claim if succeeds { sheet.are_in_label_order(result) }
+  claim if succeeds {
+    every each in result { @pagination.frozen[each.page] == some(each.label) }
+  }
+
+  claim if succeeds { @lists(result, page => page.filing_in(edition)) }
 
   if not 1 <= edition <= @latest_edition { fail :unknown_edition }
 
   @set_of(@pagination.frozen, page => page.filing_in(edition))
 }
 
+// The set has every page that's filed and no other, each with its own document, binder and image.
+spec fn Bundle.lists(self, set: [Sheet], filing_of: fn(Page) -> Filing?) -> Bool {
+  (every id, page in @pages { filing_of(page) is none or set.any(each => each.page == id) })
+    and every each in set { @is_sheet_of_its_page(each, filing_of) }
+}
+
+spec fn Bundle.is_sheet_of_its_page(self, each: Sheet, filing_of: fn(Page) -> Filing?) -> Bool {
+  @pages.get(each.page) is some(page)
+    and filing_of(page) is some(filing)
+    and (each.document, each.binder, each.image) == (page.document, filing.binder, filing.image)
+}
+
 fn Bundle.set_of(self, labels: [Label?], filing_of: pure fn(Page) -> Filing?) -> List<Sheet> {
   proved require pagination.sort_in_order(labels, @pagination.order)
-  claim sheet.are_in_label_order(result)
+  proved require every id, page in @pages { filing_of(page) is none or @pagination.order.has(id) }
+  claim sheet.are_in_label_order(result) and @lists(result, filing_of)
   claim every each in result {
     0 <= each.page < labels.size and labels[each.page] == some(each.label)
   }
@@ -113,6 +134,11 @@ fn Bundle.set_of(self, labels: [Label?], filing_of: pure fn(Page) -> Filing?) ->
   order = @pagination.order
   var sheets = List<Sheet>()
   for at, id in order {
+    invariant every done in sheets { @is_sheet_of_its_page(done, filing_of) }
+    invariant every i in 0..at {
+      filing_of(@pages[order[i]]) is none or sheets.any(done => done.page == order[i])
+    }
+
     invariant every done in sheets {
       every later in at..order.size {
         if labels.get(order[later]) is some(some(next)) { done.label.is_before(next) }

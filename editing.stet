@@ -180,6 +180,18 @@ fn Bundle.fill(edit self, gap: Gap, document: DocumentId, images: [ImageId]) {
 }
 
 fn Bundle.withdraw(edit self, pages: Set<PageId>) {
-  for page in pages { @pages[page].is_withdrawn = true }
+  claim @pages.size == old @pages.size and every id, page in old @pages {
+    @pages[id] == Page { ..page, is_withdrawn: page.is_withdrawn or pages.has(id) }
+  }
+
+  for page in pages {
+    invariant @pages.size == old @pages.size and every id, was in old @pages {
+      @pages[id]
+        == Page { ..was, is_withdrawn: was.is_withdrawn or (pages.has(id) and not _rest.has(id)) }
+    }
+
+    @pages[page].is_withdrawn = true
+  }
+
   @pagination.discard(pages)
 }

@@ -33,12 +33,10 @@ export fn Bundle.load(save: [u8]) -> Bundle fails Problem {
   Saved { binders, titles, pages, order, frozen, citations, latest_edition } =
     bytes.try_decode<Saved>(body) else fail :bad_save
   restored = Pagination.restore(order, frozen) else fail :bad_save
-  if pages.size != restored.frozen.size { fail :bad_save }
+  if not has_labels_where_due(pages, restored) { fail :bad_save }
 
   bundle = Bundle { binders, titles, pages, pagination: restored, citations, latest_edition }
-  if not (bundle.has_known_ids() and bundle.has_labels_where_due() and bundle.is_filed_in_order()) {
-    fail :bad_save
-  }
+  if not (bundle.has_known_ids() and bundle.is_filed_in_order()) { fail :bad_save }
 
   bundle
 }
@@ -68,12 +66,15 @@ fn Bundle.has_known_ids(self) -> Bool {
     and @citations.all(cited => (cited else []).all(each => 0 <= each.page < @pages.size))
 }
 
-// The pages that were circulated have labels, and the order has just those and the standing ones.
-fn Bundle.has_labels_where_due(self) -> Bool {
-  positions = @pagination.positions()
-  every id, page in @pages {
-    @pagination.is_frozen(id) == not page.history.is_empty()
-      and (positions[id] is not none) == (@pagination.is_frozen(id) or not page.is_withdrawn)
+fn has_labels_where_due(pages: [Page], restored: Pagination) -> Bool {
+  claim result == labels_are_where_due(pages, restored)
+
+  if pages.size != restored.frozen.size { return false }
+
+  positions = restored.positions()
+  every id, page in pages {
+    restored.is_frozen(id) == not page.history.is_empty()
+      and (positions[id] is not none) == (restored.is_frozen(id) or not page.is_withdrawn)
   }
 }
 

@@ -72,6 +72,9 @@ pub fn Pagination.is_frozen(self, page: PageId) -> Bool { @frozen[page] is not n
 
 // Returns each page's position in the order, by page. A page that was discarded has none.
 pub fn Pagination.positions(self) -> List<Size?> {
+  claim result.size == @frozen.size
+  claim every page, position in result { position == @order.find(page) }
+
   var positions = List<Size?>.filled(@frozen.size, none)
   for at, page in @order { positions[page] = at }
   positions
@@ -80,6 +83,9 @@ pub fn Pagination.positions(self) -> List<Size?> {
 // Puts new pages at a position in the order. They get the next ids.
 pub fn Pagination.insert(edit self, at: Size, count: Size) {
   require at <= @order.size
+  claim every page in 0..@frozen.size {
+    @order.has(page) == (page >= old @frozen.size or (old @order).has(page))
+  }
 
   first = @frozen.size
   @frozen.grow_by(count, none)
@@ -90,6 +96,7 @@ pub fn Pagination.insert(edit self, at: Size, count: Size) {
 pub fn Pagination.move(edit self, start: Size, end: Size, to: Size) {
   require start <= end <= @order.size, to <= start or end <= to <= @order.size
   require every at in start..end { not @is_frozen(@order[at]) }
+  claim every page in 0..@frozen.size { @order.has(page) == (old @order).has(page) }
 
   (low, middle, high) = if to <= start { (to, start, end) } else { (start, end, to) }
   @order = @order[..low] + @order[middle..high] + @order[low..middle] + @order[high..]
