@@ -53,6 +53,14 @@ fn Bundle.standing_pages_of(self, document: DocumentId) -> List<PageId> fails Pr
   pages
 }
 
+spec fn Bundle.is_standing(self, id: PageId) -> Bool {
+  @pages.get(id) is some(page) and not page.is_withdrawn
+}
+
+spec fn Bundle.comes_before(self, a: PageId, b: PageId) -> Bool {
+  @pagination.order.find(a) is some(i) and @pagination.order.find(b) is some(j) and i < j
+}
+
 fn Bundle.check_standing(self, page: PageId) fails Problem {
   if not 0 <= page < @pages.size { fail :unknown_page }
   if @pages[page].is_withdrawn { fail :withdrawn_page }

@@ -40,6 +40,11 @@ export fn Bundle.cite(edit self, first: PageId, last: PageId) -> CitationId fail
       and cited.last()?.page == last
   }
 
+  claim succeeds == (@is_standing(first) and @is_standing(last) and not @comes_before(last, first))
+  claim if succeeds {
+    @citations[result] is some(cited) and @is_range(cited, first, last)
+  }
+
   @check_standing(first)
   @check_standing(last)
   (start, end) = (@position_of(first), @position_of(last))
@@ -50,8 +55,23 @@ export fn Bundle.cite(edit self, first: PageId, last: PageId) -> CitationId fail
   @citations.size - 1
 }
 
+// It has each standing page from `first` to `last` and no other, in reading order, with the image
+// that the page has now.
+spec fn Bundle.is_range(self, cited: [Cited], first: PageId, last: PageId) -> Bool {
+  is_complete = every id in 0..@pages.size {
+    cited.any(each => each.page == id)
+      == (@is_standing(id) and not @comes_before(id, first) and not @comes_before(last, id))
+  }
+
+  is_complete
+    and (every each in cited { @pages.get(each.page)?.filing.image == each.image })
+    and every i in 1..cited.size { @comes_before(cited[i - 1].page, cited[i].page) }
+}
+
 export fn Bundle.remove_citation(edit self, id: CitationId) fails Problem {
   claim if fails { identical(self, old self) }
+  claim succeeds == ((old @citations).get(id) is some(some(_)))
+  claim @citations.size == old @citations.size and if succeeds { @citations[id] is none }
   claim every other, cited in old @citations { other == id or @citations[other] == cited }
 
   if not 0 <= id < @citations.size or @citations[id] is none { fail :unknown_citation }
@@ -62,6 +82,14 @@ export fn Bundle.remove_citation(edit self, id: CitationId) fails Problem {
 export fn Bundle.current_citations(self) -> List<Citation> {
   claim result.size == @citations.count(cited => cited is not none)
   claim every citation in result { @is_current(citation, @pagination.labels()) }
+  claim every i in 1..result.size { result[i - 1].id < result[i].id }
+  claim every id, cited in @citations { cited is none or result.any(citation => citation.id == id) }
+
+  // It passes as final only if every label in it has been circulated, and so can never change.
+  claim every citation in result {
+    citation.is_provisional
+      == any shown in citation.pages { @pagination.frozen.get(shown.page) != some(shown.label) }
+  }
 
   labels = @pagination.labels()
   positions = @pagination.positions()
