@@ -24,6 +24,9 @@ pub type Bundle {
 }
   claim @pages.size == @pagination.frozen.size
   claim labels_are_where_due(@pages, @pagination)
+  claim binders_are_counted(@binders)
+  claim ids_are_known(@pages, @titles.size, @binders.size, @latest_edition)
+  claim cited_pages_are_known(@citations, @pages.size)
   claim every method { page.keeps_history(old @pages, @pages, old @latest_edition) }
   claim every method {
     pagination.keeps_labels(old @pagination.frozen, @pagination.frozen)

@@ -9,3 +9,28 @@ spec fn labels_are_where_due(pages: [Page], numbered: Pagination) -> Bool {
       and numbered.order.has(id) == (numbered.frozen[id] is not none or not page.is_withdrawn)
   }
 }
+
+// Binders are counted from 0 as they are added, wherever they go.
+spec fn binders_are_counted(binders: [Binder]) -> Bool {
+  (every binder in binders { 0 <= binder.id < binders.size })
+    and every id in 0..binders.size { binders.any(binder => binder.id == id) }
+}
+
+spec fn ids_are_known(pages: [Page], documents: Int, binders: Int, latest: Int) -> Bool {
+  every page in pages {
+    0 <= page.document < documents
+      and 0 <= page.filing.binder < binders
+      and every change in page.history {
+        1 <= change.edition <= latest
+          and if change.filing is some(filing) { 0 <= filing.binder < binders }
+      }
+  }
+}
+
+spec fn cited_pages_are_known(citations: [List<Cited>?], pages: Int) -> Bool {
+  every citation in citations {
+    if citation is some(cited) {
+      every each in cited { 0 <= each.page < pages }
+    }
+  }
+}

@@ -172,6 +172,8 @@ fn Bundle.new_binder(self, name: [u8]) -> Binder fails Problem {
 }
 
 fn Bundle.fill(edit self, gap: Gap, document: DocumentId, images: [ImageId]) {
+  proved require 0 <= document < @titles.size and 0 <= gap.binder < @binders.size
+
   @pagination.insert(gap.at, images.size)
   @pages.append(images.map(image => Page {
     document,

@@ -30,13 +30,15 @@ export fn Bundle.load(save: [u8]) -> Bundle fails Problem {
   if checksum != crc.crc32(0, save[..end]) { fail :bad_save }
   body = save[..end].strip_prefix(signature) else fail :bad_save
 
-  Saved { binders, titles, pages, order, frozen, citations, latest_edition } =
-    bytes.try_decode<Saved>(body) else fail :bad_save
+  saved = bytes.try_decode<Saved>(body) else fail :bad_save
+  if not saved.has_known_ids() { fail :bad_save }
+
+  Saved { binders, titles, pages, order, frozen, citations, latest_edition } = take saved
   restored = Pagination.restore(order, frozen) else fail :bad_save
   if not has_labels_where_due(pages, restored) { fail :bad_save }
 
   bundle = Bundle { binders, titles, pages, pagination: restored, citations, latest_edition }
-  if not (bundle.has_known_ids() and bundle.is_filed_in_order()) { fail :bad_save }
+  if not bundle.is_filed_in_order() { fail :bad_save }
 
   bundle
 }
@@ -60,8 +62,14 @@ fn Saved.sealed(self) -> List<u8> {
   save
 }
 
-fn Bundle.has_known_ids(self) -> Bool {
-  @binders.map(binder => binder.id).sorted() == List.filled_by(@binders.size, id => id)
+fn Saved.has_known_ids(self) -> Bool {
+  claim result
+    == (binders_are_counted(@binders)
+      and ids_are_known(@pages, @titles.size, @binders.size, @latest_edition)
+      and cited_pages_are_known(@citations, @pages.size))
+
+  @binders.all(binder => 0 <= binder.id < @binders.size)
+    and (every id in 0..@binders.size { @binders.any(binder => binder.id == id) })
     and @pages.all(page => page.has_ids_within(@titles.size, @binders.size, @latest_edition))
     and @citations.all(cited => (cited else []).all(each => 0 <= each.page < @pages.size))
 }
