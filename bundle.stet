@@ -1,6 +1,6 @@
 // Numbers the pages of a hearing bundle, for a C++ program that keeps the images and prints them.
 
-part citations, consistency, editing, index, places, saving, updates
+part citations, consistency, editing, editions, index, places, saving, updates
 
 import ./src/label { Label }
 import ./src/page { BinderId, DocumentId, Edition, Filing, ImageId, Page }
@@ -27,10 +27,8 @@ pub type Bundle {
   claim binders_are_counted(@binders)
   claim ids_are_known(@pages, @titles.size, @binders.size, @latest_edition)
   claim cited_pages_are_known(@citations, @pages.size)
-  claim every method { page.keeps_history(old @pages, @pages, old @latest_edition) }
-  claim every method {
-    pagination.keeps_labels(old @pagination.frozen, @pagination.frozen)
-  }
+  claim every method { @carries_on_from(old self) }
+  claim every method except [circulate] { @latest_edition == old @latest_edition }
   claim every method except [cite, remove_citation] { @citations == old @citations }
 
 export fn Bundle.new() -> Bundle { Bundle {} }
@@ -76,6 +74,11 @@ export fn Bundle.circulate(edit self) -> Edition {
 
   // The labels that are frozen are the ones that the set showed.
   claim every each in (old self).sheets() { @pagination.frozen[each.page] == some(each.label) }
+  claim @sheets_in(result) == (old self).sheets() by {
+    sheet.same_sheets_are_the_same_set(@sheets_in(result), (old self).sheets())
+  }
+
+  claim not @has_uncirculated_changes()
 
   @latest_edition += 1
   @pagination.freeze()
@@ -88,6 +91,13 @@ export fn Bundle.edition(self) -> Edition { @latest_edition }
 
 // Returns whether the current set differs from the last one that was circulated.
 export fn Bundle.has_uncirculated_changes(self) -> Bool {
+  claim if @latest_edition == 0 { result == not @sheets().is_empty() }
+  claim if @latest_edition > 0 { result == (@sheets() != @sheets_in(@latest_edition)) } by {
+    if not result {
+      sheet.same_sheets_are_the_same_set(@sheets(), @sheets_in(@latest_edition))
+    }
+  }
+
   @pages.any(page => page.current_filing() != page.filing_in(@latest_edition))
 }
 

@@ -52,9 +52,10 @@ pub fn Page.circulate(edit self, edition: Edition) {
 }
 
 // The editions up to `latest` still have the same pages, with the same images in the same binders.
+// No page has passed to another document.
 pub spec fn keeps_history(before: [Page], after: [Page], latest: Int) -> Bool {
   before.size <= after.size and every id, page in after {
-    every edition in 1..=latest {
+    (id >= before.size or page.document == before[id].document) and every edition in 1..=latest {
       page.filing_in(edition) == if id < before.size { before[id].filing_in(edition) } else { none }
     }
   }

@@ -18,3 +18,13 @@ pub spec fn are_in_label_order(sheets: [Sheet]) -> Bool {
     every j in i + 1..sheets.size { sheets[i].label.is_before(sheets[j].label) }
   }
 }
+
+// There is only one way to put some sheets in label order.
+pub proof fn same_sheets_are_the_same_set(a: [Sheet], b: [Sheet]) {
+  require are_in_label_order(a), are_in_label_order(b)
+  require every each in a { b.has(each) }
+  require every each in b { a.has(each) }
+  claim a == b
+
+  same_members_sorted(a, b, (x, y) => x.label.is_before(y.label))
+}
