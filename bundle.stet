@@ -1,6 +1,6 @@
 // Numbers the pages of a hearing bundle, for a C++ program that keeps the images and prints them.
 
-part citations, consistency, editing, editions, index, places, saving, updates
+part blocks, citations, consistency, editing, editions, index, places, saving, updates
 
 import ./src/label { Label }
 import ./src/page { BinderId, DocumentId, Edition, Filing, ImageId, Page }
@@ -11,9 +11,9 @@ import ./src/sheet { Sheet }
 pub data Binder { id: BinderId, name: Text }
 
 pub type Bundle {
-  // In reading order. Each binder's pages come before the next one's.
+  // In reading order.
   binders: List<Binder> = [],
-  // By document. No document's pages have another's among them, unless those are withdrawn.
+  // By document.
   titles: List<Text> = [],
   // By page.
   pages: List<Page> = [],
@@ -27,6 +27,8 @@ pub type Bundle {
   claim binders_are_counted(@binders)
   claim ids_are_known(@pages, @titles.size, @binders.size, @latest_edition)
   claim cited_pages_are_known(@citations, @pages.size)
+  claim binders_follow_each_other(@binders, @pages, @pagination)
+  claim documents_are_whole(@pages, @pagination)
   claim every method { @carries_on_from(old self) }
   claim every method except [circulate] { @latest_edition == old @latest_edition }
   claim every method except [cite, remove_citation] { @citations == old @citations }
@@ -38,6 +40,9 @@ export fn Bundle.list_binders(self) -> List<Binder> { @binders }
 
 // Returns the pages of a document that haven't been withdrawn, in reading order.
 export fn Bundle.pages_of(self, document: DocumentId) -> List<PageId> fails Problem {
+  claim succeeds == (0 <= document < @titles.size)
+  claim if succeeds { @are_pages_of(result, document) }
+
   if not 0 <= document < @titles.size { fail :unknown_document }
 
   @standing_in(document)
@@ -45,7 +50,22 @@ export fn Bundle.pages_of(self, document: DocumentId) -> List<PageId> fails Prob
 
 // A page or a document is standing until it's withdrawn.
 fn Bundle.standing_in(self, document: DocumentId) -> List<PageId> {
+  claim @are_pages_of(result, document)
+
   @pagination.order.filter(id => @pages[id].document == document and not @pages[id].is_withdrawn)
+}
+
+// They are all of the document's standing pages, in reading order.
+spec fn Bundle.are_pages_of(self, ids: [PageId], document: DocumentId) -> Bool {
+  (every id in ids { @is_standing_in(id, document) })
+    and (every id in 0..@pages.size { not @is_standing_in(id, document) or ids.has(id) })
+    and every i in 0..ids.size {
+      every j in i + 1..ids.size { @comes_before(ids[i], ids[j]) }
+    }
+}
+
+spec fn Bundle.is_standing_in(self, id: PageId, document: DocumentId) -> Bool {
+  @is_standing(id) and @pages[id].document == document
 }
 
 fn Bundle.standing_pages_of(self, document: DocumentId) -> List<PageId> fails Problem {
@@ -59,7 +79,7 @@ spec fn Bundle.is_standing(self, id: PageId) -> Bool {
 }
 
 spec fn Bundle.comes_before(self, a: PageId, b: PageId) -> Bool {
-  @pagination.order.find(a) is some(i) and @pagination.order.find(b) is some(j) and i < j
+  0 <= @pagination.position(a) < @pagination.position(b)
 }
 
 fn Bundle.check_standing(self, page: PageId) fails Problem {

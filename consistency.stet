@@ -13,6 +13,7 @@ spec fn labels_are_where_due(pages: [Page], numbered: Pagination) -> Bool {
 // Binders are counted from 0 as they are added, wherever they go.
 spec fn binders_are_counted(binders: [Binder]) -> Bool {
   (every binder in binders { 0 <= binder.id < binders.size })
+    and binders.all_distinct(binder => binder.id)
     and every id in 0..binders.size { binders.any(binder => binder.id == id) }
 }
 
@@ -31,6 +32,41 @@ spec fn cited_pages_are_known(citations: [List<Cited>?], pages: Int) -> Bool {
   every citation in citations {
     if citation is some(cited) {
       every each in cited { 0 <= each.page < pages }
+    }
+  }
+}
+
+// Each binder's pages come before the next one's.
+spec fn binders_follow_each_other(binders: [Binder], pages: [Page], numbered: Pagination) -> Bool {
+  every a, first in pages {
+    every b, second in pages {
+      if 0 <= numbered.position(a) < numbered.position(b) {
+        rank(binders, first.filing.binder) <= rank(binders, second.filing.binder)
+      }
+    }
+  }
+}
+
+// Where a binder stands on the shelf, or -1 if it isn't there.
+spec fn rank(binders: [Binder], id: BinderId) -> Int {
+  binders.find_where(binder => binder.id == id) else -1
+}
+
+// No document's pages have another's among them, unless those are withdrawn.
+spec fn documents_are_whole(pages: [Page], numbered: Pagination) -> Bool {
+  documents_are_whole_before(pages, numbered, numbered.order.size)
+}
+
+spec fn documents_are_whole_before(pages: [Page], numbered: Pagination, end: Int) -> Bool {
+  every a, first in pages {
+    every b, middle in pages {
+      every c, last in pages {
+        if 0 <= numbered.position(a) < numbered.position(b) < numbered.position(c) < end
+            and not (first.is_withdrawn or middle.is_withdrawn or last.is_withdrawn)
+            and first.document == last.document {
+          middle.document == first.document
+        }
+      }
     }
   }
 }

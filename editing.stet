@@ -10,6 +10,7 @@ export fn Bundle.add_binder(edit self, name: [u8]) -> BinderId fails Problem {
 
   binder = @new_binder(name)
   @binders.push(binder)
+  prove every id in 0..binder.id { rank(@binders, id) == rank(old @binders, id) }
   binder.id
 }
 
@@ -21,9 +22,20 @@ export fn Bundle.split_binder(edit self, page: PageId, name: [u8]) -> BinderId f
   @check_standing(page)
   binder = @new_binder(name)
 
-  full = @pages[page].filing.binder
+  (full, start) = (@pages[page].filing.binder, @position_of(page))
   @binders.insert(@rank_of(full) + 1, binder)
-  for id in @pagination.order[@position_of(page)..] {
+  prove rank(@binders, binder.id) == rank(old @binders, full) + 1
+  prove every id in 0..binder.id {
+    was = rank(old @binders, id)
+    rank(@binders, id) == if was <= rank(old @binders, full) { was } else { was + 1 }
+  }
+
+  for done, id in @pagination.order[start..] {
+    invariant @pages.size == old @pages.size and every other, was in old @pages {
+      is_moved = start <= @pagination.position(other) < start + done and was.filing.binder == full
+      @pages[other] == if is_moved { was.refiled(binder.id) } else { was }
+    }
+
     if @pages[id].filing.binder == full { @pages[id].filing.binder = binder.id }
   }
 
@@ -68,7 +80,15 @@ export fn Bundle.move_document(edit self, document: DocumentId, place: Place) fa
 
   // allow(slow-guard): it only reads this document's pages.
   @pagination.move(start, start + pages.size, gap.at)
-  for page in pages { @pages[page].filing.binder = gap.binder }
+  proof fill_one_block(old self, document, pages)
+  for done, page in pages {
+    invariant @pages.size == old @pages.size and every id, was in old @pages {
+      is_moved = start <= (old @pagination).position(id) < start + done
+      @pages[id] == if is_moved { was.refiled(gap.binder) } else { was }
+    }
+
+    @pages[page].filing.binder = gap.binder
+  }
 }
 
 // Adds pages to a document, on one side of a page that it already has. Returns the new pages.
@@ -142,6 +162,9 @@ export fn Bundle.replace_document(
 
   var added = List<ImageId>()
   for new_page in version {
+    invariant @titles == old @titles
+    invariant every id in old_pages { @is_standing_in(id, document) }
+
     if new_page.replaces is some(page) {
       if not added.is_empty() { @fill(@gap_before(page), document, added) }
       added.clear()
@@ -172,7 +195,8 @@ fn Bundle.new_binder(self, name: [u8]) -> Binder fails Problem {
 }
 
 fn Bundle.fill(edit self, gap: Gap, document: DocumentId, images: [ImageId]) {
-  proved require 0 <= document < @titles.size and 0 <= gap.binder < @binders.size
+  proved require 0 <= document < @titles.size and @suits_binders(gap)
+  proved require @suits_document(gap.at, document)
 
   @pagination.insert(gap.at, images.size)
   @pages.append(images.map(image => Page {

@@ -10,13 +10,57 @@ pub type Side = before | after
 // A position in the reading order, and the binder that pages go in if they are put there.
 data Gap { at: Size, binder: BinderId }
 
+// Pages can go in the gap without putting the binders out of order.
+spec fn Bundle.suits_binders(self, gap: Gap) -> Bool {
+  gap.at <= @pagination.order.size
+    and 0 <= gap.binder < @binders.size
+    and every id, page in @pages {
+      (theirs, ours) = (rank(@binders, page.filing.binder), rank(@binders, gap.binder))
+      at = @pagination.position(id)
+      at < 0 or if at < gap.at { theirs <= ours } else { ours <= theirs }
+    }
+}
+
+// No document has standing pages on both sides of the position.
+spec fn Bundle.is_between_documents(self, at: Int) -> Bool {
+  every a, first in @pages {
+    every b, second in @pages {
+      if @is_standing(a) and @is_standing(b) and first.document == second.document {
+        (@pagination.position(a) < at) == (@pagination.position(b) < at)
+      }
+    }
+  }
+}
+
+// A document's pages can go at the position without parting it, or any other.
+spec fn Bundle.suits_document(self, at: Int, document: DocumentId) -> Bool {
+  every a, first in @pages {
+    every b, second in @pages {
+      (i, j) = (@pagination.position(a), @pagination.position(b))
+      if @is_standing(a) and @is_standing(b) and i < j {
+        if j < at {
+          first.document != document or second.document == document
+        } else if i < at {
+          first.document != second.document or first.document == document
+        } else {
+          second.document != document or first.document == document
+        }
+      }
+    }
+  }
+}
+
 fn Bundle.page_at(self, at: Int) -> read Page { @pages[@pagination.order[at]] }
 
 fn Bundle.position_of(self, page: PageId) -> Size {
+  claim result == @pagination.position(page)
+
   @pagination.order.find(page) else panic("a page that isn't withdrawn is in the order")
 }
 
 fn Bundle.gap_at(self, place: Place) -> Gap fails Problem {
+  claim if succeeds { @suits_binders(result) and @is_between_documents(result.at) }
+
   match place {
     :end_of(binder) => @gap_at_end_of(binder)
     :before(document) => @gap_before_document(document)
@@ -27,15 +71,26 @@ fn Bundle.gap_at(self, place: Place) -> Gap fails Problem {
 // This and the next step over the document's own withdrawn pages, so that the index keeps those
 // with the rest.
 fn Bundle.gap_before_document(self, document: DocumentId) -> Gap fails Problem {
+  claim if succeeds { @suits_binders(result) and @is_between_documents(result.at) }
+
   var gap = @gap_before(@standing_pages_of(document)[0])
-  while gap.at > 0 and @page_at(gap.at - 1).is_in(document, gap.binder) { gap.at -= 1 }
+  while gap.at > 0 and @page_at(gap.at - 1).is_in(document, gap.binder) {
+    invariant @suits_binders(gap) and @is_between_documents(gap.at)
+
+    gap.at -= 1
+  }
+
   gap
 }
 
 fn Bundle.gap_after_document(self, document: DocumentId) -> Gap fails Problem {
+  claim if succeeds { @suits_binders(result) and @is_between_documents(result.at) }
+
   pages = @standing_pages_of(document)
   var gap = @gap_after(pages[pages.size - 1])
   while gap.at < @pagination.order.size and @page_at(gap.at).is_in(document, gap.binder) {
+    invariant @suits_binders(gap) and @is_between_documents(gap.at)
+
     gap.at += 1
   }
 
@@ -43,24 +98,45 @@ fn Bundle.gap_after_document(self, document: DocumentId) -> Gap fails Problem {
 }
 
 fn Bundle.gap_before(self, page: PageId) -> Gap {
+  claim @suits_binders(result)
+  claim if @is_standing(page) { @suits_document(result.at, @pages[page].document) }
+
   Gap { at: @position_of(page), binder: @pages[page].filing.binder }
 }
 
 fn Bundle.gap_after(self, page: PageId) -> Gap {
+  claim @suits_binders(result)
+  claim if @is_standing(page) { @suits_document(result.at, @pages[page].document) }
+
   Gap { at: @position_of(page) + 1, binder: @pages[page].filing.binder }
 }
 
 fn Bundle.gap_at_end_of(self, binder: BinderId) -> Gap fails Problem {
+  claim if succeeds { @suits_binders(result) and @is_between_documents(result.at) }
+
   if not 0 <= binder < @binders.size { fail :unknown_binder }
   later = Set.of(@binders[@rank_of(binder) + 1..].map(each => each.id))
+  prove every id in 0..@binders.size {
+    later.has(id) == (rank(@binders, id) > rank(@binders, binder))
+  }
 
   var at = @pagination.order.size
-  while at > 0 and later.has(@page_at(at - 1).filing.binder) { at -= 1 }
+  while at > 0 and later.has(@page_at(at - 1).filing.binder) {
+    invariant 0 <= at <= @pagination.order.size
+    invariant every id, page in @pages {
+      @pagination.position(id) < at or later.has(page.filing.binder)
+    }
+
+    at -= 1
+  }
+
   if @is_inside_document(at) { fail :inside_document }
   Gap { at, binder }
 }
 
 fn Bundle.is_inside_document(self, at: Size) -> Bool {
+  claim result or @is_between_documents(at)
+
   order = @pagination.order
   before = order[..at].last_where(id => not @pages[id].is_withdrawn) else return false
   after = order[at..].first_where(id => not @pages[id].is_withdrawn) else return false
@@ -68,5 +144,7 @@ fn Bundle.is_inside_document(self, at: Size) -> Bool {
 }
 
 fn Bundle.rank_of(self, binder: BinderId) -> Size {
+  claim result == rank(@binders, binder)
+
   @binders.find_where(each => each.id == binder) else panic("binders are never removed")
 }

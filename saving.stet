@@ -31,16 +31,16 @@ export fn Bundle.load(save: [u8]) -> Bundle fails Problem {
   body = save[..end].strip_prefix(signature) else fail :bad_save
 
   saved = bytes.try_decode<Saved>(body) else fail :bad_save
-  if not saved.has_known_ids() { fail :bad_save }
+  if not has_counted_binders(saved.binders) { fail :bad_save }
+  if not (saved.has_known_ids() and saved.cites_known_pages()) { fail :bad_save }
 
   Saved { binders, titles, pages, order, frozen, citations, latest_edition } = take saved
   restored = Pagination.restore(order, frozen) else fail :bad_save
   if not has_labels_where_due(pages, restored) { fail :bad_save }
+  if not has_binders_in_order(binders, pages, restored) { fail :bad_save }
+  if not has_whole_documents(pages, restored) { fail :bad_save }
 
-  bundle = Bundle { binders, titles, pages, pagination: restored, citations, latest_edition }
-  if not bundle.is_filed_in_order() { fail :bad_save }
-
-  bundle
+  Bundle { binders, titles, pages, pagination: restored, citations, latest_edition }
 }
 
 fn Bundle.saved(self) -> Saved {
@@ -62,16 +62,29 @@ fn Saved.sealed(self) -> List<u8> {
   save
 }
 
-fn Saved.has_known_ids(self) -> Bool {
-  claim result
-    == (binders_are_counted(@binders)
-      and ids_are_known(@pages, @titles.size, @binders.size, @latest_edition)
-      and cited_pages_are_known(@citations, @pages.size))
+fn has_counted_binders(binders: [Binder]) -> Bool {
+  claim result == binders_are_counted(binders)
 
-  @binders.all(binder => 0 <= binder.id < @binders.size)
-    and (every id in 0..@binders.size { @binders.any(binder => binder.id == id) })
-    and @pages.all(page => page.has_ids_within(@titles.size, @binders.size, @latest_edition))
-    and @citations.all(cited => (cited else []).all(each => 0 <= each.page < @pages.size))
+  every i, binder in binders {
+    0 <= binder.id < binders.size
+      and binders.any(other => other.id == i)
+      and every j in 0..i { binders[j].id != binder.id }
+  }
+}
+
+fn Saved.has_known_ids(self) -> Bool {
+  claim result == ids_are_known(@pages, @titles.size, @binders.size, @latest_edition)
+
+  @pages.all(page => page.has_ids_within(@titles.size, @binders.size, @latest_edition))
+}
+
+fn Saved.cites_known_pages(self) -> Bool {
+  claim result == cited_pages_are_known(@citations, @pages.size)
+
+  @citations.all(citation => {
+    cited = citation else return true
+    cited.all(each => 0 <= each.page < @pages.size)
+  })
 }
 
 fn has_labels_where_due(pages: [Page], restored: Pagination) -> Bool {
@@ -86,11 +99,56 @@ fn has_labels_where_due(pages: [Page], restored: Pagination) -> Bool {
   }
 }
 
-// The binders follow each other, and so do the documents.
-fn Bundle.is_filed_in_order(self) -> Bool {
-  order = @pagination.order
-  var documents = order.filter(id => not @pages[id].is_withdrawn).map(id => @pages[id].document)
-  documents.dedup()
-  Set.of(documents).size == documents.size
-    and order.map(id => @rank_of(@pages[id].filing.binder)).is_sorted()
+fn has_binders_in_order(binders: [Binder], pages: [Page], restored: Pagination) -> Bool {
+  proved require pages.size == restored.frozen.size
+  claim result == binders_follow_each_other(binders, pages, restored)
+
+  ranks = restored.order.map(id => {
+    binders.find_where(binder => binder.id == pages[id].filing.binder) else -1
+  })
+
+  prove every id, page in pages {
+    at = restored.position(id)
+    at < 0 or ranks[at] == rank(binders, page.filing.binder)
+  }
+
+  prove every at, id in restored.order { restored.position(id) == at }
+  ranks.is_sorted()
+}
+
+fn has_whole_documents(pages: [Page], restored: Pagination) -> Bool {
+  proved require pages.size == restored.frozen.size
+  claim result == documents_are_whole(pages, restored)
+
+  var begun = Set<DocumentId>(), previous: PageId? = none
+  for at, id in restored.order {
+    invariant if previous is some(last) {
+      0 <= last < pages.size and 0 <= restored.position(last) < at and not pages[last].is_withdrawn
+    }
+
+    invariant every a, first in pages {
+      if 0 <= restored.position(a) < at and not first.is_withdrawn {
+        begun.has(first.document)
+          and previous is some(last)
+          and restored.position(a) <= restored.position(last)
+      }
+    }
+
+    invariant every document: DocumentId {
+      not begun.has(document) or any a, first in pages {
+        0 <= restored.position(a) < at and not first.is_withdrawn and first.document == document
+      }
+    }
+
+    invariant documents_are_whole_before(pages, restored, at)
+
+    page = pages[id]
+    if page.is_withdrawn { continue }
+    is_carried_on = previous is some(last) and pages[last].document == page.document
+    if not is_carried_on and begun.has(page.document) { return false }
+    begun.add(page.document)
+    previous = id
+  }
+
+  true
 }

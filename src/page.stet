@@ -26,6 +26,10 @@ pub fn Page.is_in(self, document: DocumentId, binder: BinderId) -> Bool {
   @document == document and @filing.binder == binder
 }
 
+pub spec fn Page.refiled(self, binder: BinderId) -> Page {
+  Page { ..self, filing: Filing { ..@filing, binder } }
+}
+
 pub fn Page.current_filing(self) -> Filing? {
   if @is_withdrawn { none } else { @filing }
 }

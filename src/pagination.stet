@@ -36,6 +36,14 @@ pub spec fn keeps_labels(before: [Label?], after: [Label?]) -> Bool {
     and every page in 0..before.size { before[page] is none or after[page] == before[page] }
 }
 
+// Where a page is in the order, or -1 if it isn't there.
+pub spec fn Pagination.position(self, page: Int) -> Int {
+  claim -1 <= result < @order.size and (result < 0 or @order[result] == page)
+  claim every at, each in @order { (each == page) == (at == result) }
+
+  @order.find(page) else -1
+}
+
 pub fn Pagination.new() -> Pagination { Pagination {} }
 
 // Rebuilds a pagination from its fields. Returns none if they break one of its rules.
@@ -87,6 +95,15 @@ pub fn Pagination.insert(edit self, at: Size, count: Size) {
     @order.has(page) == (page >= old @frozen.size or (old @order).has(page))
   }
 
+  claim every page in 0..old @frozen.size {
+    was = (old self).position(page)
+    @position(page) == if was < at { was } else { was + count }
+  }
+
+  claim every page in old @frozen.size..@frozen.size {
+    @position(page) == at + page - old @frozen.size
+  }
+
   first = @frozen.size
   @frozen.grow_by(count, none)
   @order = @order[..at] + List.filled_by(count, offset => first + offset) + @order[at..]
@@ -97,13 +114,32 @@ pub fn Pagination.move(edit self, start: Size, end: Size, to: Size) {
   require start <= end <= @order.size, to <= start or end <= to <= @order.size
   require every at in start..end { not @is_frozen(@order[at]) }
   claim every page in 0..@frozen.size { @order.has(page) == (old @order).has(page) }
+  claim every page in 0..@frozen.size {
+    @position(page) == moved((old self).position(page), start, end, to)
+  }
 
   (low, middle, high) = if to <= start { (to, start, end) } else { (start, end, to) }
   @order = @order[..low] + @order[middle..high] + @order[low..middle] + @order[high..]
 }
 
+// Where the page at `at` ends up.
+pub spec fn moved(at: Int, start: Int, end: Int, to: Int) -> Int {
+  if start <= at < end {
+    return at + to - if to <= start { start } else { end }
+  }
+
+  if to <= at < start { return at + (end - start) }
+  if end <= at < to { at - (end - start) } else { at }
+}
+
 // Forgets those of the pages that were never circulated.
 pub fn Pagination.discard(edit self, pages: Set<PageId>) {
+  claim every a in 0..@frozen.size {
+    every b in 0..@frozen.size {
+      if 0 <= @position(a) < @position(b) { 0 <= (old self).position(a) < (old self).position(b) }
+    }
+  }
+
   @order.retain(page => @frozen[page] is not none or not pages.has(page))
 }
 

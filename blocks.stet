@@ -1,0 +1,46 @@
+// Why moving one block of the order moves a document, all of it and nothing else.
+
+part of bundle
+
+// No page has been withdrawn in the `size` positions that begin at `start`.
+spec fn Bundle.is_standing_block(self, start: Int, size: Int) -> Bool {
+  every id in 0..@pages.size {
+    not start <= @pagination.position(id) < start + size or @is_standing(id)
+  }
+}
+
+proof fn fill_one_block(bundle: Bundle, document: DocumentId, pages: [PageId]) {
+  require pages.size > 0, bundle.are_pages_of(pages, document)
+  require bundle.is_standing_block(bundle.pagination.position(pages[0]), pages.size)
+
+  spec start = bundle.pagination.position(pages[0])
+
+  claim every offset, page in pages { bundle.pagination.position(page) == start + offset }
+  claim every id in 0..bundle.pages.size {
+    bundle.is_standing_in(id, document)
+      == (start <= bundle.pagination.position(id) < start + pages.size)
+  }
+
+  prove every offset, page in pages { bundle.pagination.position(page) == start + offset } by {
+    lie_side_by_side(bundle, document, pages, offset)
+  }
+
+  prove every id in 0..bundle.pages.size {
+    offset = bundle.pagination.position(id) - start
+    not 0 <= offset < pages.size or pages[offset] == id
+  }
+}
+
+proof fn lie_side_by_side(bundle: Bundle, document: DocumentId, pages: [PageId], offset: Int) {
+  require 0 <= offset < pages.size, bundle.are_pages_of(pages, document)
+  require bundle.is_standing_block(bundle.pagination.position(pages[0]), pages.size)
+  decreases offset
+  claim bundle.pagination.position(pages[offset]) == bundle.pagination.position(pages[0]) + offset
+
+  if offset == 0 { return }
+
+  lie_side_by_side(bundle, document, pages, offset - 1)
+  next = bundle.pagination.order[bundle.pagination.position(pages[offset - 1]) + 1]
+  prove bundle.is_standing_in(next, document)
+  prove pages.has(next)
+}
