@@ -375,7 +375,7 @@ test "a save that's cut short or has a changed byte is refused" {
 
 test "a save that contradicts itself is refused, even with the right checksum" {
   var saved = eventful().saved()
-  match each(0..21) {
+  match each(0..22) {
     0 => saved.order.swap(0, 2)
     1 => saved.order.push(10)
     2 => saved.order.push(99)
@@ -397,7 +397,9 @@ test "a save that contradicts itself is refused, even with the right checksum" {
     17 => saved.binders.push(saved.binders[0])
     18 => saved.pages[9].filing.binder = 3
     19 => saved.pages[1].history[0].filing = Filing { binder: 3, image: 102 }
-    else => saved.pages[1].history[0].edition = 0
+    20 => saved.pages[1].history[0].edition = 0
+    // Only nine pages have been circulated.
+    else => saved.frozen[8] = Label { parts: [10] }
   }
 
   expect Bundle.load(saved.sealed()) fails :bad_save

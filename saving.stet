@@ -22,9 +22,19 @@ data Saved is Bytes {
 
 // Returns everything that the bundle knows. Store this after `circulate` and before you print,
 // since a bundle that's loaded from an earlier save doesn't know that those labels are taken.
-export fn Bundle.save(self) -> List<u8> { @saved().sealed() }
+export fn Bundle.save(self) -> List<u8> {
+  claim Bundle.load(result) == self
+
+  @saved().sealed()
+}
 
 export fn Bundle.load(save: [u8]) -> Bundle fails Problem {
+  claim every bundle: Bundle {
+    if is_sealed(save) and holds(save, bundle) { succeeds and result == bundle }
+  }
+
+  claim if not is_sealed(save) { fails }
+
   end = save.size - checksum_size
   checksum = save.be32(end) else fail :bad_save
   if checksum != crc.crc32(0, save[..end]) { fail :bad_save }
@@ -41,6 +51,20 @@ export fn Bundle.load(save: [u8]) -> Bundle fails Problem {
   if not has_whole_documents(pages, restored) { fail :bad_save }
 
   Bundle { binders, titles, pages, pagination: restored, citations, latest_edition }
+}
+
+// It ends with the checksum of all that comes before.
+spec fn is_sealed(save: [u8]) -> Bool {
+  end = save.size - checksum_size
+  end >= 0 and big_endian(save[end..]) == crc.crc32_of(0, save[..end])
+}
+
+// What's before the checksum is the signature, and then this bundle.
+spec fn holds(save: [u8], bundle: Bundle) -> Bool {
+  end = save.size - checksum_size
+  signature.size <= end
+    and save[..signature.size] == signature.bytes
+    and bytes.spells(save[signature.size..end], bundle.saved())
 }
 
 fn Bundle.saved(self) -> Saved {
@@ -151,4 +175,14 @@ fn has_whole_documents(pages: [Page], restored: Pagination) -> Bool {
   }
 
   true
+}
+
+// Bytes that differ from a save in one place are never loaded.
+pub proof fn a_changed_byte_is_noticed(bundle: Bundle, damaged: [u8], at: Int, byte: u8) {
+  require 0 <= at < damaged.size, byte != damaged[at]
+  claim if bundle.save() == damaged.with_item_at(at, byte) { Bundle.load(damaged) fails :bad_save }
+
+  if at < damaged.size - checksum_size {
+    crc.crc32_shows_change(0, damaged[..damaged.size - checksum_size], at, byte)
+  }
 }

@@ -28,6 +28,10 @@ fn fits(depth: Int, part: Int) -> Bool {
 
 pub fn Label.is_before(self, other: Label) -> Bool { @parts < other.parts }
 
+pub spec fn Label.is_within(self, limit: Int) -> Bool {
+  every part in @parts { part <= limit }
+}
+
 pub proof fn order_is_transitive(a: Label, b: Label, c: Label) {
   claim if a.is_before(b) and b.is_before(c) { a.is_before(c) }
   claim not a.is_before(a)
@@ -40,6 +44,9 @@ pub fn between(low: Label?, high: Label?) -> Label {
   claim terminates
   claim if low is some(a) { a.is_before(result) }
   claim if high is some(b) { result.is_before(b) }
+  claim every limit: Size {
+    if low is none or low is some(a) and a.is_within(limit) { result.is_within(limit + 1) }
+  }
 
   lower = if low is some(a) { a.parts[..] } else { [] }
   upper = if high is some(b) { b.parts[..] } else { [] }
@@ -53,6 +60,7 @@ pub fn between(low: Label?, high: Label?) -> Label {
       }
     }
 
+    invariant every depth, part in parts { part == (lower.get(depth) else 0) }
     decreases max(lower.size, upper.size) + 1 - parts.size
 
     depth = parts.size

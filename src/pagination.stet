@@ -17,6 +17,7 @@ pub type Pagination {
   }
   claim every page in 0..@frozen.size { @frozen[page] is none or @order.has(page) }
   claim sort_in_order(@frozen, @order)
+  claim parts_are_small(@frozen)
   claim every method { keeps_labels(old @frozen, @frozen) }
 
 // Of any two pages that have labels, the one that's read first has the earlier label.
@@ -27,6 +28,13 @@ pub spec fn sort_in_order(labels: [Label?], order: [PageId]) -> Bool {
         a.is_before(b)
       }
     }
+  }
+}
+
+// It takes a page to add one to a part, so this is no limit, and it keeps parts from overflowing.
+spec fn parts_are_small(labels: [Label?]) -> Bool {
+  every each in labels {
+    if each is some(given) { given.is_within(labels.count(other => other is not none)) }
   }
 }
 
@@ -49,7 +57,11 @@ pub fn Pagination.new() -> Pagination { Pagination {} }
 // Rebuilds a pagination from its fields. Returns none if they break one of its rules.
 pub fn Pagination.restore(order: [PageId], frozen: [Label?]) -> Pagination? {
   claim if result is some(restored) { restored.order == order and restored.frozen == frozen }
+  claim every saved: Pagination {
+    if saved.order == order and saved.frozen == frozen { result is not none }
+  }
 
+  circulated = frozen.count(each => each is not none)
   var is_seen = List.filled(frozen.size, false), previous: Label? = none
   for at, page in order {
     invariant every other in 0..frozen.size { not is_seen[other] or order.has(other) }
@@ -59,16 +71,18 @@ pub fn Pagination.restore(order: [PageId], frozen: [Label?]) -> Pagination? {
     }
 
     invariant sort_in_order(frozen, order[..at])
+    invariant every other in 0..frozen.size { is_seen[other] == order[..at].has(other) }
+    invariant previous is none or any i in 0..at { frozen[order[i]] == previous }
+    invariant every i in 0..at {
+      if frozen[order[i]] is some(a) { a.is_within(circulated) }
+    }
 
     if not 0 <= page < frozen.size or is_seen[page] { return none }
     is_seen[page] = true
 
     next = frozen[page] else continue
     if previous is some(last) and not last.is_before(next) { return none }
-
-    // It takes a page to add one to a part, so this is no limit, and it keeps parts from
-    // overflowing.
-    if next.parts.any(part => part > frozen.size) { return none }
+    if next.parts.any(part => part > circulated) { return none }
     previous = next
   }
 
@@ -149,6 +163,7 @@ pub fn Pagination.labels(self) -> List<Label?> {
   claim result.size == @frozen.size and keeps_labels(@frozen, result)
   claim every page in 0..result.size { (result[page] is not none) == @order.has(page) }
   claim sort_in_order(result, @order)
+  claim parts_are_small(result)
   claim every a in 0..result.size {
     every b in 0..result.size { a == b or result[a] is none or result[a] != result[b] }
   }
@@ -163,6 +178,7 @@ pub fn Pagination.labels(self) -> List<Label?> {
     invariant 0 <= next_frozen <= @order.size
     invariant if at < next_frozen { @is_first_frozen_from(at, next_frozen) }
     invariant sort_in_order(labels, @order)
+    invariant parts_are_small(labels)
 
     if next_frozen <= at { next_frozen = @first_frozen_from(at) }
     if labels[page] is none {
