@@ -363,6 +363,12 @@ test "a saved bundle loads as it was" {
   expect Bundle.load(bundle.save()) == bundle
 }
 
+// The first version of the library wrote this. The proof that a save loads only covers saves that
+// the same build wrote, so never write this file again.
+const first_save: [u8] = embed "golden/eventful.save"
+
+test "a save from the first version still loads" { expect Bundle.load(first_save) == eventful() }
+
 test "a save that's cut short or has a changed byte is refused" {
   save = eventful().save()
   for at in 0..save.size {
