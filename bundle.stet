@@ -94,8 +94,10 @@ export fn Bundle.circulate(edit self) -> Edition {
 
   // The labels that are frozen are the ones that the set showed.
   claim every each in (old self).sheets() { @pagination.frozen[each.page] == some(each.label) }
-  claim @sheets_in(result) == (old self).sheets() by {
-    sheet.same_sheets_are_the_same_set(@sheets_in(result), (old self).sheets())
+  claim if (old self).sheets() returns shown { @sheets_in(result) == shown } by {
+    if (old self).sheets() returns shown {
+      sheet.same_sheets_are_the_same_set(@sheets_in(result), shown)
+    }
   }
 
   claim not @has_uncirculated_changes()
@@ -111,10 +113,12 @@ export fn Bundle.edition(self) -> Edition { @latest_edition }
 
 // Returns whether the current set differs from the last one that was circulated.
 export fn Bundle.has_uncirculated_changes(self) -> Bool {
-  claim if @latest_edition == 0 { result == not @sheets().is_empty() }
-  claim if @latest_edition > 0 { result == (@sheets() != @sheets_in(@latest_edition)) } by {
-    if not result {
-      sheet.same_sheets_are_the_same_set(@sheets(), @sheets_in(@latest_edition))
+  claim if @latest_edition == 0 and @sheets() returns current { result == not current.is_empty() }
+  claim if @latest_edition > 0 and @sheets() returns current {
+    result == (current != @sheets_in(@latest_edition))
+  } by {
+    if not result and @sheets() returns current {
+      sheet.same_sheets_are_the_same_set(current, @sheets_in(@latest_edition))
     }
   }
 
