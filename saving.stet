@@ -34,6 +34,7 @@ export fn Bundle.load(save: [u8]) -> Bundle fails Problem {
   }
 
   claim if not is_sealed(save) { fails }
+  claim never panics
 
   end = save.size - checksum_size
   checksum = save.be32(end) else fail :bad_save
