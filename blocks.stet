@@ -24,11 +24,6 @@ proof fn fill_one_block(bundle: Bundle, document: DocumentId, pages: [PageId]) {
   prove every offset, page in pages { bundle.pagination.position(page) == start + offset } by {
     lie_side_by_side(bundle, document, pages, offset)
   }
-
-  prove every id in 0..bundle.pages.size {
-    offset = bundle.pagination.position(id) - start
-    not 0 <= offset < pages.size or pages[offset] == id
-  }
 }
 
 proof fn lie_side_by_side(bundle: Bundle, document: DocumentId, pages: [PageId], offset: Int) {
@@ -42,5 +37,4 @@ proof fn lie_side_by_side(bundle: Bundle, document: DocumentId, pages: [PageId],
   lie_side_by_side(bundle, document, pages, offset - 1)
   next = bundle.pagination.order[bundle.pagination.position(pages[offset - 1]) + 1]
   prove bundle.is_standing_in(next, document)
-  prove pages.has(next)
 }

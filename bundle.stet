@@ -179,11 +179,6 @@ fn Bundle.set_of(self, labels: [Label?], filing_of: pure fn(Page) -> Filing?) ->
   order = @pagination.order
   var sheets = List<Sheet>()
   for at, id in order {
-    invariant every done in sheets { @is_sheet_of_its_page(done, filing_of) }
-    invariant every i in 0..at {
-      filing_of(@pages[order[i]]) is none or sheets.any(done => done.page == order[i])
-    }
-
     invariant every done in sheets {
       every later in at..order.size {
         if labels.get(order[later]) is some(some(next)) { done.label.is_before(next) }

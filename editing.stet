@@ -162,7 +162,6 @@ export fn Bundle.replace_document(
 
   var added = List<ImageId>()
   for new_page in version {
-    invariant @titles == old @titles
     invariant every id in old_pages { @is_standing_in(id, document) }
 
     if new_page.replaces is some(page) {

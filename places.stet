@@ -121,14 +121,7 @@ fn Bundle.gap_at_end_of(self, binder: BinderId) -> Gap fails Problem {
   }
 
   var at = @pagination.order.size
-  while at > 0 and later.has(@page_at(at - 1).filing.binder) {
-    invariant 0 <= at <= @pagination.order.size
-    invariant every id, page in @pages {
-      @pagination.position(id) < at or later.has(page.filing.binder)
-    }
-
-    at -= 1
-  }
+  while at > 0 and later.has(@page_at(at - 1).filing.binder) { at -= 1 }
 
   if @is_inside_document(at) { fail :inside_document }
   Gap { at, binder }

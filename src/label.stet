@@ -60,7 +60,6 @@ pub fn between(low: Label?, high: Label?) -> Label {
       }
     }
 
-    invariant every depth, part in parts { part == (lower.get(depth) else 0) }
     decreases max(lower.size, upper.size) + 1 - parts.size
 
     depth = parts.size
@@ -109,7 +108,6 @@ pub fn parse(text: [u8]) -> Label? {
 
   var parts = List<Int>(), at = 0
   while at < text.size {
-    invariant 0 <= at <= text.size
     invariant every label: Label {
       if text == label.printed() {
         parts.is_prefix_of(label.parts) and text[at..] == label.printed_from(parts.size)

@@ -64,8 +64,6 @@ pub fn Pagination.restore(order: [PageId], frozen: [Label?]) -> Pagination? {
   circulated = frozen.count(each => each is not none)
   var is_seen = List.filled(frozen.size, false), previous: Label? = none
   for at, page in order {
-    invariant every other in 0..frozen.size { not is_seen[other] or order.has(other) }
-
     invariant every i in 0..at {
       if frozen[order[i]] is some(a) { previous is some(b) and (a == b or a.is_before(b)) }
     }

@@ -43,7 +43,6 @@ pub proof fn no_two_print_alike(a: Label, b: Label) {
 
   text_sorts_as_labels_do(a, b)
   text_sorts_as_labels_do(b, a)
-  text_sorts_as_labels_do(a, a)
 }
 
 proof fn sorts_alike_from(a: Label, b: Label, depth: Int) {
@@ -69,8 +68,6 @@ proof fn first_part(label: Label, depth: Int) {
   claim text[..size] == printed_part(depth, label.parts[depth])
   claim text.skip(0, digits) == if is_letter(depth) { 0 } else { size }
   claim is_letter(depth) or value_of_digits(text[..size], 10) == label.parts[depth]
-
-  if not is_letter(depth) { number_reads_back_at(text, 0, label.parts[depth]) }
 }
 
 // The label has a part at this depth, and it's what `parse` finds at `at`.
@@ -91,8 +88,4 @@ proof fn part_is_at(label: Label, text: [u8], at: Int, depth: Int) {
   claim label.has_part_at(text, at, depth)
 
   first_part(label, depth)
-  if not is_letter(depth) {
-    number_reads_back_at(text, at, label.parts[depth])
-    int_reads_back(label.parts[depth], 0)
-  }
 }
