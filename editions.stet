@@ -10,7 +10,8 @@ spec fn Bundle.carries_on_from(self, earlier: Bundle) -> Bool {
     and pagination.keeps_labels(earlier.pagination.frozen, @pagination.frozen)
 }
 
-pub proof fn it_holds_over_many_calls(first: Bundle, second: Bundle, third: Bundle) {
+// So it holds across any number of calls.
+pub proof fn carrying_on_is_transitive(first: Bundle, second: Bundle, third: Bundle) {
   require second.carries_on_from(first), third.carries_on_from(second)
   claim third.carries_on_from(first)
 }

@@ -31,6 +31,10 @@ pub spec fn Page.refiled(self, binder: BinderId) -> Page {
 }
 
 pub fn Page.current_filing(self) -> Filing? {
+  // The claims on a set call this just as its code does, so they would miss a slip here.
+  claim (result is none) == @is_withdrawn
+  claim result is none or result == @filing
+
   if @is_withdrawn { none } else { @filing }
 }
 
