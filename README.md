@@ -60,17 +60,24 @@ Labels sort from the left, numbers by value and letters by the alphabet, with a 
 A gap never fills up. Labels grow by a character or two for each edition that puts a page in the narrowest part of the same gap.
 
 ## What's proved
-These hold for every call that returns.
+These hold for every call that returns. The proofs stop at the C interface, so they don't cover the C++ class.
 - A circulated page keeps its label, and no other page ever shows that label, even after a withdrawal.
-- In every set, labels sort in reading order, and a new one fits between any two. That's for labels as the library compares them. Their printed text, and comparing them in C++, are only tested.
-- Following an update's `steps` turns the library's record of the older set into exactly the current one. Updates are refused only for an unknown edition, or by `instructions_from` while there are uncirculated changes. Detecting those changes is only tested.
-- Circulating records each page's image and binder as they stand, and that record is never rewritten. Listing a set from the record is only tested.
-- A citation's pages never change until you remove it. It gives each one's current label, and says whether it was replaced or withdrawn. Choosing the pages between its first and last, and its printed text, are only tested.
+- In every set, labels sort in reading order, and a new one fits between any two.
+- No two labels print alike, and their text sorts by the rule under [Labels](#labels). Typed as it's printed, a label finds its own page.
+- `sheets` lists every page that hasn't been withdrawn and no other, each with its own label, document, image and binder. Each binder's pages come before the next one's, and no document has another's pages among its own. That a change does just what you asked, such as putting pages where you said, is only tested.
+- `sheets_in` gives exactly the set that `sheets` showed when that edition was circulated, whatever has been done since. `has_uncirculated_changes` is true just when the current set differs from the last edition.
+- Following an update's `steps` turns the older set into exactly the current one, or into the edition that you named. Updates are refused only for an unknown edition, or by `instructions_from` while there are uncirculated changes. The `sentences`, and each step's `action`, are only tested.
+- A citation holds just the pages from its first to its last that hadn't been withdrawn, in reading order, and they never change until you remove it. It gives each one's current label, and says whether it was replaced or withdrawn. It's provisional just when one of its labels hasn't been circulated. Its printed `text` is only tested.
 - A change that's refused changes nothing.
+- Any bundle that's saved loads again, as the same bundle. A save is refused if any one byte has changed, or if its checksum is wrong. All of the above holds for a loaded bundle too, and no bytes can make `load` panic.
 
 ## What's only tested
-Random histories are run against a plain model, and a simulated clerk follows the printed `sentences` from every earlier edition. Those tests and worked examples cover where pages go, plain numbering before circulation, the index, saving and loading, and that updates leave correct sheets alone. The C++ class is tested under the address and undefined-behaviour sanitizers.
+Random histories are run against a plain model. A simulated clerk follows the printed `sentences` from every earlier edition, and forward or back between two editions. A simulated reader works out which pages the printed index and citations mean. Those tests and worked examples cover what each change does and when it's refused, which label a new page gets, plain numbering before circulation, the index, looking up a label that no page has, and that updates leave correct sheets alone.
 
-Each `load` checks the save's checksum and that it's consistent. That catches damage, and not forgery. Indexes and arithmetic are checked at run time where they aren't proved, so a bug there would end the process.
+Worked examples cover a save that's cut short, and one that the first version wrote. The C++ class, and its way of comparing labels, are tested under the address and undefined-behaviour sanitizers.
 
+## What's checked at run time
+Each `load` checks the save's checksum and that it's consistent. The checksum has 32 bits, so it could miss wider damage about once in four billion times, and it doesn't catch forgery. Indexes, arithmetic and the range of pages that a move takes are checked where they aren't proved, so a bug there would end the process.
+
+## Size and speed
 [large.cpp](hosts/cpp/large.cpp) takes a bundle from 100,000 pages to about 200,000 over 30 editions, in 160 MB. There a change takes about a millisecond, and the index, the citations or an update about a tenth of a second.
