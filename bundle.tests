@@ -81,6 +81,17 @@ test "bad additions are refused" {
   expect bundle.add_document("Reply", [1], :after(each(-1, 3))) fails :unknown_document
 }
 
+test "two binders can't have names that print alike" {
+  var bundle = Bundle()
+  _ = bundle.add_binder("Pièces 1")
+  expect bundle.add_binder(each("Pièces\u{a0}1", "Pie\u{300}ces 1")) fails :duplicate_binder
+}
+
+test "a name that prints as nothing is blank" {
+  var bundle = Bundle()
+  expect bundle.add_binder(each("\u{200b}", "\u{feff}")) fails :bad_name
+}
+
 test "a withdrawal closes the gap before circulation, and leaves it afterward" {
   var early = draft(), late = circulated()
   early.withdraw_document(defence)
