@@ -1,0 +1,79 @@
+// A name is what a reader sees. These try each character that Unicode says a reader can't see.
+
+import unicode
+import ../bundle { Bundle }
+
+fn chars_with(property: Str) -> List<Char> {
+  ranges = unicode.property_ranges(property) else panic("Unicode has no {property}")
+  ranges.chunks(2).list().flat_map(range => {
+    List.filled_by(range[1] - range[0] + 1, offset => {
+      Char.of(u32(range[0] + offset)) else panic("{property} has only characters")
+    })
+  })
+}
+
+fn spaces() -> List<Char> { chars_with("White_Space") }
+
+// These leave neither a mark nor a gap.
+fn traceless() -> List<Char> {
+  gaps = spaces()
+  (chars_with("Default_Ignorable_Code_Point") + chars_with("Cc")).filter(c => not gaps.has(c))
+}
+
+// Has one binder, and document 0 with page 0.
+fn with_binder(name: Str) -> Bundle {
+  var bundle = Bundle()
+  _ = bundle.add_document("Claim", [1], :end_of(bundle.add_binder(name)))
+  bundle
+}
+
+fn expect_alike(a: Str, b: Str) {
+  for (first, second) in [(a, b), (b, a)] {
+    var bundle = with_binder(first)
+    expect bundle.add_binder(second) fails :duplicate_binder
+    expect bundle.split_binder(0, second) fails :duplicate_binder
+  }
+}
+
+test "no call takes a name or a title that has nothing to see" {
+  var bundle = with_binder("Volume 1")
+  for c in spaces() + traceless() {
+    for name in ["{c}", "{c} {c}"] {
+      expect bundle.add_binder(name) fails :bad_name
+      expect bundle.split_binder(0, name) fails :bad_name
+      expect bundle.add_document(name, [2], :after(0)) fails :bad_name
+      expect bundle.retitle(0, name) fails :bad_name
+    }
+  }
+}
+
+test "no kind or amount of space tells two binders apart" {
+  for c in spaces() {
+    expect_alike("Volume 1", each("Volume{c}1", "{c}Volume {c}1{c}"))
+  }
+}
+
+test "no character that leaves no trace tells two binders apart" {
+  for c in traceless() { expect_alike("Pièces 1", "{c} Pie{c}\u{300}ces {c} 1{c}") }
+}
+
+test "the way that an accent was typed doesn't tell two binders apart" {
+  for c in chars_with(each("Latin", "Greek", "Tamil")) {
+    expect_alike("Volume {c}", unicode.nfd("Volume {c}"))
+  }
+}
+
+test "names that a reader can tell apart are accepted, and kept as they were typed" {
+  names: List<Text> = [
+    "Volume 1",
+    "Volume 11",
+    "Volume 1 1",
+    "Volume A",
+    "Volume a",
+    "Volume a\u{300}",
+    "卷\u{3000}一",
+  ]
+  var bundle = Bundle()
+  for name in names { _ = bundle.add_binder(name) }
+  expect bundle.list_binders().map(binder => binder.name) == names
+}
