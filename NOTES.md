@@ -27,7 +27,8 @@ SPEC.md is silent on these. Each says what the library does until the owner deci
 - A document that's put before or after another goes in the binder of that one's first or last page. A withdrawn document can't be used as a place.
 - A document may run across binders, and then has an index entry in each. Nothing can be put at the end of a binder that ends in the middle of one.
 - Binders have no size limit, and can't be renamed, reordered or removed. An empty one isn't mentioned in instructions.
-- Names and titles are trimmed, and can't be blank. No two binders have the same name.
+- Names and titles are trimmed, and have to have something visible in them.
+- A new binder's name has to differ from the others by more than the kind or amount of space, invisible characters, or how an accent was typed. Capitals count as a difference, and so does a like letter from another alphabet.
 - A citation may run across documents. It doesn't take in pages that are inserted later, so "6–9" may become "6–7, 8–9".
 - A cited page counts as replaced while its image isn't the one that was cited. To accept the new one, cite it again.
 - A label may be typed with small letters or leading zeros.

@@ -380,6 +380,12 @@ const first_save: [u8] = embed "golden/eventful.save"
 
 test "a save from the first version still loads" { expect Bundle.load(first_save) == eventful() }
 
+test "a save still loads if it has names that only earlier versions accepted" {
+  var saved = circulated().saved()
+  saved.binders[1].name = each("Pleadings\u{200b}", "\u{200b}")
+  expect Bundle.load(saved.sealed()).list_binders() == saved.binders
+}
+
 test "a save that's cut short or has a changed byte is refused" {
   save = eventful().save()
   for at in 0..save.size {

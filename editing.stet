@@ -181,15 +181,27 @@ export fn Bundle.replace_document(
 // Names come in as bytes, since text that isn't UTF-8 would stop the caller's process.
 fn read_name(name: [u8]) -> Text fails Problem {
   text = unicode.trim(name.utf8() else fail :bad_name)
-  if text.is_empty() { fail :bad_name }
+  if appearance(text).is_empty() { fail :bad_name }
   text
+}
+
+// What a reader sees of a name. Pasted text often has no-break spaces and invisible characters.
+fn appearance(name: Str) -> Text {
+  var visible = ""
+  for c in name.chars {
+    is_invisible = unicode.is_default_ignorable(c) or unicode.category(c) == :control
+    if c.is_space() or not is_invisible { visible.push_char(c) }
+  }
+
+  unicode.nfc(unicode.words(visible).join(" "))
 }
 
 fn Bundle.new_binder(self, name: [u8]) -> Binder fails Problem {
   text = read_name(name)
 
   // Update instructions call a binder by its name.
-  if @binders.any(binder => binder.name == text) { fail :duplicate_binder }
+  seen = appearance(text)
+  if @binders.any(binder => appearance(binder.name) == seen) { fail :duplicate_binder }
   Binder { id: @binders.size, name: text }
 }
 

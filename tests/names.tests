@@ -48,9 +48,8 @@ test "no call takes a name or a title that has nothing to see" {
 }
 
 test "no kind or amount of space tells two binders apart" {
-  for c in spaces() {
-    expect_alike("Volume 1", each("Volume{c}1", "{c}Volume {c}1{c}"))
-  }
+  c = each(spaces())
+  expect_alike("Volume 1", each("Volume{c}1", "{c}Volume {c}1{c}"))
 }
 
 test "no character that leaves no trace tells two binders apart" {
