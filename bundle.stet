@@ -2,6 +2,9 @@
 
 part blocks, citations, consistency, editing, editions, index, places, saving, updates
 
+// A panic would end the caller's process, so every index, sum and `never` has to be proved.
+must only panic explicitly
+
 import ./src/label { Label }
 import ./src/page { BinderId, DocumentId, Edition, Filing, ImageId, Page }
 import ./src/pagination { PageId, Pagination }
@@ -187,7 +190,7 @@ fn Bundle.set_of(self, labels: [Label?], filing_of: pure fn(Page) -> Filing?) ->
 
     page = @pages[id]
     Filing { binder, image } = filing_of(page) else continue
-    label = labels[id] else panic("a page that's in a set has a label")
+    label = labels[id] else never
     sheets.push(Sheet { label, page: id, document: page.document, image, binder })
   }
 

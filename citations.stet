@@ -130,12 +130,16 @@ spec fn Bundle.is_current(self, citation: Citation, labels: [Label?]) -> Bool {
 }
 
 fn Bundle.status_of(self, cited: Cited) -> Status {
+  require 0 <= cited.page < @pages.size
+
   page = @pages[cited.page]
   if page.is_withdrawn { return :withdrawn }
   if page.filing.image == cited.image { :standing } else { :replaced }
 }
 
 fn citation_text(pages: [CitedPage], positions: [Size?]) -> Text {
+  proved require every each in pages { 0 <= each.page < positions.size }
+
   marks = pages.filter_map(each => {
     Mark { at: try positions[each.page], label: try each.label, status: each.status }
   })

@@ -217,6 +217,7 @@ fn Bundle.fill(edit self, gap: Gap, document: DocumentId, images: [ImageId]) {
 }
 
 fn Bundle.withdraw(edit self, pages: Set<PageId>) {
+  proved require every page in pages { 0 <= page < @pages.size }
   claim @pages.size == old @pages.size and every id, page in old @pages {
     @pages[id] == Page { ..page, is_withdrawn: page.is_withdrawn or pages.has(id) }
   }

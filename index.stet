@@ -21,11 +21,11 @@ pub data IndexEntry {
 // so that a reader can account for every label.
 export fn Bundle.index(self) -> List<IndexEntry> {
   labels = @pagination.labels()
-  var entries = List<IndexEntry>(), start = 0
+  var entries = List<IndexEntry>()
   for ids in @pagination.order.chunks_by(id => (@pages[id].document, @pages[id].filing.binder)) {
     spans = span.spans_of(List.filled_by(ids.size, offset => Mark {
-      at: start + offset,
-      label: labels[ids[offset]] else panic("a page that's in the order has a label"),
+      at: offset,
+      label: labels[ids[offset]] else never,
       status: if @pages[ids[offset]].is_withdrawn { :withdrawn } else { :standing },
     }))
 
@@ -38,8 +38,6 @@ export fn Bundle.index(self) -> List<IndexEntry> {
       spans,
       is_provisional: ids.any(id => not @pagination.is_frozen(id)),
     })
-
-    start += ids.size
   }
 
   entries

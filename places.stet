@@ -50,12 +50,17 @@ spec fn Bundle.suits_document(self, at: Int, document: DocumentId) -> Bool {
   }
 }
 
-fn Bundle.page_at(self, at: Int) -> read Page { @pages[@pagination.order[at]] }
+fn Bundle.page_at(self, at: Int) -> read Page {
+  require 0 <= at < @pagination.order.size
+
+  @pages[@pagination.order[at]]
+}
 
 fn Bundle.position_of(self, page: PageId) -> Size {
+  proved require @is_standing(page)
   claim result == @pagination.position(page)
 
-  @pagination.order.find(page) else panic("a page that isn't withdrawn is in the order")
+  @pagination.order.find(page) else never
 }
 
 fn Bundle.gap_at(self, place: Place) -> Gap fails Problem {
@@ -98,15 +103,15 @@ fn Bundle.gap_after_document(self, document: DocumentId) -> Gap fails Problem {
 }
 
 fn Bundle.gap_before(self, page: PageId) -> Gap {
-  claim @suits_binders(result)
-  claim if @is_standing(page) { @suits_document(result.at, @pages[page].document) }
+  proved require @is_standing(page)
+  claim @suits_binders(result) and @suits_document(result.at, @pages[page].document)
 
   Gap { at: @position_of(page), binder: @pages[page].filing.binder }
 }
 
 fn Bundle.gap_after(self, page: PageId) -> Gap {
-  claim @suits_binders(result)
-  claim if @is_standing(page) { @suits_document(result.at, @pages[page].document) }
+  proved require @is_standing(page)
+  claim @suits_binders(result) and @suits_document(result.at, @pages[page].document)
 
   Gap { at: @position_of(page) + 1, binder: @pages[page].filing.binder }
 }
@@ -128,6 +133,7 @@ fn Bundle.gap_at_end_of(self, binder: BinderId) -> Gap fails Problem {
 }
 
 fn Bundle.is_inside_document(self, at: Size) -> Bool {
+  require at <= @pagination.order.size
   claim result or @is_between_documents(at)
 
   order = @pagination.order
@@ -137,7 +143,8 @@ fn Bundle.is_inside_document(self, at: Size) -> Bool {
 }
 
 fn Bundle.rank_of(self, binder: BinderId) -> Size {
+  proved require 0 <= binder < @binders.size
   claim result == rank(@binders, binder)
 
-  @binders.find_where(each => each.id == binder) else panic("binders are never removed")
+  @binders.find_where(each => each.id == binder) else never
 }

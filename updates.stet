@@ -33,12 +33,20 @@ export fn Bundle.instructions_between(self, held: Edition, wanted: Edition) -> I
 
 fn Bundle.instructions_for(self, held: [Sheet], wanted: [Sheet]) -> Instructions {
   proved require sheet.are_in_label_order(wanted)
+  proved require @has_binders_of(held) and @has_binders_of(wanted)
 
   steps = update.steps_between(held, wanted)
   Instructions { sentences: steps.map(step => @sentence_for(step)), steps }
 }
 
+spec fn Bundle.has_binders_of(self, sheets: [Sheet]) -> Bool {
+  every each in sheets { 0 <= each.binder < @binders.size }
+}
+
 fn Bundle.sentence_for(self, step: Step) -> Text {
+  proved require step.has_sheets_for_its_action()
+  proved require @has_binders_of(step.take_out) and @has_binders_of(step.put_in)
+
   match step.action {
     :remove => "Remove {pages_text(step.take_out)} from {@binder_name(step.take_out[0])}."
     :insert => "Insert {pages_text(step.put_in)} {@destination(step)}."
@@ -51,6 +59,8 @@ fn Bundle.sentence_for(self, step: Step) -> Text {
 }
 
 fn Bundle.destination(self, step: Step) -> Text {
+  proved require not step.put_in.is_empty() and @has_binders_of(step.put_in)
+
   first = step.put_in[0]
   if step.after is some(previous) and previous.binder == first.binder {
     "after {previous.label} in {@binder_name(first)}"
@@ -59,9 +69,15 @@ fn Bundle.destination(self, step: Step) -> Text {
   }
 }
 
-fn Bundle.binder_name(self, sheet: Sheet) -> Str { @binders[@rank_of(sheet.binder)].name }
+fn Bundle.binder_name(self, sheet: Sheet) -> Str {
+  require 0 <= sheet.binder < @binders.size
+
+  @binders[@rank_of(sheet.binder)].name
+}
 
 fn pages_text(sheets: [Sheet]) -> Text {
+  require not sheets.is_empty()
+
   range = label.range_text(sheets[0].label, sheets[sheets.size - 1].label)
   if sheets.size == 1 { "page {range}" } else { "the {sheets.size} pages {range}" }
 }

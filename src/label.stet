@@ -41,6 +41,7 @@ pub proof fn order_is_transitive(a: Label, b: Label, c: Label) {
 // stands for an end of the bundle.
 pub fn between(low: Label?, high: Label?) -> Label {
   proved require if low is some(a) and high is some(b) { a.is_before(b) }
+  proved require if low is some(a) { a.is_within(Int.max_value() - 1) }
   claim terminates
   claim if low is some(a) { a.is_before(result) }
   claim if high is some(b) { result.is_before(b) }

@@ -88,7 +88,11 @@ pub fn Pagination.restore(order: [PageId], frozen: [Label?]) -> Pagination? {
   Pagination { order, frozen }
 }
 
-pub fn Pagination.is_frozen(self, page: PageId) -> Bool { @frozen[page] is not none }
+pub fn Pagination.is_frozen(self, page: PageId) -> Bool {
+  require 0 <= page < @frozen.size
+
+  @frozen[page] is not none
+}
 
 // Returns each page's position in the order, by page. A page that was discarded has none.
 pub fn Pagination.positions(self) -> List<Size?> {

@@ -9,6 +9,11 @@ pub type Action = remove | insert | replace | move
 // they needn't be printed again.
 pub data Step { action: Action, after: Sheet?, take_out: List<Sheet>, put_in: List<Sheet> }
 
+// A step has sheets to take out unless it inserts, and sheets to put in unless it removes.
+pub spec fn Step.has_sheets_for_its_action(self) -> Bool {
+  @take_out.is_empty() == (@action == :insert) and @put_in.is_empty() == (@action == :remove)
+}
+
 // What a set becomes if the steps are followed in order. It's none if a step can't be followed.
 pub spec fn followed(set: [Sheet], steps: [Step]) -> [Sheet]? {
   step = steps.last() else return set
@@ -26,6 +31,11 @@ spec fn step_followed(set: [Sheet], step: Step) -> [Sheet]? {
 pub fn steps_between(held: [Sheet], wanted: [Sheet]) -> List<Step> {
   proved require sheet.are_in_label_order(wanted)
   claim followed(held, result) == some(wanted)
+  claim every step in result {
+    step.has_sheets_for_its_action()
+      and (every each in step.take_out { held.has(each) })
+      and every each in step.put_in { wanted.has(each) }
+  }
 
   var steps = List<Step>(), taken = 0, placed = 0
   while taken < held.size or placed < wanted.size {
@@ -75,8 +85,12 @@ fn first_action(held: [Sheet], wanted: [Sheet]) -> Action? {
 
 // Returns how many sheets in a row need the same action in the same binders.
 fn run_size(action: Action, held: [Sheet], wanted: [Sheet]) -> Size {
+  proved require first_action(held, wanted) == action
+
   var size = 1
   loop {
+    invariant action.taken_of(size) <= held.size and action.placed_of(size) <= wanted.size
+
     (taken, placed) = (action.taken_of(size), action.placed_of(size))
     if first_action(held[taken..], wanted[placed..]) != action { return size }
     if taken > 0 and held[taken].binder != held[0].binder { return size }
