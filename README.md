@@ -70,6 +70,7 @@ These hold for every call that returns. The proofs stop at the C interface, so t
 - A citation holds just the pages from its first to its last that hadn't been withdrawn, in reading order, and they never change until you remove it. It gives each one's current label, and says whether it was replaced or withdrawn. It's provisional just when one of its labels hasn't been circulated. Its printed `text` is only tested.
 - A change that's refused changes nothing.
 - Any bundle that's saved loads again, as the same bundle. A save is refused if any one byte has changed, or if its checksum is wrong. All of the above holds for a loaded bundle too, and no bytes can make `load` panic.
+- No index, sum or check in the library's own code can fail and end your process, on any bundle that loads. That leaves out the two counters [below](#whats-checked-at-run-time), running out of memory, and Stet's own libraries, such as the one for Unicode.
 
 ## What's only tested
 Random histories are run against a plain model. A simulated clerk follows the printed `sentences` from every earlier edition, and forward or back between two editions. A simulated reader works out which pages the printed index and citations mean. Those tests and worked examples cover what each change does and when it's refused, which label a new page gets, plain numbering before circulation, the index, looking up a label that no page has, and that updates leave correct sheets alone.
@@ -77,7 +78,7 @@ Random histories are run against a plain model. A simulated clerk follows the pr
 Worked examples cover a save that's cut short, and one that the first version wrote. The C++ class, and its way of comparing labels, are tested under the address and undefined-behaviour sanitizers.
 
 ## What's checked at run time
-Each `load` checks the save's checksum and that it's consistent. The checksum has 32 bits, so it could miss wider damage about once in four billion times, and it doesn't catch forgery. Indexes, arithmetic and the range of pages that a move takes are checked where they aren't proved, so a bug there would end the process.
+Each `load` checks the save's checksum and that it's consistent. The checksum has 32 bits, so it could miss wider damage about once in four billion times, and it doesn't catch forgery. The count of editions and of a span's pages end the process if they pass 2^56, which takes a forged save. So does passing a `Side`, a `Place` or a `Label` that isn't one.
 
 ## Size and speed
 [large.cpp](hosts/cpp/large.cpp) takes a bundle from 100,000 pages to about 200,000 over 30 editions, in 160 MB. There a change takes about a millisecond, and the index, the citations or an update about a tenth of a second.

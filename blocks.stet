@@ -2,19 +2,17 @@
 
 part of bundle
 
-// No page has been withdrawn in the `size` positions that begin at `start`.
-spec fn Bundle.is_standing_block(self, start: Int, size: Int) -> Bool {
-  every id in 0..@pages.size {
-    not start <= @pagination.position(id) < start + size or @is_standing(id)
-  }
+spec fn Bundle.is_uncirculated(self, document: DocumentId) -> Bool {
+  every id, page in @pages { page.document != document or @pagination.frozen[id] is none }
 }
 
 proof fn fill_one_block(bundle: Bundle, document: DocumentId, pages: [PageId]) {
   require pages.size > 0, bundle.are_pages_of(pages, document)
-  require bundle.is_standing_block(bundle.pagination.position(pages[0]), pages.size)
+  require bundle.is_uncirculated(document)
 
   spec start = bundle.pagination.position(pages[0])
 
+  claim start + pages.size <= bundle.pagination.order.size
   claim every offset, page in pages { bundle.pagination.position(page) == start + offset }
   claim every id in 0..bundle.pages.size {
     bundle.is_standing_in(id, document)
@@ -24,11 +22,13 @@ proof fn fill_one_block(bundle: Bundle, document: DocumentId, pages: [PageId]) {
   prove every offset, page in pages { bundle.pagination.position(page) == start + offset } by {
     lie_side_by_side(bundle, document, pages, offset)
   }
+
+  lie_side_by_side(bundle, document, pages, pages.size - 1)
 }
 
 proof fn lie_side_by_side(bundle: Bundle, document: DocumentId, pages: [PageId], offset: Int) {
   require 0 <= offset < pages.size, bundle.are_pages_of(pages, document)
-  require bundle.is_standing_block(bundle.pagination.position(pages[0]), pages.size)
+  require bundle.is_uncirculated(document)
   decreases offset
   claim bundle.pagination.position(pages[offset]) == bundle.pagination.position(pages[0]) + offset
 

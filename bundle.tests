@@ -431,12 +431,11 @@ test "a save that contradicts itself is refused, even with the right checksum" {
 test "a save that has a withdrawn page in the middle of another document is refused" {
   var bundle = circulated()
   bundle.withdraw_document(defence)
-  reply = bundle.add_document("Reply", [1, 2], :after(claim_form))
+  _ = bundle.add_document("Reply", [1, 2], :after(claim_form))
   var saved = bundle.saved()
   expect saved.order[3..6] == [9, 10, 3]
   saved.order.swap(4, 5)
-
-  expect Bundle.load(saved.sealed()).move_document(reply, :end_of(1)) fails :bad_save
+  expect Bundle.load(saved.sealed()) fails :bad_save
 }
 
 test "another kind of file is refused, even with the right checksum" {

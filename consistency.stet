@@ -52,7 +52,7 @@ spec fn rank(binders: [Binder], id: BinderId) -> Int {
   binders.find_where(binder => binder.id == id) else -1
 }
 
-// No document's pages have another's among them, unless those are withdrawn.
+// No document's standing pages have another's page among them, even a withdrawn one.
 spec fn documents_are_whole(pages: [Page], numbered: Pagination) -> Bool {
   documents_are_whole_before(pages, numbered, numbered.order.size)
 }
@@ -62,7 +62,7 @@ spec fn documents_are_whole_before(pages: [Page], numbered: Pagination, end: Int
     every b, middle in pages {
       every c, last in pages {
         if 0 <= numbered.position(a) < numbered.position(b) < numbered.position(c) < end
-            and not (first.is_withdrawn or middle.is_withdrawn or last.is_withdrawn)
+            and not (first.is_withdrawn or last.is_withdrawn)
             and first.document == last.document {
           middle.document == first.document
         }

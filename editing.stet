@@ -77,10 +77,8 @@ export fn Bundle.move_document(edit self, document: DocumentId, place: Place) fa
   gap = @gap_at(place)
 
   start = @position_of(pages[0])
-
-  // allow(slow-guard): it only reads this document's pages.
+  proof fill_one_block(self, document, pages)
   @pagination.move(start, start + pages.size, gap.at)
-  proof fill_one_block(old self, document, pages)
   for done, page in pages {
     invariant @pages.size == old @pages.size and every id, was in old @pages {
       is_moved = start <= (old @pagination).position(id) < start + done

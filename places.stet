@@ -37,13 +37,13 @@ spec fn Bundle.suits_document(self, at: Int, document: DocumentId) -> Bool {
   every a, first in @pages {
     every b, second in @pages {
       (i, j) = (@pagination.position(a), @pagination.position(b))
-      if @is_standing(a) and @is_standing(b) and i < j {
+      if 0 <= i < j {
         if j < at {
-          first.document != document or second.document == document
+          not @is_standing_in(a, document) or second.document == document
         } else if i < at {
-          first.document != second.document or first.document == document
+          not (@is_standing(a) and @is_standing_in(b, first.document)) or first.document == document
         } else {
-          second.document != document or first.document == document
+          not @is_standing_in(b, document) or first.document == document
         }
       }
     }

@@ -145,17 +145,29 @@ fn has_whole_documents(pages: [Page], restored: Pagination) -> Bool {
   proved require pages.size == restored.frozen.size
   claim result == documents_are_whole(pages, restored)
 
+  // `previous` is the last standing page, unless another document's page has come since.
   var begun = Set<DocumentId>(), previous: PageId? = none
   for at, id in restored.order {
     invariant if previous is some(last) {
-      0 <= last < pages.size and 0 <= restored.position(last) < at and not pages[last].is_withdrawn
+      0 <= last < pages.size
+        and 0 <= restored.position(last) < at
+        and not pages[last].is_withdrawn
+        and every b, other in pages {
+          not restored.position(last) < restored.position(b) < at
+            or other.document == pages[last].document
+        }
     }
 
     invariant every a, first in pages {
       if 0 <= restored.position(a) < at and not first.is_withdrawn {
         begun.has(first.document)
-          and previous is some(last)
-          and restored.position(a) <= restored.position(last)
+          and if previous is some(last) {
+            restored.position(a) <= restored.position(last)
+          } else {
+            any b, other in pages {
+              restored.position(a) < restored.position(b) < at and other.document != first.document
+            }
+          }
       }
     }
 
@@ -168,9 +180,9 @@ fn has_whole_documents(pages: [Page], restored: Pagination) -> Bool {
     invariant documents_are_whole_before(pages, restored, at)
 
     page = pages[id]
+    if previous is some(last) and pages[last].document != page.document { previous = none }
     if page.is_withdrawn { continue }
-    is_carried_on = previous is some(last) and pages[last].document == page.document
-    if not is_carried_on and begun.has(page.document) { return false }
+    if previous is none and begun.has(page.document) { return false }
     begun.add(page.document)
     previous = id
   }

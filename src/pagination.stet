@@ -127,8 +127,8 @@ pub fn Pagination.insert(edit self, at: Size, count: Size) {
 
 // Moves the pages at `start..end`, which were never circulated, to what is now position `to`.
 pub fn Pagination.move(edit self, start: Size, end: Size, to: Size) {
-  require start <= end <= @order.size, to <= start or end <= to <= @order.size
-  require every at in start..end { not @is_frozen(@order[at]) }
+  proved require start <= end <= @order.size, to <= start or end <= to <= @order.size
+  proved require every at in start..end { not @is_frozen(@order[at]) }
   claim every page in 0..@frozen.size { @order.has(page) == (old @order).has(page) }
   claim every page in 0..@frozen.size {
     @position(page) == moved((old self).position(page), start, end, to)
