@@ -219,6 +219,19 @@ test "pages that only change binders aren't printed again" {
   ]
 }
 
+test "pages that were both replaced and moved are changed a run at a time" {
+  var bundle = circulated()
+  for page in bundle.pages_of(contract) { bundle.replace_page(page, 201 + page) }
+  _ = bundle.circulate()
+  _ = bundle.split_binder(6, "Exhibits 2")
+  _ = bundle.circulate()
+  expect bundle.instructions_from(1).sentences == [
+    "Replace page 6 in Exhibits.",
+    "Remove the 3 pages 7–9 from Exhibits.",
+    "Insert the 3 pages 7–9 at the front of Exhibits 2.",
+  ]
+}
+
 test "a set that missed an edition skips what came and went" {
   var bundle = circulated()
   reply = bundle.add_document("Reply", [1], :after(defence))
