@@ -214,6 +214,25 @@ fn check_instructions(held: [Sheet], instructions: Instructions, wanted: [Sheet]
 
   // Sheets that are already right are left alone.
   expect instructions.steps.all(step => step.take_out.all(sheet => not wanted.has(sheet)))
+
+  // No step could have been part of the one before. Sheets that lie together are removed together,
+  // even if others are to go among them.
+  for at, step in instructions.steps {
+    earlier = instructions.steps[..at].last_where(each => {
+      step.action != :remove or each.action == :remove
+    })
+
+    if earlier is some(previous) and previous.action == step.action {
+      expect is_parted(held, previous.take_out, step.take_out)
+        or is_parted(wanted, previous.put_in, step.put_in)
+    }
+  }
+}
+
+// Two runs of a set are in different binders, or have other sheets between them.
+fn is_parted(set: [Sheet], first: [Sheet], second: [Sheet]) -> Bool {
+  end = first.last() else return false
+  end.binder != second[0].binder or set.find(end).map(at => at + 1) != set.find(second[0])
 }
 
 // Goes forward or back between any two editions, whatever has changed since.
