@@ -87,6 +87,8 @@ fn first_action(held: [Sheet], wanted: [Sheet]) -> Action? {
 fn run_size(action: Action, held: [Sheet], wanted: [Sheet]) -> Size {
   proved require first_action(held, wanted) == action
 
+  if action == :remove { return removal_size(held, wanted) }
+
   var size = 1
   loop {
     invariant action.taken_of(size) <= held.size and action.placed_of(size) <= wanted.size
@@ -94,7 +96,19 @@ fn run_size(action: Action, held: [Sheet], wanted: [Sheet]) -> Size {
     (taken, placed) = (action.taken_of(size), action.placed_of(size))
     if first_action(held[taken..], wanted[placed..]) != action { return size }
     if taken > 0 and held[taken].binder != held[0].binder { return size }
-    if placed > 0 and wanted[placed].binder != wanted[0].binder { return size }
+    if wanted[placed].binder != wanted[0].binder { return size }
     size += 1
   }
+}
+
+// Sheets that lie together are removed together, even if others are to go among them.
+fn removal_size(held: [Sheet], wanted: [Sheet]) -> Size {
+  for size in 1..held.size {
+    next = held[size]
+    passed = wanted.partition_point(each => each.label.is_before(next.label))
+    is_removed = first_action(held[size..], wanted[passed..]) == :remove
+    if not is_removed or next.binder != held[0].binder { return size }
+  }
+
+  held.size
 }
