@@ -20,3 +20,6 @@ dist/tests
 
 compile large -O2
 dist/large
+
+compile bulk -O2
+dist/bulk

@@ -15,6 +15,13 @@
     }                                                                          \
   } while (false)
 
+inline std::vector<hearing::ImageId> new_images(int count) {
+  static hearing::ImageId last = 0;
+  std::vector<hearing::ImageId> images(count);
+  for (hearing::ImageId &image : images) image = ++last;
+  return images;
+}
+
 // Follows the steps as a clerk would, looking for each sheet from where the last step ended.
 inline std::vector<hearing::Sheet> follow(const std::vector<hearing::Sheet> &held,
                                           const std::vector<hearing::Step> &steps) {

@@ -18,13 +18,6 @@ template <class Stage> void timed(const char *name, Stage stage) {
   std::printf("%6.3f s  %s\n", took.count(), name);
 }
 
-std::vector<ImageId> new_images(int count) {
-  static ImageId last = 0;
-  std::vector<ImageId> images(count);
-  for (ImageId &image : images) image = ++last;
-  return images;
-}
-
 }  // namespace
 
 int main() {
