@@ -53,7 +53,7 @@ export fn Bundle.add_document(edit self, title: [u8], images: [ImageId], place: 
 
   document = @titles.size
   @titles.push(checked_title)
-  @fill(gap, document, images)
+  @fill(document, images.map(image => Addition { gap, image }))
   document
 }
 
@@ -107,7 +107,7 @@ export fn Bundle.insert_pages(
     :after => @gap_after(page)
   }
 
-  @fill(gap, @pages[page].document, images)
+  @fill(@pages[page].document, images.map(image => Addition { gap, image }))
   List.filled_by(images.size, offset => first + offset)
 }
 
@@ -158,22 +158,60 @@ export fn Bundle.replace_document(
   is_kept = Set.of(kept)
   if old_pages.filter(page => is_kept.has(page)) != kept { fail :out_of_order }
 
-  var added = List<ImageId>()
+  @fill(document, @additions_in(version, old_pages[old_pages.size - 1]))
   for new_page in version {
-    invariant every id in old_pages { @is_standing_in(id, document) }
+    invariant @pages.size >= old @pages.size
 
+    if new_page.replaces is some(page) { @pages[page].filing.image = new_page.image }
+  }
+
+  @withdraw(Set.of(old_pages).difference(is_kept))
+  @standing_in(document)
+}
+
+// Each new page goes just before the next page that's kept, or else behind the old `last` one.
+fn Bundle.additions_in(self, version: [NewPage], last: PageId) -> List<Addition> {
+  proved require @is_standing(last)
+
+  spec document = @pages[last].document
+
+  proved require every i, new_page in version {
     if new_page.replaces is some(page) {
-      if not added.is_empty() { @fill(@gap_before(page), document, added) }
-      added.clear()
-      @pages[page].filing.image = new_page.image
-    } else {
-      added.push(new_page.image)
+      @is_standing_in(page, document)
+        and not @comes_before(last, page)
+        and every j in i + 1..version.size {
+          if version[j].replaces is some(later) { @comes_before(page, later) }
+        }
     }
   }
 
-  @fill(@gap_after(old_pages[old_pages.size - 1]), document, added)
-  @withdraw(Set.of(old_pages).difference(is_kept))
-  @standing_in(document)
+  claim @suit(result, document)
+
+  positions = @pagination.positions()
+  var additions = List<Addition>(), gap = @gap_after(last)
+  for at, new_page in reverse version {
+    invariant @suits_binders(gap) and @suits_document(gap.at, document)
+    invariant every i in 0..at {
+      if version[i].replaces is some(page) { @pagination.position(page) < gap.at }
+    }
+
+    invariant gap.at <= @pagination.position(last) + 1
+    invariant every i, each in additions {
+      @suits_binders(each.gap)
+        and @suits_document(each.gap.at, document)
+        and @leads_to(gap, each.gap, document)
+        and every j in 0..i { @leads_to(each.gap, additions[j].gap, document) }
+    }
+
+    if new_page.replaces is some(page) {
+      gap = Gap { at: positions[page] else never, binder: @pages[page].filing.binder }
+    } else {
+      additions.push(Addition { gap, image: new_page.image })
+    }
+  }
+
+  additions.reverse()
+  additions
 }
 
 // Names come in as bytes, since text that isn't UTF-8 would stop the caller's process.
@@ -203,14 +241,26 @@ fn Bundle.new_binder(self, name: [u8]) -> Binder fails Problem {
   Binder { id: @binders.size, name: text }
 }
 
-fn Bundle.fill(edit self, gap: Gap, document: DocumentId, images: [ImageId]) {
-  proved require 0 <= document < @titles.size and @suits_binders(gap)
-  proved require @suits_document(gap.at, document)
+data Addition { gap: Gap, image: ImageId }
 
-  @pagination.insert(gap.at, images.size)
-  @pages.append(images.map(image => Page {
+// Each gap suits the document, and they are in order.
+spec fn Bundle.suit(self, additions: [Addition], document: DocumentId) -> Bool {
+  every i, each in additions {
+    @suits_binders(each.gap)
+      and @suits_document(each.gap.at, document)
+      and every j in i + 1..additions.size { @leads_to(each.gap, additions[j].gap, document) }
+  }
+}
+
+// Adds pages to a document. It rebuilds the whole order, so give it all of a change's pages at
+// once.
+fn Bundle.fill(edit self, document: DocumentId, additions: [Addition]) {
+  proved require 0 <= document < @titles.size and @suit(additions, document)
+
+  @pagination.insert(additions.map(each => each.gap.at))
+  @pages.append(additions.map(each => Page {
     document,
-    filing: Filing { binder: gap.binder, image },
+    filing: Filing { binder: each.gap.binder, image: each.image },
   }))
 }
 

@@ -50,6 +50,15 @@ spec fn Bundle.suits_document(self, at: Int, document: DocumentId) -> Bool {
   }
 }
 
+// Gap `b` is no earlier than `a`, and only the document's own pages lie between them.
+spec fn Bundle.leads_to(self, a: Gap, b: Gap, document: DocumentId) -> Bool {
+  a.at <= b.at
+    and rank(@binders, a.binder) <= rank(@binders, b.binder)
+    and every id, page in @pages {
+      not a.at <= @pagination.position(id) < b.at or page.document == document
+    }
+}
+
 fn Bundle.page_at(self, at: Int) -> read Page {
   require 0 <= at < @pagination.order.size
 

@@ -104,25 +104,58 @@ pub fn Pagination.positions(self) -> List<Size?> {
   positions
 }
 
-// Puts new pages at a position in the order. They get the next ids.
-pub fn Pagination.insert(edit self, at: Size, count: Size) {
-  require at <= @order.size
+// Puts a new page in front of what is now each of the positions. They get the next ids.
+pub fn Pagination.insert(edit self, positions: [Size]) {
+  proved require positions.is_sorted() and every at in positions { at <= @order.size }
+
+  spec first = old @frozen.size
+
+  claim @frozen.size == first + positions.size and every page, given in @frozen {
+    given == if page < first { (old @frozen)[page] } else { none }
+  }
+
   claim every page in 0..@frozen.size {
-    @order.has(page) == (page >= old @frozen.size or (old @order).has(page))
+    @order.has(page) == (page >= first or (old @order).has(page))
   }
 
-  claim every page in 0..old @frozen.size {
-    was = (old self).position(page)
-    @position(page) == if was < at { was } else { was + count }
+  claim every a in 0..@frozen.size {
+    every b in 0..@frozen.size {
+      if @order.has(a) and @order.has(b) {
+        (@position(a) < @position(b)) == (old self).goes_before(a, b, positions)
+      }
+    }
   }
 
-  claim every page in old @frozen.size..@frozen.size {
-    @position(page) == at + page - old @frozen.size
+  var order = List<PageId>(), done = 0
+  order.reserve(@order.size + positions.size)
+  for added, at in positions {
+    invariant done == if added == 0 { 0 } else { positions[added - 1] }
+    invariant every page: PageId {
+      order.has(page) == (0 <= @position(page) < done or first <= page < first + added)
+    }
+
+    invariant every i in 0..order.size {
+      every j in i + 1..order.size { @goes_before(order[i], order[j], positions) }
+    }
+
+    order.extend(@order[done..at])
+    order.push(@frozen.size + added)
+    done = at
   }
 
-  first = @frozen.size
-  @frozen.grow_by(count, none)
-  @order = @order[..at] + List.filled_by(count, offset => first + offset) + @order[at..]
+  order.extend(@order[done..])
+  @order = order
+  @frozen.grow_by(positions.size, none)
+}
+
+// Whether page `a` will be read before page `b`, once new pages are put at the positions.
+pub spec fn Pagination.goes_before(self, a: PageId, b: PageId, positions: [Size]) -> Bool {
+  match (positions.get(a - @frozen.size), positions.get(b - @frozen.size)) {
+    (none, none) => @position(a) < @position(b)
+    (none, some(at)) => @position(a) < at
+    (some(at), none) => at <= @position(b)
+    (some(_), some(_)) => a < b
+  }
 }
 
 // Moves the pages at `start..end`, which were never circulated, to what is now position `to`.
