@@ -34,6 +34,15 @@ pub type Bundle {
   claim documents_are_whole(@pages, @pagination)
   claim every method { @carries_on_from(old self) }
   claim every method except [circulate] { @latest_edition == old @latest_edition }
+  claim every method except [replace_page, replace_document] {
+    page.keeps_images(old @pages, @pages)
+  }
+  claim every method except [withdraw_pages, withdraw_document, replace_document, withdraw] {
+    page.keeps_standing(old @pages, @pages)
+  }
+  claim every method {
+    every binder in old @binders { @binders.has(binder) }
+  }
   claim every method except [cite, remove_citation] { @citations == old @citations }
 
 export fn Bundle.new() -> Bundle { Bundle {} }

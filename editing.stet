@@ -114,6 +114,12 @@ export fn Bundle.insert_pages(
 // Withdraws pages. The labels of those that were circulated are never used again.
 export fn Bundle.withdraw_pages(edit self, pages: [PageId]) fails Problem {
   claim if fails { identical(self, old self) }
+  claim succeeds == every id in pages { (old self).is_standing(id) }
+  claim if succeeds {
+    every id in 0..@pages.size {
+      @is_standing(id) == ((old self).is_standing(id) and not pages.has(id))
+    }
+  }
 
   for page in pages { @check_standing(page) }
   @withdraw(Set.of(pages))
@@ -121,6 +127,10 @@ export fn Bundle.withdraw_pages(edit self, pages: [PageId]) fails Problem {
 
 export fn Bundle.withdraw_document(edit self, document: DocumentId) fails Problem {
   claim if fails { identical(self, old self) }
+  claim succeeds == any id in 0..old @pages.size { (old self).is_standing_in(id, document) }
+  claim every id, page in @pages {
+    @is_standing(id) == ((old self).is_standing(id) and page.document != document)
+  }
 
   @withdraw(Set.of(@standing_pages_of(document)))
 }
@@ -128,6 +138,10 @@ export fn Bundle.withdraw_document(edit self, document: DocumentId) fails Proble
 // Gives a page a corrected image. It's still the same page, so it keeps its label and citations.
 export fn Bundle.replace_page(edit self, page: PageId, image: ImageId) fails Problem {
   claim if fails { identical(self, old self) }
+  claim succeeds == (old self).is_standing(page)
+  claim every id, was in old @pages {
+    @pages[id].filing.image == if succeeds and id == page { image } else { was.filing.image }
+  }
 
   @check_standing(page)
   @pages[page].filing.image = image
@@ -146,6 +160,26 @@ export fn Bundle.replace_document(
   version: [NewPage],
 ) -> List<PageId> fails Problem {
   claim if fails { identical(self, old self) }
+
+  // A label goes to just the image that the caller said stands for its page.
+  claim if succeeds {
+    every new_page in version {
+      if new_page.replaces is some(id) {
+        @is_standing_in(id, document) and @pages[id].filing.image == new_page.image
+      }
+    }
+  }
+
+  claim if succeeds {
+    every id, was in old @pages {
+      if not version.any(new_page => new_page.replaces == id) {
+        @pages[id].filing.image == was.filing.image
+          and @pages[id].is_withdrawn == (was.is_withdrawn or was.document == document)
+      }
+    }
+  }
+
+  claim every id, was in old @pages { not was.is_withdrawn or @pages[id].is_withdrawn }
 
   old_pages = @standing_pages_of(document)
   if version.is_empty() { fail :no_pages }

@@ -68,3 +68,13 @@ pub spec fn keeps_history(before: [Page], after: [Page], latest: Int) -> Bool {
     }
   }
 }
+
+// No page shows anything other than it did, so no label has passed to another image.
+pub spec fn keeps_images(before: [Page], after: [Page]) -> Bool {
+  every id, page in before { after.get(id)?.filing.image == page.filing.image }
+}
+
+// No page has been withdrawn, and none has come back.
+pub spec fn keeps_standing(before: [Page], after: [Page]) -> Bool {
+  every id, page in before { after.get(id)?.is_withdrawn == page.is_withdrawn }
+}
