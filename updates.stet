@@ -12,6 +12,10 @@ pub data Instructions { steps: List<Step>, sentences: List<Text> }
 export fn Bundle.instructions_from(self, held: Edition) -> Instructions fails Problem {
   claim fails == (@has_uncirculated_changes() or not 1 <= held <= @latest_edition)
   claim if succeeds {
+    every step in result.steps { step.is_what_it_says() }
+  }
+
+  claim if succeeds {
     update.followed(@sheets_in(held), result.steps) == some(@sheets())
   }
 
@@ -24,6 +28,10 @@ export fn Bundle.instructions_from(self, held: Edition) -> Instructions fails Pr
 export fn Bundle.instructions_between(self, held: Edition, wanted: Edition) -> Instructions
     fails Problem {
   claim succeeds == (1 <= held <= @latest_edition and 1 <= wanted <= @latest_edition)
+  claim if succeeds {
+    every step in result.steps { step.is_what_it_says() }
+  }
+
   claim if succeeds {
     update.followed(@sheets_in(held), result.steps) == some(@sheets_in(wanted))
   }
@@ -44,7 +52,7 @@ spec fn Bundle.has_binders_of(self, sheets: [Sheet]) -> Bool {
 }
 
 fn Bundle.sentence_for(self, step: Step) -> Text {
-  proved require step.has_sheets_for_its_action()
+  proved require step.is_what_it_says()
   proved require @has_binders_of(step.take_out) and @has_binders_of(step.put_in)
 
   match step.action {

@@ -9,9 +9,21 @@ pub type Action = remove | insert | replace | move
 // they needn't be printed again.
 pub data Step { action: Action, after: Sheet?, take_out: List<Sheet>, put_in: List<Sheet> }
 
-// A step has sheets to take out unless it inserts, and sheets to put in unless it removes.
-pub spec fn Step.has_sheets_for_its_action(self) -> Bool {
-  @take_out.is_empty() == (@action == :insert) and @put_in.is_empty() == (@action == :remove)
+// Someone who goes by a step's action, and by the binder of its first sheet, does all that it
+// needs.
+pub spec fn Step.is_what_it_says(self) -> Bool {
+  is_in_one_binder(@take_out) and is_in_one_binder(@put_in) and match @action {
+    :remove => not @take_out.is_empty() and @put_in.is_empty()
+    :insert => @take_out.is_empty() and not @put_in.is_empty()
+    :replace => 0 < @take_out.size == @put_in.size
+      and every i, have in @take_out { have == Sheet { ..@put_in[i], image: have.image } }
+    :move => 0 < @take_out.size == @put_in.size
+      and every i, have in @take_out { have == Sheet { ..@put_in[i], binder: have.binder } }
+  }
+}
+
+spec fn is_in_one_binder(sheets: [Sheet]) -> Bool {
+  every each in sheets { each.binder == sheets[0].binder }
 }
 
 // What a set becomes if the steps are followed in order. It's none if a step can't be followed.
@@ -32,7 +44,7 @@ pub fn steps_between(held: [Sheet], wanted: [Sheet]) -> List<Step> {
   proved require sheet.are_in_label_order(wanted)
   claim followed(held, result) == some(wanted)
   claim every step in result {
-    step.has_sheets_for_its_action()
+    step.is_what_it_says()
       and (every each in step.take_out { held.has(each) })
       and every each in step.put_in { wanted.has(each) }
   }
@@ -86,6 +98,14 @@ fn first_action(held: [Sheet], wanted: [Sheet]) -> Action? {
 // Returns how many sheets in a row need the same action in the same binders.
 fn run_size(action: Action, held: [Sheet], wanted: [Sheet]) -> Size {
   proved require first_action(held, wanted) == action
+  claim 0 < result
+    and action.taken_of(result) <= held.size
+    and action.placed_of(result) <= wanted.size
+  claim every i in 0..action.taken_of(result) { held[i].binder == held[0].binder }
+  claim every i in 0..action.placed_of(result) { wanted[i].binder == wanted[0].binder }
+  claim if action is :replace | :move {
+    every i in 0..result { first_action(held[i..], wanted[i..]) == action }
+  }
 
   if action == :remove { return removal_size(held, wanted) }
 
