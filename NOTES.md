@@ -29,6 +29,6 @@ SPEC.md is silent on these. Each says what the library does until the owner deci
 - Binders have no size limit, and can't be renamed, reordered or removed. An empty one isn't mentioned in instructions.
 - Names and titles are trimmed, and have to have something visible in them.
 - A new binder's name has to differ from the others by more than the kind or amount of space, invisible characters, or how an accent was typed. Capitals count as a difference, and so does a like letter from another alphabet.
-- A citation may run across documents. It doesn't take in pages that are inserted later, so "6–9" may become "6–7, 8–9".
+- A citation may run across documents. It doesn't take in pages that are inserted later, so "6–9" may become "6–7, 8–9". If one of its documents is moved, it may become "8–9, 1–2".
 - A cited page counts as replaced while its image isn't the one that was cited. To accept the new one, cite it again.
 - A label may be typed with small letters or leading zeros.

@@ -68,7 +68,7 @@ These hold for every call that returns. The proofs stop at the C interface, so t
 - A page's image changes only by `replace_page` or `replace_document`, and then to the image that you gave for that page. A withdrawal takes out just the pages that you named, or that a new version drops, and they never come back. A binder keeps its name. The rest of what a change does, such as which pages it adds, where they go and which binder they're in, is only tested.
 - `sheets_in` gives exactly the set that `sheets` showed when that edition was circulated, whatever has been done since. `has_uncirculated_changes` is true just when the current set differs from the last edition.
 - Following an update's `steps` turns the older set into exactly the current one, or into the edition that you named. Updates are refused only for an unknown edition, or by `instructions_from` while there are uncirculated changes. Each step is what its `action` says, so a `move` never hides a new image, and each of its lists is within one binder. The `sentences`, and that no step could have been part of another, are only tested.
-- A citation holds just the pages from its first to its last that hadn't been withdrawn, in reading order, and they never change until you remove it. It gives each one's current label, and says whether it was replaced or withdrawn. It's provisional just when one of its labels hasn't been circulated. Its printed `text` is only tested.
+- A citation holds just the pages from its first to its last that hadn't been withdrawn, in the order that they had then, and they never change until you remove it. It gives each one's current label, and says whether it was replaced or withdrawn. It's provisional just when one of its labels hasn't been circulated. Its printed `text` is only tested.
 - A change that's refused changes nothing.
 - Any bundle that's saved loads again, as the same bundle. A save is refused if any one byte has changed, or if its checksum is wrong. All of the above holds for a loaded bundle too, and no bytes can make `load` panic.
 - No index, sum or check in the library's own code can fail and end your process, on any bundle that loads. That leaves out the two counters [below](#whats-checked-at-run-time), running out of memory, and Stet's own libraries, such as the one for Unicode.

@@ -315,6 +315,13 @@ test "a citation follows its pages through renumbering" {
   expect not bundle.current_citations()[0].is_provisional
 }
 
+test "a citation keeps the order that its pages had when they were cited" {
+  var bundle = draft()
+  _ = bundle.cite(1, 4)
+  bundle.move_document(defence, :before(claim_form))
+  expect bundle.citation_texts() == ["4–5, 1–2"]
+}
+
 test "a citation is provisional while any one of its labels may change" {
   var bundle = circulated()
   late = bundle.insert_pages([1], :after, 1)[0]
