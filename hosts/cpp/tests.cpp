@@ -1,4 +1,6 @@
 // Makes every call through the C++ class. The rules themselves are tested beside the library.
+#include <thread>
+
 #include "expect.hpp"
 
 using namespace hearing;
@@ -97,6 +99,27 @@ void a_crowded_gap_stays_in_order_across_saves() {
   for (const Sheet &sheet : sheets) EXPECT(bundle.page_labelled(sheet.label.text) == sheet.page);
 }
 
+void several_threads_can_read_at_once() {
+  Draft draft;
+  draft.bundle.cite(draft.bundle.page_labelled("1"), draft.bundle.page_labelled("5"));
+  draft.bundle.circulate();
+  draft.bundle.insert_pages({31, 32}, Side::after, draft.bundle.page_labelled("2"));
+  draft.bundle.circulate();
+
+  auto read = [&bundle = std::as_const(draft.bundle)] {
+    return labels(bundle) + bundle.index()[0].pages + bundle.current_citations()[0].text +
+           bundle.instructions_from(1).sentences[0] + bundle.save();
+  };
+  std::string alone = read();
+  std::vector<std::thread> readers;
+  for (int i = 0; i < 4; i++) {
+    readers.emplace_back([&] {
+      for (int round = 0; round < 500; round++) EXPECT(read() == alone);
+    });
+  }
+  for (std::thread &reader : readers) reader.join();
+}
+
 void bad_input_throws_and_changes_nothing() {
   Draft draft;
   Bundle &bundle = draft.bundle;
@@ -118,5 +141,6 @@ int main() {
   the_index_shows_inserted_and_withdrawn_pages();
   every_edition_can_be_brought_up_to_date();
   a_crowded_gap_stays_in_order_across_saves();
+  several_threads_can_read_at_once();
   bad_input_throws_and_changes_nothing();
 }
