@@ -76,10 +76,10 @@ These hold for every call that returns. The proofs stop at the C interface, so t
 ## What's only tested
 Random histories are run against a plain model. A simulated clerk follows the printed `sentences` from every earlier edition, and forward or back between two editions. A simulated reader works out which pages the printed index and citations mean. Those tests and worked examples cover what each change does and when it's refused, which label a new page gets, plain numbering before circulation, the index, looking up a label that no page has, and that updates leave correct sheets alone.
 
-Worked examples cover a save that's cut short, and one that the first version wrote. The C++ class, and its way of comparing labels, are tested under the address and undefined-behaviour sanitizers.
+Worked examples cover a save that's cut short, and one that the first version wrote. Names are tried with every space and invisible character in Unicode. The C++ class, its way of comparing labels, and reading from several threads are tested under the address and undefined-behaviour sanitizers.
 
 ## What's checked at run time
-Each `load` checks the save's checksum and that it's consistent. The checksum has 32 bits, so it could miss wider damage about once in four billion times, and it doesn't catch forgery. The count of editions and of a span's pages end the process if they pass 2^56, which takes a forged save. So does passing a `Side`, a `Place` or a `Label` that isn't one.
+Each `load` checks the save's checksum and that it's consistent. The checksum has 32 bits, so it could miss wider damage about once in four billion times, and it doesn't catch forgery. Passing a `Side`, a `Place` or a `Label` that isn't one ends the process. So does counting more than 2^56 editions, which takes a forged save, or that many pages in a span.
 
 ## Size and speed
-[large.cpp](hosts/cpp/large.cpp) takes a bundle from 100,000 pages to about 200,000 over 30 editions, in 160 MB. There a change takes about a millisecond, and the index, the citations or an update about a tenth of a second.
+[large.cpp](hosts/cpp/large.cpp) takes a bundle from 100,000 pages to about 200,000 over 30 editions, in 160 MB. There a change takes about a millisecond, and the index, the citations or an update about a tenth of a second. Looking up a label that hasn't been circulated takes about 10 ms, so take many such labels from one call of `sheets`. [bulk.cpp](hosts/cpp/bulk.cpp) checks that a change of 40,000 pages stays quick too.
