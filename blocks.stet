@@ -19,6 +19,7 @@ proof fn fill_one_block(bundle: Bundle, document: DocumentId, pages: [PageId]) {
       == (start <= bundle.pagination.position(id) < start + pages.size)
   }
 
+  // Each page is straight behind the one before it.
   prove every offset, page in pages { bundle.pagination.position(page) == start + offset } by {
     lie_side_by_side(bundle, document, pages, offset)
   }

@@ -229,7 +229,6 @@ fn Bundle.additions_in(self, version: [NewPage], last: PageId) -> List<Addition>
       if version[i].replaces is some(page) { @pagination.position(page) < gap.at }
     }
 
-    invariant gap.at <= @pagination.position(last) + 1
     invariant every i, each in additions {
       @suits_binders(each.gap)
         and @suits_document(each.gap.at, document)

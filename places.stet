@@ -103,6 +103,7 @@ fn Bundle.gap_after_document(self, document: DocumentId) -> Gap fails Problem {
   pages = @standing_pages_of(document)
   var gap = @gap_after(pages[pages.size - 1])
   while gap.at < @pagination.order.size and @page_at(gap.at).is_in(document, gap.binder) {
+    // Only withdrawn pages are passed, so no document is parted.
     invariant @suits_binders(gap) and @is_between_documents(gap.at)
 
     gap.at += 1

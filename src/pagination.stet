@@ -206,6 +206,8 @@ pub fn Pagination.labels(self) -> List<Label?> {
   var labels = copy @frozen, previous: Label? = none, next_frozen = 0
   for at, page in @order {
     invariant labels.size == @frozen.size and keeps_labels(@frozen, labels)
+
+    // A page that was discarded never gets a label.
     invariant every other in 0..labels.size { labels[other] is none or @order.has(other) }
     invariant every i in 0..at { labels[@order[i]] is not none }
     invariant every i in at..@order.size { labels[@order[i]] == @frozen[@order[i]] }

@@ -51,7 +51,6 @@ pub fn steps_between(held: [Sheet], wanted: [Sheet]) -> List<Step> {
 
   var steps = List<Step>(), taken = 0, placed = 0
   while taken < held.size or placed < wanted.size {
-    invariant 0 <= taken <= held.size and 0 <= placed <= wanted.size
     invariant followed(held, steps) == some(wanted[..placed] + held[taken..])
 
     if first_action(held[taken..], wanted[placed..]) is some(action) {
@@ -111,8 +110,6 @@ fn run_size(action: Action, held: [Sheet], wanted: [Sheet]) -> Size {
 
   var size = 1
   loop {
-    invariant action.taken_of(size) <= held.size and action.placed_of(size) <= wanted.size
-
     (taken, placed) = (action.taken_of(size), action.placed_of(size))
     if first_action(held[taken..], wanted[placed..]) != action { return size }
     if taken > 0 and held[taken].binder != held[0].binder { return size }
