@@ -183,6 +183,8 @@ spec fn Bundle.is_sheet_of_its_page(self, each: Sheet, filing_of: fn(Page) -> Fi
 fn Bundle.set_of(self, labels: [Label?], filing_of: pure fn(Page) -> Filing?) -> List<Sheet> {
   proved require pagination.sort_in_order(labels, @pagination.order)
   proved require every id, page in @pages { filing_of(page) is none or @pagination.order.has(id) }
+  proved require labels.size == @pages.size
+  proved require every id, page in @pages { filing_of(page) is none or labels[id] is not none }
   claim sheet.are_in_label_order(result) and @lists(result, filing_of)
   claim every each in result {
     0 <= each.page < labels.size and labels[each.page] == some(each.label)
