@@ -140,13 +140,13 @@ fn Bundle.status_of(self, cited: Cited) -> Status {
 fn citation_text(pages: [CitedPage], positions: [Size?]) -> Text {
   proved require every each in pages { 0 <= each.page < positions.size }
 
-  marks = pages.filter_map(each => {
-    Mark { at: try positions[each.page], label: try each.label, status: each.status }
+  members = pages.filter_map(each => {
+    Member { at: try positions[each.page], label: try each.label, status: each.status }
   })
 
-  labelled = span.text_of(span.spans_of(marks))
-  if marks.size == pages.size { return labelled }
+  labelled = span.text_of(span.spans_of(members))
+  if members.size == pages.size { return labelled }
 
-  lost = "{(pages.size - marks.size).with_noun("page", "pages")} withdrawn before circulation"
-  if marks.is_empty() { "({lost})" } else { "{labelled} (and {lost})" }
+  lost = "{(pages.size - members.size).with_noun("page", "pages")} withdrawn before circulation"
+  if members.is_empty() { "({lost})" } else { "{labelled} (and {lost})" }
 }

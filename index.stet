@@ -2,7 +2,7 @@
 
 part of bundle
 
-import ./src/span { Mark, Span }
+import ./src/span { Member, Span }
 
 // A document's pages in one binder.
 pub data IndexEntry {
@@ -23,7 +23,7 @@ export fn Bundle.index(self) -> List<IndexEntry> {
   labels = @pagination.labels()
   var entries = List<IndexEntry>()
   for ids in @pagination.order.chunks_by(id => (@pages[id].document, @pages[id].filing.binder)) {
-    spans = span.spans_of(List.filled_by(ids.size, offset => Mark {
+    spans = span.spans_of(List.filled_by(ids.size, offset => Member {
       at: offset,
       label: labels[ids[offset]] else never,
       status: if @pages[ids[offset]].is_withdrawn { :withdrawn } else { :standing },

@@ -5,20 +5,27 @@ import ./label { Label }
 pub type Status = standing | replaced | withdrawn
 
 // A page, by its position in the reading order.
-pub data Mark { at: Size, label: Label, status: Status }
+pub data Member { at: Size, label: Label, status: Status }
 
 // Pages that have the same status, and no other page between them.
 pub data Span { first: Label, last: Label, page_count: Size, status: Status }
 
-pub fn spans_of(marks: [Mark]) -> List<Span> {
+pub fn spans_of(members: [Member]) -> List<Span> {
   var spans = List<Span>()
-  for index, mark in marks {
-    if index > 0 and marks[index - 1].at + 1 == mark.at and marks[index - 1].status == mark.status {
+  for index, member in members {
+    if members.get(index - 1) is some(previous)
+        and previous.at + 1 == member.at
+        and previous.status == member.status {
       edit span = spans[spans.size - 1]
-      span.last = mark.label
+      span.last = member.label
       span.page_count += 1
     } else {
-      spans.push(Span { first: mark.label, last: mark.label, page_count: 1, status: mark.status })
+      spans.push(Span {
+        first: member.label,
+        last: member.label,
+        page_count: 1,
+        status: member.status,
+      })
     }
   }
 
