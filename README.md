@@ -37,13 +37,16 @@ int main() {
 | Find pages | `pages_of`, `page_labelled`, `index` |
 | Cite pages | `cite`, `remove_citation`, `current_citations` |
 | Issue an edition | `circulate`, `edition`, `has_uncirculated_changes` |
-| Print a set | `sheets`, `sheets_in` |
+| Print a set | `sheets`, `sheets_in`, `index`, `index_in` |
 | Update a set | `instructions_from`, `instructions_between` |
 | Keep a bundle between runs | `save`, `Bundle::load` |
 
 The comments in dist/c/bundle.h describe each call. One that's refused throws `hearing::Refused`. Running out of memory ends the process.
 
 **Store `save()` after `circulate()` and before you print, and keep one master copy.** A bundle that's loaded from an older save doesn't know about later editions, so it could give out their labels again. Reprint the index with each update, since the instructions cover only the pages.
+
+## Older saves
+A save from before earlier indexes were kept still loads. It lacks earlier titles, and which binder each edition's index gave for a withdrawn page. **What it lacks is taken to have always been as it is in the save,** and stays so through later changes.
 
 ## Labels
 Labels sort from the left, numbers by value and letters by the alphabet, with a dot before A. In C++, compare `Label`s and not their text.

@@ -8,6 +8,7 @@ must only panic explicitly
 import ./src/label { Label }
 import ./src/page { BinderId, DocumentId, Edition, Filing, ImageId, Page }
 import ./src/pagination { PageId, Pagination }
+import ./src/past { Past }
 import ./src/problem { Problem }
 import ./src/sheet { Sheet }
 
@@ -24,11 +25,16 @@ pub type Bundle {
   // By citation. One that was removed is none.
   citations: List<List<Cited>?> = [],
   latest_edition: Size = 0,
+  // By document.
+  past_titles: Past<Text> = Past {},
+  // By page. These are for the index alone, since a page's own history has its sheet's binder.
+  past_binders: Past<BinderId> = Past {},
 }
   claim @pages.size == @pagination.frozen.size
   claim labels_are_where_due(@pages, @pagination)
   claim binders_are_counted(@binders)
   claim ids_are_known(@pages, @titles.size, @binders.size, @latest_edition)
+  claim @past_titles.ends_by(@latest_edition) and @past_binders.ends_by(@latest_edition)
   claim cited_pages_are_known(@citations, @pages.size)
   claim binders_follow_each_other(@binders, @pages, @pagination)
   claim documents_are_whole(@pages, @pagination)

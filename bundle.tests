@@ -255,9 +255,11 @@ test "instructions never carry a label that could still change" {
   expect bundle.instructions_between(1, 3) fails :unknown_edition
 }
 
-fn Bundle.index_lines(self) -> List<Text> {
-  @index().map(entry => "{entry.binder} {entry.title} {entry.pages}")
+fn lines_of(index: [IndexEntry]) -> List<Text> {
+  index.map(entry => "{entry.binder} {entry.title} {entry.pages}")
 }
+
+fn Bundle.index_lines(self) -> List<Text> { lines_of(@index()) }
 
 test "the index accounts for every circulated label" {
   var bundle = circulated()
@@ -288,6 +290,23 @@ test "the index of a draft shows only what's in it now" {
   expect bundle.retitle(3, "Reply") fails :unknown_document
   expect bundle.retitle(defence, "") fails :bad_name
   expect Bundle().index().is_empty()
+}
+
+test "an edition's index keeps its titles, and the binders of its withdrawn pages" {
+  var bundle = circulated()
+  bundle.withdraw_pages([7])
+  bundle.retitle(contract, "Charter")
+  bundle.retitle(contract, "Charterparty")
+  _ = bundle.circulate()
+  second = bundle.index()
+
+  _ = bundle.split_binder(6, "Exhibits 2")
+  _ = bundle.insert_pages([1], :after, 6)
+  bundle.retitle(contract, "Fixture")
+  if each(false, true) { _ = bundle.circulate() }
+  expect bundle.index_in(1) == circulated().index() and bundle.index_in(2) == second
+  expect lines_of(second)[2..] == ["1 Charterparty 6–7, 8 (withdrawn), 9"]
+  expect bundle.index_in(each(-1, 0, 4)) fails :unknown_edition
 }
 
 test "a label finds its page" {
@@ -375,7 +394,7 @@ test "a citation can be removed, and bad ones are refused" {
   expect bundle.cite(0, 2) fails :withdrawn_page
 }
 
-// Has something of everything that a save can hold.
+// Has something of everything that the first version could save.
 fn eventful() -> Bundle {
   var bundle = circulated()
   _ = bundle.cite(0, 4)
@@ -400,6 +419,25 @@ const first_save: [u8] = embed "golden/eventful.save"
 
 test "a save from the first version still loads" { expect Bundle.load(first_save) == eventful() }
 
+// This was written before earlier indexes were kept, so never write it again. Page 3 was withdrawn
+// in edition 2. In edition 3, "Contract" got a new title, and binder 1 was split off at page 2.
+const retitled_save: [u8] = embed "golden/retitled.save"
+
+test "an older save's editions get the titles that it has, and its binders for withdrawn pages" {
+  var bundle = Bundle.load(retitled_save)
+  expect not bundle.has_uncirculated_changes()
+
+  bundle.retitle(1, "Charterparty")
+  _ = bundle.split_binder(1, "Volume 3")
+  _ = bundle.circulate()
+  bundle = Bundle.load(bundle.save())
+  expect lines_of(bundle.index_in(1)) == ["0 Claim 1", "0 Contract of 3 May 2–3"]
+  expect lines_of(bundle.index_in(2))
+    == ["0 Claim 1", "0 Contract of 3 May 2", "1 Contract of 3 May 3 (withdrawn)"]
+  expect lines_of(bundle.index_in(3)) == ["0 Claim 1", "1 Contract of 3 May 2, 3 (withdrawn)"]
+  expect lines_of(bundle.index_in(4)) == ["0 Claim 1", "2 Charterparty 2, 3 (withdrawn)"]
+}
+
 test "a save still loads if it has names that only earlier versions accepted" {
   var saved = circulated().saved()
   saved.binders[1].name = each("Pleadings\u{200b}", "\u{200b}")
@@ -418,7 +456,7 @@ test "a save that's cut short or has a changed byte is refused" {
 
 test "a save that contradicts itself is refused, even with the right checksum" {
   var saved = eventful().saved()
-  match each(0..22) {
+  match each(0..24) {
     0 => saved.order.swap(0, 2)
     1 => saved.order.push(10)
     2 => saved.order.push(99)
@@ -441,6 +479,8 @@ test "a save that contradicts itself is refused, even with the right checksum" {
     18 => saved.pages[9].filing.binder = 3
     19 => saved.pages[1].history[0].filing = Filing { binder: 3, image: 102 }
     20 => saved.pages[1].history[0].edition = 0
+    21 => saved.past_titles.remember(defence, "Answer", 3)
+    22 => saved.past_binders.remember(3, 1, 3)
     // Only nine pages have been circulated.
     else => saved.frozen[8] = Label { parts: [10] }
   }

@@ -36,7 +36,9 @@ export fn Bundle.split_binder(edit self, page: PageId, name: [u8]) -> BinderId f
       @pages[other] == if is_moved { was.refiled(binder.id) } else { was }
     }
 
-    if @pages[id].filing.binder == full { @pages[id].filing.binder = binder.id }
+    if @pages[id].filing.binder != full { continue }
+    if @pages[id].was_ever_left_out() { @past_binders.remember(id, full, @latest_edition) }
+    @pages[id].filing.binder = binder.id
   }
 
   binder.id
@@ -57,12 +59,15 @@ export fn Bundle.add_document(edit self, title: [u8], images: [ImageId], place: 
   document
 }
 
-// Changes the title that the index shows.
+// Changes the title that the index shows. Earlier editions keep the one that they had.
 export fn Bundle.retitle(edit self, document: DocumentId, title: [u8]) fails Problem {
   claim if fails { identical(self, old self) }
 
   if not 0 <= document < @titles.size { fail :unknown_document }
-  @titles[document] = read_name(title)
+  checked_title = read_name(title)
+
+  @past_titles.remember(document, @titles[document], @latest_edition)
+  @titles[document] = checked_title
 }
 
 // Moves a document that hasn't been circulated. Its citations go with it.

@@ -17,30 +17,80 @@ pub data IndexEntry {
   is_provisional: Bool,
 }
 
+// What an index says of one page.
+data Listing {
+  label: read Label,
+  document: DocumentId,
+  title: Str,
+  binder: BinderId,
+  is_withdrawn: Bool,
+  is_provisional: Bool,
+}
+
 // Returns the current index, in reading order. Circulated pages stay in it once they are withdrawn,
 // so that a reader can account for every label.
 export fn Bundle.index(self) -> List<IndexEntry> {
   labels = @pagination.labels()
-  var entries = List<IndexEntry>()
-  for ids in @pagination.order.chunks_by(id => (@pages[id].document, @pages[id].filing.binder)) {
-    spans = span.spans_of(List.filled_by(ids.size, offset => Member {
+  entries_of(@pagination.order.map(id => @listing(id, labels[id] else never)))
+}
+
+// Returns the index as it was just after an edition was circulated.
+export fn Bundle.index_in(self, edition: Edition) -> List<IndexEntry> fails Problem {
+  claim succeeds == (1 <= edition <= @latest_edition)
+
+  if not 1 <= edition <= @latest_edition { fail :unknown_edition }
+
+  entries_of(@pagination.order.filter_map(id => @listing_in(id, edition)))
+}
+
+fn Bundle.listing(self, id: PageId, label: Label) -> Listing {
+  require 0 <= id < @pages.size
+
+  page = @pages[id]
+  Listing {
+    label,
+    document: page.document,
+    title: @titles[page.document],
+    binder: page.filing.binder,
+    is_withdrawn: page.is_withdrawn,
+    is_provisional: not @pagination.is_frozen(id),
+  }
+}
+
+fn Bundle.listing_in(self, id: PageId, edition: Edition) -> Listing? {
+  require 0 <= id < @pages.size
+
+  page = @pages[id]
+  if not page.is_listed_in(edition) { return none }
+
+  filing = page.filing_in(edition)
+  Listing {
+    label: @pagination.frozen[id] else never,
+    document: page.document,
+    title: @past_titles.value_in(page.document, edition) else @titles[page.document],
+    binder: filing?.binder else @past_binders.value_in(id, edition) else page.filing.binder,
+    is_withdrawn: filing is none,
+    is_provisional: false,
+  }
+}
+
+fn entries_of(listings: [Listing]) -> List<IndexEntry> {
+  listings.chunks_by(each => (each.document, each.binder)).map(run => {
+    spans = span.spans_of(List.filled_by(run.size, offset => Member {
       at: offset,
-      label: labels[ids[offset]] else never,
-      status: if @pages[ids[offset]].is_withdrawn { :withdrawn } else { :standing },
+      label: run[offset].label,
+      status: if run[offset].is_withdrawn { :withdrawn } else { :standing },
     }))
 
-    page = @pages[ids[0]]
-    entries.push(IndexEntry {
-      document: page.document,
-      title: @titles[page.document],
-      binder: page.filing.binder,
+    IndexEntry {
+      document: run[0].document,
+      title: run[0].title,
+      binder: run[0].binder,
       pages: span.text_of(spans),
       spans,
-      is_provisional: ids.any(id => not @pagination.is_frozen(id)),
-    })
-  }
-
-  entries
+      is_provisional: run.any(each => each.is_provisional),
+    }
+  })
 }
 
 // Returns the page that has a label such as "212A" now, even if it has been withdrawn.

@@ -18,6 +18,9 @@ data Saved is Bytes {
   frozen: List<Label?>,
   citations: List<List<Cited>?>,
   latest_edition: Size,
+  // Older saves lack these, so all of their editions are listed as the save has them.
+  past_titles: Past<Text> = Past {},
+  past_binders: Past<BinderId> = Past {},
 }
 
 // Returns everything that the bundle knows. Store this after `circulate` and before you print,
@@ -45,13 +48,35 @@ export fn Bundle.load(save: [u8]) -> Bundle fails Problem {
   if not has_counted_binders(saved.binders) { fail :bad_save }
   if not (saved.has_known_ids() and saved.cites_known_pages()) { fail :bad_save }
 
-  Saved { binders, titles, pages, order, frozen, citations, latest_edition } = take saved
+  Saved {
+    binders,
+    titles,
+    pages,
+    order,
+    frozen,
+    citations,
+    latest_edition,
+    past_titles,
+    past_binders,
+  } = take saved
+
+  if not past_titles.ends_by(latest_edition) { fail :bad_save }
+  if not past_binders.ends_by(latest_edition) { fail :bad_save }
   restored = Pagination.restore(order, frozen) else fail :bad_save
   if not has_labels_where_due(pages, restored) { fail :bad_save }
   if not has_binders_in_order(binders, pages, restored) { fail :bad_save }
   if not has_whole_documents(pages, restored) { fail :bad_save }
 
-  Bundle { binders, titles, pages, pagination: restored, citations, latest_edition }
+  Bundle {
+    binders,
+    titles,
+    pages,
+    pagination: restored,
+    citations,
+    latest_edition,
+    past_titles,
+    past_binders,
+  }
 }
 
 // It ends with the checksum of all that comes before.
@@ -77,6 +102,8 @@ fn Bundle.saved(self) -> Saved {
     frozen: @pagination.frozen,
     citations: @citations,
     latest_edition: @latest_edition,
+    past_titles: @past_titles,
+    past_binders: @past_binders,
   }
 }
 

@@ -42,6 +42,14 @@ pub fn Page.filing_in(self, edition: Edition) -> Filing? {
   (try @history.last_where(change => change.edition <= edition)).filing
 }
 
+// Whether it had been circulated by then, even if it had also been withdrawn.
+pub fn Page.is_listed_in(self, edition: Edition) -> Bool {
+  @history.any(change => change.edition <= edition)
+}
+
+// Whether any edition lists it as withdrawn.
+pub fn Page.was_ever_left_out(self) -> Bool { @history.any(change => change.filing is none) }
+
 pub fn Page.has_ids_within(self, documents: Size, binders: Size, latest: Edition) -> Bool {
   0 <= @document < documents and 0 <= @filing.binder < binders and @history.all(change => {
     1 <= change.edition <= latest

@@ -2,7 +2,7 @@
 // Labels, instructions, citations and the index are read as the text that a lawyer would see.
 
 import random
-import ../bundle { Bundle, Instructions, NewPage, Place }
+import ../bundle { Bundle, IndexEntry, Instructions, NewPage, Place }
 import ../src/sheet { Sheet }
 import ./clerk
 import ./reader { Mention }
@@ -34,6 +34,8 @@ type Model {
   citations: Map<Int, List<Leaf>> = Map(),
   removed_citations: List<Int> = [],
   editions: List<List<Sheet>> = [],
+  // Each edition's index, as `index` gave it just after the edition was circulated.
+  indexes: List<List<IndexEntry>> = [],
   // The document of each page that has been circulated.
   circulated: Map<Int, Int> = Map(),
 }
@@ -202,9 +204,11 @@ fn Model.circulate(edit self, edit real: Bundle) {
   for leaf in copy @leaves { @circulated[leaf.page] = leaf.document }
   expect real.circulate() == @editions.size
   expect real.sheets() == current
+  @indexes.push(real.index())
 
   for index, held in @editions {
     expect real.sheets_in(index + 1) == held
+    expect real.index_in(index + 1) == @indexes[index]
     check_instructions(held, real.instructions_from(index + 1), current)
   }
 }
@@ -242,6 +246,7 @@ fn Model.check_editions(self, real: Bundle, change: Change) {
 
   (held, wanted) = (Int(change.a) % @editions.size, Int(change.b) % @editions.size)
   expect real.sheets_in(held + 1) == @editions[held]
+  expect real.index_in(held + 1) == @indexes[held]
   instructions = real.instructions_between(held + 1, wanted + 1)
   check_instructions(@editions[held], instructions, @editions[wanted])
 }

@@ -43,6 +43,7 @@ template <class Change> void expect_quick(const char *name, bool is_circulated, 
   check("the change", [&] { change(c); });
   check("circulating", [&] { c.bundle.circulate(); });
   check("the index", [&] { c.bundle.index(); });
+  check("the first index", [&] { c.bundle.index_in(1); });
   check("the citations", [&] { c.bundle.current_citations(); });
   check("the instructions", [&] { c.bundle.instructions_from(1); });
   check("saving and loading", [&] { Bundle::load(c.bundle.save()); });
@@ -70,6 +71,11 @@ int main() {
     each("add", [](Case &c) { c.bundle.add_document("A", new_images(page_count), after(c.first)); });
     each("insert", [](Case &c) { c.bundle.insert_pages(new_images(page_count), Side::after, c.pages[9]); });
     each("split", [](Case &c) { c.bundle.split_binder(c.pages[9], "Volume 2"); });
+    each("split before withdrawn pages", [](Case &c) {
+      c.bundle.withdraw_document(c.last);
+      c.bundle.circulate();
+      c.bundle.split_binder(c.pages[9], "Volume 2");
+    });
     each("cite", [](Case &c) { c.bundle.cite(c.pages.front(), c.pages.back()); });
     each("withdraw a document", [](Case &c) { c.bundle.withdraw_document(c.middle); });
     each("withdraw pages", [](Case &c) {

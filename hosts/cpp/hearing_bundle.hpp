@@ -307,6 +307,10 @@ class Bundle {
     return detail::consume_each(bundle_Bundle_index(&raw_), bundle_drop_IndexEntryList,
                                 detail::entry);
   }
+  std::vector<IndexEntry> index_in(Edition edition) const {
+    return detail::consume_each(detail::checked(bundle_Bundle_index_in(&raw_, edition)).ok,
+                                bundle_drop_IndexEntryList, detail::entry);
+  }
   std::vector<Citation> current_citations() const {
     return detail::consume_each(bundle_Bundle_current_citations(&raw_), bundle_drop_CitationList,
                                 detail::citation);

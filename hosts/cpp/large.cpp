@@ -53,6 +53,7 @@ int main() {
       for (int i = 0; i < changes_per_edition; i++) {
         DocumentId &document = documents[random() % documents.size()];
         DocumentId added = bundle.add_document("Late exhibit", new_images(40), after(document));
+        bundle.retitle(document, "Exhibit of edition " + std::to_string(edition));
         if (i % 2 == 0) bundle.replace_page(bundle.pages_of(document)[0], new_images(1)[0]);
         else bundle.withdraw_document(std::exchange(document, added));
       }
@@ -62,6 +63,7 @@ int main() {
 
   timed("save and load", [&] { bundle = Bundle::load(bundle.save()); });
   timed("list the index", [&] { EXPECT(bundle.index().size() > document_count); });
+  timed("list the first index", [&] { EXPECT(bundle.index_in(1).size() == document_count); });
   timed("list the citations", [&] { EXPECT(bundle.current_citations().size() == document_count); });
 
   Instructions instructions;

@@ -59,6 +59,10 @@ void the_index_shows_inserted_and_withdrawn_pages() {
   EXPECT(index[1].document == contract && index[1].binder == binder && !index[1].is_provisional);
   const Span &span = index[0].spans[0];
   EXPECT(span.first.text == "1" && span.last.text == "2" && span.page_count == 3);
+
+  std::vector<IndexEntry> first = bundle.index_in(1);
+  EXPECT(first.size() == 2 && first[0].title == "Claim" && first[0].pages == "1–3");
+  EXPECT(is_refused(bundle_Problem_unknown_edition, [&b = bundle] { b.index_in(2); }));
 }
 
 void every_edition_can_be_brought_up_to_date() {
