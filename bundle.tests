@@ -309,6 +309,30 @@ test "an edition's index keeps its titles, and the binders of its withdrawn page
   expect bundle.index_in(each(-1, 0, 4)) fails :unknown_edition
 }
 
+// Volume 1 has Claim at page 1 and Contract at page 2, and has been circulated as edition 1.
+fn two_pages() -> Bundle {
+  var bundle = Bundle()
+  binder = bundle.add_binder("Volume 1")
+  _ = bundle.add_document("Claim", [101], :end_of(binder))
+  _ = bundle.add_document("Contract", [102], :end_of(binder))
+  _ = bundle.circulate()
+  bundle
+}
+
+test "a new title has to be circulated, and then the index is replaced" {
+  var bundle = two_pages()
+  bundle.retitle(1, "Contract of 3 May")
+  expect bundle.has_uncirculated_changes()
+  expect bundle.instructions_from(1) fails :uncirculated_changes
+  bundle.retitle(1, "Contract")
+  expect not bundle.has_uncirculated_changes()
+
+  bundle.retitle(1, "Contract of 3 May")
+  _ = bundle.circulate()
+  expect bundle.instructions_from(1).sentences == ["Replace the index."]
+  expect lines_of(bundle.index_in(1)) == ["0 Claim 1", "0 Contract 2"]
+}
+
 test "a label finds its page" {
   var bundle = circulated()
   bundle.withdraw_pages([1])
