@@ -132,8 +132,8 @@ export fn Bundle.edition(self) -> Edition { @latest_edition }
 // Returns whether the current set differs from the last one that was circulated.
 export fn Bundle.has_uncirculated_changes(self) -> Bool {
   claim if @latest_edition == 0 and @sheets() returns current { result == not current.is_empty() }
-  claim if @latest_edition > 0 and @sheets() returns current {
-    result == (current != @sheets_in(@latest_edition))
+  claim if @latest_edition > 0 and @sheets() returns current and @index() returns index {
+    result == (current != @sheets_in(@latest_edition) or index != @index_in(@latest_edition))
   } by {
     if not result and @sheets() returns current {
       sheet.same_sheets_are_the_same_set(current, @sheets_in(@latest_edition))

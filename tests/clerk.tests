@@ -1,7 +1,11 @@
 // Someone with a shelf of binders, who knows only what's printed. Binders are named B0, B1 and so
 // on.
 
+import ../bundle { IndexEntry }
 import ../src/sheet { Sheet }
+
+// All that's sent out with an edition.
+pub data PrintedSet { sheets: List<Sheet>, index: List<IndexEntry> }
 
 data Paper { label: Text, image: Int }
 
@@ -55,9 +59,21 @@ fn file(edit shelf: Shelf, papers: [Paper], words: [Str]) {
   for offset, paper in papers { binder.insert(at + offset, paper) }
 }
 
-pub fn expect_to_reach(held: [Sheet], sentences: [Text], wanted: [Sheet]) {
-  var shelf = shelf_of(held), printed = shelf_of(wanted)
-  for sentence in sentences {
+fn lines_of(index: [IndexEntry]) -> List<Text> {
+  index.map(entry => {
+    "{entry.title}, B{entry.binder}, {entry.pages}, {entry.spans.map(span => span.page_count)}"
+  })
+}
+
+pub fn expect_to_reach(held: PrintedSet, sentences: [Text], wanted: PrintedSet) {
+  var shelf = shelf_of(held.sheets), printed = shelf_of(wanted.sheets), index = lines_of(held.index)
+  for at, sentence in sentences {
+    if sentence == "Replace the index." {
+      expect at == sentences.size - 1 and index != lines_of(wanted.index)
+      index = lines_of(wanted.index)
+      continue
+    }
+
     words = sentence.trim_suffix(".").words().map(word => word.trim_suffix(","))
     (count, rest) = match words[1..] {
       ["page", ..] => (1, words[2..])
@@ -82,5 +98,6 @@ pub fn expect_to_reach(held: [Sheet], sentences: [Text], wanted: [Sheet]) {
   }
 
   shelf.retain((_, papers) => not papers.is_empty())
-  expect shelf == shelf_of(wanted)
+  expect shelf == shelf_of(wanted.sheets)
+  expect index == lines_of(wanted.index)
 }

@@ -2,9 +2,9 @@
 // Labels, instructions, citations and the index are read as the text that a lawyer would see.
 
 import random
-import ../bundle { Bundle, IndexEntry, Instructions, NewPage, Place }
+import ../bundle { Bundle, Instructions, NewPage, Place }
 import ../src/sheet { Sheet }
-import ./clerk
+import ./clerk { PrintedSet }
 import ./reader { Mention }
 
 type Kind =
@@ -33,9 +33,7 @@ type Model {
   titles: Map<Int, Text> = Map(),
   citations: Map<Int, List<Leaf>> = Map(),
   removed_citations: List<Int> = [],
-  editions: List<List<Sheet>> = [],
-  // Each edition's index, as `index` gave it just after the edition was circulated.
-  indexes: List<List<IndexEntry>> = [],
+  editions: List<PrintedSet> = [],
   // The document of each page that has been circulated.
   circulated: Map<Int, Int> = Map(),
 }
@@ -95,7 +93,7 @@ fn Model.add(edit self, edit real: Bundle, change: Change) {
 
 fn Model.move(edit self, edit real: Bundle, document: Int, change: Change) {
   (place, at, binder) = @place(change)
-  if @editions.any(set => set.any(sheet => sheet.document == document)) {
+  if @editions.any(set => set.sheets.any(sheet => sheet.document == document)) {
     expect real.move_document(document, place) fails :already_circulated
   } else if @is_inside_document(at) {
     expect real.move_document(document, place) fails :inside_document
@@ -200,24 +198,30 @@ fn Model.apply(edit self, edit real: Bundle, change: Change) {
 
 fn Model.circulate(edit self, edit real: Bundle) {
   current = real.sheets()
-  @editions.push(current)
   for leaf in copy @leaves { @circulated[leaf.page] = leaf.document }
-  expect real.circulate() == @editions.size
+  expect real.circulate() == @editions.size + 1
   expect real.sheets() == current
-  @indexes.push(real.index())
+  @editions.push(current_set(real))
 
   for index, held in @editions {
-    expect real.sheets_in(index + 1) == held
-    expect real.index_in(index + 1) == @indexes[index]
-    check_instructions(held, real.instructions_from(index + 1), current)
+    expect set_in(real, index + 1) == held
+    check_instructions(held, real.instructions_from(index + 1), @editions[@editions.size - 1])
   }
 }
 
-fn check_instructions(held: [Sheet], instructions: Instructions, wanted: [Sheet]) {
+fn current_set(real: Bundle) -> PrintedSet {
+  PrintedSet { sheets: real.sheets(), index: real.index() }
+}
+
+fn set_in(real: Bundle, edition: Int) -> PrintedSet {
+  PrintedSet { sheets: real.sheets_in(edition), index: real.index_in(edition) }
+}
+
+fn check_instructions(held: PrintedSet, instructions: Instructions, wanted: PrintedSet) {
   clerk.expect_to_reach(held, instructions.sentences, wanted)
 
   // Sheets that are already right are left alone.
-  expect instructions.steps.all(step => step.take_out.all(sheet => not wanted.has(sheet)))
+  expect instructions.steps.all(step => step.take_out.all(sheet => not wanted.sheets.has(sheet)))
 
   // No step could have been part of the one before. Sheets that lie together are removed together,
   // even if others are to go among them.
@@ -227,8 +231,8 @@ fn check_instructions(held: [Sheet], instructions: Instructions, wanted: [Sheet]
     })
 
     if earlier is some(previous) and previous.action == step.action {
-      expect is_parted(held, previous.take_out, step.take_out)
-        or is_parted(wanted, previous.put_in, step.put_in)
+      expect is_parted(held.sheets, previous.take_out, step.take_out)
+        or is_parted(wanted.sheets, previous.put_in, step.put_in)
     }
   }
 }
@@ -245,8 +249,7 @@ fn Model.check_editions(self, real: Bundle, change: Change) {
   if @editions.is_empty() { return }
 
   (held, wanted) = (Int(change.a) % @editions.size, Int(change.b) % @editions.size)
-  expect real.sheets_in(held + 1) == @editions[held]
-  expect real.index_in(held + 1) == @indexes[held]
+  expect set_in(real, held + 1) == @editions[held]
   instructions = real.instructions_between(held + 1, wanted + 1)
   check_instructions(@editions[held], instructions, @editions[wanted])
 }
@@ -258,7 +261,8 @@ fn Model.check(self, real: Bundle, change: Change) {
   })
 
   expect real.list_binders().map(binder => binder.id) == @binders
-  expect real.has_uncirculated_changes() == (sheets != (@editions.last() else []))
+  last = @editions.last() else PrintedSet { sheets: [], index: [] }
+  expect real.has_uncirculated_changes() == (current_set(real) != last)
 
   labels = sheets.map(sheet => "{sheet.label}")
   keys = labels.map(label => clerk.sort_key(label))
@@ -267,7 +271,7 @@ fn Model.check(self, real: Bundle, change: Change) {
 
   // One label for each page, and one page for each label, across everything that was ever printed.
   var label_of = Map<Int, Text>(), page_of = Map<Text, Int>()
-  for sheet in @editions.flat_map(set => set) + sheets {
+  for sheet in @editions.flat_map(set => set.sheets) + sheets {
     label = "{sheet.label}"
     expect label_of.get_or_insert(sheet.page, label) == label
     expect page_of.get_or_insert(label, sheet.page) == sheet.page
