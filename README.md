@@ -25,6 +25,7 @@ int main() {
   bundle.circulate();
 
   // Insert the 2 pages 2A–2B after 2 in Volume 1.
+  // Replace the index.
   for (auto &sentence : bundle.instructions_from(first).sentences) std::cout << sentence << "\n";
 }
 ```
@@ -43,7 +44,9 @@ int main() {
 
 The comments in dist/c/bundle.h describe each call. One that's refused throws `hearing::Refused`. Running out of memory ends the process.
 
-**Store `save()` after `circulate()` and before you print, and keep one master copy.** A bundle that's loaded from an older save doesn't know about later editions, so it could give out their labels again. Reprint the index with each update, since the instructions cover only the pages.
+**Store `save()` after `circulate()` and before you print, and keep one master copy.** A bundle that's loaded from an older save doesn't know about later editions, so it could give out their labels again.
+
+The index is part of a set, so a new title has to be circulated like any other change. If the index that someone holds is out of date, their instructions have `replaces_index` set, and end with the sentence "Replace the index."
 
 ## Older saves
 A save from before earlier indexes were kept still loads. It lacks earlier titles, and which binder each edition's index gave for a withdrawn page. **What it lacks is taken to have always been as it is in the save,** and stays so through later changes.

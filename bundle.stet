@@ -129,7 +129,7 @@ export fn Bundle.circulate(edit self) -> Edition {
 // Returns the number of the last edition that was circulated, or 0 before the first.
 export fn Bundle.edition(self) -> Edition { @latest_edition }
 
-// Returns whether the current set differs from the last one that was circulated.
+// Returns whether the sheets or the index differ from the last edition's.
 export fn Bundle.has_uncirculated_changes(self) -> Bool {
   claim if @latest_edition == 0 and @sheets() returns current { result == not current.is_empty() }
   claim if @latest_edition > 0 and @sheets() returns current and @index() returns index {
@@ -140,7 +140,7 @@ export fn Bundle.has_uncirculated_changes(self) -> Bool {
     }
   }
 
-  @pages.any(page => page.current_filing() != page.filing_in(@latest_edition))
+  @pages.any(page => page.current_filing() != page.filing_in(@latest_edition)) or @has_new_index()
 }
 
 // Returns the current set. The labels of pages that haven't been circulated may still change.

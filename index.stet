@@ -40,7 +40,24 @@ export fn Bundle.index_in(self, edition: Edition) -> List<IndexEntry> fails Prob
 
   if not 1 <= edition <= @latest_edition { fail :unknown_edition }
 
+  @entries_in(edition)
+}
+
+fn Bundle.entries_in(self, edition: Edition) -> List<IndexEntry> {
   entries_of(@pagination.order.filter_map(id => @listing_in(id, edition)))
+}
+
+// Whether the index differs from the last edition's.
+fn Bundle.has_new_index(self) -> Bool {
+  // Building two indexes is slow, and there's no need if every page is listed as it was.
+  not @pagination.order.all(id => @is_listed_as_circulated(id))
+    and @index() != @entries_in(@latest_edition)
+}
+
+fn Bundle.is_listed_as_circulated(self, id: PageId) -> Bool {
+  require 0 <= id < @pages.size
+
+  @pagination.frozen[id] is some(label) and @listing_in(id, @latest_edition) == @listing(id, label)
 }
 
 fn Bundle.listing(self, id: PageId, label: Label) -> Listing {

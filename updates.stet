@@ -5,7 +5,14 @@ part of bundle
 import ./src/update { Step }
 
 // Steps to follow in order, and a sentence for each, for whoever holds the set.
-pub data Instructions { steps: List<Step>, sentences: List<Text> }
+pub data Instructions {
+  steps: List<Step>,
+  // The index that's held is out of date. The sentences then end with one more, which says so.
+  replaces_index: Bool,
+  sentences: List<Text>,
+}
+
+const index_sentence = "Replace the index."
 
 // Returns the instructions that turn an edition into the current set. Changes have to be circulated
 // first, or a label would reach paper while it could still change.
@@ -19,9 +26,12 @@ export fn Bundle.instructions_from(self, held: Edition) -> Instructions fails Pr
     update.followed(@sheets_in(held), result.steps) == some(@sheets())
   }
 
+  claim if succeeds { result.replaces_index == (@index_in(held) != @index()) }
+  claim if succeeds { result.says_what_it_does() }
+
   if @has_uncirculated_changes() { fail :uncirculated_changes }
 
-  @instructions_for(@sheets_in(held), @sheets())
+  @instructions_between(held, @latest_edition)
 }
 
 // Returns the instructions that turn one edition into another, whatever has changed since.
@@ -36,15 +46,27 @@ export fn Bundle.instructions_between(self, held: Edition, wanted: Edition) -> I
     update.followed(@sheets_in(held), result.steps) == some(@sheets_in(wanted))
   }
 
-  @instructions_for(@sheets_in(held), @sheets_in(wanted))
+  claim if succeeds {
+    result.replaces_index == (@index_in(held) != @index_in(wanted))
+  }
+
+  claim if succeeds { result.says_what_it_does() }
+
+  steps = update.steps_between(@sheets_in(held), @sheets_in(wanted))
+  var sentences = steps.map(step => @sentence_for(step))
+
+  replaces_index = @index_in(held) != @index_in(wanted)
+  if replaces_index { sentences.push(index_sentence) }
+  Instructions { steps, replaces_index, sentences }
 }
 
-fn Bundle.instructions_for(self, held: [Sheet], wanted: [Sheet]) -> Instructions {
-  proved require sheet.are_in_label_order(wanted)
-  proved require @has_binders_of(held) and @has_binders_of(wanted)
-
-  steps = update.steps_between(held, wanted)
-  Instructions { sentences: steps.map(step => @sentence_for(step)), steps }
+// After a sentence for each step comes the one about the index, if it's needed, and nothing else.
+spec fn Instructions.says_what_it_does(self) -> Bool {
+  if @replaces_index {
+    @sentences.size == @steps.size + 1 and @sentences[@steps.size] == index_sentence
+  } else {
+    @sentences.size == @steps.size
+  }
 }
 
 spec fn Bundle.has_binders_of(self, sheets: [Sheet]) -> Bool {

@@ -219,6 +219,7 @@ fn set_in(real: Bundle, edition: Int) -> PrintedSet {
 
 fn check_instructions(held: PrintedSet, instructions: Instructions, wanted: PrintedSet) {
   clerk.expect_to_reach(held, instructions.sentences, wanted)
+  expect instructions.replaces_index == instructions.sentences.has("Replace the index.")
 
   // Sheets that are already right are left alone.
   expect instructions.steps.all(step => step.take_out.all(sheet => not wanted.sheets.has(sheet)))

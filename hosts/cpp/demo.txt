@@ -10,3 +10,4 @@ Insert the 2 pages 5A–5B after 5 in Pleadings.
 Remove page 6 from Exhibits.
 Insert page 7A after 7 in Exhibits.
 Replace page 9 in Exhibits.
+Replace the index.

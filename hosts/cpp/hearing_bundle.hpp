@@ -107,6 +107,7 @@ struct Step {
 
 struct Instructions {
   std::vector<Step> steps;
+  bool replaces_index;
   std::vector<std::string> sentences;
 };
 
@@ -204,7 +205,8 @@ inline std::vector<PageId> pages(bundle_IntListOrProblem result) {
 
 inline Instructions instructions(bundle_InstructionsOrProblem result) {
   return consume(checked(result).ok, bundle_drop_Instructions, [](const bundle_Instructions &raw) {
-    return Instructions{copy_each(raw.steps, step), copy_each(raw.sentences, text)};
+    return Instructions{copy_each(raw.steps, step), raw.replaces_index,
+                        copy_each(raw.sentences, text)};
   });
 }
 

@@ -66,6 +66,8 @@ int main() {
   timed("list the first index", [&] { EXPECT(bundle.index_in(1).size() == document_count); });
   timed("list the citations", [&] { EXPECT(bundle.current_citations().size() == document_count); });
 
+  timed("look for changes", [&] { EXPECT(!bundle.has_uncirculated_changes()); });
+
   Instructions instructions;
   timed("work out instructions", [&] { instructions = bundle.instructions_from(1); });
   std::vector<Sheet> current = bundle.sheets();

@@ -87,6 +87,7 @@ void every_edition_can_be_brought_up_to_date() {
   EXPECT(steps[1].action == Action::replace && steps[1].put_in[0].document == claim);
   EXPECT(steps[2].action == Action::move && steps[2].put_in[0].binder == next);
   EXPECT(steps[3].action == Action::remove);
+  EXPECT(bundle.instructions_from(1).replaces_index && !bundle.instructions_from(3).replaces_index);
   EXPECT(bundle.list_binders()[1].id == next && bundle.list_binders()[1].name == "Volume 2");
 }
 
