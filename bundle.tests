@@ -394,6 +394,21 @@ test "a title that isn't in the index is no change" {
   expect not bundle.has_uncirculated_changes()
 }
 
+// Adds a document after Claim, and circulates it.
+fn with_late(take bundle: Bundle, title: Str, image: ImageId) -> Bundle {
+  _ = bundle.add_document(title, [image], :after(0))
+  _ = bundle.circulate()
+  bundle
+}
+
+test "a set that came from another copy is refused" {
+  first = with_late(two_pages(), "Reply", 103)
+  second = with_late(Bundle.load(two_pages().save()), "Letter", 104)
+
+  // All that the holder of the Reply can say of their set is its number.
+  expect second.instructions_from(first.edition()) fails _
+}
+
 test "a label finds its page" {
   var bundle = circulated()
   bundle.withdraw_pages([1])
