@@ -65,6 +65,10 @@ fn lines_of(index: [IndexEntry]) -> List<Text> {
   })
 }
 
+pub fn are_alike_on_paper(a: PrintedSet, b: PrintedSet) -> Bool {
+  shelf_of(a.sheets) == shelf_of(b.sheets) and lines_of(a.index) == lines_of(b.index)
+}
+
 pub fn expect_to_reach(held: PrintedSet, sentences: [Text], wanted: PrintedSet) {
   var shelf = shelf_of(held.sheets), printed = shelf_of(wanted.sheets), index = lines_of(held.index)
   for at, sentence in sentences {

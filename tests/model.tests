@@ -395,11 +395,52 @@ test "any changes keep the rules" (changes: List<Change>) {
 test "long histories keep the rules" {
   set_time_limit(120s)
   var rng = random.new(each(0..40))
+  run(random_changes(edit rng, 140))
+}
+
+fn random_changes(edit rng: random.Rng, count: Size) -> List<Change> {
   kinds = Kind.all[..] + [Kind.add, Kind.cite, Kind.circulate]
-  run(List.filled_by(140, _ => Change {
+  List.filled_by(count, _ => Change {
     kind: kinds[rng.below(kinds.size)],
     a: u8(rng.below(256)),
     b: u8(rng.below(256)),
     c: u8(rng.below(256)),
-  }))
+  })
+}
+
+// A bundle that was loaded from a save, and then changed and circulated.
+data Branch { real: Bundle, model: Model }
+
+fn branch(save: [u8], take model: Model, changes: [Change]) -> Branch {
+  var real = Bundle.load(save)
+  for change in changes { model.apply(edit real, change) }
+  model.circulate(edit real)
+  Branch { real, model }
+}
+
+// Brings each set that one copy circulated to another. It has to be refused, unless that copy has
+// the same edition, and then it has to be brought right up to date.
+fn check_sets_from(source: Branch, asked: Branch) {
+  for at, held in source.model.editions {
+    edition = at + 1
+    if asked.model.editions.get(at) is some(own) and clerk.are_alike_on_paper(held, own) {
+      instructions = asked.real.instructions_from(edition)
+      clerk.expect_to_reach(held, instructions.sentences, current_set(asked.real))
+    } else {
+      expect asked.real.instructions_from(edition) fails _
+    }
+  }
+}
+
+test "a copy updates every set that is its own, and refuses every other" {
+  set_time_limit(120s)
+  var rng = random.new(each(0..100)), real = Bundle(), model = Model {}
+  for name in ["B0", "B1"] { _ = real.add_binder(name) }
+  for change in random_changes(edit rng, rng.below(30)) { model.apply(edit real, change) }
+
+  // They part by only a few changes, so that many are alike or nearly so.
+  branches = List.filled_by(6, count => branch(real.save(), model, random_changes(edit rng, count)))
+  for source in branches {
+    for asked in branches { check_sets_from(source, asked) }
+  }
 }
