@@ -8,7 +8,6 @@ SPEC.md is silent on these. Each says what the library does until the owner deci
 - **Does a withdrawn page leave a slip sheet?** No. It is taken out, and the index shows its label as withdrawn.
 - **May a circulated document be moved?** No, since its labels would have to change or fall out of order. Withdraw it and add it again.
 - **Is "the current set" the draft or the last edition?** Instructions are given only when the two are the same, or between two named editions, so that no label reaches paper while it could still change.
-- **What stops two copies of a bundle from giving out the same label?** Only the caller, by keeping one master copy. If an older save is loaded and circulated, two pages can both be 1A in an "edition 2", and the instructions tell whoever has the other one to do nothing. The library could give each edition a fingerprint to print on its sets, and refuse one that it doesn't know.
 - **Is any image accepted as a page's replacement?** Yes, even one that another page has, since a blank page may be used many times. So the caller can put an unrelated page under a circulated label. The library could refuse an image that was circulated under another label.
 - **Should labels leave out I and O?** No, though 21I and 21O are easy to misread as 211 and 210. Leaving them out would affect only labels that haven't been circulated.
 - **May labels grow without limit?** Yes. Putting a page straight behind page 2 in each edition gives 2A, 2.1, 2.0A, 2.0.1 and so on, and 31 characters after 31 editions. A first insertion could leave room in front of itself, but then it wouldn't be 2A.
@@ -19,10 +18,11 @@ SPEC.md is silent on these. Each says what the library does until the owner deci
 1. Once a page has been circulated, its label never changes.
 2. A circulated label is never given to another page, even after its own page is withdrawn.
 3. Labels sort in reading order, and there is always room for another page between two others.
-4. If I follow the update instructions for my set, however old it is, I end up with exactly the current sheets and index.
+4. If I look up my set's mark and follow the instructions, however old the set is, I end up with exactly the current sheets and index, or else I'm refused.
 5. My citation always points at the pages that I cited, and tells me if one was replaced or withdrawn.
 6. A change that is refused changes nothing.
 7. A bundle that is saved and loaded again is the same bundle, and a damaged save is refused.
+8. Once an edition is circulated, its mark and its index never change, through later edits, saving and loading, or later versions of the library.
 
 ## Other rules
 - A page that's added after circulation is renumbered freely too, until the next edition.
@@ -38,3 +38,4 @@ SPEC.md is silent on these. Each says what the library does until the owner deci
 - A citation may run across documents. It doesn't take in pages that are inserted later, so "6–9" may become "6–7, 8–9". If one of its documents is moved, it may become "8–9, 1–2".
 - A cited page counts as replaced while its image isn't the one that was cited. To accept the new one, cite it again.
 - A label may be typed with small letters or leading zeros.
+- A mark's number has to be typed as it's printed. With a leading zero, or as 0, it's refused as a mark that the bundle doesn't have.

@@ -19,14 +19,19 @@ int main() {
   // The numbers are your own keys for the page images. A changed image needs a new key.
   auto claim = bundle.add_document("Claim", {101, 102}, hearing::end_of(binder));
   bundle.add_document("Contract", {103}, hearing::end_of(binder));
-  auto first = bundle.circulate();
+
+  // Print the mark on every set of this edition.
+  std::string mark = bundle.mark_of(bundle.circulate());
 
   bundle.add_document("Reply", {104, 105}, hearing::after(claim));
   bundle.circulate();
 
+  // Whoever holds a set gives its mark. This throws if the set came from another copy.
+  auto held = bundle.edition_marked(mark);
+
   // Insert the 2 pages 2A–2B after 2 in Volume 1.
   // Replace the index.
-  for (auto &sentence : bundle.instructions_from(first).sentences) std::cout << sentence << "\n";
+  for (auto &sentence : bundle.instructions_from(held).sentences) std::cout << sentence << "\n";
 }
 ```
 
@@ -37,9 +42,9 @@ int main() {
 | Change pages | `insert_pages`, `replace_page`, `withdraw_pages` |
 | Find pages | `pages_of`, `page_labelled`, `index` |
 | Cite pages | `cite`, `remove_citation`, `current_citations` |
-| Issue an edition | `circulate`, `edition`, `has_uncirculated_changes` |
+| Issue an edition | `circulate`, `edition`, `mark_of`, `has_uncirculated_changes` |
 | Print a set | `sheets`, `sheets_in`, `index`, `index_in` |
-| Update a set | `instructions_from`, `instructions_between` |
+| Update a set | `edition_marked`, `instructions_from`, `instructions_between` |
 | Keep a bundle between runs | `save`, `Bundle::load` |
 
 The comments in dist/c/bundle.h describe each call. One that's refused throws `hearing::Refused`. Running out of memory ends the process.
@@ -48,8 +53,21 @@ The comments in dist/c/bundle.h describe each call. One that's refused throws `h
 
 The index is part of a set, so a new title has to be circulated like any other change. If the index that someone holds is out of date, their instructions have `replaces_index` set, and end with the sentence "Replace the index."
 
+## Marks
+Each edition has a mark, such as 2-9F04C1AB. It depends on the edition's number and on what's on paper: each sheet's label, image and binder name, and the index. `edition_marked` takes it in either case, and with spaces around it. It refuses text that isn't a mark with `bad_mark`, and a mark that was mistyped or came from another copy with `unknown_mark`. Give a set the new mark once it has been updated.
+
+Marks can't prevent these:
+- Two copies can still give one label to different pages, and a citation of it can be misread. You find out only when a mark is looked up, and a set that's refused has to be printed again.
+- A copy that's behind knows nothing of later editions, so it will call its own last one up to date.
+- Instructions that are asked for by number aren't checked.
+- A mark says what was issued, and not what's in the binders now. It isn't a signature either.
+- The library sees only your keys for images. If you use a key again for another image, as you might after a crash, two sets that differ can have one mark.
+- Two different editions with the same number have one mark by chance, about once in four billion times.
+
 ## Older saves
-A save from before earlier indexes were kept still loads. It lacks earlier titles, and which binder each edition's index gave for a withdrawn page. **What it lacks is taken to have always been as it is in the save,** and stays so through later changes.
+A save from before there were marks still loads, and its editions get marks and indexes. It lacks earlier titles, and the binder that each edition's index gave for a withdrawn page. **What it lacks is taken to have always been as it is in the save,** and stays so through later changes. So an early edition's index may show a later title, or a withdrawn page under a binder that was split off later, and two such saves may give one edition different marks.
+
+Sets from that time have no mark, and the bundle can't tell if their titles are out of date, so give each a new index with its first mark. Earlier versions of the library can't load a save that this one wrote.
 
 ## Labels
 Labels sort from the left, numbers by value and letters by the alphabet, with a dot before A. In C++, compare `Label`s and not their text.

@@ -1,6 +1,6 @@
 // Numbers the pages of a hearing bundle, for a C++ program that keeps the images and prints them.
 
-part blocks, citations, consistency, editing, editions, index, places, saving, updates
+part blocks, citations, consistency, editing, editions, index, marks, places, saving, updates
 
 // A panic would end the caller's process, so every index, sum and `never` has to be proved.
 must only panic explicitly

@@ -335,6 +335,7 @@ test "a new title has to be circulated, and then the index is replaced" {
   _ = bundle.circulate()
   expect bundle.instructions_from(1).sentences == ["Replace the index."]
   expect lines_of(bundle.index_in(1)) == ["0 Claim 1", "0 Contract 2"]
+  expect bundle.mark_of(1) == two_pages().mark_of(1)
 }
 
 test "a new image leaves the index alone" {
@@ -344,7 +345,7 @@ test "a new image leaves the index alone" {
   expect bundle.instructions_from(1).sentences == ["Replace page 2 in Volume 1."]
   expect not bundle.instructions_from(1).replaces_index
   _ = bundle.circulate()
-  expect bundle.instructions_from(2).sentences.is_empty()
+  expect bundle.mark_of(3).starts_with("3-") and bundle.instructions_from(2).sentences.is_empty()
 }
 
 test "a set that missed a document's coming and going needs only a new index" {
@@ -404,9 +405,77 @@ fn with_late(take bundle: Bundle, title: Str, image: ImageId) -> Bundle {
 test "a set that came from another copy is refused" {
   first = with_late(two_pages(), "Reply", 103)
   second = with_late(Bundle.load(two_pages().save()), "Letter", 104)
+  expect first.mark_of(2).starts_with("2-") and second.mark_of(2).starts_with("2-")
+  expect first.mark_of(2) != second.mark_of(2)
+  expect second.edition_marked(first.mark_of(2)) fails :unknown_mark
+  expect first.edition_marked(second.mark_of(2)) fails :unknown_mark
 
-  // All that the holder of the Reply can say of their set is its number.
-  expect second.instructions_from(first.edition()) fails _
+  mark = first.mark_of(1)
+  expect second.mark_of(1) == mark
+  expect first.edition_marked(mark) == 1 and second.edition_marked(mark) == 1
+}
+
+test "a mark depends on what's on paper, and not on how the bundle got there" {
+  mark = with_late(two_pages(), "Reply", 103).mark_of(2)
+  expect with_late(two_pages(), "Reply", 104).mark_of(2) != mark
+  expect with_late(two_pages(), "Letter", 103).mark_of(2) != mark
+
+  var bundle = Bundle.load(two_pages().save())
+  bundle.withdraw_document(bundle.add_document("Draft", [999], :after(0)))
+  _ = bundle.add_binder("Volume 2")
+  _ = bundle.cite(0, 0)
+  expect with_late(bundle, "Reply", 103).mark_of(2) == mark
+}
+
+test "a mark goes by a binder's name, and not by its id" {
+  var marks = List<Text>()
+  for (spare, name) in [(0, "Volume 2"), (1, "Volume 2"), (0, "Volume 3")] {
+    var bundle = two_pages()
+    for _ in 0..spare { _ = bundle.add_binder("Spare") }
+    _ = bundle.split_binder(1, name)
+    marks.push(bundle.mark_of(bundle.circulate()))
+  }
+
+  expect marks[0] == marks[1] and marks[0] != marks[2]
+}
+
+test "a mark is found in either case, and with spaces around it" {
+  bundle = two_pages()
+  (mark, space) = (bundle.mark_of(1), each("", " ", "\t\r\n", "\u{a0}"))
+  expect mark.lower_ascii() != mark
+  expect bundle.edition_marked("{space}{each(mark, mark.lower_ascii())}{space}") == 1
+}
+
+test "a mistyped mark is refused as one that the bundle doesn't have" {
+  var bundle = two_pages()
+  expect bundle.mark_of(each(-1, 0, 2)) fails :unknown_edition
+  expect bundle.index_in(each(0, 2)) fails :unknown_edition
+
+  mark = bundle.mark_of(1)
+  for last in "0123456789ABCDEF".chars {
+    typed = "{mark[..9]}{last}"
+    if typed != mark { expect bundle.edition_marked(typed) fails :unknown_mark }
+  }
+
+  // A wrong number is refused even if that edition is the same on paper.
+  if each(false, true) { _ = bundle.circulate() }
+  for number in ["2", "0", "01", "99999999999999999999"] {
+    expect bundle.edition_marked("{number}{mark[1..]}") fails :unknown_mark
+  }
+}
+
+test "text that isn't a mark is refused as that" {
+  bundle = two_pages()
+  code = bundle.mark_of(1)[2..]
+  expect bundle.edition_marked(each("1", "1-", "", " ")) fails :bad_mark
+  expect bundle.edition_marked([0xff]) fails :bad_mark
+  for front in ["", "-", "1", "1 ", "1 - ", "1--", "+1-", "-1-", "1A-"] {
+    expect bundle.edition_marked("{front}{code}") fails :bad_mark
+  }
+
+  for end in ["", "G", "é", "00"] {
+    expect bundle.edition_marked("1-{code[..7]}{end}") fails :bad_mark
+  }
 }
 
 test "a label finds its page" {

@@ -15,7 +15,8 @@ pub data Instructions {
 const index_sentence = "Replace the index."
 
 // Returns the instructions that turn an edition into the current set. Changes have to be circulated
-// first, or a label would reach paper while it could still change.
+// first, or a label would reach paper while it could still change. Get `held` from
+// `edition_marked`, since a set from another copy of the bundle may have the same number.
 export fn Bundle.instructions_from(self, held: Edition) -> Instructions fails Problem {
   claim fails == (@has_uncirculated_changes() or not 1 <= held <= @latest_edition)
   claim if succeeds {
@@ -78,11 +79,11 @@ fn Bundle.sentence_for(self, step: Step) -> Text {
   proved require @has_binders_of(step.take_out) and @has_binders_of(step.put_in)
 
   match step.action {
-    :remove => "Remove {pages_text(step.take_out)} from {@binder_name(step.take_out[0])}."
+    :remove => "Remove {pages_text(step.take_out)} from {@name_of(step.take_out[0].binder)}."
     :insert => "Insert {pages_text(step.put_in)} {@destination(step)}."
-    :replace => "Replace {pages_text(step.put_in)} in {@binder_name(step.put_in[0])}."
+    :replace => "Replace {pages_text(step.put_in)} in {@name_of(step.put_in[0].binder)}."
     :move => {
-      source = @binder_name(step.take_out[0])
+      source = @name_of(step.take_out[0].binder)
       "Take {pages_text(step.take_out)} from {source}, and file {@destination(step)}."
     }
   }
@@ -93,16 +94,16 @@ fn Bundle.destination(self, step: Step) -> Text {
 
   first = step.put_in[0]
   if step.after is some(previous) and previous.binder == first.binder {
-    "after {previous.label} in {@binder_name(first)}"
+    "after {previous.label} in {@name_of(first.binder)}"
   } else {
-    "at the front of {@binder_name(first)}"
+    "at the front of {@name_of(first.binder)}"
   }
 }
 
-fn Bundle.binder_name(self, sheet: Sheet) -> Str {
-  require 0 <= sheet.binder < @binders.size
+fn Bundle.name_of(self, binder: BinderId) -> Str {
+  require 0 <= binder < @binders.size
 
-  @binders[@rank_of(sheet.binder)].name
+  @binders[@rank_of(binder)].name
 }
 
 fn pages_text(sheets: [Sheet]) -> Text {

@@ -18,6 +18,8 @@ pub table Problem      | message: Str {
   already_circulated   | "a document that has been circulated can't be moved"
   inside_document      | "that binder ends in the middle of a document"
   uncirculated_changes | "there are changes that have to be circulated first"
+  bad_mark             | "that isn't an edition's mark"
+  unknown_mark         | "no edition has that mark, so it was mistyped or the set came from another copy"
 }
 
 export fn Problem.explanation(self) -> Str { @message }

@@ -5,7 +5,7 @@ import ../bundle { IndexEntry }
 import ../src/sheet { Sheet }
 
 // All that's sent out with an edition.
-pub data PrintedSet { sheets: List<Sheet>, index: List<IndexEntry> }
+pub data PrintedSet { mark: Text, sheets: List<Sheet>, index: List<IndexEntry> }
 
 data Paper { label: Text, image: Int }
 

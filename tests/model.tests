@@ -201,20 +201,28 @@ fn Model.circulate(edit self, edit real: Bundle) {
   for leaf in copy @leaves { @circulated[leaf.page] = leaf.document }
   expect real.circulate() == @editions.size + 1
   expect real.sheets() == current
-  @editions.push(current_set(real))
+  @editions.push(PrintedSet {
+    mark: real.mark_of(real.edition()),
+    sheets: current,
+    index: real.index(),
+  })
 
   for index, held in @editions {
     expect set_in(real, index + 1) == held
-    check_instructions(held, real.instructions_from(index + 1), @editions[@editions.size - 1])
+    check_instructions(held, real.instructions_from(index + 1), @last_set())
   }
 }
 
-fn current_set(real: Bundle) -> PrintedSet {
-  PrintedSet { sheets: real.sheets(), index: real.index() }
+fn Model.last_set(self) -> PrintedSet {
+  @editions.last() else PrintedSet { mark: "", sheets: [], index: [] }
 }
 
 fn set_in(real: Bundle, edition: Int) -> PrintedSet {
-  PrintedSet { sheets: real.sheets_in(edition), index: real.index_in(edition) }
+  PrintedSet {
+    mark: real.mark_of(edition),
+    sheets: real.sheets_in(edition),
+    index: real.index_in(edition),
+  }
 }
 
 fn check_instructions(held: PrintedSet, instructions: Instructions, wanted: PrintedSet) {
@@ -251,6 +259,7 @@ fn Model.check_editions(self, real: Bundle, change: Change) {
 
   (held, wanted) = (Int(change.a) % @editions.size, Int(change.b) % @editions.size)
   expect set_in(real, held + 1) == @editions[held]
+  expect real.edition_marked(@editions[held].mark) == held + 1
   instructions = real.instructions_between(held + 1, wanted + 1)
   check_instructions(@editions[held], instructions, @editions[wanted])
 }
@@ -262,8 +271,8 @@ fn Model.check(self, real: Bundle, change: Change) {
   })
 
   expect real.list_binders().map(binder => binder.id) == @binders
-  last = @editions.last() else PrintedSet { sheets: [], index: [] }
-  expect real.has_uncirculated_changes() == (current_set(real) != last)
+  last = @last_set()
+  expect real.has_uncirculated_changes() == (sheets != last.sheets or real.index() != last.index)
 
   labels = sheets.map(sheet => "{sheet.label}")
   keys = labels.map(label => clerk.sort_key(label))
@@ -422,12 +431,11 @@ fn branch(save: [u8], take model: Model, changes: [Change]) -> Branch {
 // the same edition, and then it has to be brought right up to date.
 fn check_sets_from(source: Branch, asked: Branch) {
   for at, held in source.model.editions {
-    edition = at + 1
     if asked.model.editions.get(at) is some(own) and clerk.are_alike_on_paper(held, own) {
-      instructions = asked.real.instructions_from(edition)
-      clerk.expect_to_reach(held, instructions.sentences, current_set(asked.real))
+      instructions = asked.real.instructions_from(asked.real.edition_marked(held.mark))
+      clerk.expect_to_reach(held, instructions.sentences, asked.model.last_set())
     } else {
-      expect asked.real.instructions_from(edition) fails _
+      expect asked.real.edition_marked(held.mark) fails :unknown_mark
     }
   }
 }

@@ -44,6 +44,7 @@ template <class Change> void expect_quick(const char *name, bool is_circulated, 
   check("circulating", [&] { c.bundle.circulate(); });
   check("the index", [&] { c.bundle.index(); });
   check("the first index", [&] { c.bundle.index_in(1); });
+  check("the mark", [&] { c.bundle.edition_marked(c.bundle.mark_of(c.bundle.edition())); });
   check("the citations", [&] { c.bundle.current_citations(); });
   check("the instructions", [&] { c.bundle.instructions_from(1); });
   check("saving and loading", [&] { Bundle::load(c.bundle.save()); });

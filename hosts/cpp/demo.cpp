@@ -16,7 +16,7 @@ int main() {
   DocumentId letter = bundle.add_document("Letter of 3 May", {301}, end_of(exhibits));
   bundle.add_document("Charterparty", {401, 402, 403}, end_of(exhibits));
   bundle.cite(bundle.page_labelled("7"), bundle.page_labelled("9"));
-  Edition first = bundle.circulate();
+  std::string first_mark = bundle.mark_of(bundle.circulate());
 
   bundle.add_document("Reply", {501, 502}, after(defence));
   bundle.withdraw_document(letter);
@@ -28,7 +28,11 @@ int main() {
     std::cout << entry.title << ": " << entry.pages << "\n";
   }
   std::cout << "\nCited: " << bundle.current_citations()[0].text << "\n\n";
-  for (const std::string &sentence : bundle.instructions_from(first).sentences) {
+
+  // Whoever holds a set gives the mark that's printed on it.
+  Edition held = bundle.edition_marked(first_mark);
+  std::cout << "From " << first_mark << " to " << bundle.mark_of(bundle.edition()) << ":\n";
+  for (const std::string &sentence : bundle.instructions_from(held).sentences) {
     std::cout << sentence << "\n";
   }
 }

@@ -287,6 +287,13 @@ class Bundle {
   Edition circulate() { return bundle_Bundle_circulate(&raw_); }
   Edition edition() const { return bundle_Bundle_edition(&raw_); }
   bool has_uncirculated_changes() const { return bundle_Bundle_has_uncirculated_changes(&raw_); }
+  std::string mark_of(Edition edition) const {
+    return detail::consume(detail::checked(bundle_Bundle_mark_of(&raw_, edition)).ok,
+                           bundle_drop_Text, detail::text);
+  }
+  Edition edition_marked(std::string_view mark) const {
+    return detail::checked(bundle_Bundle_edition_marked(&raw_, detail::bytes(mark))).ok;
+  }
 
   std::vector<Binder> list_binders() const {
     return detail::consume_each(bundle_Bundle_list_binders(&raw_), bundle_drop_BinderList,

@@ -68,6 +68,10 @@ int main() {
 
   timed("look for changes", [&] { EXPECT(!bundle.has_uncirculated_changes()); });
 
+  std::string mark;
+  timed("work out a mark", [&] { mark = bundle.mark_of(edition_count); });
+  timed("look up a mark", [&] { EXPECT(bundle.edition_marked(mark) == edition_count); });
+
   Instructions instructions;
   timed("work out instructions", [&] { instructions = bundle.instructions_from(1); });
   std::vector<Sheet> current = bundle.sheets();

@@ -91,6 +91,17 @@ void every_edition_can_be_brought_up_to_date() {
   EXPECT(bundle.list_binders()[1].id == next && bundle.list_binders()[1].name == "Volume 2");
 }
 
+void a_set_from_another_copy_is_refused() {
+  Draft ours, theirs;
+  theirs.bundle.retitle(theirs.claim, "Amended Claim");
+  std::string own = ours.bundle.mark_of(ours.bundle.circulate());
+  std::string other = theirs.bundle.mark_of(theirs.bundle.circulate());
+  EXPECT(own.size() == 10 && ours.bundle.edition_marked(" " + own + " ") == 1);
+  EXPECT(is_refused(bundle_Problem_unknown_mark, [&] { ours.bundle.edition_marked(other); }));
+  EXPECT(is_refused(bundle_Problem_bad_mark, [&] { ours.bundle.edition_marked({}); }));
+  EXPECT(is_refused(bundle_Problem_unknown_edition, [&] { ours.bundle.mark_of(2); }));
+}
+
 void a_crowded_gap_stays_in_order_across_saves() {
   auto [bundle, binder, claim, contract] = Draft();
   for (int round = 0; round < 200; round++) {
@@ -113,7 +124,7 @@ void several_threads_can_read_at_once() {
 
   auto read = [&bundle = std::as_const(draft.bundle)] {
     return labels(bundle) + bundle.index()[0].pages + bundle.current_citations()[0].text +
-           bundle.instructions_from(1).sentences[0] + bundle.save();
+           bundle.instructions_from(1).sentences[0] + bundle.mark_of(1) + bundle.save();
   };
   std::string alone = read();
   std::vector<std::thread> readers;
@@ -145,6 +156,7 @@ int main() {
   a_draft_is_renumbered_and_citations_follow();
   the_index_shows_inserted_and_withdrawn_pages();
   every_edition_can_be_brought_up_to_date();
+  a_set_from_another_copy_is_refused();
   a_crowded_gap_stays_in_order_across_saves();
   several_threads_can_read_at_once();
   bad_input_throws_and_changes_nothing();
