@@ -90,15 +90,16 @@ These hold for every call that returns. The proofs stop at the C interface, so t
 - No two labels print alike, and their text sorts by the rule under [Labels](#labels). Typed as it's printed, a label finds its own page.
 - `sheets` lists every page that hasn't been withdrawn and no other, each with its own label, document, image and binder. Each binder's pages come before the next one's, and no document has another's pages among its own.
 - A page's image changes only by `replace_page` or `replace_document`, and then to the image that you gave for that page. A withdrawal takes out just the pages that you named, or that a new version drops, and they never come back. A binder keeps its name. The rest of what a change does, such as which pages it adds, where they go and which binder they're in, is only tested.
-- `sheets_in` gives exactly the set that `sheets` showed when that edition was circulated, whatever has been done since. `has_uncirculated_changes` is true just when the current set differs from the last edition.
-- Following an update's `steps` turns the older set into exactly the current one, or into the edition that you named. Updates are refused only for an unknown edition, or by `instructions_from` while there are uncirculated changes. Each step is what its `action` says, so a `move` never hides a new image, and each of its lists is within one binder. The `sentences`, and that no step could have been part of another, are only tested.
+- `sheets_in` gives exactly the set that `sheets` showed when that edition was circulated, whatever has been done since. `index_in` gives exactly the index that `index` showed just afterward. `has_uncirculated_changes` is true just when the sheets or the index differ from the last edition's.
+- No call changes an edition's mark, and `edition_marked` gives an edition only for that edition's own mark. That it accepts every such mark, and that editions which differ on paper get different marks, are only tested.
+- Following an update's `steps` turns the older sheets into exactly the current ones, or into those of the edition that you named. `replaces_index` is true just when the two indexes differ, and then the last sentence is "Replace the index." Updates are refused only for an unknown edition, or by `instructions_from` while there are uncirculated changes. Each step is what its `action` says, so a `move` never hides a new image, and each of its lists is within one binder. The other `sentences`, and that no step could have been part of another, are only tested.
 - A citation holds just the pages from its first to its last that hadn't been withdrawn, in the order that they had then, and they never change until you remove it. It gives each one's current label, and says whether it was replaced or withdrawn. It's provisional just when one of its labels hasn't been circulated. Its printed `text` is only tested.
 - A change that's refused changes nothing.
 - Any bundle that's saved loads again, as the same bundle. A save is refused if any one byte has changed, or if its checksum is wrong. All of the above holds for a loaded bundle too, and no bytes can make `load` panic.
 - No index, sum or check in the library's own code can fail and end your process, on any bundle that loads. That leaves out the two counters [below](#whats-checked-at-run-time), running out of memory, and Stet's own libraries, such as the one for Unicode.
 
 ## What's only tested
-Random histories are run against a plain model. A simulated clerk follows the printed `sentences` from every earlier edition, and forward or back between two editions. A simulated reader works out which pages the printed index and citations mean. Those tests and worked examples cover what each change does and when it's refused, which label a new page gets, plain numbering before circulation, the index, looking up a label that no page has, and that updates leave correct sheets alone.
+Random histories are run against a plain model. A simulated clerk follows the printed `sentences` from every earlier edition, and forward or back between two editions, and has to end with the right sheets and index. Random copies of one bundle are shown each other's marks, and have to accept just the editions that are alike on paper. A simulated reader works out which pages the printed index and citations mean. Those tests and worked examples cover what each change does and when it's refused, which label a new page gets, plain numbering before circulation, what the index says, looking up a label that no page has, and that updates leave correct sheets alone.
 
 Worked examples cover a save that's cut short, and one that the first version wrote. Names are tried with every space and invisible character in Unicode. The C++ class, its way of comparing labels, and reading from several threads are tested under the address and undefined-behaviour sanitizers.
 

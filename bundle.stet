@@ -35,6 +35,7 @@ pub type Bundle {
   claim binders_are_counted(@binders)
   claim ids_are_known(@pages, @titles.size, @binders.size, @latest_edition)
   claim @past_titles.ends_by(@latest_edition) and @past_binders.ends_by(@latest_edition)
+  claim past.has_ids_within(@past_binders, @binders.size)
   claim cited_pages_are_known(@citations, @pages.size)
   claim binders_follow_each_other(@binders, @pages, @pagination)
   claim documents_are_whole(@pages, @pagination)
@@ -45,9 +46,6 @@ pub type Bundle {
   }
   claim every method except [withdraw_pages, withdraw_document, replace_document, withdraw] {
     page.keeps_standing(old @pages, @pages)
-  }
-  claim every method {
-    every binder in old @binders { @binders.has(binder) }
   }
   claim every method except [cite, remove_citation] { @citations == old @citations }
 
@@ -118,11 +116,22 @@ export fn Bundle.circulate(edit self) -> Edition {
     }
   }
 
+  claim @is_listed_as_last_edition()
+  claim if @index() returns shown and @index_in(result) returns kept { kept == shown }
   claim not @has_uncirculated_changes()
 
   @latest_edition += 1
   @pagination.freeze()
   for edit page in @pages { page.circulate(@latest_edition) }
+  prove every id, page in @pages {
+    @pagination.order.has(id) == page.is_listed_in(@latest_edition)
+  }
+
+  prove every id, page in @pages {
+    @past_binders.value_in(id, @latest_edition) is none
+      and @past_titles.value_in(page.document, @latest_edition) is none
+  }
+
   @latest_edition
 }
 
@@ -132,15 +141,22 @@ export fn Bundle.edition(self) -> Edition { @latest_edition }
 // Returns whether the sheets or the index differ from the last edition's.
 export fn Bundle.has_uncirculated_changes(self) -> Bool {
   claim if @latest_edition == 0 and @sheets() returns current { result == not current.is_empty() }
-  claim if @latest_edition > 0 and @sheets() returns current and @index() returns index {
-    result == (current != @sheets_in(@latest_edition) or index != @index_in(@latest_edition))
+  claim if @sheets() returns current
+      and @index() returns index
+      and @index_in(@latest_edition) returns last {
+    result == (current != @sheets_in(@latest_edition) or index != last)
   } by {
     if not result and @sheets() returns current {
       sheet.same_sheets_are_the_same_set(current, @sheets_in(@latest_edition))
     }
   }
 
-  @pages.any(page => page.current_filing() != page.filing_in(@latest_edition)) or @has_new_index()
+  if @pages.any(page => page.current_filing() != page.filing_in(@latest_edition)) { return true }
+  prove if @latest_edition == 0 {
+    every page in @pages { page.history.is_empty() and page.is_withdrawn }
+  }
+
+  not @is_listed_as_last_edition() and @index() != entries_of(@listings_in(@latest_edition))
 }
 
 // Returns the current set. The labels of pages that haven't been circulated may still change.

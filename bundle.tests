@@ -625,7 +625,7 @@ test "a save that's cut short or has a changed byte is refused" {
 
 test "a save that contradicts itself is refused, even with the right checksum" {
   var saved = eventful().saved()
-  match each(0..24) {
+  match each(0..25) {
     0 => saved.order.swap(0, 2)
     1 => saved.order.push(10)
     2 => saved.order.push(99)
@@ -650,6 +650,7 @@ test "a save that contradicts itself is refused, even with the right checksum" {
     20 => saved.pages[1].history[0].edition = 0
     21 => saved.past_titles.remember(defence, "Answer", 3)
     22 => saved.past_binders.remember(3, 1, 3)
+    23 => saved.past_binders.remember(3, each(-1, 3), 2)
     // Only nine pages have been circulated.
     else => saved.frozen[8] = Label { parts: [10] }
   }

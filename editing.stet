@@ -36,6 +36,17 @@ export fn Bundle.split_binder(edit self, page: PageId, name: [u8]) -> BinderId f
       @pages[other] == if is_moved { was.refiled(binder.id) } else { was }
     }
 
+    invariant @past_binders.ends_by(@latest_edition)
+    invariant past.has_ids_within(@past_binders, @binders.size)
+    invariant every other, was in old @pages {
+      every edition in 1..=@latest_edition {
+        if was.is_listed_in(edition) and was.filing_in(edition) is none {
+          (@past_binders.value_in(other, edition) else @pages[other].filing.binder)
+            == ((old @past_binders).value_in(other, edition) else was.filing.binder)
+        }
+      }
+    }
+
     if @pages[id].filing.binder != full { continue }
     if @pages[id].was_ever_left_out() { @past_binders.remember(id, full, @latest_edition) }
     @pages[id].filing.binder = binder.id

@@ -8,6 +8,30 @@ spec fn Bundle.carries_on_from(self, earlier: Bundle) -> Bool {
   earlier.latest_edition <= @latest_edition
     and page.keeps_history(earlier.pages, @pages, earlier.latest_edition)
     and pagination.keeps_labels(earlier.pagination.frozen, @pagination.frozen)
+    and @keeps_titles_of(earlier)
+    and @keeps_listings_of(earlier)
+    and every binder in earlier.binders { @binders.has(binder) }
+}
+
+spec fn Bundle.keeps_titles_of(self, earlier: Bundle) -> Bool {
+  earlier.titles.size <= @titles.size and every document in 0..earlier.titles.size {
+    every edition in 1..=earlier.latest_edition {
+      @title_in(document, edition) == earlier.title_in(document, edition)
+    }
+  }
+}
+
+// Each edition lists the same pages, and has its withdrawn ones in the same binders.
+spec fn Bundle.keeps_listings_of(self, earlier: Bundle) -> Bool {
+  every id, page in @pages {
+    every edition in 1..=earlier.latest_edition {
+      page.is_listed_in(edition)
+          == (id < earlier.pages.size and earlier.pages[id].is_listed_in(edition))
+        and if page.is_listed_in(edition) {
+          @binder_in(id, edition) == earlier.binder_in(id, edition)
+        }
+    }
+  }
 }
 
 // So it holds across any number of calls.
@@ -21,4 +45,29 @@ pub proof fn an_edition_never_changes(earlier: Bundle, later: Bundle, edition: E
   claim later.sheets_in(edition) == earlier.sheets_in(edition) by {
     sheet.same_sheets_are_the_same_set(later.sheets_in(edition), earlier.sheets_in(edition))
   }
+}
+
+pub proof fn an_index_never_changes(earlier: Bundle, later: Bundle, edition: Edition) {
+  require later.carries_on_from(earlier), 1 <= edition <= earlier.latest_edition
+  claim if earlier.index_in(edition) returns was and later.index_in(edition) returns now {
+    now == was
+  }
+
+  prove every id in 0..later.pages.size {
+    later.listing_in(id, edition)
+      == if id < earlier.pages.size { earlier.listing_in(id, edition) } else { none }
+  }
+
+  same_listings(later.listings_in(edition), earlier.listings_in(edition))
+}
+
+pub proof fn a_mark_never_changes(earlier: Bundle, later: Bundle, edition: Edition) {
+  require later.carries_on_from(earlier), 1 <= edition <= earlier.latest_edition
+  claim if earlier.mark_of(edition) returns was and later.mark_of(edition) returns now {
+    now == was
+  }
+
+  an_edition_never_changes(earlier, later, edition)
+  an_index_never_changes(earlier, later, edition)
+  prove every id in 0..earlier.binders.size { later.name_of(id) == earlier.name_of(id) }
 }

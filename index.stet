@@ -30,28 +30,66 @@ data Listing {
 // Returns the current index, in reading order. Circulated pages stay in it once they are withdrawn,
 // so that a reader can account for every label.
 export fn Bundle.index(self) -> List<IndexEntry> {
+  claim result.is_empty() == @pagination.order.is_empty()
+  claim if @latest_edition > 0 and @is_listed_as_last_edition() {
+    if @index_in(@latest_edition) returns last { result == last }
+  }
+
   labels = @pagination.labels()
-  entries_of(@pagination.order.map(id => @listing(id, labels[id] else never)))
+  listings = @pagination.order.map(id => @listing(id, labels[id] else never))
+  prove if @is_listed_as_last_edition() and @listings_in(@latest_edition) returns last {
+    listings == last
+  } by {
+    same_listings(listings, @listings_in(@latest_edition))
+  }
+
+  entries_of(listings)
 }
 
 // Returns the index as it was just after an edition was circulated.
 export fn Bundle.index_in(self, edition: Edition) -> List<IndexEntry> fails Problem {
   claim succeeds == (1 <= edition <= @latest_edition)
+  claim if succeeds { result == entries_of(@listings_in(edition)) }
+  claim if succeeds {
+    every entry in result { 0 <= entry.binder < @binders.size }
+  }
 
   if not 1 <= edition <= @latest_edition { fail :unknown_edition }
 
-  @entries_in(edition)
+  entries_of(@listings_in(edition))
 }
 
-fn Bundle.entries_in(self, edition: Edition) -> List<IndexEntry> {
-  entries_of(@pagination.order.filter_map(id => @listing_in(id, edition)))
+fn Bundle.listings_in(self, edition: Edition) -> List<Listing> {
+  claim are_in_label_order(result)
+  claim every each in result {
+    any id in 0..@pages.size { @listing_in(id, edition) == each }
+  }
+
+  claim every id in 0..@pages.size {
+    if @listing_in(id, edition) is some(each) { result.has(each) }
+  }
+
+  @pagination.order.filter_map(id => @listing_in(id, edition))
 }
 
-// Whether the index differs from the last edition's.
-fn Bundle.has_new_index(self) -> Bool {
-  // Building two indexes is slow, and there's no need if every page is listed as it was.
-  not @pagination.order.all(id => @is_listed_as_circulated(id))
-    and @index() != @entries_in(@latest_edition)
+spec fn are_in_label_order(listings: [Listing]) -> Bool {
+  every i in 0..listings.size {
+    every j in i + 1..listings.size { listings[i].label.is_before(listings[j].label) }
+  }
+}
+
+proof fn same_listings(a: [Listing], b: [Listing]) {
+  require are_in_label_order(a), are_in_label_order(b)
+  require every each in a { b.has(each) }
+  require every each in b { a.has(each) }
+  claim a == b
+
+  same_members_sorted(a, b, (x, y) => x.label.is_before(y.label))
+}
+
+// If so, the index is the last edition's. This is much quicker than building the two.
+fn Bundle.is_listed_as_last_edition(self) -> Bool {
+  @pagination.order.all(id => @is_listed_as_circulated(id))
 }
 
 fn Bundle.is_listed_as_circulated(self, id: PageId) -> Bool {
@@ -80,18 +118,33 @@ fn Bundle.listing_in(self, id: PageId, edition: Edition) -> Listing? {
   page = @pages[id]
   if not page.is_listed_in(edition) { return none }
 
-  filing = page.filing_in(edition)
   Listing {
     label: @pagination.frozen[id] else never,
     document: page.document,
-    title: @past_titles.value_in(page.document, edition) else @titles[page.document],
-    binder: filing?.binder else @past_binders.value_in(id, edition) else page.filing.binder,
-    is_withdrawn: filing is none,
+    title: @title_in(page.document, edition),
+    binder: @binder_in(id, edition),
+    is_withdrawn: page.filing_in(edition) is none,
     is_provisional: false,
   }
 }
 
+fn Bundle.title_in(self, document: DocumentId, edition: Edition) -> Str {
+  require 0 <= document < @titles.size
+
+  @past_titles.value_in(document, edition) else @titles[document]
+}
+
+fn Bundle.binder_in(self, id: PageId, edition: Edition) -> BinderId {
+  require 0 <= id < @pages.size
+
+  page = @pages[id]
+  page.filing_in(edition)?.binder else @past_binders.value_in(id, edition) else page.filing.binder
+}
+
 fn entries_of(listings: [Listing]) -> List<IndexEntry> {
+  claim result.is_empty() == listings.is_empty()
+  claim every entry in result { listings.any(each => each.binder == entry.binder) }
+
   listings.chunks_by(each => (each.document, each.binder)).map(run => {
     spans = span.spans_of(List.filled_by(run.size, offset => Member {
       at: offset,

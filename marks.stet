@@ -22,6 +22,13 @@ export fn Bundle.mark_of(self, edition: Edition) -> Text fails Problem {
 // Returns the number of the edition that has a mark. The mark may be typed in either case, and with
 // spaces around it.
 export fn Bundle.edition_marked(self, text: [u8]) -> Edition fails Problem {
+  // An edition is found only by its own mark.
+  claim if succeeds {
+    1 <= result <= @latest_edition
+      and text.utf8() is some(typed)
+      and @mark_of(result) == unicode.trim(typed).upper_ascii()
+  }
+
   mark = unicode.trim(text.utf8() else fail :bad_mark).upper_ascii()
   number = number_in(mark) else fail :bad_mark
 

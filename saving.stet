@@ -62,6 +62,7 @@ export fn Bundle.load(save: [u8]) -> Bundle fails Problem {
 
   if not past_titles.ends_by(latest_edition) { fail :bad_save }
   if not past_binders.ends_by(latest_edition) { fail :bad_save }
+  if not past.has_ids_within(past_binders, binders.size) { fail :bad_save }
   restored = Pagination.restore(order, frozen) else fail :bad_save
   if not has_labels_where_due(pages, restored) { fail :bad_save }
   if not has_binders_in_order(binders, pages, restored) { fail :bad_save }

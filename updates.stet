@@ -27,12 +27,15 @@ export fn Bundle.instructions_from(self, held: Edition) -> Instructions fails Pr
     update.followed(@sheets_in(held), result.steps) == some(@sheets())
   }
 
-  claim if succeeds { result.replaces_index == (@index_in(held) != @index()) }
+  claim if succeeds and @index() returns current {
+    result.replaces_index == (@index_in(held) != current)
+  }
+
   claim if succeeds { result.says_what_it_does() }
 
   if @has_uncirculated_changes() { fail :uncirculated_changes }
 
-  @instructions_between(held, @latest_edition)
+  @instructions_for(held, @sheets(), @index_in(@latest_edition))
 }
 
 // Returns the instructions that turn one edition into another, whatever has changed since.
@@ -53,10 +56,21 @@ export fn Bundle.instructions_between(self, held: Edition, wanted: Edition) -> I
 
   claim if succeeds { result.says_what_it_does() }
 
-  steps = update.steps_between(@sheets_in(held), @sheets_in(wanted))
+  @instructions_for(held, @sheets_in(wanted), @index_in(wanted))
+}
+
+fn Bundle.instructions_for(
+  self,
+  held: Edition,
+  sheets: [Sheet],
+  index: [IndexEntry],
+) -> Instructions fails Problem {
+  proved require sheet.are_in_label_order(sheets) and @has_binders_of(sheets)
+
+  steps = update.steps_between(@sheets_in(held), sheets)
   var sentences = steps.map(step => @sentence_for(step))
 
-  replaces_index = @index_in(held) != @index_in(wanted)
+  replaces_index = @index_in(held) != index
   if replaces_index { sentences.push(index_sentence) }
   Instructions { steps, replaces_index, sentences }
 }

@@ -61,6 +61,8 @@ pub fn Page.has_ids_within(self, documents: Size, binders: Size, latest: Edition
 pub fn Page.circulate(edit self, edition: Edition) {
   claim @filing_in(edition) == @current_filing()
   claim every earlier in 0..edition { @filing_in(earlier) == (old self).filing_in(earlier) }
+  claim every earlier in 0..edition { @is_listed_in(earlier) == (old self).is_listed_in(earlier) }
+  claim @is_listed_in(edition) == ((old self).is_listed_in(edition) or not @is_withdrawn)
   claim self == Page { ..old self, history: @history }
 
   filing = @current_filing()

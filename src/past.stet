@@ -15,6 +15,24 @@ pub fn Past.value_in(self, id: Int, edition: Edition) -> read T? {
 
 // Call this with a value that's about to be changed.
 pub fn Past.remember(edit self, id: Int, take value: T, latest: Edition) {
+  claim if (old self).ends_by(latest) { @ends_by(latest) }
+  claim every other, formers in @by_id {
+    every former in formers {
+      identical(former.value, old value)
+        or (old @by_id).get(other) is some(kept) and any each in kept { identical(each, former) }
+    }
+  }
+
+  claim every other: Int {
+    every edition in 1..=latest {
+      was = (old self).value_in(other, edition)
+      identical(
+        @value_in(other, edition),
+        if other == id and was is none { some(old value) } else { was },
+      )
+    }
+  }
+
   // Only the first change after an edition replaces a value that was circulated.
   if latest > 0 and @value_in(id, latest) is none {
     @by_id.get_or_insert(id, []).push(Former { value, until: latest })
@@ -24,4 +42,8 @@ pub fn Past.remember(edit self, id: Int, take value: T, latest: Edition) {
 // It says nothing of editions that are still to come.
 pub fn Past.ends_by(self, latest: Edition) -> Bool {
   every _, formers in @by_id { formers.all(former => former.until <= latest) }
+}
+
+pub fn has_ids_within(ids: Past<Int>, count: Size) -> Bool {
+  every _, formers in ids.by_id { formers.all(former => 0 <= former.value < count) }
 }
