@@ -101,7 +101,7 @@ These hold for every call that returns. The proofs stop at the C interface, so t
 ## What's only tested
 Random histories are run against a plain model. A simulated clerk follows the printed `sentences` from every earlier edition, and forward or back between two editions, and has to end with the right sheets and index. Random copies of one bundle are shown each other's marks, and have to accept just the editions that are alike on paper. A simulated reader works out which pages the printed index and citations mean. Those tests and worked examples cover what each change does and when it's refused, which label a new page gets, plain numbering before circulation, what the index says, looking up a label that no page has, and that updates leave correct sheets alone.
 
-Worked examples cover a save that's cut short, and one that the first version wrote. Names are tried with every space and invisible character in Unicode. The C++ class, its way of comparing labels, and reading from several threads are tested under the address and undefined-behaviour sanitizers.
+Worked examples cover a save that's cut short, and saves that earlier versions wrote. Those have their marks and indexes written out, so that a later version can't change them unnoticed. Names are tried with every space and invisible character in Unicode. The C++ class, its way of comparing labels, and reading from several threads are tested under the address and undefined-behaviour sanitizers.
 
 ## What's checked at run time
 Each `load` checks the save's checksum and that it's consistent. The checksum has 32 bits, so it could miss wider damage about once in four billion times, and it doesn't catch forgery. Passing a `Side`, a `Place` or a `Label` that isn't one ends the process. So does counting more than 2^56 editions, which takes a forged save, or that many pages in a span.

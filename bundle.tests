@@ -588,6 +588,31 @@ const first_save: [u8] = embed "golden/eventful.save"
 
 test "a save from the first version still loads" { expect Bundle.load(first_save) == eventful() }
 
+// Marks are on paper, so never change these. They were worked out without the library.
+const first_marks: List<Text> = ["1-AB13F991", "2-06979AB4", "3-CAA91A8C"]
+
+// The first version that had marks wrote this, as in the test below. Never write it again.
+const marked_save: [u8] = embed "golden/marked.save"
+
+test "marks and indexes last through edits, saves and versions of the library" {
+  var bundle = Bundle.load(first_save)
+  indexes = [bundle.index_in(1), bundle.index_in(2)]
+  expect [bundle.mark_of(1), bundle.mark_of(2)] == first_marks[..2]
+
+  bundle.retitle(defence, "Défense")
+  bundle.withdraw_pages([1])
+  _ = bundle.split_binder(2, "Pleadings 2")
+  _ = bundle.circulate()
+  bundle = Bundle.load(each(bundle.save(), copy marked_save))
+  for at, mark in first_marks { expect bundle.mark_of(at + 1) == mark }
+  expect [bundle.index_in(1), bundle.index_in(2)] == indexes
+  expect lines_of(bundle.index_in(1)) == ["0 Claim 1–3", "0 Defence 4–5", "1 Contract 6–9"]
+  expect lines_of(bundle.index_in(2))
+    == ["0 Claim 1–3", "0 Defence 4–5 (withdrawn)", "1 Contract 6–7", "2 Contract 8–9"]
+  expect lines_of(bundle.index_in(3))[..3]
+    == ["0 Claim 1–1A, 2 (withdrawn)", "3 Claim 3", "3 Défense 4–5 (withdrawn)"]
+}
+
 // This was written before earlier indexes were kept, so never write it again. Page 3 was withdrawn
 // in edition 2. In edition 3, "Contract" got a new title, and binder 1 was split off at page 2.
 const retitled_save: [u8] = embed "golden/retitled.save"
