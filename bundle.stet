@@ -123,6 +123,8 @@ export fn Bundle.circulate(edit self) -> Edition {
   @latest_edition += 1
   @pagination.freeze()
   for edit page in @pages { page.circulate(@latest_edition) }
+
+  // The new edition lists every page that the index has, with today's titles and binders.
   prove every id, page in @pages {
     @pagination.order.has(id) == page.is_listed_in(@latest_edition)
   }
@@ -152,6 +154,8 @@ export fn Bundle.has_uncirculated_changes(self) -> Bool {
   }
 
   if @pages.any(page => page.current_filing() != page.filing_in(@latest_edition)) { return true }
+
+  // Before the first edition, there's now nothing to list.
   prove if @latest_edition == 0 {
     every page in @pages { page.history.is_empty() and page.is_withdrawn }
   }

@@ -1,4 +1,4 @@
-// Why an edition is always listed just as it was circulated, whatever has been done since.
+// Why an edition keeps its sheets, its index and its mark, whatever has been done since.
 
 part of bundle
 

@@ -37,6 +37,8 @@ export fn Bundle.index(self) -> List<IndexEntry> {
 
   labels = @pagination.labels()
   listings = @pagination.order.map(id => @listing(id, labels[id] else never))
+
+  // Both lists are in label order, so it's enough that they have the same members.
   prove if @is_listed_as_last_edition() and @listings_in(@latest_edition) returns last {
     listings == last
   } by {
@@ -87,7 +89,8 @@ proof fn same_listings(a: [Listing], b: [Listing]) {
   same_members_sorted(a, b, (x, y) => x.label.is_before(y.label))
 }
 
-// If so, the index is the last edition's. This is much quicker than building the two.
+// Whether every page is listed as the last edition lists it. If so, the two indexes are the same,
+// and this is much quicker than building them.
 fn Bundle.is_listed_as_last_edition(self) -> Bool {
   @pagination.order.all(id => @is_listed_as_circulated(id))
 }
