@@ -1,18 +1,7 @@
 # Notes
 
 ## Open questions
-SPEC.md is silent on these. Each says what the library does until the owner decides otherwise.
-
-- **Does numbering restart in each binder?** No. One sequence runs through all the binders, so a label alone finds a page.
-- **Do documents have tab numbers?** No. Only pages are labelled, and the index finds a document by its pages.
-- **Does a withdrawn page leave a slip sheet?** No. It is taken out, and the index shows its label as withdrawn.
-- **May a circulated document be moved?** No, since its labels would have to change or fall out of order. Withdraw it and add it again.
-- **Is "the current set" the draft or the last edition?** Instructions are given only when the two are the same, or between two named editions, so that no label reaches paper while it could still change.
-- **Is any image accepted as a page's replacement?** Yes, even one that another page has, since a blank page may be used many times. So the caller can put an unrelated page under a circulated label. The library could refuse an image that was circulated under another label.
-- **Should labels leave out I and O?** No, though 21I and 21O are easy to misread as 211 and 210. Leaving them out would affect only labels that haven't been circulated.
-- **May labels grow without limit?** Yes. Putting a page straight behind page 2 in each edition gives 2A, 2.1, 2.0A, 2.0.1 and so on, and 31 characters after 31 editions. A first insertion could leave room in front of itself, but then it wouldn't be 2A.
-- **Does a save have to withstand forgery?** No. Someone who mends the checksum can change labels, or set the count of editions so high that `circulate` ends the process. Stopping that would take a key from the caller.
-- **May running out of memory end the caller's process?** Yes. The C++ class could throw instead, but the bundle would still be lost, and have to be loaded again.
+None.
 
 ## Rules that must always hold
 1. Once a page has been circulated, its label never changes.
@@ -25,6 +14,10 @@ SPEC.md is silent on these. Each says what the library does until the owner deci
 8. Once an edition is circulated, its mark and its index never change, through later edits, saving and loading, or later versions of the library.
 
 ## Other rules
+- One sequence of labels runs through all the binders, so a label alone finds a page. Documents have no tab numbers.
+- Labels use every letter, including I and O.
+- A withdrawn page leaves no slip sheet. It is taken out, and the index shows its label as withdrawn.
+- A circulated document can't be moved. Withdraw it and add it again.
 - A page that's added after circulation is renumbered freely too, until the next edition.
 - Every `circulate` makes a new edition, even if nothing has changed.
 - A withdrawal is final. A document that comes back is a new one, with new labels.

@@ -51,6 +51,8 @@ The comments in dist/c/bundle.h describe each call. One that's refused throws `h
 
 **Store `save()` after `circulate()` and before you print, and keep one master copy.** A bundle that's loaded from an older save doesn't know about later editions, so it could give out their labels again.
 
+**You answer for a replacement being the same page.** `replace_page` and `replace_document` accept any image, even one that another page has, so a wrong one puts an unrelated page under a circulated label.
+
 The index is part of a set, so a new title has to be circulated like any other change. If the index that someone holds is out of date, their instructions have `replaces_index` set, and end with the sentence "Replace the index."
 
 ## Marks
@@ -107,4 +109,4 @@ Worked examples cover a save that's cut short, and saves that earlier versions w
 Each `load` checks the save's checksum and that it's consistent. The checksum has 32 bits, so it could miss wider damage about once in four billion times, and it doesn't catch forgery. Passing a `Side`, a `Place` or a `Label` that isn't one ends the process. So does counting more than 2^56 editions, which takes a forged save, or that many pages in a span.
 
 ## Size and speed
-[large.cpp](hosts/cpp/large.cpp) takes a bundle from 100,000 pages to about 200,000 over 30 editions, in 160 MB. There a change takes about a millisecond, and the index, the citations or an update about a tenth of a second. Looking up a label that hasn't been circulated takes about 10 ms, so take many such labels from one call of `sheets`. [bulk.cpp](hosts/cpp/bulk.cpp) checks that a change of 40,000 pages stays quick too.
+[large.cpp](hosts/cpp/large.cpp) takes a bundle from 100,000 pages to about 200,000 over 30 editions, in 165 MB. There a change takes about a millisecond, and an index, the citations, a mark or an update about a tenth of a second. Looking up a mark takes as long, and `has_uncirculated_changes` about 15 ms. Looking up a label that hasn't been circulated takes about 10 ms, so take many such labels from one call of `sheets`. [bulk.cpp](hosts/cpp/bulk.cpp) checks that a change of 40,000 pages stays quick too.
