@@ -613,6 +613,20 @@ test "marks and indexes last through edits, saves and versions of the library" {
     == ["0 Claim 1–1A, 2 (withdrawn)", "3 Claim 3", "3 Défense 4–5 (withdrawn)"]
 }
 
+test "a save from before there were sections gives the citations and sentences that it did" {
+  bundle = Bundle.load(marked_save)
+  expect bundle.citation_texts() == ["1 (replaced), 2 (withdrawn), 3, 4–5 (withdrawn)"]
+  expect bundle.instructions_from(1).sentences == [
+    "Replace page 1 in Pleadings.",
+    "Insert page 1A after 1 in Pleadings.",
+    "Remove page 2 from Pleadings.",
+    "Take page 3 from Pleadings, and file at the front of Pleadings 2.",
+    "Remove the 2 pages 4–5 from Pleadings.",
+    "Take the 2 pages 8–9 from Exhibits, and file at the front of Exhibits 2.",
+    "Replace the index.",
+  ]
+}
+
 // This was written before earlier indexes were kept, so never write it again. Page 3 was withdrawn
 // in edition 2. In edition 3, "Contract" got a new title, and binder 1 was split off at page 2.
 const retitled_save: [u8] = embed "golden/retitled.save"
