@@ -10,9 +10,10 @@ import ./src/page { BinderId, DocumentId, Edition, Filing, ImageId, Page }
 import ./src/pagination { PageId, Pagination }
 import ./src/past { Past }
 import ./src/problem { Problem }
+import ./src/section { Section, no_section }
 import ./src/sheet { Sheet }
 
-pub data Binder { id: BinderId, name: Text }
+pub data Binder { id: BinderId, name: Text, section: Section = no_section }
 
 pub type Bundle {
   // In reading order.
@@ -33,6 +34,7 @@ pub type Bundle {
   claim @pages.size == @pagination.frozen.size
   claim labels_are_where_due(@pages, @pagination)
   claim binders_are_counted(@binders)
+  claim sections_follow_each_other(@binders)
   claim ids_are_known(@pages, @titles.size, @binders.size, @latest_edition)
   claim @past_titles.ends_by(@latest_edition) and @past_binders.ends_by(@latest_edition)
   claim past.has_ids_within(@past_binders, @binders.size)

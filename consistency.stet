@@ -17,6 +17,12 @@ spec fn binders_are_counted(binders: [Binder]) -> Bool {
     and every id in 0..binders.size { binders.any(binder => binder.id == id) }
 }
 
+spec fn sections_follow_each_other(binders: [Binder]) -> Bool {
+  every i in 0..binders.size {
+    every j in i + 1..binders.size { binders[i].section <= binders[j].section }
+  }
+}
+
 spec fn ids_are_known(pages: [Page], documents: Int, binders: Int, latest: Int) -> Bool {
   every page in pages {
     0 <= page.document < documents

@@ -4,25 +4,32 @@ part of bundle
 
 import unicode
 
-// Adds an empty binder after the others.
-export fn Bundle.add_binder(edit self, name: [u8]) -> BinderId fails Problem {
+// Adds an empty binder behind the others of its section, which is one to three letters in either
+// case. Binders with no section stand first, and then the sections in alphabetical order.
+export fn Bundle.add_binder(edit self, name: [u8], letters: [u8]? = none) -> BinderId
+    fails Problem {
   claim if fails { identical(self, old self) }
 
-  binder = @new_binder(name)
-  @binders.push(binder)
-  prove every id in 0..binder.id { rank(@binders, id) == rank(old @binders, id) }
+  binder = @new_binder(name, if letters is some(text) { read_section(text) } else { no_section })
+  at = @binders.partition_point(each => each.section <= binder.section)
+  @binders.insert(at, binder)
+  prove every id in 0..binder.id {
+    was = rank(old @binders, id)
+    rank(@binders, id) == if was < at { was } else { was + 1 }
+  }
+
   binder.id
 }
 
 // Starts a new binder at a page, for when one is too full. The page and those behind it in its
-// binder move to the new one, which comes next. No label changes.
+// binder move to the new one, which comes next in the same section. No label changes.
 export fn Bundle.split_binder(edit self, page: PageId, name: [u8]) -> BinderId fails Problem {
   claim if fails { identical(self, old self) }
 
   @check_standing(page)
-  binder = @new_binder(name)
-
   (full, start) = (@pages[page].filing.binder, @position_of(page))
+  binder = @new_binder(name, @binders[@rank_of(full)].section)
+
   @binders.insert(@rank_of(full) + 1, binder)
   prove rank(@binders, binder.id) == rank(old @binders, full) + 1
   prove every id in 0..binder.id {
@@ -281,13 +288,17 @@ fn appearance(name: Str) -> Text {
   unicode.nfc(unicode.words(visible).join(" "))
 }
 
-fn Bundle.new_binder(self, name: [u8]) -> Binder fails Problem {
+fn read_section(letters: [u8]) -> Section fails Problem {
+  section.parse(letters) else fail :bad_section
+}
+
+fn Bundle.new_binder(self, name: [u8], section: Section) -> Binder fails Problem {
   text = read_name(name)
 
   // Update instructions call a binder by its name.
   seen = appearance(text)
   if @binders.any(binder => appearance(binder.name) == seen) { fail :duplicate_binder }
-  Binder { id: @binders.size, name: text }
+  Binder { id: @binders.size, name: text, section }
 }
 
 data Addition { gap: Gap, image: ImageId }

@@ -46,6 +46,7 @@ export fn Bundle.load(save: [u8]) -> Bundle fails Problem {
 
   saved = bytes.try_decode<Saved>(body) else fail :bad_save
   if not has_counted_binders(saved.binders) { fail :bad_save }
+  if not saved.binders.map(binder => binder.section).is_sorted() { fail :bad_save }
   if not (saved.has_known_ids() and saved.cites_known_pages()) { fail :bad_save }
 
   Saved {

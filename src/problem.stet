@@ -20,6 +20,7 @@ pub table Problem      | message: Str {
   uncirculated_changes | "there are changes that have to be circulated first"
   bad_mark             | "that isn't an edition's mark"
   unknown_mark         | "no edition has that mark, so it was mistyped or the set came from another copy"
+  bad_section          | "a section has to be one to three letters from A to Z"
 }
 
 export fn Problem.explanation(self) -> Str { @message }

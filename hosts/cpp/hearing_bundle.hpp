@@ -64,6 +64,7 @@ struct Sheet {
 struct Binder {
   BinderId id;
   std::string name;
+  std::string section;  // Empty if it has none.
 };
 
 struct NewPage {
@@ -166,7 +167,10 @@ inline Label label(const bundle_Label &raw) {
           {raw.parts.data, raw.parts.data + raw.parts.size}};
 }
 
-inline Binder binder(const bundle_Binder &raw) { return {BinderId(raw.id), text(raw.name)}; }
+inline Binder binder(const bundle_Binder &raw) {
+  return {BinderId(raw.id), text(raw.name),
+          consume(bundle_section_text(raw.section), bundle_drop_Text, text)};
+}
 
 inline Sheet sheet(const bundle_Sheet &raw) {
   return {label(raw.label), PageId(raw.page), DocumentId(raw.document), raw.image,
@@ -232,8 +236,10 @@ class Bundle {
     });
   }
 
-  BinderId add_binder(std::string_view name) {
-    return BinderId(detail::checked(bundle_Bundle_add_binder(&raw_, detail::bytes(name))).ok);
+  BinderId add_binder(std::string_view name, std::optional<std::string_view> section = std::nullopt) {
+    bundle_BytesOrNone letters{section.has_value(), detail::bytes(section.value_or(""))};
+    auto result = bundle_Bundle_add_binder(&raw_, detail::bytes(name), letters);
+    return BinderId(detail::checked(result).ok);
   }
   BinderId split_binder(PageId page, std::string_view name) {
     auto result = bundle_Bundle_split_binder(&raw_, int64_t(page), detail::bytes(name));

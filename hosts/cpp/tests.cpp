@@ -91,6 +91,19 @@ void every_edition_can_be_brought_up_to_date() {
   EXPECT(bundle.list_binders()[1].id == next && bundle.list_binders()[1].name == "Volume 2");
 }
 
+void binders_stand_by_section() {
+  Draft draft;
+  Bundle &bundle = draft.bundle;
+  bundle.add_binder("Exhibits", "c");
+  bundle.add_binder("Annexes", "AA");
+  EXPECT(is_refused(bundle_Problem_bad_section, [&] { bundle.add_binder("Other", ""); }));
+  EXPECT(is_refused(bundle_Problem_bad_section, [&] { bundle.add_binder("Other", "\xc9"); }));
+
+  std::vector<Binder> shelf = bundle.list_binders();
+  EXPECT(shelf.size() == 3 && shelf[0].id == draft.binder && shelf[0].section.empty());
+  EXPECT(shelf[1].section == "AA" && shelf[2].section == "C");
+}
+
 void a_set_from_another_copy_is_refused() {
   Draft ours, theirs;
   theirs.bundle.retitle(theirs.claim, "Amended Claim");
@@ -156,6 +169,7 @@ int main() {
   a_draft_is_renumbered_and_citations_follow();
   the_index_shows_inserted_and_withdrawn_pages();
   every_edition_can_be_brought_up_to_date();
+  binders_stand_by_section();
   a_set_from_another_copy_is_refused();
   a_crowded_gap_stays_in_order_across_saves();
   several_threads_can_read_at_once();

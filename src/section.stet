@@ -1,0 +1,37 @@
+// The lettered sections of a bundle, such as A and AB.
+
+// One to three capitals, kept as their place in the alphabetical order of all such sections. So A
+// is 1, AA is 2, AAA is 3 and B is 704, and sections compare as they stand on the shelf.
+pub type Section = Int where 0 <= it <= 26 * per_first_letter
+
+// It stands before all the others, and has no letters.
+pub const no_section: Section = 0
+
+// How many sections begin with the same two letters, or with the same one.
+const per_second_letter = 1 + 26
+const per_first_letter = 1 + 26 * per_second_letter
+
+// Returns a section as it's printed, such as "AB". That's empty for no section.
+export fn section_text(section: Section) -> Text {
+  var text = "", rest: Int = section
+  for count in [per_first_letter, per_second_letter, 1] {
+    if rest == 0 { break }
+    text.push(u8(Int('A') + (rest - 1) / count))
+    rest = (rest - 1) % count
+  }
+
+  text
+}
+
+// Reads one to three letters, in either case. Returns none for any other text.
+pub fn parse(text: [u8]) -> Section? {
+  if not 1 <= text.size <= 3 or not text.all(byte => byte.is_letter()) { return none }
+
+  var section = 0
+  for at, byte in text {
+    section += 1
+      + (Int(byte.upper_ascii()) - Int('A')) * [per_first_letter, per_second_letter, 1][at]
+  }
+
+  section
+}

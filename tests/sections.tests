@@ -1,0 +1,54 @@
+// Worked examples of sections and tabs.
+
+import ../bundle { Bundle }
+import ../src/section { section_text }
+
+const exhibits = 0
+const pleadings = 1
+
+const claim_form = 0
+const defence = 1
+const contract = 2
+
+// Section A has Claim and Defence, and section C has Contract. Each has two pages, and they have
+// been circulated as edition 1.
+fn circulated() -> Bundle {
+  var bundle = Bundle()
+  _ = bundle.add_binder("Exhibits", "C")
+  _ = bundle.add_binder("Pleadings", "A")
+  _ = bundle.add_document("Claim", [101, 102], :end_of(pleadings))
+  _ = bundle.add_document("Defence", [103, 104], :end_of(pleadings))
+  _ = bundle.add_document("Contract", [105, 106], :end_of(exhibits))
+  _ = bundle.circulate()
+  bundle
+}
+
+fn shelf_of(bundle: Bundle) -> List<Text> {
+  bundle.list_binders().map(binder => "{section_text(binder.section)}: {binder.name}")
+}
+
+test "binders stand by section, and a new one goes behind the others of its own" {
+  var bundle = circulated()
+  _ = bundle.add_binder("Statements", "b")
+  _ = bundle.add_binder("Annexes", "AA")
+  _ = bundle.add_binder("More pleadings", "A")
+  _ = bundle.add_binder("Cover")
+  expect shelf_of(bundle) == [
+    ": Cover", "A: Pleadings", "A: More pleadings", "AA: Annexes", "B: Statements", "C: Exhibits",
+  ]
+  expect not bundle.has_uncirculated_changes()
+}
+
+test "both halves of a split binder are in its section" {
+  var bundle = circulated()
+  _ = bundle.add_binder("More pleadings", "A")
+  _ = bundle.split_binder(3, "Pleadings 2")
+  expect shelf_of(bundle) == ["A: Pleadings", "A: Pleadings 2", "A: More pleadings", "C: Exhibits"]
+}
+
+test "a binder in a bad section, or with a name that another section has, isn't added" {
+  var bundle = circulated()
+  expect bundle.add_binder("Annexes", each("A1", "ABCD", "É", "")) fails :bad_section
+  expect bundle.add_binder("Exhibits", "D") fails :duplicate_binder
+  expect bundle == circulated()
+}
