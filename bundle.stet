@@ -40,6 +40,7 @@ pub type Bundle {
   claim past.has_ids_within(@past_binders, @binders.size)
   claim cited_pages_are_known(@citations, @pages.size)
   claim binders_follow_each_other(@binders, @pages, @pagination)
+  claim labels_are_in_their_sections(@binders, @pages, @pagination)
   claim documents_are_whole(@pages, @pagination)
   claim every method { @carries_on_from(old self) }
   claim every method except [circulate] { @latest_edition == old @latest_edition }
@@ -105,6 +106,22 @@ fn Bundle.check_standing(self, page: PageId) fails Problem {
   if @pages[page].is_withdrawn { fail :withdrawn_page }
 }
 
+// Returns the label that each page has now, by page.
+fn Bundle.labels(self) -> List<Label?> { @pagination.labels(@page_sections()) }
+
+fn Bundle.page_sections(self) -> List<Section> { sections_by_page(@binders, @pages) }
+
+fn sections_by_page(binders: [Binder], pages: [Page]) -> List<Section> {
+  proved require binders_are_counted(binders)
+  proved require every page in pages { 0 <= page.filing.binder < binders.size }
+  claim result.size == pages.size
+  claim every id, page in pages { result[id] == section_of(binders, page.filing.binder) }
+
+  var by_binder = List<Section>.filled(binders.size, no_section)
+  for binder in binders { by_binder[binder.id] = binder.section }
+  pages.map(page => by_binder[page.filing.binder])
+}
+
 // Freezes every label, and returns the number of the new edition.
 export fn Bundle.circulate(edit self) -> Edition {
   claim result == @latest_edition and result == old @latest_edition + 1
@@ -122,8 +139,9 @@ export fn Bundle.circulate(edit self) -> Edition {
   claim if @index() returns shown and @index_in(result) returns kept { kept == shown }
   claim not @has_uncirculated_changes()
 
+  sections = @page_sections()
   @latest_edition += 1
-  @pagination.freeze()
+  @pagination.freeze(sections)
   for edit page in @pages { page.circulate(@latest_edition) }
 
   // The new edition lists every page that the index has, with today's titles and binders.
@@ -168,7 +186,7 @@ export fn Bundle.has_uncirculated_changes(self) -> Bool {
 // Returns the current set. The labels of pages that haven't been circulated may still change.
 export fn Bundle.sheets(self) -> List<Sheet> {
   claim sheet.are_in_label_order(result)
-  claim every each in result { @pagination.labels()[each.page] == some(each.label) }
+  claim every each in result { @labels()[each.page] == some(each.label) }
   claim @lists(result, page => page.current_filing())
 
   // A circulated page shows its own label, and no other page shows that label.
@@ -178,7 +196,7 @@ export fn Bundle.sheets(self) -> List<Sheet> {
     }
   }
 
-  @set_of(@pagination.labels(), page => page.current_filing())
+  @set_of(@labels(), page => page.current_filing())
 }
 
 // Returns a set as it was circulated.
@@ -236,7 +254,7 @@ fn Bundle.set_of(self, labels: [Label?], filing_of: pure fn(Page) -> Filing?) ->
   sheets
 }
 
-// Returns a label as it's printed, such as "212A".
+// Returns a label as it's printed, such as "212A" or "B/212A".
 export fn label_text(label: Label) -> Text {
   claim result == label.printed()
 

@@ -664,7 +664,7 @@ test "a save that's cut short or has a changed byte is refused" {
 
 test "a save that contradicts itself is refused, even with the right checksum" {
   var saved = eventful().saved()
-  match each(0..26) {
+  match each(0..27) {
     0 => saved.order.swap(0, 2)
     1 => saved.order.push(10)
     2 => saved.order.push(99)
@@ -691,6 +691,7 @@ test "a save that contradicts itself is refused, even with the right checksum" {
     22 => saved.past_binders.remember(3, 1, 3)
     23 => saved.past_binders.remember(3, each(-1, 3), 2)
     24 => saved.binders[0].section = 1
+    25 => saved.binders[2].section = 1
     // Only nine pages have been circulated.
     else => saved.frozen[8] = Label { parts: [10] }
   }

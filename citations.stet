@@ -81,7 +81,7 @@ export fn Bundle.remove_citation(edit self, id: CitationId) fails Problem {
 // Returns every citation as it should read now, in the order that they were made.
 export fn Bundle.current_citations(self) -> List<Citation> {
   claim result.size == @citations.count(cited => cited is not none)
-  claim every citation in result { @is_current(citation, @pagination.labels()) }
+  claim every citation in result { @is_current(citation, @labels()) }
   claim every i in 1..result.size { result[i - 1].id < result[i].id }
   claim every id, cited in @citations { cited is none or result.any(citation => citation.id == id) }
 
@@ -91,7 +91,7 @@ export fn Bundle.current_citations(self) -> List<Citation> {
       == any shown in citation.pages { @pagination.frozen.get(shown.page) != some(shown.label) }
   }
 
-  labels = @pagination.labels()
+  labels = @labels()
   positions = @pagination.positions()
 
   var citations = List<Citation>()

@@ -58,6 +58,23 @@ spec fn rank(binders: [Binder], id: BinderId) -> Int {
   binders.find_where(binder => binder.id == id) else -1
 }
 
+spec fn section_of(binders: [Binder], id: BinderId) -> Section {
+  binders.get(rank(binders, id))?.section else no_section
+}
+
+// A circulated page is in a binder of the section that its label gives.
+spec fn labels_are_in_their_sections(
+  binders: [Binder],
+  pages: [Page],
+  numbered: Pagination,
+) -> Bool {
+  every id, page in pages {
+    if numbered.frozen.get(id) is some(some(given)) {
+      given.section == section_of(binders, page.filing.binder)
+    }
+  }
+}
+
 // No document's standing pages have another's page among them, even a withdrawn one.
 spec fn documents_are_whole(pages: [Page], numbered: Pagination) -> Bool {
   documents_are_whole_before(pages, numbered, numbered.order.size)

@@ -35,7 +35,7 @@ export fn Bundle.index(self) -> List<IndexEntry> {
     if @index_in(@latest_edition) returns last { result == last }
   }
 
-  labels = @pagination.labels()
+  labels = @labels()
   listings = @pagination.order.map(id => @listing(id, labels[id] else never))
 
   // Both lists are in label order, so it's enough that they have the same members.
@@ -166,10 +166,10 @@ fn entries_of(listings: [Listing]) -> List<IndexEntry> {
   })
 }
 
-// Returns the page that has a label such as "212A" now, even if it has been withdrawn.
+// Returns the page that has a label such as "212A" or "B/212A" now, even if it has been withdrawn.
 export fn Bundle.page_labelled(self, text: [u8]) -> PageId fails Problem {
   // A label that's typed as it's printed finds its own page, and no other.
-  claim every id, each in @pagination.labels() {
+  claim every id, each in @labels() {
     if each is some(shown) and text == shown.printed() { succeeds and result == id }
   }
 
@@ -177,5 +177,5 @@ export fn Bundle.page_labelled(self, text: [u8]) -> PageId fails Problem {
 
   // Most labels are frozen, and those can be searched without working out the rest.
   if @pagination.frozen.find(wanted) is some(page) { return page }
-  @pagination.labels().find(wanted) else fail :unknown_page
+  @labels().find(wanted) else fail :unknown_page
 }

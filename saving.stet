@@ -69,6 +69,9 @@ export fn Bundle.load(save: [u8]) -> Bundle fails Problem {
   if not has_binders_in_order(binders, pages, restored) { fail :bad_save }
   if not has_whole_documents(pages, restored) { fail :bad_save }
 
+  sections = sections_by_page(binders, pages)
+  if not has_labels_in_sections(restored.frozen, sections) { fail :bad_save }
+
   Bundle {
     binders,
     titles,
@@ -151,6 +154,13 @@ fn has_labels_where_due(pages: [Page], restored: Pagination) -> Bool {
     restored.is_frozen(id) == not page.history.is_empty()
       and (positions[id] is not none) == (restored.is_frozen(id) or not page.is_withdrawn)
   }
+}
+
+fn has_labels_in_sections(labels: [Label?], sections: [Section]) -> Bool {
+  proved require labels.size == sections.size
+  claim result == pagination.are_in_sections(labels, sections)
+
+  every id, each in labels { each is none or each?.section == sections[id] }
 }
 
 fn has_binders_in_order(binders: [Binder], pages: [Page], restored: Pagination) -> Bool {

@@ -30,6 +30,19 @@ test "there is room in every kind of gap" {
   expect next("212", "212.1") == "212.0A"
 }
 
+test "a label in another section is no neighbour" {
+  section = read("B/1").section
+  expect "{between(read("A/7"), read("C/1"), section)}" == "B/1"
+  expect "{between(read("B/7"), read("C/1"), section)}" == "B/8"
+  expect "{between(read("7"), read("B/1"), section)}" == "B/0A"
+  expect "{between(read("7"), read("B/1"))}" == "8"
+}
+
+test "labels sort by section first" {
+  labels = ["9", "10", "A/9", "A/10", "AA/0A", "B/1"].map(text => read(text))
+  expect every i in 1..labels.size { labels[i - 1].is_before(labels[i]) }
+}
+
 test "ten thousand pages in one gap keep short labels" {
   var last = read("212")
   for _ in 0..10_000 { last = between(last, read("213")) }

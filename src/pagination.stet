@@ -1,6 +1,7 @@
 // Keeps pages in reading order, and gives them labels. Only this module can change a label.
 
 import ./label { Label }
+import ./section { Section }
 
 // Pages are counted from 0 as they are added, wherever they go, and an id is never used again.
 pub type PageId = Int
@@ -192,9 +193,26 @@ pub fn Pagination.discard(edit self, pages: Set<PageId>) {
   @order.retain(page => @frozen[page] is not none or not pages.has(page))
 }
 
-// Returns the label that each page would have if it were circulated now, by page. A page that was
-// discarded has none.
-pub fn Pagination.labels(self) -> List<Label?> {
+// Each section's pages come before the next one's, and a circulated page is in its label's section.
+pub spec fn Pagination.suits(self, sections: [Section]) -> Bool {
+  sections.size == @frozen.size
+    and are_in_sections(@frozen, sections)
+    and every i in 0..@order.size {
+      every j in i + 1..@order.size { sections[@order[i]] <= sections[@order[j]] }
+    }
+}
+
+pub spec fn are_in_sections(labels: [Label?], sections: [Section]) -> Bool {
+  every page, each in labels {
+    if each is some(given) { sections.get(page) == some(given.section) }
+  }
+}
+
+// Returns the label that each page would have if it were circulated now, given its section. Both
+// lists are by page. A page that was discarded has no label.
+pub fn Pagination.labels(self, sections: [Section]) -> List<Label?> {
+  proved require @suits(sections)
+  claim are_in_sections(result, sections)
   claim result.size == @frozen.size and keeps_labels(@frozen, result)
   claim every page in 0..result.size { (result[page] is not none) == @order.has(page) }
   claim sort_in_order(result, @order)
@@ -216,11 +234,12 @@ pub fn Pagination.labels(self) -> List<Label?> {
     invariant if at < next_frozen { @is_first_frozen_from(at, next_frozen) }
     invariant sort_in_order(labels, @order)
     invariant parts_are_small(labels)
+    invariant are_in_sections(labels, sections)
 
     if next_frozen <= at { next_frozen = @first_frozen_from(at) }
     if labels[page] is none {
       limit = if next_frozen < @order.size { @frozen[@order[next_frozen]] } else { none }
-      labels[page] = label.between(previous, limit)
+      labels[page] = label.between(previous, limit, sections[page])
     }
 
     previous = labels[page]
@@ -247,8 +266,9 @@ spec fn Pagination.is_first_frozen_from(self, start: Int, at: Int) -> Bool {
     and every i in start..at { @frozen[@order[i]] is none }
 }
 
-pub fn Pagination.freeze(edit self) {
-  claim @order == old @order and @frozen == (old self).labels()
+pub fn Pagination.freeze(edit self, sections: [Section]) {
+  proved require @suits(sections)
+  claim @order == old @order and @frozen == (old self).labels(sections)
 
-  @frozen = @labels()
+  @frozen = @labels(sections)
 }

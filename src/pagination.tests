@@ -1,12 +1,14 @@
+fn Pagination.unlettered(self) -> List<Section> { List.filled(@frozen.size, section.no_section) }
+
 fn Pagination.printed(self) -> Text {
-  labels = @labels()
+  labels = @labels(@unlettered())
   @order.map(page => "{labels[page] else panic("every page in the order has a label")}").join(" ")
 }
 
 fn circulated(count: Size) -> Pagination {
   var pages = Pagination()
   pages.insert(List.filled(count, 0))
-  pages.freeze()
+  pages.freeze(pages.unlettered())
   pages
 }
 
@@ -33,7 +35,7 @@ test "inserted labels are renumbered until they too are circulated" {
   pages.insert([1])
   pages.insert([1])
   expect pages.printed() == "1 1A 1B 2"
-  pages.freeze()
+  pages.freeze(pages.unlettered())
   pages.insert([1])
   pages.insert([3])
   expect pages.printed() == "1 1.1 1A 1A1 1B 2"

@@ -2,9 +2,12 @@
 
 part of label
 
-pub spec fn Label.printed(self) -> [u8] { @printed_from(0) }
+pub spec fn Label.printed(self) -> [u8] {
+  if @section == no_section { return @printed_from(0) }
+  section.printed(@section) + ['/'] + @printed_from(0)
+}
 
-spec fn Label.printed_from(self, depth: Int) -> [u8] {
+pub spec fn Label.printed_from(self, depth: Int) -> [u8] {
   decreases @parts.size - depth
 
   if not 0 <= depth < @parts.size { return [] }

@@ -11,6 +11,19 @@ pub const no_section: Section = 0
 const per_second_letter = 1 + 26
 const per_first_letter = 1 + 26 * per_second_letter
 
+pub spec fn printed(section: Section) -> [u8] {
+  (first, rest) = ((section - 1) / per_first_letter, (section - 1) % per_first_letter)
+  (second, third) = ((rest - 1) / per_second_letter, (rest - 1) % per_second_letter - 1)
+  if section == no_section { return [] }
+  if rest == 0 { return [letter(first)] }
+  if third < 0 { return [letter(first), letter(second)] }
+  [letter(first), letter(second), letter(third)]
+}
+
+spec fn letter(offset: Int) -> u8 {
+  if 0 <= offset < 26 { u8(Int('A') + offset) } else { 'Z' }
+}
+
 // Returns a section as it's printed, such as "AB". That's empty for no section.
 export fn section_text(section: Section) -> Text {
   var text = "", rest: Int = section

@@ -52,3 +52,23 @@ test "a binder in a bad section, or with a name that another section has, isn't 
   expect bundle.add_binder("Exhibits", "D") fails :duplicate_binder
   expect bundle == circulated()
 }
+
+fn labels_of(bundle: Bundle) -> Text { bundle.sheets().map(sheet => "{sheet.label}").join(" ") }
+
+test "each section is numbered through its binders, as if it were the whole bundle" {
+  var bundle = circulated()
+  for (name, section) in [("More pleadings", "A"), ("Statements", "B")] {
+    _ = bundle.add_document("Note", [1, 2], :end_of(bundle.add_binder(name, section)))
+  }
+
+  _ = bundle.add_document("Note", [3], :end_of(bundle.add_binder("Cover")))
+  _ = bundle.add_document("Tender", [4], :before(contract))
+  expect labels_of(bundle) == "1 A/1 A/2 A/3 A/4 A/5 A/6 B/1 B/2 C/0A C/1 C/2"
+}
+
+test "a label is looked up in its own section" {
+  bundle = circulated()
+  expect bundle.page_labelled("a/03") == bundle.pages_of(defence)[0]
+  expect bundle.page_labelled(each("3", "A/9", "B/1")) fails :unknown_page
+  expect bundle.page_labelled(each("A/", "/3", "A3", "ABCD/1", "A/A/1", "A /1")) fails :bad_label
+}

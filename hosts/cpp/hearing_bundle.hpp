@@ -7,6 +7,7 @@
 #include <stdexcept>
 #include <string>
 #include <string_view>
+#include <tuple>
 #include <utility>
 #include <vector>
 
@@ -45,8 +46,13 @@ enum class Action : uint8_t {
 struct Label {
   std::string text;
   std::vector<int64_t> parts;
-  bool operator==(const Label &other) const { return parts == other.parts; }
-  bool operator<(const Label &other) const { return parts < other.parts; }
+  int64_t section_order;
+  bool operator==(const Label &other) const {
+    return section_order == other.section_order && parts == other.parts;
+  }
+  bool operator<(const Label &other) const {
+    return std::tie(section_order, parts) < std::tie(other.section_order, other.parts);
+  }
 };
 
 struct Sheet {
@@ -164,7 +170,8 @@ inline std::string text(const bundle_Text &raw) { return {raw.data, raw.data + r
 
 inline Label label(const bundle_Label &raw) {
   return {consume(bundle_label_text(&raw), bundle_drop_Text, text),
-          {raw.parts.data, raw.parts.data + raw.parts.size}};
+          {raw.parts.data, raw.parts.data + raw.parts.size},
+          raw.section};
 }
 
 inline Binder binder(const bundle_Binder &raw) {

@@ -91,7 +91,7 @@ void every_edition_can_be_brought_up_to_date() {
   EXPECT(bundle.list_binders()[1].id == next && bundle.list_binders()[1].name == "Volume 2");
 }
 
-void binders_stand_by_section() {
+void binders_and_labels_sort_by_section() {
   Draft draft;
   Bundle &bundle = draft.bundle;
   bundle.add_binder("Exhibits", "c");
@@ -102,6 +102,11 @@ void binders_stand_by_section() {
   std::vector<Binder> shelf = bundle.list_binders();
   EXPECT(shelf.size() == 3 && shelf[0].id == draft.binder && shelf[0].section.empty());
   EXPECT(shelf[1].section == "AA" && shelf[2].section == "C");
+
+  for (const Binder &binder : shelf) bundle.add_document("Note", {31}, end_of(binder.id));
+  std::vector<Sheet> sheets = bundle.sheets();
+  EXPECT(labels(bundle) == "1 2 3 4 5 6 AA/1 C/1" && is_in_label_order(sheets));
+  EXPECT(!(sheets[6].label == sheets[7].label) && bundle.page_labelled("c/1") == sheets[7].page);
 }
 
 void a_set_from_another_copy_is_refused() {
@@ -169,7 +174,7 @@ int main() {
   a_draft_is_renumbered_and_citations_follow();
   the_index_shows_inserted_and_withdrawn_pages();
   every_edition_can_be_brought_up_to_date();
-  binders_stand_by_section();
+  binders_and_labels_sort_by_section();
   a_set_from_another_copy_is_refused();
   a_crowded_gap_stays_in_order_across_saves();
   several_threads_can_read_at_once();
