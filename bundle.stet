@@ -12,6 +12,7 @@ import ./src/past { Past }
 import ./src/problem { Problem }
 import ./src/section { Section, no_section }
 import ./src/sheet { Sheet }
+import ./src/tabs { Leaf, Tab, Tabs }
 
 pub data Binder { id: BinderId, name: Text, section: Section = no_section }
 
@@ -23,6 +24,7 @@ pub type Bundle {
   // By page.
   pages: List<Page> = [],
   pagination: Pagination = Pagination(),
+  tabs: Tabs = Tabs(),
   // By citation. One that was removed is none.
   citations: List<List<Cited>?> = [],
   latest_edition: Size = 0,
@@ -31,7 +33,7 @@ pub type Bundle {
   // By page. These are for the index alone, since a page's own history has its sheet's binder.
   past_binders: Past<BinderId> = Past {},
 }
-  claim @pages.size == @pagination.frozen.size
+  claim @pages.size == @pagination.frozen.size and @titles.size == @tabs.frozen.size
   claim labels_are_where_due(@pages, @pagination)
   claim binders_are_counted(@binders)
   claim sections_follow_each_other(@binders)
@@ -109,6 +111,18 @@ fn Bundle.check_standing(self, page: PageId) fails Problem {
 // Returns the label that each page has now, by page.
 fn Bundle.labels(self) -> List<Label?> { @pagination.labels(@page_sections()) }
 
+// Returns the tab that each document has now, by document.
+fn Bundle.current_tabs(self) -> List<Tab?> { @tabs.current(@leaves()) }
+
+fn Bundle.leaves(self) -> List<Leaf> {
+  sections = @page_sections()
+  @pagination.order.map(id => Leaf {
+    document: @pages[id].document,
+    section: sections[id],
+    is_standing: not @pages[id].is_withdrawn,
+  })
+}
+
 fn Bundle.page_sections(self) -> List<Section> { sections_by_page(@binders, @pages) }
 
 fn sections_by_page(binders: [Binder], pages: [Page]) -> List<Section> {
@@ -122,7 +136,7 @@ fn sections_by_page(binders: [Binder], pages: [Page]) -> List<Section> {
   pages.map(page => by_binder[page.filing.binder])
 }
 
-// Freezes every label, and returns the number of the new edition.
+// Freezes every label and tab, and returns the number of the new edition.
 export fn Bundle.circulate(edit self) -> Edition {
   claim result == @latest_edition and result == old @latest_edition + 1
   claim every id, each in old @pages { @pages[id].filing_in(result) == each.current_filing() }
@@ -139,9 +153,10 @@ export fn Bundle.circulate(edit self) -> Edition {
   claim if @index() returns shown and @index_in(result) returns kept { kept == shown }
   claim not @has_uncirculated_changes()
 
-  sections = @page_sections()
+  (sections, leaves) = (@page_sections(), @leaves())
   @latest_edition += 1
   @pagination.freeze(sections)
+  @tabs.freeze(leaves)
   for edit page in @pages { page.circulate(@latest_edition) }
 
   // The new edition lists every page that the index has, with today's titles and binders.

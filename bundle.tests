@@ -699,6 +699,30 @@ test "a save that contradicts itself is refused, even with the right checksum" {
   expect Bundle.load(saved.sealed()) fails :bad_save
 }
 
+test "a save whose sections and tabs contradict it is refused" {
+  var bundle = Bundle()
+  for name in ["A", "B"] { _ = bundle.add_binder(name, name) }
+  for _ in 0..2 { _ = bundle.add_document("Letter", [1, 2], :end_of(0)) }
+  _ = bundle.circulate()
+  _ = bundle.add_document("Draft", [3, 4], :end_of(0))
+
+  var saved = bundle.saved()
+  match each(0..9) {
+    0 => saved.frozen_tabs.clear()
+    1 => { _ = saved.frozen_tabs.pop() }
+    2 => saved.frozen_tabs.swap(0, 1)
+    3 => saved.frozen_tabs[1] = saved.frozen_tabs[0]
+    4 => saved.frozen_tabs[1] = none
+    5 => saved.frozen_tabs[1] = label.parse("B/1")
+    6 => saved.frozen_tabs[2] = label.parse("A/3")
+    // Only two tabs have been circulated.
+    7 => saved.frozen_tabs[1] = label.parse("A/3")
+    else => saved.pages[5].filing.binder = 1
+  }
+
+  expect Bundle.load(saved.sealed()) fails :bad_save
+}
+
 test "a save that has a withdrawn page in the middle of another document is refused" {
   var bundle = circulated()
   bundle.withdraw_document(defence)

@@ -73,6 +73,7 @@ export fn Bundle.add_document(edit self, title: [u8], images: [ImageId], place: 
 
   document = @titles.size
   @titles.push(checked_title)
+  @tabs.add_document()
   @fill(document, images.map(image => Addition { gap, image }))
   document
 }
@@ -88,7 +89,7 @@ export fn Bundle.retitle(edit self, document: DocumentId, title: [u8]) fails Pro
   @titles[document] = checked_title
 }
 
-// Moves a document that hasn't been circulated. Its citations go with it.
+// Moves a document that hasn't been circulated, even to another section. Its citations go with it.
 export fn Bundle.move_document(edit self, document: DocumentId, place: Place) fails Problem {
   claim if fails { identical(self, old self) }
 

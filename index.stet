@@ -1,4 +1,4 @@
-// Finds pages, by their document or by their label.
+// Finds pages, by their document or by their label, and documents by their tab.
 
 part of bundle
 
@@ -178,4 +178,12 @@ export fn Bundle.page_labelled(self, text: [u8]) -> PageId fails Problem {
   // Most labels are frozen, and those can be searched without working out the rest.
   if @pagination.frozen.find(wanted) is some(page) { return page }
   @labels().find(wanted) else fail :unknown_page
+}
+
+// Returns the document that has a tab such as "1A" in a section now, even if it has been withdrawn.
+export fn Bundle.document_at_tab(self, letters: [u8], tab: [u8]) -> DocumentId fails Problem {
+  wanted = label.parse_number(tab, read_section(letters)) else fail :bad_tab
+
+  if @tabs.frozen.find(wanted) is some(document) { return document }
+  @current_tabs().find(wanted) else fail :unknown_tab
 }

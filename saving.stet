@@ -21,6 +21,8 @@ data Saved is Bytes {
   // Older saves lack these, so all of their editions are listed as the save has them.
   past_titles: Past<Text> = Past {},
   past_binders: Past<BinderId> = Past {},
+  // By document. Older saves lack this, and none of their documents has a tab.
+  frozen_tabs: List<Tab?> = [],
 }
 
 // Returns everything that the bundle knows. Store this after `circulate` and before you print,
@@ -44,7 +46,9 @@ export fn Bundle.load(save: [u8]) -> Bundle fails Problem {
   if checksum != crc.crc32(0, save[..end]) { fail :bad_save }
   body = save[..end].strip_prefix(signature) else fail :bad_save
 
-  saved = bytes.try_decode<Saved>(body) else fail :bad_save
+  var saved = bytes.try_decode<Saved>(body) else fail :bad_save
+  if saved.frozen_tabs.is_empty() { saved.frozen_tabs.grow_by(saved.titles.size, none) }
+  if saved.frozen_tabs.size != saved.titles.size { fail :bad_save }
   if not has_counted_binders(saved.binders) { fail :bad_save }
   if not saved.binders.map(binder => binder.section).is_sorted() { fail :bad_save }
   if not (saved.has_known_ids() and saved.cites_known_pages()) { fail :bad_save }
@@ -59,6 +63,7 @@ export fn Bundle.load(save: [u8]) -> Bundle fails Problem {
     latest_edition,
     past_titles,
     past_binders,
+    frozen_tabs,
   } = take saved
 
   if not past_titles.ends_by(latest_edition) { fail :bad_save }
@@ -71,12 +76,18 @@ export fn Bundle.load(save: [u8]) -> Bundle fails Problem {
 
   sections = sections_by_page(binders, pages)
   if not has_labels_in_sections(restored.frozen, sections) { fail :bad_save }
+  if not has_documents_in_one_section(pages, restored, sections) { fail :bad_save }
+
+  tabs = Tabs.restore(frozen_tabs) else fail :bad_save
+  if not has_tabs_where_due(pages, restored, tabs) { fail :bad_save }
+  if not has_tabs_in_order(pages, restored, tabs) { fail :bad_save }
 
   Bundle {
     binders,
     titles,
     pages,
     pagination: restored,
+    tabs,
     citations,
     latest_edition,
     past_titles,
@@ -109,6 +120,7 @@ fn Bundle.saved(self) -> Saved {
     latest_edition: @latest_edition,
     past_titles: @past_titles,
     past_binders: @past_binders,
+    frozen_tabs: @tabs.frozen,
   }
 }
 
@@ -161,6 +173,39 @@ fn has_labels_in_sections(labels: [Label?], sections: [Section]) -> Bool {
   claim result == pagination.are_in_sections(labels, sections)
 
   every id, each in labels { each is none or each?.section == sections[id] }
+}
+
+fn has_documents_in_one_section(pages: [Page], restored: Pagination, sections: [Section]) -> Bool {
+  var by_document = Map<DocumentId, Section>()
+  for id in restored.order {
+    if by_document.get_or_insert(pages[id].document, sections[id]) != sections[id] { return false }
+  }
+
+  true
+}
+
+fn has_tabs_where_due(pages: [Page], restored: Pagination, tabs: Tabs) -> Bool {
+  var is_due = List.filled(tabs.frozen.size, false)
+  for id, page in pages {
+    given = restored.frozen[id] else continue
+    if given.section == no_section { continue }
+    if tabs.frozen[page.document]?.section != given.section { return false }
+    is_due[page.document] = true
+  }
+
+  every document, tab in tabs.frozen { tab is none or is_due[document] }
+}
+
+fn has_tabs_in_order(pages: [Page], restored: Pagination, tabs: Tabs) -> Bool {
+  var previous: Tab? = none
+  for id in restored.order {
+    if pages[id].is_withdrawn { continue }
+    tab = tabs.frozen[pages[id].document] else continue
+    if previous is some(last) and tab.is_before(last) { return false }
+    previous = tab
+  }
+
+  true
 }
 
 fn has_binders_in_order(binders: [Binder], pages: [Page], restored: Pagination) -> Bool {

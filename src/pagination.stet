@@ -33,7 +33,7 @@ pub spec fn sort_in_order(labels: [Label?], order: [PageId]) -> Bool {
 }
 
 // It takes a page to add one to a part, so this is no limit, and it keeps parts from overflowing.
-spec fn parts_are_small(labels: [Label?]) -> Bool {
+pub spec fn parts_are_small(labels: [Label?]) -> Bool {
   every each in labels {
     if each is some(given) { given.is_within(labels.count(other => other is not none)) }
   }

@@ -21,6 +21,8 @@ pub table Problem      | message: Str {
   bad_mark             | "that isn't an edition's mark"
   unknown_mark         | "no edition has that mark, so it was mistyped or the set came from another copy"
   bad_section          | "a section has to be one to three letters from A to Z"
+  bad_tab              | "that isn't a tab"
+  unknown_tab          | "no document in that section has that tab"
 }
 
 export fn Problem.explanation(self) -> Str { @message }

@@ -1,6 +1,6 @@
 // Worked examples of sections and tabs.
 
-import ../bundle { Bundle }
+import ../bundle { Bundle, NewPage }
 import ../src/section { section_text }
 
 const exhibits = 0
@@ -71,4 +71,56 @@ test "a label is looked up in its own section" {
   expect bundle.page_labelled("a/03") == bundle.pages_of(defence)[0]
   expect bundle.page_labelled(each("3", "A/9", "B/1")) fails :unknown_page
   expect bundle.page_labelled(each("A/", "/3", "A3", "ABCD/1", "A/A/1", "A /1")) fails :bad_label
+}
+
+test "a document is found by its section and tab" {
+  var bundle = circulated()
+  late = bundle.add_document("Particulars", [1], :after(claim_form))
+  bundle.withdraw_document(defence)
+  if each(false, true) { bundle = Bundle.load(bundle.save()) }
+  expect bundle.document_at_tab("c", "1") == contract
+  expect bundle.document_at_tab("A", "01a") == late and bundle.document_at_tab("A", "2") == defence
+  expect bundle.document_at_tab("A", "3") fails :unknown_tab
+  expect bundle.document_at_tab("B", "1") fails :unknown_tab
+  expect bundle.document_at_tab("A", each("", "0", "A/1", "tab 1")) fails :bad_tab
+  expect bundle.document_at_tab(each("", "A1"), "1") fails :bad_section
+}
+
+test "tabs are renumbered until they are circulated" {
+  var bundle = circulated()
+  reply = bundle.add_document("Reply", [1], :end_of(pleadings))
+  rejoinder = bundle.add_document("Rejoinder", [2], :end_of(pleadings))
+  expect ["3", "4"].map(tab => bundle.document_at_tab("A", tab)) == [reply, rejoinder]
+
+  bundle.withdraw_document(reply)
+  _ = bundle.circulate()
+  expect bundle.document_at_tab("A", "3") == rejoinder
+  expect bundle.document_at_tab("A", "4") fails :unknown_tab
+}
+
+test "a document keeps its tab through a new title, and a version that has none of its pages" {
+  var bundle = circulated()
+  bundle.retitle(claim_form, "Amended Claim")
+  _ = bundle.replace_document(claim_form, [NewPage { image: 1, replaces: none }])
+  if each(false, true) { _ = bundle.circulate() }
+  expect bundle.document_at_tab("A", "1") == claim_form
+  expect bundle.document_at_tab("A", "1A") fails :unknown_tab
+}
+
+test "a document among another's withdrawn pages gets a tab that sorts in the set" {
+  (withdrawn, tab) = each((2, "1A"), (3, "3"))
+  var bundle = circulated()
+  _ = bundle.split_binder(3, "Pleadings 2")
+  bundle.withdraw_pages([withdrawn])
+  letter = bundle.add_document("Letter", [1], :end_of(pleadings))
+  _ = bundle.circulate()
+  expect bundle.page_labelled("A/3A") == bundle.pages_of(letter)[0]
+  expect bundle.document_at_tab("A", tab) == letter
+
+  // Defence's pages are now on both sides of Letter, and all of them are withdrawn.
+  bundle.withdraw_document(defence)
+  before = bundle.add_document("Note", [2], :before(letter))
+  after = bundle.add_document("Note", [3], :after(letter))
+  tabs = if tab == "3" { ["2A", "4"] } else { ["1.1", "1B"] }
+  expect tabs.map(each => bundle.document_at_tab("A", each)) == [before, after]
 }

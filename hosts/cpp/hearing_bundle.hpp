@@ -318,6 +318,10 @@ class Bundle {
   PageId page_labelled(std::string_view label) const {
     return PageId(detail::checked(bundle_Bundle_page_labelled(&raw_, detail::bytes(label))).ok);
   }
+  DocumentId document_at_tab(std::string_view section, std::string_view tab) const {
+    auto result = bundle_Bundle_document_at_tab(&raw_, detail::bytes(section), detail::bytes(tab));
+    return DocumentId(detail::checked(result).ok);
+  }
   std::vector<Sheet> sheets() const {
     return detail::consume_each(bundle_Bundle_sheets(&raw_), bundle_drop_SheetList, detail::sheet);
   }
