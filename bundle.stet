@@ -12,7 +12,7 @@ import ./src/past { Past }
 import ./src/problem { Problem }
 import ./src/section { Section, no_section }
 import ./src/sheet { Sheet }
-import ./src/tabs { Leaf, Tab, Tabs }
+import ./src/tabs { Leaf, Tab, Tabs, tab_text }
 
 pub data Binder { id: BinderId, name: Text, section: Section = no_section }
 
@@ -198,7 +198,7 @@ export fn Bundle.has_uncirculated_changes(self) -> Bool {
   not @is_listed_as_last_edition() and @index() != entries_of(@listings_in(@latest_edition))
 }
 
-// Returns the current set. The labels of pages that haven't been circulated may still change.
+// Returns the current set. Labels and tabs that haven't been circulated may still change.
 export fn Bundle.sheets(self) -> List<Sheet> {
   claim sheet.are_in_label_order(result)
   claim every each in result { @labels()[each.page] == some(each.label) }
@@ -211,7 +211,7 @@ export fn Bundle.sheets(self) -> List<Sheet> {
     }
   }
 
-  @set_of(@labels(), page => page.current_filing())
+  @set_of(@labels(), @current_tabs(), page => page.current_filing())
 }
 
 // Returns a set as it was circulated.
@@ -226,7 +226,7 @@ export fn Bundle.sheets_in(self, edition: Edition) -> List<Sheet> fails Problem 
 
   if not 1 <= edition <= @latest_edition { fail :unknown_edition }
 
-  @set_of(@pagination.frozen, page => page.filing_in(edition))
+  @set_of(@pagination.frozen, @tabs.frozen, page => page.filing_in(edition))
 }
 
 // The set has every page that's filed and no other, each with its own document, binder and image.
@@ -241,10 +241,15 @@ spec fn Bundle.is_sheet_of_its_page(self, each: Sheet, filing_of: fn(Page) -> Fi
     and (each.document, each.binder, each.image) == (page.document, filing.binder, filing.image)
 }
 
-fn Bundle.set_of(self, labels: [Label?], filing_of: pure fn(Page) -> Filing?) -> List<Sheet> {
+fn Bundle.set_of(
+  self,
+  labels: [Label?],
+  tabs: [Tab?],
+  filing_of: pure fn(Page) -> Filing?,
+) -> List<Sheet> {
   proved require pagination.sort_in_order(labels, @pagination.order)
   proved require every id, page in @pages { filing_of(page) is none or @pagination.order.has(id) }
-  proved require labels.size == @pages.size
+  proved require labels.size == @pages.size and tabs.size == @titles.size
   proved require every id, page in @pages { filing_of(page) is none or labels[id] is not none }
   claim sheet.are_in_label_order(result) and @lists(result, filing_of)
   claim every each in result {
@@ -263,7 +268,14 @@ fn Bundle.set_of(self, labels: [Label?], filing_of: pure fn(Page) -> Filing?) ->
     page = @pages[id]
     Filing { binder, image } = filing_of(page) else continue
     label = labels[id] else never
-    sheets.push(Sheet { label, page: id, document: page.document, image, binder })
+    sheets.push(Sheet {
+      label,
+      page: id,
+      document: page.document,
+      image,
+      binder,
+      tab: tabs[page.document],
+    })
   }
 
   sheets

@@ -547,7 +547,7 @@ test "a citation of a page that was never circulated doesn't pass to the next pa
   expect bundle.citation_texts()
     == ["(1 page withdrawn before circulation)", "1 (and 2 pages withdrawn before circulation)"]
   expect bundle.current_citations()[0].pages
-    == [CitedPage { page: 0, label: none, status: :withdrawn }]
+    == [CitedPage { page: 0, label: none, tab: none, status: :withdrawn }]
 }
 
 test "a citation can be removed, and bad ones are refused" {

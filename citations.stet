@@ -13,6 +13,8 @@ pub data CitedPage {
   page: PageId,
   // None if the page was withdrawn before it was ever circulated.
   label: Label?,
+  // Its document's. None if it has no label, or isn't in a section.
+  tab: Tab?,
   // A page counts as replaced while its image isn't the one that was cited.
   status: Status,
 }
@@ -91,7 +93,7 @@ export fn Bundle.current_citations(self) -> List<Citation> {
       == any shown in citation.pages { @pagination.frozen.get(shown.page) != some(shown.label) }
   }
 
-  labels = @labels()
+  (labels, tabs) = (@labels(), @current_tabs())
   positions = @pagination.positions()
 
   var citations = List<Citation>()
@@ -100,6 +102,7 @@ export fn Bundle.current_citations(self) -> List<Citation> {
     pages = cited.map(each => CitedPage {
       page: each.page,
       label: labels[each.page],
+      tab: if labels[each.page] is none { none } else { tabs[@pages[each.page].document] },
       status: @status_of(each),
     })
 

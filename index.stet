@@ -8,6 +8,8 @@ import ./src/span { Member, Span }
 pub data IndexEntry {
   document: DocumentId,
   title: Text,
+  // None if the document isn't in a section.
+  tab: Tab?,
   binder: BinderId,
   // Each is standing or withdrawn.
   spans: List<Span>,
@@ -22,6 +24,7 @@ data Listing {
   label: read Label,
   document: DocumentId,
   title: Str,
+  tab: read Tab?,
   binder: BinderId,
   is_withdrawn: Bool,
   is_provisional: Bool,
@@ -35,8 +38,8 @@ export fn Bundle.index(self) -> List<IndexEntry> {
     if @index_in(@latest_edition) returns last { result == last }
   }
 
-  labels = @labels()
-  listings = @pagination.order.map(id => @listing(id, labels[id] else never))
+  (labels, tabs) = (@labels(), @current_tabs())
+  listings = @pagination.order.map(id => @listing(id, labels[id] else never, tabs))
 
   // Both lists are in label order, so it's enough that they have the same members.
   prove if @is_listed_as_last_edition() and @listings_in(@latest_edition) returns last {
@@ -98,17 +101,19 @@ fn Bundle.is_listed_as_last_edition(self) -> Bool {
 fn Bundle.is_listed_as_circulated(self, id: PageId) -> Bool {
   require 0 <= id < @pages.size
 
-  @pagination.frozen[id] is some(label) and @listing_in(id, @latest_edition) == @listing(id, label)
+  @pagination.frozen[id] is some(label)
+    and @listing_in(id, @latest_edition) == @listing(id, label, @tabs.frozen)
 }
 
-fn Bundle.listing(self, id: PageId, label: Label) -> Listing {
-  require 0 <= id < @pages.size
+fn Bundle.listing(self, id: PageId, label: Label, tabs: [Tab?]) -> Listing {
+  require 0 <= id < @pages.size, tabs.size == @titles.size
 
   page = @pages[id]
   Listing {
     label,
     document: page.document,
     title: @titles[page.document],
+    tab: tabs[page.document],
     binder: page.filing.binder,
     is_withdrawn: page.is_withdrawn,
     is_provisional: not @pagination.is_frozen(id),
@@ -125,6 +130,7 @@ fn Bundle.listing_in(self, id: PageId, edition: Edition) -> Listing? {
     label: @pagination.frozen[id] else never,
     document: page.document,
     title: @title_in(page.document, edition),
+    tab: @tabs.frozen[page.document],
     binder: @binder_in(id, edition),
     is_withdrawn: page.filing_in(edition) is none,
     is_provisional: false,
@@ -158,6 +164,7 @@ fn entries_of(listings: [Listing]) -> List<IndexEntry> {
     IndexEntry {
       document: run[0].document,
       title: run[0].title,
+      tab: run[0].tab,
       binder: run[0].binder,
       pages: span.text_of(spans),
       spans,

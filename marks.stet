@@ -56,12 +56,17 @@ fn code_of(edition: Edition, sheets: [Text], entries: [Text]) -> Text {
 }
 
 fn sheet_line(each: Sheet, binder: Str) -> Text {
-  "sheet {each.label} {each.image} {counted(binder)}\n"
+  "sheet {each.label} {each.image} {counted(binder)}{tab_suffix(each.tab)}\n"
 }
 
 fn entry_line(entry: IndexEntry, binder: Str) -> Text {
   spans = entry.spans.map(each => "{each.first} {each.last} {each.page_count} {each.status.name}")
-  "entry {counted(entry.title)} {counted(binder)} {spans.join(" ")}\n"
+  "entry {counted(entry.title)} {counted(binder)} {spans.join(" ")}{tab_suffix(entry.tab)}\n"
+}
+
+// It's empty outside a section, so a bundle with no sections has the marks that it always had.
+fn tab_suffix(tab: Tab?) -> Text {
+  if tab is some(given) { " tab {tab_text(given)}" } else { "" }
 }
 
 // A name can have any character in it, so only its size can say where it ends.

@@ -3,6 +3,7 @@
 import ./label { Label }
 import ./page { BinderId, DocumentId, ImageId }
 import ./pagination { PageId }
+import ./tabs { Tab }
 
 // One printed page of a set.
 pub data Sheet {
@@ -11,6 +12,8 @@ pub data Sheet {
   document: DocumentId,
   image: ImageId,
   binder: BinderId,
+  // Its document's, or none if it isn't in a section.
+  tab: Tab?,
 }
 
 pub spec fn are_in_label_order(sheets: [Sheet]) -> Bool {

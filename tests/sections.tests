@@ -1,7 +1,8 @@
 // Worked examples of sections and tabs.
 
-import ../bundle { Bundle, NewPage }
+import ../bundle { Bundle, IndexEntry, NewPage }
 import ../src/section { section_text }
+import ../src/tabs { Tab, tab_text }
 
 const exhibits = 0
 const pleadings = 1
@@ -123,4 +124,73 @@ test "a document among another's withdrawn pages gets a tab that sorts in the se
   after = bundle.add_document("Note", [3], :after(letter))
   tabs = if tab == "3" { ["2A", "4"] } else { ["1.1", "1B"] }
   expect tabs.map(each => bundle.document_at_tab("A", each)) == [before, after]
+}
+
+fn shown(tab: Tab?) -> Text { tab.map(given => tab_text(given)) else "-" }
+
+fn lines_of(index: [IndexEntry]) -> List<Text> {
+  index.map(entry => "{shown(entry.tab)} {entry.title} {entry.pages}")
+}
+
+test "late documents get inserted tabs, and earlier editions stay as they were" {
+  var bundle = circulated()
+  _ = bundle.add_document("Particulars", [1, 2], :after(claim_form))
+  _ = bundle.add_document("Request", [3], :before(claim_form))
+  _ = bundle.circulate()
+  _ = bundle.add_document("Letter", [4], :after(claim_form))
+  _ = bundle.insert_pages([5], :after, bundle.page_labelled("A/3"))
+  expect lines_of(bundle.index()) == [
+    "0A Request A/0A",
+    "1 Claim A/1–A/2",
+    "1.1 Letter A/2.1",
+    "1A Particulars A/2A–A/2B",
+    "2 Defence A/3–A/4",
+    "1 Contract C/1–C/2",
+  ]
+  expect labels_of(bundle) == "A/0A A/1 A/2 A/2.1 A/2A A/2B A/3 A/3A A/4 C/1 C/2"
+  expect bundle.sheets().map(sheet => shown(sheet.tab)).join(" ") == "0A 1 1 1.1 1A 1A 2 2 2 1 1"
+
+  expect lines_of(bundle.index_in(1))
+    == ["1 Claim A/1–A/2", "2 Defence A/3–A/4", "1 Contract C/1–C/2"]
+  expect bundle.sheets_in(1).map(sheet => shown(sheet.tab)).join(" ") == "1 1 2 2 1 1"
+  expect bundle.index_in(1) == circulated().index() and bundle.mark_of(1) == circulated().mark_of(1)
+}
+
+test "a cited page gives its tab, unless it was withdrawn before it was circulated" {
+  var bundle = circulated()
+  added = bundle.insert_pages([1], :after, 2)
+  _ = bundle.cite(1, 3)
+  bundle.withdraw_pages(added + [3])
+  expect bundle.current_citations()[0].pages.map(page => shown(page.tab)) == ["1", "2", "-", "2"]
+}
+
+test "a mark depends on the sections" {
+  marks = ["A", "B"].map(section => {
+    var bundle = Bundle()
+    _ = bundle.add_document("Claim", [1], :end_of(bundle.add_binder("Pleadings", section)))
+    bundle.mark_of(bundle.circulate())
+  })
+
+  expect marks[0] != marks[1]
+}
+
+test "a mark depends on the tabs" {
+  // These differ only in whether the page in the second binder is a document of its own.
+  bundles = [true, false].map(is_one_document => {
+    var bundle = Bundle()
+    _ = bundle.add_document("Claim", [1], :end_of(bundle.add_binder("Pleadings", "A")))
+    if is_one_document {
+      _ = bundle.insert_pages([2], :after, 0)
+    } else {
+      _ = bundle.add_document("Claim", [2], :after(0))
+    }
+
+    _ = bundle.split_binder(1, "Pleadings 2")
+    _ = bundle.circulate()
+    bundle
+  })
+
+  expect lines_of(bundles[0].index()) == ["1 Claim A/1", "1 Claim A/2"]
+  expect lines_of(bundles[1].index()) == ["1 Claim A/1", "2 Claim A/2"]
+  expect bundles[0].mark_of(1) != bundles[1].mark_of(1)
 }

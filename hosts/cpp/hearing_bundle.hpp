@@ -55,15 +55,19 @@ struct Label {
   }
 };
 
+// Such as "2" or "1A". Only documents in a section have one.
+using Tab = Label;
+
 struct Sheet {
   Label label;
   PageId page;
   DocumentId document;
   ImageId image;
   BinderId binder;
+  std::optional<Tab> tab;
   bool operator==(const Sheet &other) const {
     return label == other.label && page == other.page && document == other.document &&
-           image == other.image && binder == other.binder;
+           image == other.image && binder == other.binder && tab == other.tab;
   }
 };
 
@@ -87,6 +91,7 @@ struct Span {
 struct IndexEntry {
   DocumentId document;
   std::string title;
+  std::optional<Tab> tab;
   BinderId binder;
   std::vector<Span> spans;
   std::string pages;
@@ -96,6 +101,7 @@ struct IndexEntry {
 struct CitedPage {
   PageId page;
   std::optional<Label> label;
+  std::optional<Tab> tab;
   Status status;
 };
 
@@ -168,10 +174,17 @@ inline bundle_IntSlice slice(const std::vector<int64_t> &ids) { return {ids.data
 
 inline std::string text(const bundle_Text &raw) { return {raw.data, raw.data + raw.size}; }
 
-inline Label label(const bundle_Label &raw) {
-  return {consume(bundle_label_text(&raw), bundle_drop_Text, text),
+template <class Print> Label label_printed_by(Print print, const bundle_Label &raw) {
+  return {consume(print(&raw), bundle_drop_Text, text),
           {raw.parts.data, raw.parts.data + raw.parts.size},
           raw.section};
+}
+
+inline Label label(const bundle_Label &raw) { return label_printed_by(bundle_label_text, raw); }
+
+inline std::optional<Tab> tab(const bundle_LabelOrNone &raw) {
+  if (!raw.is_some) return std::nullopt;
+  return label_printed_by(bundle_tab_text, raw.value);
 }
 
 inline Binder binder(const bundle_Binder &raw) {
@@ -181,7 +194,7 @@ inline Binder binder(const bundle_Binder &raw) {
 
 inline Sheet sheet(const bundle_Sheet &raw) {
   return {label(raw.label), PageId(raw.page), DocumentId(raw.document), raw.image,
-          BinderId(raw.binder)};
+          BinderId(raw.binder), tab(raw.tab)};
 }
 
 inline Span span(const bundle_Span &raw) {
@@ -189,12 +202,12 @@ inline Span span(const bundle_Span &raw) {
 }
 
 inline IndexEntry entry(const bundle_IndexEntry &raw) {
-  return {DocumentId(raw.document),   text(raw.title), BinderId(raw.binder),
+  return {DocumentId(raw.document), text(raw.title), tab(raw.tab), BinderId(raw.binder),
           copy_each(raw.spans, span), text(raw.pages), raw.is_provisional};
 }
 
 inline CitedPage cited_page(const bundle_CitedPage &raw) {
-  CitedPage page{PageId(raw.page), std::nullopt, Status(raw.status)};
+  CitedPage page{PageId(raw.page), std::nullopt, tab(raw.tab), Status(raw.status)};
   if (raw.label.is_some) page.label = label(raw.label.value);
   return page;
 }

@@ -109,6 +109,24 @@ void binders_and_labels_sort_by_section() {
   EXPECT(!(sheets[6].label == sheets[7].label) && bundle.page_labelled("c/1") == sheets[7].page);
 }
 
+void documents_in_a_section_have_tabs() {
+  Draft draft;
+  Bundle &bundle = draft.bundle;
+  DocumentId first = bundle.add_document("Letter", {31}, end_of(bundle.add_binder("Letters", "B")));
+  bundle.circulate();
+  DocumentId late = bundle.add_document("Note", {32}, before(first));
+  bundle.cite(bundle.page_labelled("5"), bundle.page_labelled("B/1"));
+  EXPECT(bundle.document_at_tab("b", "0a") == late);
+  EXPECT(is_refused(bundle_Problem_unknown_tab, [&] { bundle.document_at_tab("B", "2"); }));
+  EXPECT(is_refused(bundle_Problem_bad_tab, [&] { bundle.document_at_tab("B", {}); }));
+
+  std::vector<Sheet> sheets = bundle.sheets();
+  EXPECT(!sheets[4].tab && sheets[5].tab->text == "0A" && *sheets[5].tab < *sheets[6].tab);
+  EXPECT(!bundle.index()[1].tab && bundle.index_in(1)[2].tab->text == "1");
+  std::vector<CitedPage> cited = bundle.current_citations()[0].pages;
+  EXPECT(!cited[0].tab && cited[1].tab == sheets[5].tab);
+}
+
 void a_set_from_another_copy_is_refused() {
   Draft ours, theirs;
   theirs.bundle.retitle(theirs.claim, "Amended Claim");
@@ -175,6 +193,7 @@ int main() {
   the_index_shows_inserted_and_withdrawn_pages();
   every_edition_can_be_brought_up_to_date();
   binders_and_labels_sort_by_section();
+  documents_in_a_section_have_tabs();
   a_set_from_another_copy_is_refused();
   a_crowded_gap_stays_in_order_across_saves();
   several_threads_can_read_at_once();
