@@ -22,7 +22,8 @@ pub data CitedPage {
 pub data Citation {
   id: CitationId,
   pages: List<CitedPage>,
-  // Such as "212, 213 (replaced)". A range never covers a page that wasn't cited.
+  // Such as "212, 213 (replaced)" or "A/3–A/4 (tab 2)". A range never covers a page that wasn't
+  // cited, and in a section it stays within one document.
   text: Text,
   // Some of the labels haven't been circulated, so they may still change.
   is_provisional: Bool,
@@ -144,10 +145,15 @@ fn citation_text(pages: [CitedPage], positions: [Size?]) -> Text {
   proved require every each in pages { 0 <= each.page < positions.size }
 
   members = pages.filter_map(each => {
-    Member { at: try positions[each.page], label: try each.label, status: each.status }
+    Member {
+      at: try positions[each.page],
+      label: try each.label,
+      tab: each.tab,
+      status: each.status,
+    }
   })
 
-  labelled = span.text_of(span.spans_of(members))
+  labelled = span.text_with_tabs(members)
   if members.size == pages.size { return labelled }
 
   lost = "{(pages.size - members.size).with_noun("page", "pages")} withdrawn before circulation"

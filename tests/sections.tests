@@ -194,3 +194,46 @@ test "a mark depends on the tabs" {
   expect lines_of(bundles[1].index()) == ["1 Claim A/1", "2 Claim A/2"]
   expect bundles[0].mark_of(1) != bundles[1].mark_of(1)
 }
+
+fn citation_of(bundle: Bundle) -> Text { bundle.current_citations()[0].text }
+
+test "a citation gives the tab of each run, and no run leaves its document" {
+  var bundle = circulated()
+  _ = bundle.cite(bundle.page_labelled("A/2"), bundle.page_labelled("C/1"))
+  expect citation_of(bundle) == "A/2 (tab 1), A/3–A/4 (tab 2), C/1 (tab 1)"
+
+  bundle.replace_page(bundle.page_labelled("A/4"), 1)
+  _ = bundle.circulate()
+  expect citation_of(bundle) == "A/2 (tab 1), A/3 (tab 2), A/4 (tab 2, replaced), C/1 (tab 1)"
+
+  bundle.withdraw_document(defence)
+  expect citation_of(bundle) == "A/2 (tab 1), A/3–A/4 (tab 2, withdrawn), C/1 (tab 1)"
+}
+
+test "a run with no section may cross documents, but stops at a section" {
+  var bundle = circulated()
+  cover = bundle.add_binder("Cover")
+  for image in [1, 2] { _ = bundle.add_document("Note", [image], :end_of(cover)) }
+  lost = bundle.insert_pages([3], :after, 0)
+  _ = bundle.cite(bundle.page_labelled("1"), 1)
+  bundle.withdraw_pages(lost)
+  expect citation_of(bundle) == "1–2, A/1–A/2 (tab 1) (and 1 page withdrawn before circulation)"
+}
+
+test "a citation follows its document into another section, and out of one" {
+  var bundle = circulated()
+  statements = bundle.add_binder("Statements", "b")
+  more = bundle.add_binder("More pleadings", "A")
+  cover = bundle.add_binder("Cover")
+  note = bundle.add_document("Note", [1], :end_of(statements))
+  page = bundle.pages_of(note)[0]
+  _ = bundle.cite(page, page)
+  expect citation_of(bundle) == "B/1 (tab 1)" and bundle.current_citations()[0].is_provisional
+
+  bundle.move_document(note, :end_of(more))
+  expect citation_of(bundle) == "A/5 (tab 3)"
+  bundle.move_document(note, :end_of(cover))
+  expect citation_of(bundle) == "1" and lines_of(bundle.index())[0] == "- Note 1"
+  bundle.move_document(note, :before(contract))
+  expect citation_of(bundle) == "C/0A (tab 0A)"
+}
