@@ -124,5 +124,6 @@ fn pages_text(sheets: [Sheet]) -> Text {
   require not sheets.is_empty()
 
   range = label.range_text(sheets[0].label, sheets[sheets.size - 1].label)
-  if sheets.size == 1 { "page {range}" } else { "the {sheets.size} pages {range}" }
+  pages = if sheets.size == 1 { "page {range}" } else { "the {sheets.size} pages {range}" }
+  if sheets[0].tab is some(tab) { "{pages} (tab {tab_text(tab)})" } else { pages }
 }

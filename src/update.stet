@@ -1,18 +1,19 @@
 // Works out the steps that turn an older set into a newer one.
 
+import ./section { no_section }
 import ./sheet { Sheet }
 
 pub type Action = remove | insert | replace | move
 
 // Straight behind the sheet `after`, or at the very front if that's none, take out some sheets and
-// put in others. Each list is within one binder. A move's sheets differ only in their binder, so
-// they needn't be printed again.
+// put in others. Each list is within one binder, and in a section within one document. A move's
+// sheets differ only in their binder, so they needn't be printed again.
 pub data Step { action: Action, after: Sheet?, take_out: List<Sheet>, put_in: List<Sheet> }
 
-// Someone who goes by a step's action, and by the binder of its first sheet, does all that it
-// needs.
+// Someone who goes by a step's action, and by the binder and tab of its first sheet, does all that
+// it needs.
 pub spec fn Step.is_what_it_says(self) -> Bool {
-  is_in_one_binder(@take_out) and is_in_one_binder(@put_in) and match @action {
+  is_in_one_place(@take_out) and is_in_one_place(@put_in) and match @action {
     :remove => not @take_out.is_empty() and @put_in.is_empty()
     :insert => @take_out.is_empty() and not @put_in.is_empty()
     :replace => 0 < @take_out.size == @put_in.size
@@ -22,8 +23,11 @@ pub spec fn Step.is_what_it_says(self) -> Bool {
   }
 }
 
-spec fn is_in_one_binder(sheets: [Sheet]) -> Bool {
-  every each in sheets { each.binder == sheets[0].binder }
+spec fn is_in_one_place(sheets: [Sheet]) -> Bool {
+  every each in sheets {
+    (each.binder, each.tab) == (sheets[0].binder, sheets[0].tab)
+      and (each.label.section == no_section or each.document == sheets[0].document)
+  }
 }
 
 // What a set becomes if the steps are followed in order. It's none if a step can't be followed.
@@ -94,14 +98,14 @@ fn first_action(held: [Sheet], wanted: [Sheet]) -> Action? {
   :remove
 }
 
-// Returns how many sheets in a row need the same action in the same binders.
+// Returns how many sheets in a row need the same action in the same places.
 fn run_size(action: Action, held: [Sheet], wanted: [Sheet]) -> Size {
   proved require first_action(held, wanted) == action
   claim 0 < result
     and action.taken_of(result) <= held.size
     and action.placed_of(result) <= wanted.size
-  claim every i in 0..action.taken_of(result) { held[i].binder == held[0].binder }
-  claim every i in 0..action.placed_of(result) { wanted[i].binder == wanted[0].binder }
+  claim every i in 0..action.taken_of(result) { is_filed_with(held[i], held[0]) }
+  claim every i in 0..action.placed_of(result) { is_filed_with(wanted[i], wanted[0]) }
   claim if action is :replace | :move {
     every i in 0..result { first_action(held[i..], wanted[i..]) == action }
   }
@@ -112,8 +116,8 @@ fn run_size(action: Action, held: [Sheet], wanted: [Sheet]) -> Size {
   loop {
     (taken, placed) = (action.taken_of(size), action.placed_of(size))
     if first_action(held[taken..], wanted[placed..]) != action { return size }
-    if taken > 0 and held[taken].binder != held[0].binder { return size }
-    if wanted[placed].binder != wanted[0].binder { return size }
+    if taken > 0 and not is_filed_with(held[taken], held[0]) { return size }
+    if not is_filed_with(wanted[placed], wanted[0]) { return size }
     size += 1
   }
 }
@@ -124,8 +128,15 @@ fn removal_size(held: [Sheet], wanted: [Sheet]) -> Size {
     next = held[size]
     passed = wanted.partition_point(each => each.label.is_before(next.label))
     is_removed = first_action(held[size..], wanted[passed..]) == :remove
-    if not is_removed or next.binder != held[0].binder { return size }
+    if not is_removed or not is_filed_with(next, held[0]) { return size }
   }
 
   held.size
+}
+
+// Whether a sheet is in the same binder as another, and behind the same divider.
+fn is_filed_with(each: Sheet, first: Sheet) -> Bool {
+  each.binder == first.binder
+    and each.tab == first.tab
+    and (each.label.section == no_section or each.document == first.document)
 }

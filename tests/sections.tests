@@ -237,3 +237,69 @@ test "a citation follows its document into another section, and out of one" {
   bundle.move_document(note, :before(contract))
   expect citation_of(bundle) == "C/0A (tab 0A)"
 }
+
+// Circulates the changes, and returns what whoever holds edition 1 is told.
+fn sentences_of(edit bundle: Bundle) -> List<Text> {
+  _ = bundle.circulate()
+  bundle.instructions_from(1).sentences
+}
+
+test "long documents at the end of a section get plain numbers, and a step each" {
+  var bundle = circulated()
+  _ = bundle.add_document("Reply", List.filled_by(120, at => 1000 + at), :end_of(pleadings))
+  _ = bundle.add_document("Rejoinder", List.filled_by(90, at => 2000 + at), :end_of(pleadings))
+  expect sentences_of(edit bundle) == [
+    "Insert the 120 pages A/5–A/124 (tab 3) after A/4 in Pleadings.",
+    "Insert the 90 pages A/125–A/214 (tab 4) after A/124 in Pleadings.",
+    "Replace the index.",
+  ]
+  expect bundle.index().last() == circulated().index().last()
+}
+
+test "a withdrawn document keeps its tab" {
+  var bundle = circulated()
+  bundle.withdraw_document(defence)
+  _ = bundle.add_document("Amended Defence", [1], :end_of(pleadings))
+  expect sentences_of(edit bundle) == [
+    "Remove the 2 pages A/3–A/4 (tab 2) from Pleadings.",
+    "Insert page A/5 (tab 3) after A/2 in Pleadings.",
+    "Replace the index.",
+  ]
+  expect lines_of(bundle.index())[1..3]
+    == ["2 Defence A/3–A/4 (withdrawn)", "3 Amended Defence A/5"]
+  expect bundle.document_at_tab("A", "2") == defence
+}
+
+test "a new image is one step, with its tab" {
+  var bundle = circulated()
+  bundle.replace_page(bundle.page_labelled("A/4"), 1)
+  expect sentences_of(edit bundle) == ["Replace page A/4 (tab 2) in Pleadings."]
+}
+
+test "a document that's split has its tab in both binders" {
+  var bundle = circulated()
+  second = bundle.split_binder(bundle.page_labelled("A/4"), "Pleadings 2")
+  _ = bundle.add_document("Reply", [1], :end_of(second))
+  expect sentences_of(edit bundle) == [
+    "Take page A/4 (tab 2) from Pleadings, and file at the front of Pleadings 2.",
+    "Insert page A/5 (tab 3) after A/4 in Pleadings 2.",
+    "Replace the index.",
+  ]
+  expect lines_of(bundle.index())[1..3] == ["2 Defence A/3", "2 Defence A/4"]
+  expect bundle.index()[1..3].map(entry => entry.binder) == [pleadings, second]
+}
+
+test "pages that are removed, replaced or moved together get a step for each document" {
+  var removed = circulated(), replaced = circulated(), moved = circulated()
+  removed.withdraw_pages([1, 2])
+  for page in [1, 2] { replaced.replace_page(page, page) }
+  _ = moved.split_binder(1, "Pleadings 2")
+  expect sentences_of(edit removed)[..2]
+    == ["Remove page A/2 (tab 1) from Pleadings.", "Remove page A/3 (tab 2) from Pleadings."]
+  expect sentences_of(edit replaced)
+    == ["Replace page A/2 (tab 1) in Pleadings.", "Replace page A/3 (tab 2) in Pleadings."]
+  expect sentences_of(edit moved)[..2] == [
+    "Take page A/2 (tab 1) from Pleadings, and file at the front of Pleadings 2.",
+    "Take the 2 pages A/3–A/4 (tab 2) from Pleadings, and file after A/2 in Pleadings 2.",
+  ]
+}
