@@ -3,18 +3,28 @@
 
 import ../bundle { IndexEntry }
 import ../src/sheet { Sheet }
+import ../src/tabs { Tab, tab_text }
 
 // All that's sent out with an edition.
 pub data PrintedSet { mark: Text, sheets: List<Sheet>, index: List<IndexEntry> }
 
-data Paper { label: Text, image: Int }
+data Paper { label: Text, image: Int, tab: Text? }
 
 type Shelf = Map<Text, List<Paper>>
 
-// Numbers sort by their value, and other characters as in ASCII.
+pub fn printed(tab: Tab?) -> Text? { tab.map(given => tab_text(given)) }
+
+// Returns a label's section, which may be empty, and the rest of it.
+pub fn halves_of(label: Str) -> (Str, Str) {
+  (front, back) = label.cut('/')
+  if back is some(number) { (front, number) } else { ("", label) }
+}
+
+// Sections sort first. Numbers sort by their value, and other characters as in ASCII.
 pub fn sort_key(label: Str) -> Text {
-  var key = ""
-  for run in label.bytes.chunks_by(byte => byte.is_digit()) {
+  (section, number) = halves_of(label)
+  var key = section.pad_end(3)
+  for run in number.bytes.chunks_by(byte => byte.is_digit()) {
     text = run.utf8_lossy()
     key.add(if run[0].is_digit() { text.pad_start(20, '0') } else { text })
   }
@@ -26,7 +36,7 @@ fn shelf_of(set: [Sheet]) -> Shelf {
   var shelf = Shelf()
   for sheet in set {
     shelf.get_or_insert("B{sheet.binder}", [])
-      .push(Paper { label: "{sheet.label}", image: sheet.image })
+      .push(Paper { label: "{sheet.label}", image: sheet.image, tab: printed(sheet.tab) })
   }
 
   shelf
@@ -36,14 +46,16 @@ fn find(papers: [Paper], label: Str) -> Int {
   papers.find_where(paper => paper.label == label) else panic("page {label} isn't there")
 }
 
-// Takes a range such as "4–5" out of a binder, and expects it to have the stated number of pages.
-fn pull(edit shelf: Shelf, binder: Str, range: Str, count: Int) -> List<Paper> {
+// Takes a range such as "4–5" out of a binder, and expects it to have the stated number of pages,
+// all behind the stated tab.
+fn pull(edit shelf: Shelf, binder: Str, range: Str, count: Int, tab: Text?) -> List<Paper> {
   edit papers = shelf.get_or_insert(binder, [])
   (first, last) = range.cut_text("–")
   (start, end) = (find(papers, first), find(papers, last else first) + 1)
   expect end - start == count
 
   pulled = copy papers[start..end]
+  expect pulled.all(paper => paper.tab == tab)
   papers.remove_range(start, end)
   pulled
 }
@@ -61,7 +73,8 @@ fn file(edit shelf: Shelf, papers: [Paper], words: [Str]) {
 
 fn lines_of(index: [IndexEntry]) -> List<Text> {
   index.map(entry => {
-    "{entry.title}, B{entry.binder}, {entry.pages}, {entry.spans.map(span => span.page_count)}"
+    (tab, counts) = (printed(entry.tab) else "no tab", entry.spans.map(span => span.page_count))
+    "{tab}, {entry.title}, B{entry.binder}, {entry.pages}, {counts}"
   })
 }
 
@@ -70,7 +83,7 @@ pub fn are_alike_on_paper(a: PrintedSet, b: PrintedSet) -> Bool {
 }
 
 pub fn expect_to_reach(held: PrintedSet, sentences: [Text], wanted: PrintedSet) {
-  var shelf = shelf_of(held.sheets), printed = shelf_of(wanted.sheets), index = lines_of(held.index)
+  var shelf = shelf_of(held.sheets), fresh = shelf_of(wanted.sheets), index = lines_of(held.index)
   for at, sentence in sentences {
     if sentence == "Replace the index." {
       expect at == sentences.size - 1 and index != lines_of(wanted.index)
@@ -86,14 +99,16 @@ pub fn expect_to_reach(held: PrintedSet, sentences: [Text], wanted: PrintedSet) 
     }
 
     (range, binder) = (rest[0], rest[rest.size - 1])
+    tab: Text? = if rest[1] == "(tab" { copy rest[2].trim_suffix(")") } else { none }
+    place = rest[if tab is none { 1 } else { 3 }..]
 
     match words[0] {
-      "Remove" => { _ = pull(edit shelf, binder, range, count) }
-      "Insert" => file(edit shelf, pull(edit printed, binder, range, count), rest[1..])
-      "Take" => file(edit shelf, pull(edit shelf, rest[2], range, count), rest[5..])
+      "Remove" => { _ = pull(edit shelf, binder, range, count, tab) }
+      "Insert" => file(edit shelf, pull(edit fresh, binder, range, count, tab), place)
+      "Take" => file(edit shelf, pull(edit shelf, place[1], range, count, tab), place[4..])
       "Replace" => {
         edit papers = shelf.get_or_insert(binder, [])
-        for paper in pull(edit printed, binder, range, count) {
+        for paper in pull(edit fresh, binder, range, count, tab) {
           papers[find(papers, paper.label)] = paper
         }
       }

@@ -3,8 +3,10 @@
 
 import random
 import ../bundle { Bundle, Instructions, NewPage, Place }
+import ../src/section { section_text }
 import ../src/sheet { Sheet }
 import ./clerk { PrintedSet }
+import ./numbering
 import ./reader { Mention }
 
 type Kind =
@@ -16,6 +18,7 @@ type Kind =
   | replace_page
   | replace_document
   | retitle
+  | add_binder
   | split
   | cite
   | remove_citation
@@ -27,7 +30,11 @@ data Change { kind: Kind, a: u8, b: u8, c: u8 }
 data Leaf { page: Int, document: Int, image: Int, binder: Int }
 
 type Model {
-  binders: List<Int> = [0, 1],
+  // The sections that a new binder may be given. An empty one stands for none.
+  sections: List<Text>,
+  binders: List<Int> = [],
+  // By binder.
+  section_of: List<Text> = [],
   leaves: List<Leaf> = [],
   last_image: Int = 0,
   titles: Map<Int, Text> = Map(),
@@ -41,6 +48,13 @@ type Model {
 fn Model.new_images(edit self, count: Int) -> List<Int> {
   @last_image += count
   List.filled_by(count, offset => @last_image - offset)
+}
+
+fn Model.add_binder(edit self, edit real: Bundle, choice: Int) {
+  (name, section) = ("B{@binders.size}", copy @sections[choice % @sections.size])
+  binder = if section == "" { real.add_binder(name) } else { real.add_binder(name, section) }
+  @binders.insert(@binders.count(each => @section_of[each] <= section), binder)
+  @section_of.push(section)
 }
 
 fn Model.range_of(self, document: Int) -> (Int, Int) {
@@ -178,7 +192,9 @@ fn Model.apply(edit self, edit real: Bundle, change: Change) {
       real.retitle(document, " Note {change.b} ")
       @titles[document] = "Note {change.b}"
     }
+    :add_binder => @add_binder(edit real, Int(change.a))
     :split => {
+      @section_of.push(@section_of[leaf.binder])
       binder = real.split_binder(leaf.page, "B{@binders.size}")
       @binders.insert((@binders.find(leaf.binder) else panic("it's listed")) + 1, binder)
       for edit each in @leaves[at..] {
@@ -246,9 +262,11 @@ fn check_instructions(held: PrintedSet, instructions: Instructions, wanted: Prin
   }
 }
 
-// Two runs of a set are in different binders, or have other sheets between them.
+// Two runs of a set are in different binders, or in different documents of a section, or have other
+// sheets between them.
 fn is_parted(set: [Sheet], first: [Sheet], second: [Sheet]) -> Bool {
   end = first.last() else return false
+  if end.tab is not none and end.document != second[0].document { return true }
   end.binder != second[0].binder or set.find(end).map(at => at + 1) != set.find(second[0])
 }
 
@@ -270,14 +288,21 @@ fn Model.check(self, real: Bundle, change: Change) {
     Leaf { page: sheet.page, document: sheet.document, image: sheet.image, binder: sheet.binder }
   })
 
-  expect real.list_binders().map(binder => binder.id) == @binders
+  expect real.list_binders().map(binder => (binder.id, section_text(binder.section)))
+    == @binders.map(binder => (binder, @section_of[binder]))
   last = @last_set()
   expect real.has_uncirculated_changes() == (sheets != last.sheets or real.index() != last.index)
 
   labels = sheets.map(sheet => "{sheet.label}")
   keys = labels.map(label => clerk.sort_key(label))
   expect every i in 1..keys.size { keys[i - 1] < keys[i] }
-  if @editions.is_empty() { expect labels == List.filled_by(labels.size, i => "{i + 1}") }
+  for i, leaf in @leaves {
+    (section, number) = clerk.halves_of(labels[i])
+    expect section == @section_of[leaf.binder]
+    if @editions.is_empty() {
+      expect number == "{@leaves[..i + 1].count(each => @section_of[each.binder] == section)}"
+    }
+  }
 
   // One label for each page, and one page for each label, across everything that was ever printed.
   var label_of = Map<Int, Text>(), page_of = Map<Text, Int>()
@@ -290,7 +315,9 @@ fn Model.check(self, real: Bundle, change: Change) {
   check_lookups(real, page_of, change)
   @check_editions(real, change)
   in_use = page_of.keys().sorted_by(label => clerk.sort_key(label))
-  @check_citations(real, label_of, in_use)
+  numbering.check_labels(in_use, label => @circulated.has(page_of[label]))
+  tab_of = numbering.checked_tabs(real, @editions)
+  @check_citations(real, label_of, tab_of, in_use)
   check_index(real, sheets, page_of.size)
   @check_printed_index(real, page_of, in_use)
 }
@@ -314,7 +341,13 @@ fn check_lookups(real: Bundle, page_of: Map<Text, Int>, change: Change) {
   }
 }
 
-fn Model.check_citations(self, real: Bundle, label_of: Map<Int, Text>, in_use: [Text]) {
+fn Model.check_citations(
+  self,
+  real: Bundle,
+  label_of: Map<Int, Text>,
+  tab_of: Map<Int, Text>,
+  in_use: [Text],
+) {
   citations = real.current_citations()
   expect citations.map(citation => citation.id) == @citations.keys()
   for citation in citations {
@@ -322,13 +355,15 @@ fn Model.check_citations(self, real: Bundle, label_of: Map<Int, Text>, in_use: [
     expect citation.pages.map(each => each.page) == cited.map(leaf => leaf.page)
     for i, each in citation.pages {
       expect each.label.map(label => "{label}") == label_of.get(each.page)
+      expect clerk.printed(each.tab)
+        == if each.label is none { none } else { tab_of.get(cited[i].document) }
       now = @leaves.first_where(leaf => leaf.page == each.page)
       expect (each.status == :withdrawn) == (now is none)
       expect (each.status == :standing) == (now?.image == cited[i].image)
     }
 
     mentions = cited.filter_map(leaf => {
-      Mention { label: try label_of.get(leaf.page), remark: @remark_on(leaf) }
+      Mention { label: try label_of.get(leaf.page), remark: @remark_on(leaf, tab_of) }
     })
 
     reader.expect_citation(citation.text, in_use, mentions, cited.size - mentions.size)
@@ -337,9 +372,15 @@ fn Model.check_citations(self, real: Bundle, label_of: Map<Int, Text>, in_use: [
   }
 }
 
-fn Model.remark_on(self, cited: Leaf) -> Text {
-  now = @leaves.first_where(leaf => leaf.page == cited.page) else return "(withdrawn)"
-  if now.image == cited.image { "" } else { "(replaced)" }
+fn Model.remark_on(self, cited: Leaf, tab_of: Map<Int, Text>) -> Text {
+  var notes = List<Text>()
+  if tab_of.get(cited.document) is some(tab) { notes.push("tab {tab}") }
+  match @leaves.first_where(leaf => leaf.page == cited.page) {
+    none => notes.push("withdrawn")
+    some(now) => if now.image != cited.image { notes.push("replaced") }
+  }
+
+  if notes.is_empty() { "" } else { "({notes.join(", ")})" }
 }
 
 // Read from top to bottom, the index names every label once, in order, under its document's title.
@@ -384,11 +425,29 @@ fn check_index(real: Bundle, sheets: [Sheet], labels_used: Int) {
   expect at == sheets.size and listed == labels_used
 }
 
-fn run(changes: [Change]) {
-  var real = Bundle(), model = Model {}
-  for name in ["B0", "B1"] { _ = real.add_binder(name) }
+// Returns the model of a bundle that was empty, and now has two binders.
+fn start(edit real: Bundle, has_sections: Bool) -> Model {
+  var model = Model { sections: if has_sections { ["B", "A", "", "AA"] } else { [""] } }
+  for choice in 0..2 { model.add_binder(edit real, choice) }
+  model
+}
+
+fn Model.leaves_in(self, section: Str) -> List<Leaf> {
+  @leaves.filter(leaf => @section_of[leaf.binder] == section)
+}
+
+fn run(changes: [Change], has_sections: Bool) {
+  var real = Bundle(), model = start(edit real, has_sections)
   for change in changes {
+    before = model.sections.map(each => (model.leaves_in(each), numbering.shown_in(real, each)))
     model.apply(edit real, change)
+
+    // A section whose pages weren't touched has the same labels and tabs.
+    for at, (leaves, shown) in before {
+      section = model.sections[at]
+      if model.leaves_in(section) == leaves { expect numbering.shown_in(real, section) == shown }
+    }
+
     model.check(real, change)
     expect Bundle.load(real.save()) == real
   }
@@ -398,13 +457,13 @@ fn run(changes: [Change]) {
 
 test "any changes keep the rules" (changes: List<Change>) {
   set_time_limit(120s)
-  run(changes)
+  run(changes, has_sections: each(false, true))
 }
 
 test "long histories keep the rules" {
   set_time_limit(120s)
   var rng = random.new(each(0..40))
-  run(random_changes(edit rng, 140))
+  run(random_changes(edit rng, 140), has_sections: each(false, true))
 }
 
 fn random_changes(edit rng: random.Rng, count: Size) -> List<Change> {
@@ -442,8 +501,8 @@ fn check_sets_from(source: Branch, asked: Branch) {
 
 test "a copy updates every set that is its own, and refuses every other" {
   set_time_limit(120s)
-  var rng = random.new(each(0..100)), real = Bundle(), model = Model {}
-  for name in ["B0", "B1"] { _ = real.add_binder(name) }
+  var rng = random.new(each(0..100)), real = Bundle()
+  var model = start(edit real, has_sections: each(false, true))
   for change in random_changes(edit rng, rng.below(30)) { model.apply(edit real, change) }
 
   // They part by only a few changes, so that many are alike or nearly so.
