@@ -19,7 +19,14 @@ compile tests -g -fsanitize=address,undefined -fno-sanitize-recover=all
 dist/tests
 
 compile large -O2
-dist/large
-
 compile bulk -O2
+
+# These take a while, so they run side by side.
+dist/large > dist/large.txt &
+plain=$!
+dist/large sections > dist/sections.txt &
+lettered=$!
 dist/bulk
+wait $plain
+wait $lettered
+cat dist/large.txt dist/sections.txt

@@ -19,8 +19,9 @@ template <class Call> double cpu_seconds(Call call) {
 
 // A long document between two others, all cited.
 struct Case {
-  Bundle bundle;
-  BinderId binder = bundle.add_binder("Volume 1");
+  std::optional<std::string_view> section;
+  Bundle bundle{};
+  BinderId binder = bundle.add_binder("Volume 1", section);
   DocumentId first = bundle.add_document("First", new_images(page_count), end_of(binder));
   DocumentId middle = bundle.add_document("Middle", new_images(page_count), end_of(binder));
   DocumentId last = bundle.add_document("Last", new_images(page_count), end_of(binder));
@@ -30,8 +31,8 @@ struct Case {
 };
 
 // The change has to be quick, and so does each call that comes after it.
-template <class Change> void expect_quick(const char *name, bool is_circulated, Change change) {
-  Case c;
+template <class Change>
+void expect_quick_in(Case c, const char *name, bool is_circulated, Change change) {
   if (is_circulated) c.bundle.circulate();
   auto check = [&](const char *stage, auto call) {
     double listings = cpu_seconds(call) / c.listing;
@@ -48,6 +49,11 @@ template <class Change> void expect_quick(const char *name, bool is_circulated, 
   check("the citations", [&] { c.bundle.current_citations(); });
   check("the instructions", [&] { c.bundle.instructions_from(1); });
   check("saving and loading", [&] { Bundle::load(c.bundle.save()); });
+}
+
+template <class Change> void expect_quick(const char *name, bool is_circulated, Change change) {
+  expect_quick_in(Case{std::nullopt}, name, is_circulated, change);
+  expect_quick_in(Case{"A"}, name, is_circulated, change);
 }
 
 // Keeps that share of the pages, and puts a new page behind that share.

@@ -1,4 +1,5 @@
-// Takes a very large arbitration through 30 editions, and prints how long each stage took.
+// Takes a very large arbitration through 30 editions, and prints how long each stage took. Given an
+// argument, it puts the binders in 26 sections.
 #include <chrono>
 #include <random>
 
@@ -20,14 +21,18 @@ template <class Stage> void timed(const char *name, Stage stage) {
 
 }  // namespace
 
-int main() {
+int main(int argc, char **) {
+  bool has_sections = argc > 1;
   Bundle bundle;
   std::mt19937 random(1);
   std::vector<DocumentId> documents;
 
   timed("add 100,000 pages", [&] {
     std::vector<BinderId> binders;
-    for (int i = 0; i < binder_count; i++) binders.push_back(bundle.add_binder(std::to_string(i)));
+    for (int i = 0; i < binder_count; i++) {
+      std::string name = std::to_string(i), section(1, char('A' + i % 26));
+      binders.push_back(has_sections ? bundle.add_binder(name, section) : bundle.add_binder(name));
+    }
     for (int i = 0; i < document_count; i++) {
       Place place = end_of(binders[random() % binder_count]);
       documents.push_back(bundle.add_document("Exhibit", new_images(pages_per_document), place));
@@ -41,6 +46,14 @@ int main() {
       EXPECT(bundle.page_labelled(first[at].label.text) == first[at].page);
     }
   });
+  if (has_sections) {
+    timed("find 100 draft documents by tab", [&] {
+      for (size_t at = 0; at < first.size(); at += 1000) {
+        std::string section = first[at].label.text.substr(0, 1);
+        EXPECT(bundle.document_at_tab(section, first[at].tab->text) == first[at].document);
+      }
+    });
+  }
   timed("cite every document", [&] {
     for (size_t at = 0; at < first.size(); at += pages_per_document) {
       bundle.cite(first[at].page, first[at + pages_per_document - 1].page);
