@@ -627,6 +627,31 @@ test "a save from before there were sections gives the citations and sentences t
   ]
 }
 
+// Adds a section to the save from before there were any, and circulates it as edition 4.
+fn with_section() -> Bundle {
+  var bundle = Bundle.load(marked_save)
+  _ = bundle.add_document("Award", [301], :end_of(bundle.add_binder("Authorities", "A")))
+  _ = bundle.circulate()
+  bundle
+}
+
+// The first version that had sections wrote this from `with_section`. Never write it again.
+const sectioned_save: [u8] = embed "golden/sectioned.save"
+
+// This too was worked out without the library, so never change it.
+const sectioned_mark = "4-CA88A23E"
+
+test "an older save can have a section added, and its labels, tabs and marks then last" {
+  var bundle = Bundle.load(each(with_section().save(), copy sectioned_save))
+  for at, mark in first_marks { expect bundle.mark_of(at + 1) == mark }
+  expect bundle.mark_of(4) == sectioned_mark
+
+  _ = bundle.add_document("Invoice", [302], :end_of(2))
+  expect bundle.index_lines()[5..] == ["2 Invoice 10", "4 Award A/1"]
+  expect bundle.index()[5].tab is none and bundle.index()[6].tab.map(tab => tab_text(tab)) == "1"
+  expect bundle.document_at_tab("A", "1") == bundle.index()[6].document
+}
+
 // This was written before earlier indexes were kept, so never write it again. Page 3 was withdrawn
 // in edition 2. In edition 3, "Contract" got a new title, and binder 1 was split off at page 2.
 const retitled_save: [u8] = embed "golden/retitled.save"
