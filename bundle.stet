@@ -1,6 +1,16 @@
 // Numbers the pages of a hearing bundle, for a C++ program that keeps the images and prints them.
 
-part blocks, citations, consistency, editing, editions, index, marks, places, saving, updates
+part blocks
+part citations
+part consistency
+part dividers
+part editing
+part editions
+part index
+part marks
+part places
+part saving
+part updates
 
 // A panic would end the caller's process, so every index, sum and `never` has to be proved.
 must only panic explicitly
@@ -44,6 +54,9 @@ pub type Bundle {
   claim binders_follow_each_other(@binders, @pages, @pagination)
   claim labels_are_in_their_sections(@binders, @pages, @pagination)
   claim documents_are_whole(@pages, @pagination)
+  claim documents_are_in_one_section(@binders, @pages, @pagination)
+  claim tabs_are_where_due(@pages, @pagination, @tabs)
+  claim tabs_follow_each_other(@pages, @pagination, @tabs)
   claim every method { @carries_on_from(old self) }
   claim every method except [circulate] { @latest_edition == old @latest_edition }
   claim every method except [replace_page, replace_document] {
@@ -112,9 +125,19 @@ fn Bundle.check_standing(self, page: PageId) fails Problem {
 fn Bundle.labels(self) -> List<Label?> { @pagination.labels(@page_sections()) }
 
 // Returns the tab that each document has now, by document.
-fn Bundle.current_tabs(self) -> List<Tab?> { @tabs.current(@leaves()) }
+fn Bundle.current_tabs(self) -> List<Tab?> {
+  claim @are_current_tabs(result)
+
+  leaves = @leaves()
+  current = @tabs.current(leaves)
+  proof tabs_by_page(self, leaves, current)
+  current
+}
 
 fn Bundle.leaves(self) -> List<Leaf> {
+  claim @are_leaves(result)
+  claim @tabs.suit(result) by { leaves_suit_the_tabs(self, result) }
+
   sections = @page_sections()
   @pagination.order.map(id => Leaf {
     document: @pages[id].document,
@@ -123,7 +146,11 @@ fn Bundle.leaves(self) -> List<Leaf> {
   })
 }
 
-fn Bundle.page_sections(self) -> List<Section> { sections_by_page(@binders, @pages) }
+fn Bundle.page_sections(self) -> List<Section> {
+  claim @pagination.suits(result)
+
+  sections_by_page(@binders, @pages)
+}
 
 fn sections_by_page(binders: [Binder], pages: [Page]) -> List<Section> {
   proved require binders_are_counted(binders)
@@ -154,10 +181,21 @@ export fn Bundle.circulate(edit self) -> Edition {
   claim not @has_uncirculated_changes()
 
   (sections, leaves) = (@page_sections(), @leaves())
+  proof tabs_by_page(self, leaves, @tabs.current(leaves))
   @latest_edition += 1
   @pagination.freeze(sections)
   @tabs.freeze(leaves)
   for edit page in @pages { page.circulate(@latest_edition) }
+  prove every id, was in old @pages {
+    @pages[id] == Page { ..was, history: @pages[id].history }
+      and @pages[id].is_listed_in(@latest_edition)
+        == (was.is_listed_in(@latest_edition) or not was.is_withdrawn)
+  }
+
+  proof circulated_pages_are_listed(old self, @latest_edition)
+  prove ids_are_known(@pages, @titles.size, @binders.size, @latest_edition)
+
+  proof circulating_keeps_the_sections(old self, @pages, @pagination, @tabs)
 
   // The new edition lists every page that the index has, with today's titles and binders.
   prove every id, page in @pages {
@@ -203,6 +241,22 @@ export fn Bundle.sheets(self) -> List<Sheet> {
   claim sheet.are_in_label_order(result)
   claim every each in result { @labels()[each.page] == some(each.label) }
   claim @lists(result, page => page.current_filing())
+  claim every each in result { each.tab == @current_tabs()[each.document] }
+  claim sheet.are_in_tab_order(result) by { tabs_are_in_order(self, result, @current_tabs()) }
+
+  // A label is in its binder's section, and there's a tab just if there's a section.
+  claim every each in result {
+    each.label.section == section_of(@binders, each.binder)
+      and (each.tab is none) == (each.label.section == no_section)
+      and if each.tab is some(tab) { tab.section == each.label.section }
+  }
+
+  // A circulated document shows its own tab, and no other document shows that tab.
+  claim every each in result {
+    every document, frozen in @tabs.frozen {
+      frozen is none or (frozen == each.tab) == (document == each.document)
+    }
+  }
 
   // A circulated page shows its own label, and no other page shows that label.
   claim every each in result {
@@ -223,6 +277,9 @@ export fn Bundle.sheets_in(self, edition: Edition) -> List<Sheet> fails Problem 
   }
 
   claim if succeeds { @lists(result, page => page.filing_in(edition)) }
+  claim if succeeds {
+    every each in result { each.tab == @tabs.frozen[each.document] }
+  }
 
   if not 1 <= edition <= @latest_edition { fail :unknown_edition }
 
@@ -256,9 +313,15 @@ fn Bundle.set_of(
     0 <= each.page < labels.size and labels[each.page] == some(each.label)
   }
 
+  claim every each in result { tabs.get(each.document) == some(each.tab) }
+  claim every i in 0..result.size {
+    every j in i + 1..result.size { @comes_before(result[i].page, result[j].page) }
+  }
+
   order = @pagination.order
   var sheets = List<Sheet>()
   for at, id in order {
+    invariant every done in sheets { 0 <= @pagination.position(done.page) < at }
     invariant every done in sheets {
       every later in at..order.size {
         if labels.get(order[later]) is some(some(next)) { done.label.is_before(next) }

@@ -94,6 +94,15 @@ export fn Bundle.current_citations(self) -> List<Citation> {
       == any shown in citation.pages { @pagination.frozen.get(shown.page) != some(shown.label) }
   }
 
+  // Each page that has a label gives its document's tab. That's final too, if the citation is.
+  claim every citation in result {
+    every shown in citation.pages { @gives_tab(shown, @current_tabs()) }
+  }
+
+  claim every citation in result {
+    citation.is_provisional or every shown in citation.pages { @gives_tab(shown, @tabs.frozen) }
+  }
+
   (labels, tabs) = (@labels(), @current_tabs())
   positions = @pagination.positions()
 
@@ -131,6 +140,11 @@ spec fn Bundle.is_current(self, citation: Citation, labels: [Label?]) -> Bool {
         and (shown.status == :withdrawn) == page.is_withdrawn
         and (shown.status == :standing) == (page.current_filing()?.image == cited[i].image)
     }
+}
+
+spec fn Bundle.gives_tab(self, shown: CitedPage, tabs: [Tab?]) -> Bool {
+  if shown.label is none { return shown.tab is none }
+  @pages.get(shown.page) is some(page) and tabs.get(page.document) == some(shown.tab)
 }
 
 fn Bundle.status_of(self, cited: Cited) -> Status {

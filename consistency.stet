@@ -68,6 +68,8 @@ spec fn labels_are_in_their_sections(
   pages: [Page],
   numbered: Pagination,
 ) -> Bool {
+  opaque
+
   every id, page in pages {
     if numbered.frozen.get(id) is some(some(given)) {
       given.section == section_of(binders, page.filing.binder)
@@ -89,6 +91,66 @@ spec fn documents_are_whole_before(pages: [Page], numbered: Pagination, end: Int
             and first.document == last.document {
           middle.document == first.document
         }
+      }
+    }
+  }
+}
+
+// A page that was withdrawn before it was circulated doesn't count, since a move leaves it behind.
+spec fn documents_are_in_one_section(
+  binders: [Binder],
+  pages: [Page],
+  numbered: Pagination,
+) -> Bool {
+  opaque
+
+  every a, first in pages {
+    every b, second in pages {
+      if numbered.order.has(a) and numbered.order.has(b) and first.document == second.document {
+        section_of(binders, first.filing.binder) == section_of(binders, second.filing.binder)
+      }
+    }
+  }
+}
+
+// The documents that were circulated in a section have a tab in it, and no other has one.
+spec fn tabs_are_where_due(pages: [Page], numbered: Pagination, tabbed: Tabs) -> Bool {
+  opaque
+
+  (every id, page in pages {
+    if numbered.frozen.get(id) is some(some(given)) and given.section != no_section {
+      tabbed.frozen.get(page.document) is some(some(tab)) and tab.section == given.section
+    }
+  })
+    and every document, tab in tabbed.frozen {
+      tab is none or any id, page in pages {
+        page.document == document
+          and numbered.frozen.get(id) is some(some(given))
+          and given.section != no_section
+      }
+    }
+}
+
+// Of two standing pages whose tabs were circulated, the later never has the earlier tab.
+spec fn tabs_follow_each_other(pages: [Page], numbered: Pagination, tabbed: Tabs) -> Bool {
+  opaque
+
+  tabs_follow_each_other_before(pages, numbered, tabbed, numbered.order.size)
+}
+
+spec fn tabs_follow_each_other_before(
+  pages: [Page],
+  numbered: Pagination,
+  tabbed: Tabs,
+  end: Int,
+) -> Bool {
+  every a, first in pages {
+    every b, second in pages {
+      if 0 <= numbered.position(a) < numbered.position(b) < end
+          and not (first.is_withdrawn or second.is_withdrawn)
+          and tabbed.frozen.get(first.document) is some(some(earlier))
+          and tabbed.frozen.get(second.document) is some(some(later)) {
+        not later.is_before(earlier)
       }
     }
   }

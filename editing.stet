@@ -9,6 +9,10 @@ import unicode
 export fn Bundle.add_binder(edit self, name: [u8], letters: [u8]? = none) -> BinderId
     fails Problem {
   claim if fails { identical(self, old self) }
+  claim if succeeds {
+    some(section_of(@binders, result))
+      == if letters is some(text) { section.parse(text) } else { some(no_section) }
+  }
 
   binder = @new_binder(name, if letters is some(text) { read_section(text) } else { no_section })
   at = @binders.partition_point(each => each.section <= binder.section)
@@ -111,6 +115,8 @@ export fn Bundle.move_document(edit self, document: DocumentId, place: Place) fa
 
     @pages[page].filing.binder = gap.binder
   }
+
+  proof moving_keeps_the_sections(old self, @pages, @pagination, document, gap.binder)
 }
 
 // Adds pages to a document, on one side of a page that it already has. Returns the new pages.
@@ -243,12 +249,13 @@ fn Bundle.additions_in(self, version: [NewPage], last: PageId) -> List<Addition>
     }
   }
 
-  claim @suit(result, document)
+  claim @suit(result, document) and @adjoin(result, document)
 
   positions = @pagination.positions()
   var additions = List<Addition>(), gap = @gap_after(last)
   for at, new_page in reverse version {
     invariant @suits_binders(gap) and @suits_document(gap.at, document)
+    invariant @adjoins(gap, document) and every each in additions { @adjoins(each.gap, document) }
     invariant every i in 0..at {
       if version[i].replaces is some(page) { @pagination.position(page) < gap.at }
     }
@@ -313,16 +320,42 @@ spec fn Bundle.suit(self, additions: [Addition], document: DocumentId) -> Bool {
   }
 }
 
+// Each gap is beside a page that the document has, and in its binder.
+spec fn Bundle.adjoin(self, additions: [Addition], document: DocumentId) -> Bool {
+  opaque
+
+  every each in additions { @adjoins(each.gap, document) }
+}
+
+spec fn Bundle.adjoins(self, gap: Gap, document: DocumentId) -> Bool {
+  any id, page in @pages {
+    @is_standing_in(id, document)
+      and page.filing.binder == gap.binder
+      and gap.at - 1 <= @pagination.position(id) <= gap.at
+  }
+}
+
+// The document has no pages yet, and they all go in one binder.
+spec fn Bundle.begin(self, additions: [Addition], document: DocumentId) -> Bool {
+  opaque
+
+  (every page in @pages { page.document != document })
+    and every each in additions { each.gap.binder == additions[0].gap.binder }
+}
+
 // Adds pages to a document. It rebuilds the whole order, so give it all of a change's pages at
 // once.
 fn Bundle.fill(edit self, document: DocumentId, additions: [Addition]) {
   proved require 0 <= document < @titles.size and @suit(additions, document)
+  proved require @adjoin(additions, document) or @begin(additions, document)
 
   @pagination.insert(additions.map(each => each.gap.at))
   @pages.append(additions.map(each => Page {
     document,
     filing: Filing { binder: each.gap.binder, image: each.image },
   }))
+
+  proof filling_keeps_the_sections(old self, @pages, @pagination, document, additions)
 }
 
 fn Bundle.withdraw(edit self, pages: Set<PageId>) {

@@ -8,9 +8,18 @@ spec fn Bundle.carries_on_from(self, earlier: Bundle) -> Bool {
   earlier.latest_edition <= @latest_edition
     and page.keeps_history(earlier.pages, @pages, earlier.latest_edition)
     and pagination.keeps_labels(earlier.pagination.frozen, @pagination.frozen)
+    and @keeps_tabs_of(earlier)
     and @keeps_titles_of(earlier)
     and @keeps_listings_of(earlier)
     and every binder in earlier.binders { @binders.has(binder) }
+}
+
+// Each document that had been circulated has the tab that it had, or still has none.
+spec fn Bundle.keeps_tabs_of(self, earlier: Bundle) -> Bool {
+  pagination.keeps_labels(earlier.tabs.frozen, @tabs.frozen) and every id, page in earlier.pages {
+    earlier.pagination.frozen[id] is none
+      or @tabs.frozen[page.document] == earlier.tabs.frozen[page.document]
+  }
 }
 
 spec fn Bundle.keeps_titles_of(self, earlier: Bundle) -> Bool {
@@ -31,6 +40,17 @@ spec fn Bundle.keeps_listings_of(self, earlier: Bundle) -> Bool {
           @binder_in(id, edition) == earlier.binder_in(id, edition)
         }
     }
+  }
+}
+
+proof fn circulated_pages_are_listed(bundle: Bundle, edition: Edition) {
+  require edition >= bundle.latest_edition
+  claim every id, page in bundle.pages {
+    page.is_listed_in(edition) == (bundle.pagination.frozen[id] is not none)
+  }
+
+  prove every page in bundle.pages {
+    page.history.is_empty() or page.history[0].edition <= edition
   }
 }
 

@@ -189,6 +189,16 @@ export fn Bundle.page_labelled(self, text: [u8]) -> PageId fails Problem {
 
 // Returns the document that has a tab such as "1A" in a section now, even if it has been withdrawn.
 export fn Bundle.document_at_tab(self, letters: [u8], tab: [u8]) -> DocumentId fails Problem {
+  // A tab that's typed as it's printed finds its own document, and no other.
+  claim every document, each in @current_tabs() {
+    if each is some(shown)
+        and shown.section != no_section
+        and letters == section.printed(shown.section)
+        and tab == shown.printed_from(0) {
+      succeeds and result == document
+    }
+  }
+
   wanted = label.parse_number(tab, read_section(letters)) else fail :bad_tab
 
   if @tabs.frozen.find(wanted) is some(document) { return document }

@@ -176,8 +176,23 @@ fn has_labels_in_sections(labels: [Label?], sections: [Section]) -> Bool {
 }
 
 fn has_documents_in_one_section(pages: [Page], restored: Pagination, sections: [Section]) -> Bool {
+  proved require pages.size == restored.frozen.size and sections.size == pages.size
+  claim result == every a in restored.order {
+    every b in restored.order {
+      pages[a].document != pages[b].document or sections[a] == sections[b]
+    }
+  }
+
   var by_document = Map<DocumentId, Section>()
-  for id in restored.order {
+  for at, id in restored.order {
+    invariant every done in restored.order[..at] {
+      by_document.get(pages[done].document) == sections[done]
+    }
+
+    invariant every document, _ in by_document {
+      restored.order[..at].any(done => pages[done].document == document)
+    }
+
     if by_document.get_or_insert(pages[id].document, sections[id]) != sections[id] { return false }
   }
 
@@ -185,8 +200,20 @@ fn has_documents_in_one_section(pages: [Page], restored: Pagination, sections: [
 }
 
 fn has_tabs_where_due(pages: [Page], restored: Pagination, tabs: Tabs) -> Bool {
+  proved require pages.size == restored.frozen.size
+  proved require every page in pages { 0 <= page.document < tabs.frozen.size }
+  claim result == tabs_are_where_due(pages, restored, tabs)
+
   var is_due = List.filled(tabs.frozen.size, false)
   for id, page in pages {
+    invariant is_due.size == tabs.frozen.size and every document, due in is_due {
+      due == any done in 0..id {
+        pages[done].document == document
+          and restored.frozen[done] is some(given)
+          and given.section != no_section
+      }
+    }
+
     given = restored.frozen[id] else continue
     if given.section == no_section { continue }
     if tabs.frozen[page.document]?.section != given.section { return false }
@@ -197,8 +224,28 @@ fn has_tabs_where_due(pages: [Page], restored: Pagination, tabs: Tabs) -> Bool {
 }
 
 fn has_tabs_in_order(pages: [Page], restored: Pagination, tabs: Tabs) -> Bool {
+  proved require pages.size == restored.frozen.size
+  proved require every page in pages { 0 <= page.document < tabs.frozen.size }
+  claim result == tabs_follow_each_other(pages, restored, tabs)
+
   var previous: Tab? = none
-  for id in restored.order {
+  for at, id in restored.order {
+    invariant previous is none or any a, page in pages {
+      0 <= restored.position(a) < at
+        and not page.is_withdrawn
+        and tabs.frozen[page.document] == previous
+    }
+
+    invariant every a, page in pages {
+      if 0 <= restored.position(a) < at
+          and not page.is_withdrawn
+          and tabs.frozen[page.document] is some(tab) {
+        previous is some(last) and not last.is_before(tab)
+      }
+    }
+
+    invariant tabs_follow_each_other_before(pages, restored, tabs, at)
+
     if pages[id].is_withdrawn { continue }
     tab = tabs.frozen[pages[id].document] else continue
     if previous is some(last) and tab.is_before(last) { return false }

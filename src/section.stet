@@ -12,6 +12,9 @@ const per_second_letter = 1 + 26
 const per_first_letter = 1 + 26 * per_second_letter
 
 pub spec fn printed(section: Section) -> [u8] {
+  claim result.size <= 3 and result.is_empty() == (section == no_section)
+  claim every each in result { 'A' <= each <= 'Z' }
+
   (first, rest) = ((section - 1) / per_first_letter, (section - 1) % per_first_letter)
   (second, third) = ((rest - 1) / per_second_letter, (rest - 1) % per_second_letter - 1)
   if section == no_section { return [] }
@@ -24,8 +27,15 @@ spec fn letter(offset: Int) -> u8 {
   if 0 <= offset < 26 { u8(Int('A') + offset) } else { 'Z' }
 }
 
+pub proof fn sections_sort_by_the_alphabet(a: Section, b: Section) {
+  claim (printed(a) < printed(b)) == (a < b)
+  claim (printed(a) == printed(b)) == (a == b)
+}
+
 // Returns a section as it's printed, such as "AB". That's empty for no section.
 export fn section_text(section: Section) -> Text {
+  claim result == printed(section)
+
   var text = "", rest: Int = section
   for count in [per_first_letter, per_second_letter, 1] {
     if rest == 0 { break }
@@ -38,6 +48,10 @@ export fn section_text(section: Section) -> Text {
 
 // Reads one to three letters, in either case. Returns none for any other text.
 pub fn parse(text: [u8]) -> Section? {
+  claim every each: Section {
+    if each != no_section and text == printed(each) { result == each }
+  }
+
   if not 1 <= text.size <= 3 or not text.all(byte => byte.is_letter()) { return none }
 
   var section = 0

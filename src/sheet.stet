@@ -22,6 +22,19 @@ pub spec fn are_in_label_order(sheets: [Sheet]) -> Bool {
   }
 }
 
+// Sheets of one document have one tab. Otherwise the one that's read first has the earlier tab.
+pub spec fn are_in_tab_order(sheets: [Sheet]) -> Bool {
+  opaque
+
+  every i in 0..sheets.size {
+    every j in i + 1..sheets.size {
+      if sheets[i].tab is some(a) and sheets[j].tab is some(b) {
+        if sheets[i].document == sheets[j].document { a == b } else { a.is_before(b) }
+      }
+    }
+  }
+}
+
 // There is only one way to put some sheets in label order.
 pub proof fn same_sheets_are_the_same_set(a: [Sheet], b: [Sheet]) {
   require are_in_label_order(a), are_in_label_order(b)

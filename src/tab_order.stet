@@ -1,0 +1,125 @@
+// What it is for tabs to be in reading order, and why giving them one at a time keeps them so.
+
+part of tabs
+
+// The circulated tabs agree with the pages, so there's room for the other documents' tabs.
+pub spec fn Tabs.suit(self, leaves: [Leaf]) -> Bool {
+  (every leaf in leaves { @suit_leaf(leaf) })
+    and (every i in 0..leaves.size {
+      every j in i + 1..leaves.size {
+        leaves[i].section <= leaves[j].section
+          and (leaves[i].document != leaves[j].document or leaves[i].section == leaves[j].section)
+      }
+    })
+    and are_whole(leaves)
+    and sort_in_order(@frozen, leaves)
+}
+
+// A circulated tab is in its page's section. A withdrawn page in a section has such a tab.
+pub spec fn Tabs.suit_leaf(self, leaf: Leaf) -> Bool {
+  0 <= leaf.document < @frozen.size
+    and if @frozen[leaf.document] is some(tab) {
+      tab.section == leaf.section and leaf.section != no_section
+    } else {
+      leaf.is_standing or leaf.section == no_section
+    }
+}
+
+// No document's standing pages have another's page among them.
+pub spec fn are_whole(leaves: [Leaf]) -> Bool {
+  opaque
+
+  every i in 0..leaves.size {
+    every j in i + 1..leaves.size {
+      every k in j + 1..leaves.size {
+        if leaves[i].is_standing
+            and leaves[k].is_standing
+            and leaves[i].document == leaves[k].document {
+          leaves[j].document == leaves[i].document
+        }
+      }
+    }
+  }
+}
+
+// Of two standing pages that have tabs, the one that's read later never has the earlier tab.
+pub spec fn sort_in_order(tabs: [Tab?], leaves: [Leaf]) -> Bool {
+  opaque
+
+  every i in 0..leaves.size {
+    every j in i + 1..leaves.size {
+      if standing_tab(tabs, leaves[i]) is some(a) and standing_tab(tabs, leaves[j]) is some(b) {
+        not b.is_before(a)
+      }
+    }
+  }
+}
+
+pub spec fn standing_tab(tabs: [Tab?], leaf: Leaf) -> Tab? {
+  if leaf.is_standing { try tabs.get(leaf.document) } else { none }
+}
+
+// The page's document has a tab in the page's section, or none if it has no section.
+pub spec fn has_its_tab(tabs: [Tab?], leaf: Leaf) -> Bool {
+  0 <= leaf.document < tabs.size
+    and if tabs[leaf.document] is some(tab) {
+      tab.section == leaf.section and leaf.section != no_section
+    } else {
+      leaf.section == no_section
+    }
+}
+
+// No standing page before `at` has a tab after `previous`. Those from `at` on all have, unless they
+// are the rest of the document whose tab it is.
+spec fn parts_the_set(previous: Tab?, tabs: [Tab?], leaves: [Leaf], at: Int) -> Bool {
+  opaque
+
+  every i, leaf in leaves {
+    if standing_tab(tabs, leaf) is some(tab) {
+      if i < at {
+        is_passed(tab, previous)
+      } else {
+        not is_passed(tab, previous) or (previous == tab and runs_on(leaves, at, i))
+      }
+    }
+  }
+}
+
+spec fn runs_on(leaves: [Leaf], start: Int, end: Int) -> Bool {
+  0 <= start <= end < leaves.size
+    and every k in start..end { leaves[k].document == leaves[end].document }
+}
+
+proof fn staying(previous: Tab?, tabs: [Tab?], leaves: [Leaf], at: Int) {
+  require 0 <= at < leaves.size, parts_the_set(previous, tabs, leaves, at)
+  require if standing_tab(tabs, leaves[at]) is some(tab) { is_passed(tab, previous) }
+  claim parts_the_set(previous, tabs, leaves, at + 1)
+}
+
+proof fn passing(previous: Tab?, tabs: [Tab?], leaves: [Leaf], at: Int, tab: Tab) {
+  require 0 <= at < leaves.size, parts_the_set(previous, tabs, leaves, at)
+  require are_whole(leaves), are_distinct(tabs), sort_in_order(tabs, leaves)
+  require tabs.get(leaves[at].document) == some(some(tab)), not is_passed(tab, previous)
+  require leaves[at].is_standing or every j in at + 1..leaves.size {
+    if standing_tab(tabs, leaves[j]) is some(later) { tab.is_before(later) }
+  }
+
+  claim parts_the_set(tab, tabs, leaves, at + 1)
+}
+
+proof fn giving(previous: Tab?, tabs: [Tab?], leaves: [Leaf], at: Int, tab: Tab) {
+  require 0 <= at < leaves.size, parts_the_set(previous, tabs, leaves, at)
+  require are_whole(leaves), sort_in_order(tabs, leaves), leaves[at].is_standing
+  require 0 <= leaves[at].document < tabs.size, tabs[leaves[at].document] is none
+  require not is_passed(tab, previous)
+  require every j in at + 1..leaves.size {
+    if standing_tab(tabs, leaves[j]) is some(later) {
+      is_passed(later, previous) or tab.is_before(later)
+    }
+  }
+
+  spec after = tabs.with_item_at(leaves[at].document, tab)
+
+  claim sort_in_order(after, leaves)
+  claim parts_the_set(tab, after, leaves, at + 1)
+}
