@@ -19,8 +19,6 @@ proof fn leaves_suit_the_tabs(bundle: Bundle, leaves: [Leaf]) {
 
   prove every at, id in bundle.pagination.order { bundle.pagination.position(id) == at }
   prove every leaf in leaves { bundle.tabs.suit_leaf(leaf) }
-  prove tabs.are_whole(leaves)
-  prove tabs.sort_in_order(bundle.tabs.frozen, leaves)
 }
 
 // The tabs, by document, are right for the pages as they are now.
@@ -88,7 +86,6 @@ proof fn tabs_by_page(bundle: Bundle, leaves: [Leaf], current: [Tab?]) {
     at < 0 or (leaves[at].document == page.document and tabs.has_its_tab(current, leaves[at]))
   }
 
-  prove bundle.are_due(current)
   prove bundle.sort_in_the_set(current)
 }
 

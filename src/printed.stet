@@ -50,6 +50,7 @@ spec fn number_reads_before(a: [u8], b: [u8]) -> Bool {
 pub proof fn text_sorts_as_labels_do(a: Label, b: Label) {
   claim reads_before(a.printed(), b.printed()) == a.is_before(b)
 
+  // A reader can tell each label's section from its number.
   parts_at_the_slash(a)
   parts_at_the_slash(b)
   section.sections_sort_by_the_alphabet(a.section, b.section)

@@ -90,12 +90,6 @@ spec fn runs_on(leaves: [Leaf], start: Int, end: Int) -> Bool {
     and every k in start..end { leaves[k].document == leaves[end].document }
 }
 
-proof fn staying(previous: Tab?, tabs: [Tab?], leaves: [Leaf], at: Int) {
-  require 0 <= at < leaves.size, parts_the_set(previous, tabs, leaves, at)
-  require if standing_tab(tabs, leaves[at]) is some(tab) { is_passed(tab, previous) }
-  claim parts_the_set(previous, tabs, leaves, at + 1)
-}
-
 proof fn passing(previous: Tab?, tabs: [Tab?], leaves: [Leaf], at: Int, tab: Tab) {
   require 0 <= at < leaves.size, parts_the_set(previous, tabs, leaves, at)
   require are_whole(leaves), are_distinct(tabs), sort_in_order(tabs, leaves)

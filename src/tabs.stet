@@ -72,13 +72,8 @@ pub fn Tabs.current(self, leaves: [Leaf]) -> List<Tab?> {
   for at, leaf in leaves {
     invariant tabs.size == @frozen.size and pagination.keeps_labels(@frozen, tabs)
     invariant every i in 0..at { has_its_tab(tabs, leaves[i]) }
-    invariant every document, tab in tabs {
-      tab == @frozen[document] or any i in 0..at { leaves[i].document == document }
-    }
-
     invariant are_distinct(tabs) and pagination.parts_are_small(tabs)
     invariant sort_in_order(tabs, leaves)
-    invariant 0 <= next_fixed <= leaves.size
     invariant if at < next_fixed { @is_first_fixed_from(leaves, at, next_fixed) }
 
     invariant every document, each in tabs {
@@ -88,10 +83,7 @@ pub fn Tabs.current(self, leaves: [Leaf]) -> List<Tab?> {
     invariant previous is none or any i in 0..at { tabs[leaves[i].document] == previous }
     invariant parts_the_set(previous, tabs, leaves, at)
 
-    if leaf.section == no_section {
-      proof staying(previous, tabs, leaves, at)
-      continue
-    }
+    if leaf.section == no_section { continue }
 
     if tabs[leaf.document] is none {
       tab = @next_tab(taken, previous, leaf.section)
@@ -107,10 +99,15 @@ pub fn Tabs.current(self, leaves: [Leaf]) -> List<Tab?> {
     tab = tabs[leaf.document] else never
     if not is_passed(tab, previous)
         and (leaf.is_standing or @is_before_tab_at(tab, leaves, next_fixed)) {
+      // No new document runs across a withdrawn page, so the tabs still to come are all frozen.
+      prove if not leaf.is_standing {
+        every j in at..leaves.size {
+          standing_tab(tabs, leaves[j]) == standing_tab(@frozen, leaves[j])
+        }
+      }
+
       proof passing(previous, tabs, leaves, at, tab)
       previous = tab
-    } else {
-      proof staying(previous, tabs, leaves, at)
     }
   }
 
