@@ -1,5 +1,5 @@
 # Hearing bundle page numbers
-A library, called from C++, that labels the pages of a hearing bundle. Your program keeps the page images and prints them, and tells the library about additions, withdrawals, replacements and citations. Pages are renumbered freely until you circulate them. After that their labels are frozen, and late pages get labels such as 212A. You get back the index, the current citations, and instructions that bring any earlier set up to date.
+A library, called from C++, that labels the pages of a hearing bundle. Your program keeps the page images and prints them, and tells the library about additions, withdrawals, replacements and citations. Pages are renumbered freely until you circulate them. After that their labels are frozen, and late pages get labels such as 212A. A bundle may have lettered sections, each with its own page numbers and a tab for each document. You get back the index, the current citations, and instructions that bring any earlier set up to date.
 
 ## Build and run
     stet release bundle.stet --lib c -o dist/c
@@ -14,22 +14,26 @@ In your own program, include [hearing_bundle.hpp](hosts/cpp/hearing_bundle.hpp) 
 
 int main() {
   hearing::Bundle bundle;
-  auto binder = bundle.add_binder("Volume 1");
+  auto pleadings = bundle.add_binder("Pleadings", "A");
+  auto exhibits = bundle.add_binder("Exhibits", "B");
 
   // The numbers are your own keys for the page images. A changed image needs a new key.
-  auto claim = bundle.add_document("Claim", {101, 102}, hearing::end_of(binder));
-  bundle.add_document("Contract", {103}, hearing::end_of(binder));
+  auto claim = bundle.add_document("Claim", {101, 102}, hearing::end_of(pleadings));
+  bundle.add_document("Defence", {103, 104}, hearing::end_of(pleadings));
+  bundle.add_document("Contract", {105}, hearing::end_of(exhibits));
 
   // Print the mark on every set of this edition.
   std::string mark = bundle.mark_of(bundle.circulate());
 
-  bundle.add_document("Reply", {104, 105}, hearing::after(claim));
+  bundle.add_document("Particulars", {106}, hearing::after(claim));
+  bundle.add_document("Reply", {107, 108}, hearing::end_of(pleadings));
   bundle.circulate();
 
   // Whoever holds a set gives its mark. This throws if the set came from another copy.
   auto held = bundle.edition_marked(mark);
 
-  // Insert the 2 pages 2A–2B after 2 in Volume 1.
+  // Insert page A/2A (tab 1A) after A/2 in Pleadings.
+  // Insert the 2 pages A/5–A/6 (tab 3) after A/4 in Pleadings.
   // Replace the index.
   for (auto &sentence : bundle.instructions_from(held).sentences) std::cout << sentence << "\n";
 }
@@ -40,7 +44,7 @@ int main() {
 | Arrange binders | `add_binder`, `split_binder`, `list_binders` |
 | Change documents | `add_document`, `replace_document`, `withdraw_document`, `move_document`, `retitle` |
 | Change pages | `insert_pages`, `replace_page`, `withdraw_pages` |
-| Find pages | `pages_of`, `page_labelled`, `index` |
+| Find pages and documents | `pages_of`, `page_labelled`, `document_at_tab`, `index` |
 | Cite pages | `cite`, `remove_citation`, `current_citations` |
 | Issue an edition | `circulate`, `edition`, `mark_of`, `has_uncirculated_changes` |
 | Print a set | `sheets`, `sheets_in`, `index`, `index_in` |
@@ -55,8 +59,15 @@ The comments in dist/c/bundle.h describe each call. One that's refused throws `h
 
 The index is part of a set, so a new title has to be circulated like any other change. If the index that someone holds is out of date, their instructions have `replaces_index` set, and end with the sentence "Replace the index."
 
+## Sections and tabs
+A binder's section is one to three letters, and never changes. Leave it out of `add_binder` for a binder with none. Those stand first on the shelf, and then the sections in alphabetical order: A, AA, B. Each section is numbered through its binders as if it were the whole bundle, so pages at its end get plain numbers, whatever follows.
+
+Each document in a section has a tab, which is given as a label is to a page. Tabs are 1, 2, 3 until they're circulated, and a late document between 1 and 2 is then 1A. Each sheet, index entry and cited page has a `tab`, which is empty if there's no section. A citation reads "A/3 (tab 2), A/4 (tab 2, replaced)", and a step in instructions covers just one tab. An index entry's `pages` leaves the tab out.
+
+A section that isn't one is refused with `bad_section`. `document_at_tab` finds even a withdrawn document. It refuses text that isn't a tab with `bad_tab`, and a tab that no document has with `unknown_tab`.
+
 ## Marks
-Each edition has a mark, such as 2-9F04C1AB. It depends on the edition's number and on what's on paper: each sheet's label, image and binder name, and the index. `edition_marked` takes it in either case, and with spaces around it. It refuses text that isn't a mark with `bad_mark`, and a mark that was mistyped or came from another copy with `unknown_mark`. Give a set the new mark once it has been updated.
+Each edition has a mark, such as 2-9F04C1AB. It depends on the edition's number and on what's on paper: each sheet's label, tab, image and binder name, and the index. `edition_marked` takes it in either case, and with spaces around it. It refuses text that isn't a mark with `bad_mark`, and a mark that was mistyped or came from another copy with `unknown_mark`. Give a set the new mark once it has been updated.
 
 Marks can't prevent these:
 - Two copies can still give one label to different pages, and a citation of it can be misread. You find out only when a mark is looked up, and a set that's refused has to be printed again.
@@ -67,12 +78,14 @@ Marks can't prevent these:
 - Two different editions with the same number have one mark by chance, about once in four billion times.
 
 ## Older saves
+A save from before there were sections loads with none, keeps its marks, and can have sections added. Its binders stay without one.
+
 A save from before there were marks still loads, and its editions get marks and indexes. It lacks earlier titles, and the binder that each edition's index gave for a withdrawn page. **What it lacks is taken to have always been as it is in the save,** and stays so through later changes. So an early edition's index may show a later title, or a withdrawn page under a binder that was split off later, and two such saves may give one edition different marks.
 
 Sets from that time have no mark, and the bundle can't tell if their titles are out of date, so give each a new index with its first mark. Earlier versions of the library can't load a save that this one wrote.
 
 ## Labels
-Labels sort from the left, numbers by value and letters by the alphabet, with a dot before A. In C++, compare `Label`s and not their text.
+A label in a section begins with it and a slash, as in A/212A. Labels sort by section, as the binders do, and then from the left, numbers by value and letters by the alphabet, with a dot before A. In C++, compare `Label`s, or `Tab`s, and not their text.
 
 | Between | Come |
 |-|-|
@@ -81,32 +94,34 @@ Labels sort from the left, numbers by value and letters by the alphabet, with a 
 | 212 and 212A | 212.1, 212.2, … |
 | 212 and 212.1 | 212.0A, 212.0B, … |
 | the front and 1 | 0A, 0B, … |
-| the last page, 500, and the end | 501, 502, … |
+| the last page, 500, and the end of its section | 501, 502, … |
 
 A gap never fills up. Labels grow by a character or two for each edition that puts a page in the narrowest part of the same gap.
 
 ## What's proved
 These hold for every call that returns. The proofs stop at the C interface, so they don't cover the C++ class.
 - A circulated page keeps its label, and no other page ever shows that label, even after a withdrawal.
-- In every set, labels sort in reading order, and a new one fits between any two.
-- No two labels print alike, and their text sorts by the rule under [Labels](#labels). Typed as it's printed, a label finds its own page.
-- `sheets` lists every page that hasn't been withdrawn and no other, each with its own label, document, image and binder. Each binder's pages come before the next one's, and no document has another's pages among its own.
-- A page's image changes only by `replace_page` or `replace_document`, and then to the image that you gave for that page. A withdrawal takes out just the pages that you named, or that a new version drops, and they never come back. A binder keeps its name. The rest of what a change does, such as which pages it adds, where they go and which binder they're in, is only tested.
+- A circulated document keeps its tab, and no other document in its section ever shows that tab, even after a withdrawal.
+- In every set, labels sort in reading order across all sections, and a new one fits between any two. In the current set, and so in each as it's circulated, the tabs sort within each section too. Each label is in its binder's section, and a sheet has a tab just if it's in a section.
+- The binders are in the order of their sections. `add_binder` gives a binder the section that it read from your letters.
+- No two labels print alike, and their text sorts by the rule under [Labels](#labels). Typed as it's printed, a label finds its own page, and a section and tab their own document.
+- `sheets` lists every page that hasn't been withdrawn and no other, each with its own label, document, tab, image and binder. Each binder's pages come before the next one's, and no document has another's pages among its own.
+- A page's image changes only by `replace_page` or `replace_document`, and then to the image that you gave for that page. A withdrawal takes out just the pages that you named, or that a new version drops, and they never come back. A binder keeps its name and section. The rest of what a change does, such as which pages it adds, where they go and which binder they're in, is only tested.
 - `sheets_in` gives exactly the set that `sheets` showed when that edition was circulated, whatever has been done since. `index_in` gives exactly the index that `index` showed just afterward. `has_uncirculated_changes` is true just when the sheets or the index differ from the last edition's.
 - No call changes an edition's mark, and `edition_marked` gives an edition only for that edition's own mark. That it accepts every such mark, and that editions which differ on paper get different marks, are only tested.
-- Following an update's `steps` turns the older sheets into exactly the current ones, or into those of the edition that you named. `replaces_index` is true just when the two indexes differ, and then the last sentence is "Replace the index." Updates are refused only for an unknown edition, or by `instructions_from` while there are uncirculated changes. Each step is what its `action` says, so a `move` never hides a new image, and each of its lists is within one binder. The other `sentences`, and that no step could have been part of another, are only tested.
-- A citation holds just the pages from its first to its last that hadn't been withdrawn, in the order that they had then, and they never change until you remove it. It gives each one's current label, and says whether it was replaced or withdrawn. It's provisional just when one of its labels hasn't been circulated. Its printed `text` is only tested.
+- Following an update's `steps` turns the older sheets into exactly the current ones, or into those of the edition that you named. `replaces_index` is true just when the two indexes differ, and then the last sentence is "Replace the index." Updates are refused only for an unknown edition, or by `instructions_from` while there are uncirculated changes. Each step is what its `action` says, so a `move` never hides a new image, and each of its lists is within one binder, and in a section within one document. The other `sentences`, and that no step could have been part of another, are only tested.
+- A citation holds just the pages from its first to its last that hadn't been withdrawn, in the order that they had then, and they never change until you remove it. It gives each one's current label and tab, and says whether it was replaced or withdrawn. It's provisional just when one of its labels hasn't been circulated, and otherwise its tabs are final too. Its printed `text` is only tested.
 - A change that's refused changes nothing.
 - Any bundle that's saved loads again, as the same bundle. A save is refused if any one byte has changed, or if its checksum is wrong. All of the above holds for a loaded bundle too, and no bytes can make `load` panic.
 - No index, sum or check in the library's own code can fail and end your process, on any bundle that loads. That leaves out the two counters [below](#whats-checked-at-run-time), running out of memory, and Stet's own libraries, such as the one for Unicode.
 
 ## What's only tested
-Random histories are run against a plain model. A simulated clerk follows the printed `sentences` from every earlier edition, and forward or back between two editions, and has to end with the right sheets and index. Random copies of one bundle are shown each other's marks, and have to accept just the editions that are alike on paper. A simulated reader works out which pages the printed index and citations mean. Those tests and worked examples cover what each change does and when it's refused, which label a new page gets, plain numbering before circulation, what the index says, looking up a label that no page has, and that updates leave correct sheets alone.
+Random histories are run against a plain model, with sections and without. A simulated clerk follows the printed `sentences` from every earlier edition, and forward or back between two editions, and has to end with the right sheets and index. Random copies of one bundle are shown each other's marks, and have to accept just the editions that are alike on paper. A simulated reader works out which pages the printed index and citations mean. Those tests and worked examples cover what each change does and when it's refused, which label a new page gets, which tab a new document gets, plain numbering before circulation, that a change leaves the uncirculated labels and tabs of other sections alone, where a new binder goes within its section, what the index says, looking up a label or a tab that isn't in use, and that updates leave correct sheets alone.
 
 Worked examples cover a save that's cut short, and saves that earlier versions wrote. Those have their marks and indexes written out, so that a later version can't change them unnoticed. Names are tried with every space and invisible character in Unicode. The C++ class, its way of comparing labels, and reading from several threads are tested under the address and undefined-behaviour sanitizers.
 
 ## What's checked at run time
-Each `load` checks the save's checksum and that it's consistent. The checksum has 32 bits, so it could miss wider damage about once in four billion times, and it doesn't catch forgery. Passing a `Side`, a `Place` or a `Label` that isn't one ends the process. So does counting more than 2^56 editions, which takes a forged save, or that many pages in a span.
+Each `load` checks the save's checksum and that it's consistent. The checksum has 32 bits, so it could miss wider damage about once in four billion times, and it doesn't catch forgery. Passing a `Side`, a `Place`, a `Label` or a section's number that isn't one ends the process. So does counting more than 2^56 editions, which takes a forged save, or that many pages in a span.
 
 ## Size and speed
-[large.cpp](hosts/cpp/large.cpp) takes a bundle from 100,000 pages to about 200,000 over 30 editions, in 165 MB. There a change takes about a millisecond, and an index, the citations, a mark or an update about a tenth of a second. Looking up a mark takes as long, and `has_uncirculated_changes` about 15 ms. Looking up a label that hasn't been circulated takes about 10 ms, so take many such labels from one call of `sheets`. [bulk.cpp](hosts/cpp/bulk.cpp) checks that a change of 40,000 pages stays quick too.
+[large.cpp](hosts/cpp/large.cpp) takes a bundle from 100,000 pages to about 200,000 over 30 editions, with sections or without, in about 270 MB. There a change takes about a millisecond, and an index, the citations, a mark or an update about a tenth of a second. Looking up a mark takes as long, and `has_uncirculated_changes` about 15 ms. Looking up a label that hasn't been circulated takes about 10 ms, and such a tab about 3 ms, so take many of them from one call of `sheets`. [bulk.cpp](hosts/cpp/bulk.cpp) checks that a change of 40,000 pages stays quick too.

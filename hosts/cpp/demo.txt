@@ -1,14 +1,14 @@
-Statement of Claim: 1–3
-Defence: 4–5
-Reply: 5A–5B
-Letter of 3 May: 6 (withdrawn)
-Charterparty: 7–9
+Tab 1, Statement of Claim: A/1–A/3
+Tab 2, Defence: A/4–A/5
+Tab 3, Reply: A/6–A/7
+Tab 1, Letter of 3 May: B/1 (withdrawn)
+Tab 2, Charterparty: B/2–B/4
 
-Cited: 7, 8, 9 (replaced)
+Cited: B/2 (tab 2), B/3 (tab 2), B/4 (tab 2, replaced)
 
-From 1-CD8E3A67 to 2-F8398474:
-Insert the 2 pages 5A–5B after 5 in Pleadings.
-Remove page 6 from Exhibits.
-Insert page 7A after 7 in Exhibits.
-Replace page 9 in Exhibits.
+From 1-94366767 to 2-880FB7FF:
+Insert the 2 pages A/6–A/7 (tab 3) after A/5 in Pleadings.
+Remove page B/1 (tab 1) from Exhibits.
+Insert page B/2A (tab 2) after B/2 in Exhibits.
+Replace page B/4 (tab 2) in Exhibits.
 Replace the index.
