@@ -90,14 +90,40 @@ spec fn runs_on(leaves: [Leaf], start: Int, end: Int) -> Bool {
     and every k in start..end { leaves[k].document == leaves[end].document }
 }
 
+spec fn is_before_the_rest(tab: Tab, tabs: [Tab?], leaves: [Leaf], at: Int) -> Bool {
+  every j, leaf in leaves {
+    if at < j and standing_tab(tabs, leaf) is some(later) { tab.is_before(later) }
+  }
+}
+
+// At a withdrawn page, a tab that's before the next circulated one is before all the rest.
+proof fn skipping_ahead(given: Tabs, tabs: [Tab?], leaves: [Leaf], at: Int, next: Int, tab: Tab) {
+  require 0 <= at < leaves.size,
+    not leaves[at].is_standing,
+    given.is_first_fixed_from(leaves, at, next)
+  require next == leaves.size
+    or standing_tab(given.frozen, leaves[next]) is some(first) and tab.is_before(first)
+  require given.suit(leaves),
+    tabs.size == given.frozen.size,
+    pagination.keeps_labels(given.frozen, tabs)
+  require every i in 0..at { has_its_tab(tabs, leaves[i]) }
+  require every document, each in tabs {
+    each == given.frozen[document] or any i in 0..at { leaves[i].document == document }
+  }
+
+  claim is_before_the_rest(tab, tabs, leaves, at)
+
+  // No new document runs across a withdrawn page, so the tabs still to come are all frozen.
+  prove every j in at..leaves.size {
+    standing_tab(tabs, leaves[j]) == standing_tab(given.frozen, leaves[j])
+  }
+}
+
 proof fn passing(previous: Tab?, tabs: [Tab?], leaves: [Leaf], at: Int, tab: Tab) {
   require 0 <= at < leaves.size, parts_the_set(previous, tabs, leaves, at)
   require are_whole(leaves), are_distinct(tabs), sort_in_order(tabs, leaves)
   require tabs.get(leaves[at].document) == some(some(tab)), not is_passed(tab, previous)
-  require leaves[at].is_standing or every j in at + 1..leaves.size {
-    if standing_tab(tabs, leaves[j]) is some(later) { tab.is_before(later) }
-  }
-
+  require leaves[at].is_standing or is_before_the_rest(tab, tabs, leaves, at)
   claim parts_the_set(tab, tabs, leaves, at + 1)
 }
 

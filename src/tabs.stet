@@ -72,6 +72,10 @@ pub fn Tabs.current(self, leaves: [Leaf]) -> List<Tab?> {
   for at, leaf in leaves {
     invariant tabs.size == @frozen.size and pagination.keeps_labels(@frozen, tabs)
     invariant every i in 0..at { has_its_tab(tabs, leaves[i]) }
+    invariant every document, tab in tabs {
+      tab == @frozen[document] or any i in 0..at { leaves[i].document == document }
+    }
+
     invariant are_distinct(tabs) and pagination.parts_are_small(tabs)
     invariant sort_in_order(tabs, leaves)
     invariant if at < next_fixed { @is_first_fixed_from(leaves, at, next_fixed) }
@@ -99,11 +103,8 @@ pub fn Tabs.current(self, leaves: [Leaf]) -> List<Tab?> {
     tab = tabs[leaf.document] else never
     if not is_passed(tab, previous)
         and (leaf.is_standing or @is_before_tab_at(tab, leaves, next_fixed)) {
-      // No new document runs across a withdrawn page, so the tabs still to come are all frozen.
-      prove if not leaf.is_standing {
-        every j in at..leaves.size {
-          standing_tab(tabs, leaves[j]) == standing_tab(@frozen, leaves[j])
-        }
+      prove if not leaf.is_standing { is_before_the_rest(tab, tabs, leaves, at) } by {
+        skipping_ahead(self, tabs, leaves, at, next_fixed, tab)
       }
 
       proof passing(previous, tabs, leaves, at, tab)
