@@ -77,7 +77,6 @@ pub fn Tabs.current(self, leaves: [Leaf]) -> List<Tab?> {
     }
 
     invariant are_distinct(tabs) and pagination.parts_are_small(tabs)
-    invariant sort_in_order(tabs, leaves)
     invariant if at < next_fixed { @is_first_fixed_from(leaves, at, next_fixed) }
 
     invariant every document, each in tabs {
@@ -85,7 +84,9 @@ pub fn Tabs.current(self, leaves: [Leaf]) -> List<Tab?> {
     }
 
     invariant previous is none or any i in 0..at { tabs[leaves[i].document] == previous }
-    invariant parts_the_set(previous, tabs, leaves, at)
+
+    // The tabs are in order, and `previous` shows where in that order a new one goes.
+    invariant sort_in_order(tabs, leaves) and parts_the_set(previous, tabs, leaves, at)
 
     if leaf.section == no_section { continue }
 
