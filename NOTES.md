@@ -1,7 +1,7 @@
 # Notes
 
 ## Open questions
-None.
+- **How should someone who holds a set hear that a binder was renamed?** The ticket doesn't say, but under rule 4 they have to be able to tell which binder an instruction means. So their instructions have a sentence such as "Rename Exhibts, which starts with page C/1, to Exhibits." Is that the wording that you want?
 
 ## Rules that must always hold
 1. Once a page has been circulated, its label never changes.
@@ -14,6 +14,8 @@ None.
 8. Once an edition is circulated, its mark and its index never change, through later edits, saving and loading, or later versions of the library.
 9. Once a document is circulated, its tab never changes, and no other document in its section ever gets that tab.
 10. A change never alters a label or a tab in a section that it doesn't touch.
+11. Renaming a binder never changes a label, a tab or a citation.
+12. No two binders on the shelf have the same name.
 
 ## Other rules
 - A binder may have a section of one to three letters, which never changes. Binders with no section stand first, and then the sections in alphabetical order. A new binder goes behind the others of its section, and a split leaves both halves in it.
@@ -32,9 +34,12 @@ None.
 - A new version of a document keeps only the labels of the pages that the caller says it replaces, and those have to stay in their order. Its other pages go just before the next page that's kept, or else at its end.
 - A document that's put before or after another goes in the binder of that one's first or last page. A withdrawn document can't be used as a place.
 - A document may run across binders, and then has an index entry in each. Nothing can be put at the end of a binder that ends in the middle of one.
-- Binders have no size limit, and can't be renamed, reordered or removed. An empty one isn't mentioned in instructions.
+- Binders have no size limit, and can't be reordered or removed. An empty one isn't mentioned in instructions.
+- A binder can be renamed at any time, and its old name is free at once. The name that it already has is always accepted, even one that only an earlier version of the library allowed.
+- An edition keeps the names that it went out with. A new name for a binder that's in the index has to be circulated, as a new title does, and the index is then replaced.
+- The steps in instructions call each binder by its name in the later of the two editions. A binder that has sheets in the earlier one, under another name, is renamed before the steps, or after them when going back.
 - Names and titles are trimmed, and have to have something visible in them.
-- A new binder's name has to differ from the others, in every section, by more than the kind or amount of space, invisible characters, or how an accent was typed. Capitals count as a difference, and so does a like letter from another alphabet.
+- A binder's name, when it's added or renamed, has to differ from the others, in every section, by more than the kind or amount of space, invisible characters, or how an accent was typed. Capitals count as a difference, and so does a like letter from another alphabet.
 - A citation may run across documents. It doesn't take in pages that are inserted later, so "6–9" may become "6–7, 8–9". If one of its documents is moved, it may become "8–9, 1–2".
 - A cited page counts as replaced while its image isn't the one that was cited. To accept the new one, cite it again.
 - A label or a tab may be typed with small letters or leading zeros.
