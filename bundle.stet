@@ -42,6 +42,8 @@ pub type Bundle {
   past_titles: Past<Text> = Past {},
   // By page. These are for the index alone, since a page's own history has its sheet's binder.
   past_binders: Past<BinderId> = Past {},
+  // By binder.
+  past_names: Past<Text> = Past {},
 }
   claim @pages.size == @pagination.frozen.size and @titles.size == @tabs.frozen.size
   claim labels_are_where_due(@pages, @pagination)
@@ -49,6 +51,7 @@ pub type Bundle {
   claim sections_follow_each_other(@binders)
   claim ids_are_known(@pages, @titles.size, @binders.size, @latest_edition)
   claim @past_titles.ends_by(@latest_edition) and @past_binders.ends_by(@latest_edition)
+  claim @past_names.ends_by(@latest_edition)
   claim past.has_ids_within(@past_binders, @binders.size)
   claim cited_pages_are_known(@citations, @pages.size)
   claim binders_follow_each_other(@binders, @pages, @pagination)
@@ -66,11 +69,28 @@ pub type Bundle {
     page.keeps_standing(old @pages, @pages)
   }
   claim every method except [cite, remove_citation] { @citations == old @citations }
+  claim every method except [rename_binder] {
+    every binder in old @binders { @binders.has(binder) }
+  }
 
 export fn Bundle.new() -> Bundle { Bundle {} }
 
 // Returns the binders in reading order.
 export fn Bundle.list_binders(self) -> List<Binder> { @binders }
+
+// Returns the name that each binder has now, by binder.
+fn Bundle.names(self) -> List<Str> {
+  var names = List<Str>.filled(@binders.size, "")
+  for binder in @binders { names[binder.id] = binder.name }
+  names
+}
+
+// Returns the name that each binder had in an edition, by binder. One that was added later has its
+// first name, which another may have had then.
+fn Bundle.names_in(self, edition: Edition) -> List<Str> {
+  names = @names()
+  List.filled_by(names.size, id => @past_names.value_in(id, edition) else names[id])
+}
 
 // Returns the pages of a document that haven't been withdrawn, in reading order.
 export fn Bundle.pages_of(self, document: DocumentId) -> List<PageId> fails Problem {

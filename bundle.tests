@@ -677,6 +677,31 @@ test "a save still loads if it has names that only earlier versions accepted" {
   expect Bundle.load(saved.sealed()).list_binders() == saved.binders
 }
 
+test "a binder can be given its own name, even one that only earlier versions accepted" {
+  var saved = circulated().saved()
+  saved.binders[1].name = each("Pleadings\u{200b}", "\u{200b}")
+  var bundle = Bundle.load(saved.sealed())
+  for binder in saved.binders { bundle.rename_binder(binder.id, binder.name) }
+  expect bundle.saved() == saved
+
+  expect bundle.rename_binder(1, "\u{200b}Pleadings") fails :duplicate_binder
+  bundle.rename_binder(1, "Exhibits")
+  expect bundle.list_binders() == circulated().list_binders()
+}
+
+test "an older save's binders can be renamed, and its editions keep their marks and indexes" {
+  older = Bundle.load(each(first_save, marked_save, sectioned_save, retitled_save))
+  var bundle = copy older
+  for binder in older.list_binders() { bundle.rename_binder(binder.id, "Box {binder.id}") }
+  _ = bundle.circulate()
+  bundle = Bundle.load(bundle.save())
+  expect bundle.list_binders().all(binder => binder.name == "Box {binder.id}")
+  for edition in 1..=older.edition() {
+    expect bundle.mark_of(edition) == older.mark_of(edition)
+    expect bundle.index_in(edition) == older.index_in(edition)
+  }
+}
+
 test "a save that's cut short or has a changed byte is refused" {
   save = eventful().save()
   for at in 0..save.size {
@@ -689,7 +714,7 @@ test "a save that's cut short or has a changed byte is refused" {
 
 test "a save that contradicts itself is refused, even with the right checksum" {
   var saved = eventful().saved()
-  match each(0..27) {
+  match each(0..28) {
     0 => saved.order.swap(0, 2)
     1 => saved.order.push(10)
     2 => saved.order.push(99)
@@ -717,6 +742,7 @@ test "a save that contradicts itself is refused, even with the right checksum" {
     23 => saved.past_binders.remember(3, each(-1, 3), 2)
     24 => saved.binders[0].section = 1
     25 => saved.binders[2].section = 1
+    26 => saved.past_names.remember(0, "Statements", 3)
     // Only nine pages have been circulated.
     else => saved.frozen[8] = Label { parts: [10] }
   }

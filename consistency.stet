@@ -62,6 +62,10 @@ spec fn section_of(binders: [Binder], id: BinderId) -> Section {
   binders.get(rank(binders, id))?.section else no_section
 }
 
+spec fn name_of(binders: [Binder], id: BinderId) -> Str {
+  if binders.get(rank(binders, id)) is some(binder) { binder.name } else { "" }
+}
+
 // A circulated page is in a binder of the section that its label gives.
 spec fn labels_are_in_their_sections(
   binders: [Binder],

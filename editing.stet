@@ -66,6 +66,22 @@ export fn Bundle.split_binder(edit self, page: PageId, name: [u8]) -> BinderId f
   binder.id
 }
 
+// Gives a binder a new name, by the rules for a new binder's. Earlier editions keep the one that
+// they had.
+export fn Bundle.rename_binder(edit self, binder: BinderId, name: [u8]) fails Problem {
+  claim if fails { identical(self, old self) }
+
+  if not 0 <= binder < @binders.size { fail :unknown_binder }
+  at = @rank_of(binder)
+
+  // This comes first, since an older save may have a name that today's rules would refuse.
+  if name.utf8() is some(typed) and unicode.trim(typed) == @binders[at].name { return }
+  text = @read_binder_name(binder, name)
+
+  @past_names.remember(binder, @binders[at].name, @latest_edition)
+  @binders[at].name = text
+}
+
 // Adds a document that has a page for each image.
 export fn Bundle.add_document(edit self, title: [u8], images: [ImageId], place: Place) -> DocumentId
     fails Problem {
@@ -301,12 +317,19 @@ fn read_section(letters: [u8]) -> Section fails Problem {
 }
 
 fn Bundle.new_binder(self, name: [u8], section: Section) -> Binder fails Problem {
+  Binder { id: @binders.size, name: @read_binder_name(@binders.size, name), section }
+}
+
+fn Bundle.read_binder_name(self, binder: BinderId, name: [u8]) -> Text fails Problem {
   text = read_name(name)
 
   // Update instructions call a binder by its name.
   seen = appearance(text)
-  if @binders.any(binder => appearance(binder.name) == seen) { fail :duplicate_binder }
-  Binder { id: @binders.size, name: text, section }
+  if @binders.any(other => other.id != binder and appearance(other.name) == seen) {
+    fail :duplicate_binder
+  }
+
+  text
 }
 
 data Addition { gap: Gap, image: ImageId }

@@ -11,7 +11,21 @@ spec fn Bundle.carries_on_from(self, earlier: Bundle) -> Bool {
     and @keeps_tabs_of(earlier)
     and @keeps_titles_of(earlier)
     and @keeps_listings_of(earlier)
-    and every binder in earlier.binders { @binders.has(binder) }
+    and @keeps_binders_of(earlier)
+}
+
+// Each binder is in the section that it was, and has the name that it had in each edition.
+spec fn Bundle.keeps_binders_of(self, earlier: Bundle) -> Bool {
+  earlier.binders.size <= @binders.size and every binder in 0..earlier.binders.size {
+    section_of(@binders, binder) == section_of(earlier.binders, binder)
+      and every edition in 1..=earlier.latest_edition {
+        @name_in(binder, edition) == earlier.name_in(binder, edition)
+      }
+  }
+}
+
+spec fn Bundle.name_in(self, binder: BinderId, edition: Edition) -> Str {
+  @past_names.value_in(binder, edition) else name_of(@binders, binder)
 }
 
 // Each document that had been circulated has the tab that it had, or still has none.
@@ -89,5 +103,7 @@ pub proof fn a_mark_never_changes(earlier: Bundle, later: Bundle, edition: Editi
 
   an_edition_never_changes(earlier, later, edition)
   an_index_never_changes(earlier, later, edition)
-  prove every id in 0..earlier.binders.size { later.name_of(id) == earlier.name_of(id) }
+  prove every id in 0..earlier.binders.size {
+    later.name_in(id, edition) == earlier.name_in(id, edition)
+  }
 }

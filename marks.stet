@@ -13,7 +13,7 @@ const hex_digits = ascii_set("0123456789ABCDEF")
 export fn Bundle.mark_of(self, edition: Edition) -> Text fails Problem {
   claim succeeds == (1 <= edition <= @latest_edition)
 
-  names = List.filled_by(@binders.size, id => @name_of(id))
+  names = @names_in(edition)
   sheets = @sheets_in(edition).map(each => sheet_line(each, names[each.binder]))
   entries = @index_in(edition).map(entry => entry_line(entry, names[entry.binder]))
   "{edition}-{code_of(edition, sheets, entries)}"

@@ -23,6 +23,8 @@ data Saved is Bytes {
   past_binders: Past<BinderId> = Past {},
   // By document. Older saves lack this, and none of their documents has a tab.
   frozen_tabs: List<Tab?> = [],
+  // Older saves lack this, and none of their binders has been renamed.
+  past_names: Past<Text> = Past {},
 }
 
 // Returns everything that the bundle knows. Store this after `circulate` and before you print,
@@ -64,10 +66,12 @@ export fn Bundle.load(save: [u8]) -> Bundle fails Problem {
     past_titles,
     past_binders,
     frozen_tabs,
+    past_names,
   } = take saved
 
   if not past_titles.ends_by(latest_edition) { fail :bad_save }
   if not past_binders.ends_by(latest_edition) { fail :bad_save }
+  if not past_names.ends_by(latest_edition) { fail :bad_save }
   if not past.has_ids_within(past_binders, binders.size) { fail :bad_save }
   restored = Pagination.restore(order, frozen) else fail :bad_save
   if not has_labels_where_due(pages, restored) { fail :bad_save }
@@ -92,6 +96,7 @@ export fn Bundle.load(save: [u8]) -> Bundle fails Problem {
     latest_edition,
     past_titles,
     past_binders,
+    past_names,
   }
 }
 
@@ -121,6 +126,7 @@ fn Bundle.saved(self) -> Saved {
     past_titles: @past_titles,
     past_binders: @past_binders,
     frozen_tabs: @tabs.frozen,
+    past_names: @past_names,
   }
 }
 

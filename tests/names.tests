@@ -32,6 +32,11 @@ fn expect_alike(a: Str, b: Str) {
     var bundle = with_binder(first)
     expect bundle.add_binder(second) fails :duplicate_binder
     expect bundle.split_binder(0, second) fails :duplicate_binder
+    expect bundle.rename_binder(bundle.add_binder("Spare"), second) fails :duplicate_binder
+
+    // A binder never clashes with itself.
+    bundle.rename_binder(0, second)
+    expect bundle.list_binders()[0].name == unicode.trim(second)
   }
 }
 
@@ -41,6 +46,7 @@ test "no call takes a name or a title that has nothing to see" {
     for name in ["{c}", "{c} {c}"] {
       expect bundle.add_binder(name) fails :bad_name
       expect bundle.split_binder(0, name) fails :bad_name
+      expect bundle.rename_binder(0, name) fails :bad_name
       expect bundle.add_document(name, [2], :after(0)) fails :bad_name
       expect bundle.retitle(0, name) fails :bad_name
     }

@@ -1,0 +1,126 @@
+// Worked examples of renaming a binder.
+
+import ../bundle { Bundle }
+import ../src/section { section_text }
+import ./clerk
+
+const pleadings = 0
+const exhibits = 1
+
+// Section A has Claim and Defence, and section C has Contract. Each has two pages, and C/2 is
+// cited.
+fn draft() -> Bundle {
+  var bundle = Bundle()
+  _ = bundle.add_binder("Pleadings", "A")
+  _ = bundle.add_binder("Exhibts", "C")
+  _ = bundle.add_document("Claim", [101, 102], :end_of(pleadings))
+  _ = bundle.add_document("Defence", [103, 104], :end_of(pleadings))
+  _ = bundle.add_document("Contract", [105, 106], :end_of(exhibits))
+  cited = bundle.page_labelled("C/2")
+  _ = bundle.cite(cited, cited)
+  bundle
+}
+
+fn circulated() -> Bundle {
+  var bundle = draft()
+  _ = bundle.circulate()
+  bundle
+}
+
+fn shelf_of(bundle: Bundle) -> List<Text> {
+  bundle.list_binders().map(binder => "{section_text(binder.section)}: {binder.name}")
+}
+
+fn index_of(bundle: Bundle) -> List<Text> {
+  bundle.index().map(entry => {
+    "{entry.binder} {clerk.printed(entry.tab) else "no tab"} {entry.title} {entry.pages}"
+  })
+}
+
+// Circulates the bundle, and returns the sentences for whoever holds edition 1.
+fn sentences_of(edit bundle: Bundle) -> List<Text> {
+  _ = bundle.circulate()
+  bundle.instructions_from(1).sentences
+}
+
+fn swap_names(edit bundle: Bundle) {
+  bundle.rename_binder(pleadings, "Spare")
+  bundle.rename_binder(exhibits, "Pleadings")
+  bundle.rename_binder(pleadings, "Exhibts")
+}
+
+test "a new name is trimmed, changes no label, tab or citation, and goes out with the next edition" {
+  var bundle = draft()
+  bundle.rename_binder(exhibits, "  Exhibits ")
+  expect shelf_of(bundle) == ["A: Pleadings", "C: Exhibits"]
+  expect index_of(bundle)[2] == "1 1 Contract C/1–C/2"
+  expect bundle.current_citations().map(citation => citation.text) == ["C/2 (tab 1)"]
+
+  _ = bundle.circulate()
+  _ = bundle.add_document("Invoice", [107], :end_of(exhibits))
+  expect sentences_of(edit bundle)
+    == ["Insert page C/3 (tab 2) after C/2 in Exhibits.", "Replace the index."]
+}
+
+test "a renamed binder keeps its place on the shelf, and its pages" {
+  var bundle = draft()
+  _ = bundle.split_binder(bundle.page_labelled("A/3"), "Pleadings 2")
+  bundle.rename_binder(pleadings, "Pleadings 1")
+  expect shelf_of(bundle) == ["A: Pleadings 1", "A: Pleadings 2", "C: Exhibts"]
+  bundle.rename_binder(pleadings, "Statements of case")
+  expect shelf_of(bundle) == ["A: Statements of case", "A: Pleadings 2", "C: Exhibts"]
+  expect index_of(bundle)[..2] == ["0 1 Claim A/1–A/2", "2 2 Defence A/3–A/4"]
+}
+
+test "a name that's taken or blank is refused, and so is an unknown binder" {
+  var bundle = draft()
+  expect bundle.rename_binder(exhibits, each("Pleadings", " Pleadings ")) fails :duplicate_binder
+  expect bundle.rename_binder(exhibits, each("", "   ")) fails :bad_name
+  expect bundle.rename_binder(exhibits, [0xff]) fails :bad_name
+  expect bundle.rename_binder(each(-1, 2), "Exhibits") fails :unknown_binder
+  expect bundle == draft()
+}
+
+test "a binder never clashes with itself" {
+  before = each(draft(), circulated())
+  var bundle = copy before
+  bundle.rename_binder(pleadings, each("Pleadings", " Pleadings "))
+  expect bundle == before
+
+  for name in ["Main  pleadings", "Main pleadings", "Main Pleadings"] {
+    bundle.rename_binder(pleadings, name)
+    expect shelf_of(bundle) == ["A: {name}", "C: Exhibts"]
+  }
+}
+
+test "an old name is free straight away" {
+  var bundle = each(draft(), circulated())
+  swap_names(edit bundle)
+  _ = bundle.add_binder("Spare", "B")
+  bundle = Bundle.load(bundle.save())
+  expect shelf_of(bundle) == ["A: Exhibts", "B: Spare", "C: Pleadings"]
+  expect bundle.add_binder("Pleadings") fails :duplicate_binder
+}
+
+test "a name that never went out isn't in the instructions" {
+  var bundle = circulated()
+  statements = bundle.add_binder("Witnesses", "B")
+  bundle.rename_binder(statements, "Statements")
+  _ = bundle.add_document("Note", [107], :end_of(statements))
+  expect sentences_of(edit bundle)
+    == ["Insert page B/1 (tab 1) at the front of Statements.", "Replace the index."]
+}
+
+test "each edition's mark goes by the names that it went out with" {
+  var bundle = circulated(), early = draft()
+  early.rename_binder(exhibits, "Exhibits")
+  for _ in 0..2 { _ = early.circulate() }
+
+  for name in ["Exibits", "Exhibits"] { bundle.rename_binder(exhibits, name) }
+  _ = bundle.circulate()
+  bundle.rename_binder(exhibits, "Evidence")
+  if each(false, true) { bundle = Bundle.load(bundle.save()) }
+  expect bundle.edition_marked(circulated().mark_of(1)) == 1
+  expect bundle.edition_marked(early.mark_of(2)) == 2
+  expect bundle.edition_marked(early.mark_of(1)) fails :unknown_mark
+}
