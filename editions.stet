@@ -88,8 +88,12 @@ pub proof fn an_index_never_changes(earlier: Bundle, later: Bundle, edition: Edi
   }
 
   prove every id in 0..later.pages.size {
-    later.listing_in(id, edition)
-      == if id < earlier.pages.size { earlier.listing_in(id, edition) } else { none }
+    later.listing_in(id, edition, later.names_in(edition))
+      == if id < earlier.pages.size {
+        earlier.listing_in(id, edition, earlier.names_in(edition))
+      } else {
+        none
+      }
   }
 
   same_listings(later.listings_in(edition), earlier.listings_in(edition))

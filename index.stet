@@ -11,6 +11,8 @@ pub data IndexEntry {
   // None if the document isn't in a section.
   tab: Tab?,
   binder: BinderId,
+  // An earlier edition's index has the name that went out with it.
+  binder_name: Text,
   // Each is standing or withdrawn.
   spans: List<Span>,
   // The spans as they are printed, such as "212–214, 215 (withdrawn)".
@@ -26,6 +28,7 @@ data Listing {
   title: Str,
   tab: read Tab?,
   binder: BinderId,
+  binder_name: Str,
   is_withdrawn: Bool,
   is_provisional: Bool,
 }
@@ -38,8 +41,8 @@ export fn Bundle.index(self) -> List<IndexEntry> {
     if @index_in(@latest_edition) returns last { result == last }
   }
 
-  (labels, tabs) = (@labels(), @current_tabs())
-  listings = @pagination.order.map(id => @listing(id, labels[id] else never, tabs))
+  (labels, tabs, names) = (@labels(), @current_tabs(), @names())
+  listings = @pagination.order.map(id => @listing(id, labels[id] else never, tabs, names))
 
   // Both lists are in label order, so it's enough that they have the same members.
   prove if @is_listed_as_last_edition() and @listings_in(@latest_edition) returns last {
@@ -67,14 +70,15 @@ export fn Bundle.index_in(self, edition: Edition) -> List<IndexEntry> fails Prob
 fn Bundle.listings_in(self, edition: Edition) -> List<Listing> {
   claim are_in_label_order(result)
   claim every each in result {
-    any id in 0..@pages.size { @listing_in(id, edition) == each }
+    any id in 0..@pages.size { @listing_in(id, edition, @names_in(edition)) == each }
   }
 
   claim every id in 0..@pages.size {
-    if @listing_in(id, edition) is some(each) { result.has(each) }
+    if @listing_in(id, edition, @names_in(edition)) is some(each) { result.has(each) }
   }
 
-  @pagination.order.filter_map(id => @listing_in(id, edition))
+  names = @names_in(edition)
+  @pagination.order.filter_map(id => @listing_in(id, edition, names))
 }
 
 spec fn are_in_label_order(listings: [Listing]) -> Bool {
@@ -95,18 +99,19 @@ proof fn same_listings(a: [Listing], b: [Listing]) {
 // Whether every page is listed as the last edition lists it. If so, the two indexes are the same,
 // and this is much quicker than building them.
 fn Bundle.is_listed_as_last_edition(self) -> Bool {
-  @pagination.order.all(id => @is_listed_as_circulated(id))
+  (names, last_names) = (@names(), @names_in(@latest_edition))
+  @pagination.order.all(id => @is_listed_as_circulated(id, names, last_names))
 }
 
-fn Bundle.is_listed_as_circulated(self, id: PageId) -> Bool {
-  require 0 <= id < @pages.size
+fn Bundle.is_listed_as_circulated(self, id: PageId, names: [Str], last_names: [Str]) -> Bool {
+  require 0 <= id < @pages.size, names.size == @binders.size, last_names.size == @binders.size
 
   @pagination.frozen[id] is some(label)
-    and @listing_in(id, @latest_edition) == @listing(id, label, @tabs.frozen)
+    and @listing_in(id, @latest_edition, last_names) == @listing(id, label, @tabs.frozen, names)
 }
 
-fn Bundle.listing(self, id: PageId, label: Label, tabs: [Tab?]) -> Listing {
-  require 0 <= id < @pages.size, tabs.size == @titles.size
+fn Bundle.listing(self, id: PageId, label: Label, tabs: [Tab?], names: [Str]) -> Listing {
+  require 0 <= id < @pages.size, tabs.size == @titles.size, names.size == @binders.size
 
   page = @pages[id]
   Listing {
@@ -115,23 +120,26 @@ fn Bundle.listing(self, id: PageId, label: Label, tabs: [Tab?]) -> Listing {
     title: @titles[page.document],
     tab: tabs[page.document],
     binder: page.filing.binder,
+    binder_name: names[page.filing.binder],
     is_withdrawn: page.is_withdrawn,
     is_provisional: not @pagination.is_frozen(id),
   }
 }
 
-fn Bundle.listing_in(self, id: PageId, edition: Edition) -> Listing? {
-  require 0 <= id < @pages.size
+fn Bundle.listing_in(self, id: PageId, edition: Edition, names: [Str]) -> Listing? {
+  require 0 <= id < @pages.size, names.size == @binders.size
 
   page = @pages[id]
   if not page.is_listed_in(edition) { return none }
 
+  binder = @binder_in(id, edition)
   Listing {
     label: @pagination.frozen[id] else never,
     document: page.document,
     title: @title_in(page.document, edition),
     tab: @tabs.frozen[page.document],
-    binder: @binder_in(id, edition),
+    binder,
+    binder_name: names[binder],
     is_withdrawn: page.filing_in(edition) is none,
     is_provisional: false,
   }
@@ -166,6 +174,7 @@ fn entries_of(listings: [Listing]) -> List<IndexEntry> {
       title: run[0].title,
       tab: run[0].tab,
       binder: run[0].binder,
+      binder_name: run[0].binder_name,
       pages: span.text_of(spans),
       spans,
       is_provisional: run.any(each => each.is_provisional),

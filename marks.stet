@@ -15,7 +15,7 @@ export fn Bundle.mark_of(self, edition: Edition) -> Text fails Problem {
 
   names = @names_in(edition)
   sheets = @sheets_in(edition).map(each => sheet_line(each, names[each.binder]))
-  entries = @index_in(edition).map(entry => entry_line(entry, names[entry.binder]))
+  entries = @index_in(edition).map(entry => entry_line(entry))
   "{edition}-{code_of(edition, sheets, entries)}"
 }
 
@@ -59,9 +59,10 @@ fn sheet_line(each: Sheet, binder: Str) -> Text {
   "sheet {each.label} {each.image} {counted(binder)}{tab_suffix(each.tab)}\n"
 }
 
-fn entry_line(entry: IndexEntry, binder: Str) -> Text {
+fn entry_line(entry: IndexEntry) -> Text {
+  (title, binder) = (counted(entry.title), counted(entry.binder_name))
   spans = entry.spans.map(each => "{each.first} {each.last} {each.page_count} {each.status.name}")
-  "entry {counted(entry.title)} {counted(binder)} {spans.join(" ")}{tab_suffix(entry.tab)}\n"
+  "entry {title} {binder} {spans.join(" ")}{tab_suffix(entry.tab)}\n"
 }
 
 // It's empty outside a section, so a bundle with no sections has the marks that it always had.

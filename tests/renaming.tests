@@ -124,3 +124,36 @@ test "each edition's mark goes by the names that it went out with" {
   expect bundle.edition_marked(early.mark_of(2)) == 2
   expect bundle.edition_marked(early.mark_of(1)) fails :unknown_mark
 }
+
+test "a new name has to be circulated, and earlier indexes keep the old one" {
+  var bundle = circulated()
+  bundle.rename_binder(exhibits, "Exhibits")
+  expect bundle.index()[2].binder_name == "Exhibits" and bundle.has_uncirculated_changes()
+  expect bundle.instructions_from(1) fails :uncirculated_changes
+  bundle.rename_binder(exhibits, "Exhibts")
+  expect not bundle.has_uncirculated_changes()
+
+  bundle.rename_binder(exhibits, "Exhibits")
+  _ = bundle.circulate()
+  expect not bundle.has_uncirculated_changes() and bundle.instructions_from(1).replaces_index
+  expect bundle.index_in(1) == circulated().index() and bundle.index_in(2) == bundle.index()
+}
+
+test "a name that isn't in the index is no change" {
+  var bundle = draft()
+  spare = bundle.add_binder("Spare")
+  _ = bundle.circulate()
+  bundle.rename_binder(spare, "Cover")
+  expect not bundle.has_uncirculated_changes()
+  expect sentences_of(edit bundle).is_empty()
+}
+
+test "renaming a binder that has only withdrawn pages changes just the index" {
+  var bundle = circulated()
+  bundle.withdraw_document(bundle.document_at_tab("C", "1"))
+  _ = bundle.circulate()
+  bundle.rename_binder(exhibits, "Exhibits")
+  expect bundle.has_uncirculated_changes()
+  _ = bundle.circulate()
+  expect bundle.instructions_from(2).sentences == ["Replace the index."]
+}

@@ -93,6 +93,7 @@ struct IndexEntry {
   std::string title;
   std::optional<Tab> tab;
   BinderId binder;
+  std::string binder_name;
   std::vector<Span> spans;
   std::string pages;
   bool is_provisional;
@@ -203,7 +204,7 @@ inline Span span(const bundle_Span &raw) {
 
 inline IndexEntry entry(const bundle_IndexEntry &raw) {
   return {DocumentId(raw.document), text(raw.title), tab(raw.tab), BinderId(raw.binder),
-          copy_each(raw.spans, span), text(raw.pages), raw.is_provisional};
+          text(raw.binder_name), copy_each(raw.spans, span), text(raw.pages), raw.is_provisional};
 }
 
 inline CitedPage cited_page(const bundle_CitedPage &raw) {
