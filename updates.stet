@@ -4,8 +4,14 @@ part of bundle
 
 import ./src/update { Step }
 
+// A binder that needs a new name. Two binders may be swapping theirs, so it's told by its first
+// page.
+pub data Renaming { binder: BinderId, first: Label, from: Text, to: Text }
+
 // Steps to follow in order, and a sentence for each, for whoever holds the set.
 pub data Instructions {
+  // Each has a sentence too. Those come before the steps', or after them when going back.
+  renamings: List<Renaming>,
   steps: List<Step>,
   // The index that's held is out of date. The sentences then end with one more, which says so.
   replaces_index: Bool,
@@ -35,7 +41,7 @@ export fn Bundle.instructions_from(self, held: Edition) -> Instructions fails Pr
 
   if @has_uncirculated_changes() { fail :uncirculated_changes }
 
-  @instructions_for(held, @sheets(), @index_in(@latest_edition))
+  @instructions_for(held, @latest_edition, @sheets())
 }
 
 // Returns the instructions that turn one edition into another, whatever has changed since.
@@ -56,68 +62,82 @@ export fn Bundle.instructions_between(self, held: Edition, wanted: Edition) -> I
 
   claim if succeeds { result.says_what_it_does() }
 
-  @instructions_for(held, @sheets_in(wanted), @index_in(wanted))
+  @instructions_for(held, wanted, @sheets_in(wanted))
 }
 
-fn Bundle.instructions_for(
-  self,
-  held: Edition,
-  sheets: [Sheet],
-  index: [IndexEntry],
-) -> Instructions fails Problem {
-  proved require sheet.are_in_label_order(sheets) and @has_binders_of(sheets)
+fn Bundle.instructions_for(self, held: Edition, wanted: Edition, sheets: [Sheet]) -> Instructions
+    fails Problem {
+  proved require sheet.are_in_label_order(sheets)
+  proved require every each in sheets { 0 <= each.binder < @binders.size }
 
-  steps = update.steps_between(@sheets_in(held), sheets)
-  var sentences = steps.map(step => @sentence_for(step))
+  replaces_index = @index_in(held) != @index_in(wanted)
+  held_sheets = @sheets_in(held)
+  steps = update.steps_between(held_sheets, sheets)
 
-  replaces_index = @index_in(held) != index
+  // The steps use the later edition's names, since only then did every binder have one of its own.
+  is_going_back = wanted < held
+  (from, to) = (@names_in(held), @names_in(wanted))
+  renamings = renamings_in(if is_going_back { sheets } else { held_sheets[..] }, from, to)
+  filing = steps.map(step => sentence_for(step, if is_going_back { from } else { to }))
+  renaming = renamings.map(each => {
+    "Rename {each.from}, which starts with page {each.first}, to {each.to}."
+  })
+
+  var sentences = if is_going_back { filing + renaming } else { renaming + filing }
   if replaces_index { sentences.push(index_sentence) }
-  Instructions { steps, replaces_index, sentences }
+  Instructions { renamings, steps, replaces_index, sentences }
 }
 
-// After a sentence for each step comes the one about the index, if it's needed, and nothing else.
+// Returns a renaming for each binder in a set that has two different names. Those are by binder.
+fn renamings_in(set: [Sheet], from: [Str], to: [Str]) -> List<Renaming> {
+  proved require are_named(set, from) and are_named(set, to)
+
+  set.chunks_by(each => each.binder).filter_map(run => {
+    binder = run[0].binder
+    if from[binder] == to[binder] { return none }
+    Renaming { binder, first: run[0].label, from: from[binder], to: to[binder] }
+  })
+}
+
+// After a sentence for each renaming and step comes the one about the index, if it's needed, and
+// nothing else.
 spec fn Instructions.says_what_it_does(self) -> Bool {
+  count = @renamings.size + @steps.size
   if @replaces_index {
-    @sentences.size == @steps.size + 1 and @sentences[@steps.size] == index_sentence
+    @sentences.size == count + 1 and @sentences[count] == index_sentence
   } else {
-    @sentences.size == @steps.size
+    @sentences.size == count
   }
 }
 
-spec fn Bundle.has_binders_of(self, sheets: [Sheet]) -> Bool {
-  every each in sheets { 0 <= each.binder < @binders.size }
+spec fn are_named(sheets: [Sheet], names: [Str]) -> Bool {
+  every each in sheets { 0 <= each.binder < names.size }
 }
 
-fn Bundle.sentence_for(self, step: Step) -> Text {
+fn sentence_for(step: Step, names: [Str]) -> Text {
   proved require step.is_what_it_says()
-  proved require @has_binders_of(step.take_out) and @has_binders_of(step.put_in)
+  proved require are_named(step.take_out, names) and are_named(step.put_in, names)
 
   match step.action {
-    :remove => "Remove {pages_text(step.take_out)} from {@name_of(step.take_out[0].binder)}."
-    :insert => "Insert {pages_text(step.put_in)} {@destination(step)}."
-    :replace => "Replace {pages_text(step.put_in)} in {@name_of(step.put_in[0].binder)}."
+    :remove => "Remove {pages_text(step.take_out)} from {names[step.take_out[0].binder]}."
+    :insert => "Insert {pages_text(step.put_in)} {destination(step, names)}."
+    :replace => "Replace {pages_text(step.put_in)} in {names[step.put_in[0].binder]}."
     :move => {
-      source = @name_of(step.take_out[0].binder)
-      "Take {pages_text(step.take_out)} from {source}, and file {@destination(step)}."
+      source = names[step.take_out[0].binder]
+      "Take {pages_text(step.take_out)} from {source}, and file {destination(step, names)}."
     }
   }
 }
 
-fn Bundle.destination(self, step: Step) -> Text {
-  proved require not step.put_in.is_empty() and @has_binders_of(step.put_in)
+fn destination(step: Step, names: [Str]) -> Text {
+  proved require not step.put_in.is_empty() and are_named(step.put_in, names)
 
   first = step.put_in[0]
   if step.after is some(previous) and previous.binder == first.binder {
-    "after {previous.label} in {@name_of(first.binder)}"
+    "after {previous.label} in {names[first.binder]}"
   } else {
-    "at the front of {@name_of(first.binder)}"
+    "at the front of {names[first.binder]}"
   }
-}
-
-fn Bundle.name_of(self, binder: BinderId) -> Str {
-  require 0 <= binder < @binders.size
-
-  @binders[@rank_of(binder)].name
 }
 
 fn pages_text(sheets: [Sheet]) -> Text {

@@ -157,3 +157,52 @@ test "renaming a binder that has only withdrawn pages changes just the index" {
   _ = bundle.circulate()
   expect bundle.instructions_from(2).sentences == ["Replace the index."]
 }
+
+test "whoever holds a set is told to rename a binder before a step uses its new name" {
+  var bundle = circulated()
+  bundle.rename_binder(exhibits, "Exhibits")
+  _ = bundle.add_document("Invoice", [107], :before(bundle.document_at_tab("C", "1")))
+  expect sentences_of(edit bundle) == [
+    "Rename Exhibts, which starts with page C/1, to Exhibits.",
+    "Insert page C/0A (tab 0A) at the front of Exhibits.",
+    "Replace the index.",
+  ]
+  expect bundle.instructions_from(1).renamings.map(each => each.binder) == [exhibits]
+}
+
+test "binders that swap names are told apart by their first pages" {
+  var bundle = circulated()
+  swap_names(edit bundle)
+  expect sentences_of(edit bundle) == [
+    "Rename Pleadings, which starts with page A/1, to Exhibts.",
+    "Rename Exhibts, which starts with page C/1, to Pleadings.",
+    "Replace the index.",
+  ]
+
+  // A set that missed their coming and going needs nothing.
+  bundle.rename_binder(exhibits, "Spare")
+  bundle.rename_binder(pleadings, "Pleadings")
+  bundle.rename_binder(exhibits, "Exhibts")
+  expect sentences_of(edit bundle).is_empty()
+}
+
+test "a new binder that takes another's old name isn't mistaken for it, going forward or back" {
+  var bundle = circulated()
+  bundle.rename_binder(pleadings, "Claims")
+  _ = bundle.split_binder(bundle.page_labelled("A/3"), "Pleadings")
+  _ = bundle.circulate()
+
+  // What's done later makes no difference.
+  bundle.rename_binder(pleadings, "Statements of case")
+  if each(false, true) { _ = bundle.circulate() }
+  expect bundle.instructions_between(1, 2).sentences == [
+    "Rename Pleadings, which starts with page A/1, to Claims.",
+    "Take the 2 pages A/3–A/4 (tab 2) from Claims, and file at the front of Pleadings.",
+    "Replace the index.",
+  ]
+  expect bundle.instructions_between(2, 1).sentences == [
+    "Take the 2 pages A/3–A/4 (tab 2) from Pleadings, and file after A/2 in Claims.",
+    "Rename Claims, which starts with page A/1, to Pleadings.",
+    "Replace the index.",
+  ]
+}
