@@ -176,6 +176,15 @@ test "a document can be moved until it's circulated" {
   expect bundle.shown() == "1 2 3 4 4A 5 6 | 7 8 9"
 }
 
+test "a late document that's moved past only withdrawn pages is renumbered" {
+  var bundle = circulated()
+  bundle.withdraw_document(defence)
+  late = bundle.add_document("Reply", [1], :end_of(0))
+  expect bundle.shown() == "1 2 3 5A | 6 7 8 9"
+  bundle.move_document(late, :after(claim_form))
+  expect bundle.shown() == "1 2 3 3A | 6 7 8 9"
+}
+
 test "a binder can be split, even in the middle of a document" {
   var bundle = circulated()
   second = bundle.split_binder(1, "Pleadings 2")

@@ -43,6 +43,8 @@ type Model {
   editions: List<PrintedSet> = [],
   // The document of each page that has been circulated.
   circulated: Map<Int, Int> = Map(),
+  // The section that each move was to. One that passes only withdrawn pages leaves `leaves` alone.
+  moves: List<Text> = [],
 }
 
 fn Model.new_images(edit self, count: Int) -> List<Int> {
@@ -113,6 +115,7 @@ fn Model.move(edit self, edit real: Bundle, document: Int, change: Change) {
     expect real.move_document(document, place) fails :inside_document
   } else {
     real.move_document(document, place)
+    @moves.push(@section_of[binder])
     moved = @leaves.filter(leaf => leaf.document == document).map(leaf => Leaf { ..leaf, binder })
     @leaves = @leaves[..at].filter(leaf => leaf.document != document)
       + moved
@@ -432,20 +435,21 @@ fn start(edit real: Bundle, has_sections: Bool) -> Model {
   model
 }
 
-fn Model.leaves_in(self, section: Str) -> List<Leaf> {
-  @leaves.filter(leaf => @section_of[leaf.binder] == section)
+// Returns a section's pages, and how many documents have been moved to it or within it.
+fn Model.state_of(self, section: Str) -> (List<Leaf>, Int) {
+  (@leaves.filter(leaf => @section_of[leaf.binder] == section), @moves.count(to => to == section))
 }
 
 fn run(changes: [Change], has_sections: Bool) {
   var real = Bundle(), model = start(edit real, has_sections)
   for change in changes {
-    before = model.sections.map(each => (model.leaves_in(each), numbering.shown_in(real, each)))
+    before = model.sections.map(each => (model.state_of(each), numbering.shown_in(real, each)))
     model.apply(edit real, change)
 
     // A section whose pages weren't touched has the same labels and tabs.
-    for at, (leaves, shown) in before {
+    for at, (state, shown) in before {
       section = model.sections[at]
-      if model.leaves_in(section) == leaves { expect numbering.shown_in(real, section) == shown }
+      if model.state_of(section) == state { expect numbering.shown_in(real, section) == shown }
     }
 
     model.check(real, change)
