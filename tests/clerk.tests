@@ -1,5 +1,4 @@
-// Someone with a shelf of binders, who knows only what's printed. Binders are named B0, B1 and so
-// on.
+// Someone with a shelf of binders, who knows only what's printed. A binder's name is one word.
 
 import ../bundle { IndexEntry }
 import ../src/sheet { Sheet }
@@ -32,10 +31,11 @@ pub fn sort_key(label: Str) -> Text {
   key
 }
 
-fn shelf_of(set: [Sheet]) -> Shelf {
+fn shelf_of(set: PrintedSet) -> Shelf {
+  names = Map.of(set.index, entry => (entry.binder, entry.binder_name))
   var shelf = Shelf()
-  for sheet in set {
-    shelf.get_or_insert("B{sheet.binder}", [])
+  for sheet in set.sheets {
+    shelf.get_or_insert(names[sheet.binder], [])
       .push(Paper { label: "{sheet.label}", image: sheet.image, tab: printed(sheet.tab) })
   }
 
@@ -60,6 +60,35 @@ fn pull(edit shelf: Shelf, binder: Str, range: Str, count: Int, tab: Text?) -> L
   pulled
 }
 
+// Takes a range out of the new printing, whatever its binder is called there.
+fn pull_fresh(edit fresh: Shelf, range: Str, count: Int, tab: Text?) -> List<Paper> {
+  (first, _) = range.cut_text("–")
+  binder = fresh.keys().first_where(name => fresh[name].any(paper => paper.label == first))
+    else panic("page {first} wasn't printed")
+  pull(edit fresh, binder, range, count, tab)
+}
+
+// Follows sentences that each rename a binder. Afterward no two that are in use may share a name.
+fn rename(edit shelf: Shelf, sentences: [Text]) {
+  var renamed = Shelf()
+  for sentence in sentences {
+    ["Rename", from, "which", "starts", "with", "page", first, "to", to] =
+      words_of(sentence) else panic("can't read: {sentence}")
+    papers = shelf.swap_remove(from) else panic("there's no {from}")
+    expect papers[0].label == first and from != to and not renamed.has(to)
+    renamed[to] = papers
+  }
+
+  for name, papers in renamed {
+    expect shelf.get_or_insert(name, []).is_empty()
+    shelf[name] = papers
+  }
+}
+
+fn words_of(sentence: Str) -> List<Str> {
+  sentence.trim_suffix(".").words().map(word => word.trim_suffix(","))
+}
+
 fn file(edit shelf: Shelf, papers: [Paper], words: [Str]) {
   edit binder = shelf.get_or_insert(words[words.size - 1], [])
   at = match words {
@@ -74,24 +103,32 @@ fn file(edit shelf: Shelf, papers: [Paper], words: [Str]) {
 fn lines_of(index: [IndexEntry]) -> List<Text> {
   index.map(entry => {
     (tab, counts) = (printed(entry.tab) else "no tab", entry.spans.map(span => span.page_count))
-    "{tab}, {entry.title}, B{entry.binder}, {entry.pages}, {counts}"
+    "{tab}, {entry.title}, {entry.binder_name}, {entry.pages}, {counts}"
   })
 }
 
 pub fn are_alike_on_paper(a: PrintedSet, b: PrintedSet) -> Bool {
-  shelf_of(a.sheets) == shelf_of(b.sheets) and lines_of(a.index) == lines_of(b.index)
+  shelf_of(a) == shelf_of(b) and lines_of(a.index) == lines_of(b.index)
 }
 
 pub fn expect_to_reach(held: PrintedSet, sentences: [Text], wanted: PrintedSet) {
-  var shelf = shelf_of(held.sheets), fresh = shelf_of(wanted.sheets), index = lines_of(held.index)
+  var shelf = shelf_of(held), fresh = shelf_of(wanted), index = lines_of(held.index)
+  var renamings = List<Text>()
   for at, sentence in sentences {
+    // Binders may be swapping names, so those in a row are done together.
+    if sentence.starts_with("Rename ") {
+      renamings.push(sentence)
+      continue
+    }
+
+    rename(edit shelf, replace(edit renamings, []))
     if sentence == "Replace the index." {
       expect at == sentences.size - 1 and index != lines_of(wanted.index)
       index = lines_of(wanted.index)
       continue
     }
 
-    words = sentence.trim_suffix(".").words().map(word => word.trim_suffix(","))
+    words = words_of(sentence)
     (count, rest) = match words[1..] {
       ["page", ..] => (1, words[2..])
       ["the", number, "pages", ..] => (number.to_int() else panic("no count"), words[4..])
@@ -104,11 +141,11 @@ pub fn expect_to_reach(held: PrintedSet, sentences: [Text], wanted: PrintedSet) 
 
     match words[0] {
       "Remove" => { _ = pull(edit shelf, binder, range, count, tab) }
-      "Insert" => file(edit shelf, pull(edit fresh, binder, range, count, tab), place)
+      "Insert" => file(edit shelf, pull_fresh(edit fresh, range, count, tab), place)
       "Take" => file(edit shelf, pull(edit shelf, place[1], range, count, tab), place[4..])
       "Replace" => {
         edit papers = shelf.get_or_insert(binder, [])
-        for paper in pull(edit fresh, binder, range, count, tab) {
+        for paper in pull_fresh(edit fresh, range, count, tab) {
           papers[find(papers, paper.label)] = paper
         }
       }
@@ -117,6 +154,6 @@ pub fn expect_to_reach(held: PrintedSet, sentences: [Text], wanted: PrintedSet) 
   }
 
   shelf.retain((_, papers) => not papers.is_empty())
-  expect shelf == shelf_of(wanted.sheets)
+  expect renamings.is_empty() and shelf == shelf_of(wanted)
   expect index == lines_of(wanted.index)
 }

@@ -19,6 +19,7 @@ type Kind =
   | replace_document
   | retitle
   | add_binder
+  | rename_binder
   | split
   | cite
   | remove_citation
@@ -35,6 +36,7 @@ type Model {
   binders: List<Int> = [],
   // By binder.
   section_of: List<Text> = [],
+  names: List<Text> = [],
   leaves: List<Leaf> = [],
   last_image: Int = 0,
   titles: Map<Int, Text> = Map(),
@@ -52,11 +54,35 @@ fn Model.new_images(edit self, count: Int) -> List<Int> {
   List.filled_by(count, offset => @last_image - offset)
 }
 
+// It's the lowest that's free, so that names often pass from one binder to another.
+fn Model.free_name(self) -> Text {
+  var number = 0
+  while @names.has("B{number}") { number += 1 }
+  "B{number}"
+}
+
 fn Model.add_binder(edit self, edit real: Bundle, choice: Int) {
-  (name, section) = ("B{@binders.size}", copy @sections[choice % @sections.size])
+  (name, section) = (@free_name(), copy @sections[choice % @sections.size])
   binder = if section == "" { real.add_binder(name) } else { real.add_binder(name, section) }
   @binders.insert(@binders.count(each => @section_of[each] <= section), binder)
   @section_of.push(section)
+  @names.push(name)
+}
+
+fn Model.rename_binder(edit self, edit real: Bundle, change: Change) {
+  (binder, other) = (Int(change.a) % @names.size, Int(change.b) % @names.size)
+  before = copy real
+  if other == binder {
+    real.rename_binder(binder, @names[other])
+  } else {
+    expect real.rename_binder(binder, @names[other]) fails :duplicate_binder
+  }
+
+  expect real == before
+
+  @names[binder] = @free_name()
+  real.rename_binder(binder, " {@names[binder]} ")
+  expect real.sheets() == before.sheets() and real.current_citations() == before.current_citations()
 }
 
 fn Model.range_of(self, document: Int) -> (Int, Int) {
@@ -196,9 +222,12 @@ fn Model.apply(edit self, edit real: Bundle, change: Change) {
       @titles[document] = "Note {change.b}"
     }
     :add_binder => @add_binder(edit real, Int(change.a))
+    :rename_binder => @rename_binder(edit real, change)
     :split => {
       @section_of.push(@section_of[leaf.binder])
-      binder = real.split_binder(leaf.page, "B{@binders.size}")
+      name = @free_name()
+      binder = real.split_binder(leaf.page, name)
+      @names.push(name)
       @binders.insert((@binders.find(leaf.binder) else panic("it's listed")) + 1, binder)
       for edit each in @leaves[at..] {
         if each.binder == leaf.binder { each.binder = binder }
@@ -291,8 +320,8 @@ fn Model.check(self, real: Bundle, change: Change) {
     Leaf { page: sheet.page, document: sheet.document, image: sheet.image, binder: sheet.binder }
   })
 
-  expect real.list_binders().map(binder => (binder.id, section_text(binder.section)))
-    == @binders.map(binder => (binder, @section_of[binder]))
+  expect real.list_binders().map(binder => (binder.id, binder.name, section_text(binder.section)))
+    == @binders.map(binder => (binder, @names[binder], @section_of[binder]))
   last = @last_set()
   expect real.has_uncirculated_changes() == (sheets != last.sheets or real.index() != last.index)
 
@@ -392,7 +421,7 @@ fn Model.check_printed_index(self, real: Bundle, page_of: Map<Text, Int>, in_use
   entries = real.index()
   var listed = List<Text>()
   for entry in entries {
-    expect entry.title == @titles[entry.document]
+    expect entry.title == @titles[entry.document] and entry.binder_name == @names[entry.binder]
     mentions = reader.mentions_in(entry.pages, in_use)
     expect entry.is_provisional == mentions.any(each => not @circulated.has(page_of[each.label]))
     for each in mentions {
