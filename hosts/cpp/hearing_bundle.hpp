@@ -119,7 +119,14 @@ struct Step {
   std::vector<Sheet> take_out, put_in;
 };
 
+struct Renaming {
+  BinderId binder;
+  Label first;
+  std::string from, to;
+};
+
 struct Instructions {
+  std::vector<Renaming> renamings;
   std::vector<Step> steps;
   bool replaces_index;
   std::vector<std::string> sentences;
@@ -224,14 +231,18 @@ inline Step step(const bundle_Step &raw) {
   return step;
 }
 
+inline Renaming renaming(const bundle_Renaming &raw) {
+  return {BinderId(raw.binder), label(raw.first), text(raw.from), text(raw.to)};
+}
+
 inline std::vector<PageId> pages(bundle_IntListOrProblem result) {
   return consume_each(checked(result).ok, bundle_drop_IntList, [](int64_t id) { return PageId(id); });
 }
 
 inline Instructions instructions(bundle_InstructionsOrProblem result) {
   return consume(checked(result).ok, bundle_drop_Instructions, [](const bundle_Instructions &raw) {
-    return Instructions{copy_each(raw.steps, step), raw.replaces_index,
-                        copy_each(raw.sentences, text)};
+    return Instructions{copy_each(raw.renamings, renaming), copy_each(raw.steps, step),
+                        raw.replaces_index, copy_each(raw.sentences, text)};
   });
 }
 
@@ -265,6 +276,9 @@ class Bundle {
   BinderId split_binder(PageId page, std::string_view name) {
     auto result = bundle_Bundle_split_binder(&raw_, int64_t(page), detail::bytes(name));
     return BinderId(detail::checked(result).ok);
+  }
+  void rename_binder(BinderId binder, std::string_view name) {
+    detail::checked(bundle_Bundle_rename_binder(&raw_, int64_t(binder), detail::bytes(name)));
   }
 
   DocumentId add_document(std::string_view title, const std::vector<ImageId> &images, Place place) {

@@ -90,4 +90,13 @@ int main(int argc, char **) {
   std::vector<Sheet> current = bundle.sheets();
   EXPECT(is_in_label_order(current));
   EXPECT(follow(first, instructions.steps) == current);
+
+  timed("rename every binder", [&] {
+    for (const Binder &each : bundle.list_binders()) bundle.rename_binder(each.id, "Box " + each.name);
+  });
+  bundle.circulate();
+  timed("work out instructions to rename them", [&] {
+    instructions = bundle.instructions_from(bundle.edition_marked(mark));
+  });
+  EXPECT(instructions.renamings.size() == binder_count && instructions.steps.empty());
 }

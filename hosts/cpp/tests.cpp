@@ -127,6 +127,24 @@ void documents_in_a_section_have_tabs() {
   EXPECT(!cited[0].tab && cited[1].tab == sheets[5].tab);
 }
 
+void a_binder_can_be_renamed() {
+  Draft draft;
+  Bundle &bundle = draft.bundle;
+  BinderId other = bundle.add_binder("Volume 2");
+  std::string mark = bundle.mark_of(bundle.circulate());
+  bundle.rename_binder(draft.binder, " 卷一 ");
+  EXPECT(is_refused(bundle_Problem_duplicate_binder, [&] { bundle.rename_binder(other, "卷一"); }));
+  EXPECT(is_refused(bundle_Problem_bad_name, [&] { bundle.rename_binder(other, {}); }));
+  EXPECT(is_refused(bundle_Problem_unknown_binder, [&] { bundle.rename_binder(BinderId(2), "A"); }));
+  EXPECT(bundle.list_binders()[0].name == "卷一" && bundle.index()[0].binder_name == "卷一");
+
+  bundle.circulate();
+  EXPECT(bundle.index_in(1)[0].binder_name == "Volume 1");
+  std::vector<Renaming> renamings = bundle.instructions_from(bundle.edition_marked(mark)).renamings;
+  EXPECT(renamings.size() == 1 && renamings[0].binder == draft.binder);
+  EXPECT(renamings[0].first.text == "1" && renamings[0].from == "Volume 1" && renamings[0].to == "卷一");
+}
+
 void a_set_from_another_copy_is_refused() {
   Draft ours, theirs;
   theirs.bundle.retitle(theirs.claim, "Amended Claim");
@@ -194,6 +212,7 @@ int main() {
   every_edition_can_be_brought_up_to_date();
   binders_and_labels_sort_by_section();
   documents_in_a_section_have_tabs();
+  a_binder_can_be_renamed();
   a_set_from_another_copy_is_refused();
   a_crowded_gap_stays_in_order_across_saves();
   several_threads_can_read_at_once();
