@@ -80,6 +80,9 @@ export fn Bundle.list_binders(self) -> List<Binder> { @binders }
 
 // Returns the name that each binder has now, by binder.
 fn Bundle.names(self) -> List<Str> {
+  claim result.size == @binders.size
+  claim every id, name in result { name == name_of(@binders, id) }
+
   var names = List<Str>.filled(@binders.size, "")
   for binder in @binders { names[binder.id] = binder.name }
   names
@@ -88,6 +91,9 @@ fn Bundle.names(self) -> List<Str> {
 // Returns the name that each binder had in an edition, by binder. One that was added later has its
 // first name, which another may have had then.
 fn Bundle.names_in(self, edition: Edition) -> List<Str> {
+  claim result.size == @binders.size
+  claim every id, name in result { name == @name_in(id, edition) }
+
   names = @names()
   List.filled_by(names.size, id => @past_names.value_in(id, edition) else names[id])
 }
