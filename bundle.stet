@@ -48,6 +48,7 @@ pub type Bundle {
   claim @pages.size == @pagination.frozen.size and @titles.size == @tabs.frozen.size
   claim labels_are_where_due(@pages, @pagination)
   claim binders_are_counted(@binders)
+  claim names_differ(@binders)
   claim sections_follow_each_other(@binders)
   claim ids_are_known(@pages, @titles.size, @binders.size, @latest_edition)
   claim @past_titles.ends_by(@latest_edition) and @past_binders.ends_by(@latest_edition)

@@ -723,7 +723,7 @@ test "a save that's cut short or has a changed byte is refused" {
 
 test "a save that contradicts itself is refused, even with the right checksum" {
   var saved = eventful().saved()
-  match each(0..28) {
+  match each(0..29) {
     0 => saved.order.swap(0, 2)
     1 => saved.order.push(10)
     2 => saved.order.push(99)
@@ -752,6 +752,7 @@ test "a save that contradicts itself is refused, even with the right checksum" {
     24 => saved.binders[0].section = 1
     25 => saved.binders[2].section = 1
     26 => saved.past_names.remember(0, "Statements", 3)
+    27 => saved.binders[2].name = saved.binders[0].name
     // Only nine pages have been circulated.
     else => saved.frozen[8] = Label { parts: [10] }
   }

@@ -103,7 +103,13 @@ export fn Bundle.current_citations(self) -> List<Citation> {
     citation.is_provisional or every shown in citation.pages { @gives_tab(shown, @tabs.frozen) }
   }
 
-  (labels, tabs) = (@labels(), @current_tabs())
+  @citations_under(@labels(), @current_tabs())
+}
+
+// This doesn't read the binders, which is how a rename is proved to leave every citation alone.
+fn Bundle.citations_under(self, labels: [Label?], tabs: [Tab?]) -> List<Citation> {
+  proved require labels.size == @pages.size and tabs.size == @titles.size
+
   positions = @pagination.positions()
 
   var citations = List<Citation>()

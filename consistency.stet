@@ -17,6 +17,8 @@ spec fn binders_are_counted(binders: [Binder]) -> Bool {
     and every id in 0..binders.size { binders.any(binder => binder.id == id) }
 }
 
+spec fn names_differ(binders: [Binder]) -> Bool { binders.all_distinct(binder => binder.name) }
+
 spec fn sections_follow_each_other(binders: [Binder]) -> Bool {
   every i in 0..binders.size {
     every j in i + 1..binders.size { binders[i].section <= binders[j].section }

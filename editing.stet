@@ -71,6 +71,22 @@ export fn Bundle.split_binder(edit self, page: PageId, name: [u8]) -> BinderId f
 export fn Bundle.rename_binder(edit self, binder: BinderId, name: [u8]) fails Problem {
   claim if fails { identical(self, old self) }
 
+  // That binder gets the name, and nothing else on the shelf changes.
+  claim @binders.size == old @binders.size and every at, was in old @binders {
+    if succeeds and was.id == binder {
+      (@binders[at].id, @binders[at].section) == (was.id, was.section)
+        and name.utf8() is some(typed)
+        and @binders[at].name == unicode.trim(typed)
+    } else {
+      @binders[at] == was
+    }
+  }
+
+  // No label, tab or citation changes.
+  claim identical(self, Bundle { ..old self, binders: @binders, past_names: @past_names })
+  claim @labels() == (old self).labels() and @current_tabs() == (old self).current_tabs()
+  claim @current_citations() == (old self).current_citations()
+
   if not 0 <= binder < @binders.size { fail :unknown_binder }
   at = @rank_of(binder)
 

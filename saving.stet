@@ -52,6 +52,7 @@ export fn Bundle.load(save: [u8]) -> Bundle fails Problem {
   if saved.frozen_tabs.is_empty() { saved.frozen_tabs.grow_by(saved.titles.size, none) }
   if saved.frozen_tabs.size != saved.titles.size { fail :bad_save }
   if not has_counted_binders(saved.binders) { fail :bad_save }
+  if not has_different_names(saved.binders) { fail :bad_save }
   if not saved.binders.map(binder => binder.section).is_sorted() { fail :bad_save }
   if not (saved.has_known_ids() and saved.cites_known_pages()) { fail :bad_save }
 
@@ -144,6 +145,15 @@ fn has_counted_binders(binders: [Binder]) -> Bool {
     0 <= binder.id < binders.size
       and binders.any(other => other.id == i)
       and every j in 0..i { binders[j].id != binder.id }
+  }
+}
+
+// Earlier versions accepted names that only look alike, so this lets those through.
+fn has_different_names(binders: [Binder]) -> Bool {
+  claim result == names_differ(binders)
+
+  every i, binder in binders {
+    every j in 0..i { binders[j].name != binder.name }
   }
 }
 
