@@ -70,6 +70,9 @@ export fn Bundle.split_binder(edit self, page: PageId, name: [u8]) -> BinderId f
 // they had.
 export fn Bundle.rename_binder(edit self, binder: BinderId, name: [u8]) fails Problem {
   claim if fails { identical(self, old self) }
+  claim succeeds
+    == (name.utf8() is some(typed) and (old self).may_be_named(binder, unicode.trim(typed)))
+  claim if @binders == old @binders { identical(self, old self) }
 
   // That binder gets the name, and nothing else on the shelf changes.
   claim @binders.size == old @binders.size and every at, was in old @binders {
@@ -96,6 +99,13 @@ export fn Bundle.rename_binder(edit self, binder: BinderId, name: [u8]) fails Pr
 
   @past_names.remember(binder, @binders[at].name, @latest_edition)
   @binders[at].name = text
+}
+
+// The name is the binder's own, or else it's visible and doesn't look like another's.
+spec fn Bundle.may_be_named(self, binder: BinderId, name: Str) -> Bool {
+  seen = appearance(name)
+  is_free = every other in @binders { other.id == binder or appearance(other.name) != seen }
+  0 <= binder < @binders.size and (name == name_of(@binders, binder) or (seen != "" and is_free))
 }
 
 // Adds a document that has a page for each image.

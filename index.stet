@@ -37,6 +37,7 @@ data Listing {
 // so that a reader can account for every label.
 export fn Bundle.index(self) -> List<IndexEntry> {
   claim result.is_empty() == @pagination.order.is_empty()
+  claim every entry in result { entry.binder_name == name_of(@binders, entry.binder) }
   claim if @latest_edition > 0 and @is_listed_as_last_edition() {
     if @index_in(@latest_edition) returns last { result == last }
   }
@@ -160,7 +161,9 @@ fn Bundle.binder_in(self, id: PageId, edition: Edition) -> BinderId {
 
 fn entries_of(listings: [Listing]) -> List<IndexEntry> {
   claim result.is_empty() == listings.is_empty()
-  claim every entry in result { listings.any(each => each.binder == entry.binder) }
+  claim every entry in result {
+    listings.any(each => each.binder == entry.binder and each.binder_name == entry.binder_name)
+  }
 
   listings.chunks_by(each => (each.document, each.binder)).map(run => {
     spans = span.spans_of(List.filled_by(run.size, offset => Member {

@@ -37,6 +37,10 @@ export fn Bundle.instructions_from(self, held: Edition) -> Instructions fails Pr
     result.replaces_index == (@index_in(held) != current)
   }
 
+  claim if succeeds {
+    @are_renamings(result.renamings, @sheets_in(held), held, @latest_edition)
+  }
+
   claim if succeeds { result.says_what_it_does() }
 
   if @has_uncirculated_changes() { fail :uncirculated_changes }
@@ -60,6 +64,10 @@ export fn Bundle.instructions_between(self, held: Edition, wanted: Edition) -> I
     result.replaces_index == (@index_in(held) != @index_in(wanted))
   }
 
+  claim if succeeds {
+    @are_renamings(result.renamings, @sheets_in(min(held, wanted)), held, wanted)
+  }
+
   claim if succeeds { result.says_what_it_does() }
 
   @instructions_for(held, wanted, @sheets_in(wanted))
@@ -76,9 +84,9 @@ fn Bundle.instructions_for(self, held: Edition, wanted: Edition, sheets: [Sheet]
 
   // The steps use the later edition's names, since only then did every binder have one of its own.
   is_going_back = wanted < held
-  (from, to) = (@names_in(held), @names_in(wanted))
-  renamings = renamings_in(if is_going_back { sheets } else { held_sheets[..] }, from, to)
-  filing = steps.map(step => sentence_for(step, if is_going_back { from } else { to }))
+  names = @names_in(max(held, wanted))
+  renamings = @renamings_in(if is_going_back { sheets } else { held_sheets[..] }, held, wanted)
+  filing = steps.map(step => sentence_for(step, names))
   renaming = renamings.map(each => {
     "Rename {each.from}, which starts with page {each.first}, to {each.to}."
   })
@@ -88,15 +96,42 @@ fn Bundle.instructions_for(self, held: Edition, wanted: Edition, sheets: [Sheet]
   Instructions { renamings, steps, replaces_index, sentences }
 }
 
-// Returns a renaming for each binder in a set that has two different names. Those are by binder.
-fn renamings_in(set: [Sheet], from: [Str], to: [Str]) -> List<Renaming> {
-  proved require are_named(set, from) and are_named(set, to)
+fn Bundle.renamings_in(self, set: [Sheet], held: Edition, wanted: Edition) -> List<Renaming> {
+  proved require every each in set { 0 <= each.binder < @binders.size }
+  claim @are_renamings(result, set, held, wanted)
 
-  set.chunks_by(each => each.binder).filter_map(run => {
-    binder = run[0].binder
-    if from[binder] == to[binder] { return none }
-    Renaming { binder, first: run[0].label, from: from[binder], to: to[binder] }
+  (from, to) = (@names_in(held), @names_in(wanted))
+  var renamings = List<Renaming>()
+  for each in set {
+    binder = each.binder
+    if from[binder] == to[binder] or renamings.last()?.binder == binder { continue }
+    renamings.push(Renaming { binder, first: each.label, from: from[binder], to: to[binder] })
+  }
+
+  renamings
+}
+
+// They are for just those of a set's binders whose names differ in two editions, and each gives a
+// page that's in its binder.
+spec fn Bundle.are_renamings(
+  self,
+  renamings: [Renaming],
+  set: [Sheet],
+  held: Edition,
+  wanted: Edition,
+) -> Bool {
+  opaque
+
+  (every each in renamings {
+    each.from == @name_in(each.binder, held)
+      and each.to == @name_in(each.binder, wanted)
+      and each.from != each.to
+      and set.any(filed => filed.binder == each.binder and filed.label == each.first)
   })
+    and every filed in set {
+      @name_in(filed.binder, held) == @name_in(filed.binder, wanted)
+        or renamings.any(each => each.binder == filed.binder)
+    }
 }
 
 // After a sentence for each renaming and step comes the one about the index, if it's needed, and
