@@ -661,6 +661,20 @@ test "an older save can have a section added, and its labels, tabs and marks the
   expect bundle.document_at_tab("A", "1") == bundle.index()[6].document
 }
 
+// The first version that could rename a binder wrote this, as in the test below. Never write it
+// again.
+const renamed_save: [u8] = embed "golden/renamed.save"
+
+test "a binder's earlier names last through saves and versions of the library" {
+  var bundle = with_section()
+  bundle.rename_binder(0, "Pleadings 1")
+  _ = bundle.circulate()
+  expect Bundle.load(renamed_save) == bundle
+  for at, mark in first_marks + [sectioned_mark] { expect bundle.mark_of(at + 1) == mark }
+  expect bundle.instructions_from(4).sentences
+    == ["Rename Pleadings, which starts with page 1, to Pleadings 1.", "Replace the index."]
+}
+
 // This was written before earlier indexes were kept, so never write it again. Page 3 was withdrawn
 // in edition 2. In edition 3, "Contract" got a new title, and binder 1 was split off at page 2.
 const retitled_save: [u8] = embed "golden/retitled.save"
