@@ -41,7 +41,7 @@ int main() {
 
 | To | Call |
 |-|-|
-| Arrange binders | `add_binder`, `split_binder`, `list_binders` |
+| Arrange binders | `add_binder`, `split_binder`, `rename_binder`, `list_binders` |
 | Change documents | `add_document`, `replace_document`, `withdraw_document`, `move_document`, `retitle` |
 | Change pages | `insert_pages`, `replace_page`, `withdraw_pages` |
 | Find pages and documents | `pages_of`, `page_labelled`, `document_at_tab`, `index` |
@@ -58,6 +58,17 @@ The comments in dist/c/bundle.h describe each call. One that's refused throws `h
 **You answer for a replacement being the same page.** `replace_page` and `replace_document` accept any image, even one that another page has, so a wrong one puts an unrelated page under a circulated label.
 
 The index is part of a set, so a new title has to be circulated like any other change. If the index that someone holds is out of date, their instructions have `replaces_index` set, and end with the sentence "Replace the index."
+
+## Renaming a binder
+`rename_binder(binder, name)` takes a name by the rules for a new binder's, or the one that it already has. `list_binders` gives the new name at once, and the old one is free. If the binder is in the index, its new name has to be circulated, as a new title does. Earlier editions keep their names and marks, so **print an edition with the `binder_name` in its index entries,** and not with the names from `list_binders`.
+
+If a binder in someone's set has been renamed since, their instructions list it in `renamings`, and begin with a sentence for it. That gives its first page, since two binders may be swapping names. The steps then use the new name:
+
+    Rename Exhibts, which starts with page C/1, to Exhibits.
+    Insert page C/3 (tab 2) after C/2 in Exhibits.
+    Replace the index.
+
+Going back to an earlier edition, the steps come first, with the names that the holder has, and the renamings follow.
 
 ## Sections and tabs
 A binder's section is one to three letters, and never changes. Leave it out of `add_binder` for a binder with none. Those stand first on the shelf, and then the sections in alphabetical order: A, AA, B. Each section is numbered through its binders as if it were the whole bundle, so pages at its end get plain numbers, whatever follows.
@@ -104,19 +115,20 @@ These hold for every call that returns. The proofs stop at the C interface, so t
 - A circulated document keeps its tab, and no other document in its section ever shows that tab, even after a withdrawal.
 - In every set, labels sort in reading order across all sections, and a new one fits between any two. In the current set, and so in each as it's circulated, the tabs sort within each section too. Each label is in its binder's section, and a sheet has a tab just if it's in a section.
 - The binders are in the order of their sections. `add_binder` gives a binder the section that it read from your letters.
+- No two binders on the shelf have exactly the same name. `rename_binder` accepts just the binder's own name, which changes nothing, or one that's visible and doesn't look like another's. What counts as visible or alike is only tested. It gives that binder the trimmed name, and changes no other name, no binder's place, section or pages, and no label, tab or citation. Each entry in `index` has its binder's name.
 - No two labels print alike, and their text sorts by the rule under [Labels](#labels). Typed as it's printed, a label finds its own page, and a section and tab their own document.
 - `sheets` lists every page that hasn't been withdrawn and no other, each with its own label, document, tab, image and binder. Each binder's pages come before the next one's, and no document has another's pages among its own.
-- A page's image changes only by `replace_page` or `replace_document`, and then to the image that you gave for that page. A withdrawal takes out just the pages that you named, or that a new version drops, and they never come back. A binder keeps its name and section. The rest of what a change does, such as which pages it adds, where they go and which binder they're in, is only tested.
+- A page's image changes only by `replace_page` or `replace_document`, and then to the image that you gave for that page. A withdrawal takes out just the pages that you named, or that a new version drops, and they never come back. A binder keeps its section, and its name changes only by `rename_binder`. The rest of what a change does, such as which pages it adds, where they go and which binder they're in, is only tested.
 - `sheets_in` gives exactly the set that `sheets` showed when that edition was circulated, whatever has been done since. `index_in` gives exactly the index that `index` showed just afterward. `has_uncirculated_changes` is true just when the sheets or the index differ from the last edition's.
 - No call changes an edition's mark, and `edition_marked` gives an edition only for that edition's own mark. That it accepts every such mark, and that editions which differ on paper get different marks, are only tested.
-- Following an update's `steps` turns the older sheets into exactly the current ones, or into those of the edition that you named. `replaces_index` is true just when the two indexes differ, and then the last sentence is "Replace the index." Updates are refused only for an unknown edition, or by `instructions_from` while there are uncirculated changes. Each step is what its `action` says, so a `move` never hides a new image, and each of its lists is within one binder, and in a section within one document. The other `sentences`, and that no step could have been part of another, are only tested.
+- Following an update's `steps` turns the older sheets into exactly the current ones, or into those of the edition that you named. `replaces_index` is true just when the two indexes differ, and then the last sentence is "Replace the index." Updates are refused only for an unknown edition, or by `instructions_from` while there are uncirculated changes. Each step is what its `action` says, so a `move` never hides a new image, and each of its lists is within one binder, and in a section within one document. `renamings` has just the binders that have sheets in the earlier edition and different names in the two, each with both names and a page that's in it. The other `sentences`, the names in them, that a renaming gives the first page, and that no step could have been part of another, are only tested.
 - A citation holds just the pages from its first to its last that hadn't been withdrawn, in the order that they had then, and they never change until you remove it. It gives each one's current label and tab, and says whether it was replaced or withdrawn. It's provisional just when one of its labels hasn't been circulated, and otherwise its tabs are final too. Its printed `text` is only tested.
 - A change that's refused changes nothing.
 - Any bundle that's saved loads again, as the same bundle. A save is refused if any one byte has changed, or if its checksum is wrong. All of the above holds for a loaded bundle too, and no bytes can make `load` panic.
 - No index, sum or check in the library's own code can fail and end your process, on any bundle that loads. That leaves out the two counters [below](#whats-checked-at-run-time), running out of memory, and Stet's own libraries, such as the one for Unicode.
 
 ## What's only tested
-Random histories are run against a plain model, with sections and without. A simulated clerk follows the printed `sentences` from every earlier edition, and forward or back between two editions, and has to end with the right sheets and index. Random copies of one bundle are shown each other's marks, and have to accept just the editions that are alike on paper. A simulated reader works out which pages the printed index and citations mean. Those tests and worked examples cover what each change does and when it's refused, which label a new page gets, which tab a new document gets, plain numbering before circulation, that a change leaves the uncirculated labels and tabs of other sections alone, where a new binder goes within its section, what the index says, looking up a label or a tab that isn't in use, and that updates leave correct sheets alone.
+Random histories are run against a plain model, with sections and without. A simulated clerk follows the printed `sentences` from every earlier edition, and forward or back between two editions, and has to end with the right sheets and index, in binders with the right names. Names often pass from one binder to another in those histories. Random copies of one bundle are shown each other's marks, and have to accept just the editions that are alike on paper. A simulated reader works out which pages the printed index and citations mean. Those tests and worked examples cover what each change does and when it's refused, which label a new page gets, which tab a new document gets, plain numbering before circulation, that a change leaves the uncirculated labels and tabs of other sections alone, where a new binder goes within its section, what the index says, looking up a label or a tab that isn't in use, and that updates leave correct sheets alone.
 
 Worked examples cover a save that's cut short, and saves that earlier versions wrote. Those have their marks and indexes written out, so that a later version can't change them unnoticed. Names are tried with every space and invisible character in Unicode. The C++ class, its way of comparing labels, and reading from several threads are tested under the address and undefined-behaviour sanitizers.
 
