@@ -110,25 +110,63 @@ A label in a section begins with it and a slash, as in A/212A. Labels sort by se
 A gap never fills up. Labels grow by a character or two for each edition that puts a page in the narrowest part of the same gap.
 
 ## What's proved
-These hold for every call that returns. The proofs stop at the C interface, so they don't cover the C++ class.
-- A circulated page keeps its label, and no other page ever shows that label, even after a withdrawal.
+These rules hold for every call that returns, on a new bundle or a loaded one. They all have the same limits:
+- They are about one copy of a bundle. A second copy, or one that's loaded from an older save, can give a label or a tab to something else. See [Marks](#marks).
+- They are about this version of the library. That it agrees with earlier versions, and reads their saves, is only tested.
+- They stop at the C interface, so they don't cover the C++ class.
+- They cover little of the printed wording. **The `sentences` that a holder follows, a citation's `text`, and what the index says of each document are only tested,** except where a rule below says more.
+
+**Labels and tabs**
+- A circulated page keeps its label, and no other page ever shows that label, even after a withdrawal. A page that you give a new image counts as the same page, whatever the image shows.
 - A circulated document keeps its tab, and no other document in its section ever shows that tab, even after a withdrawal.
-- In every set, labels sort in reading order across all sections, and a new one fits between any two. In the current set, and so in each as it's circulated, the tabs sort within each section too. Each label is in its binder's section, and a sheet has a tab just if it's in a section.
-- The binders are in the order of their sections. `add_binder` gives a binder the section that it read from your letters.
-- No two binders on the shelf have exactly the same name. `rename_binder` accepts just the binder's own name, which changes nothing, or one that's visible and doesn't look like another's. What counts as visible or alike is only tested. It gives that binder the trimmed name, and changes no other name, no binder's place, section or pages, and no label, tab or citation. Each entry in `index` has its binder's name.
-- No two labels print alike, and their text sorts by the rule under [Labels](#labels). Typed as it's printed, a label finds its own page, and a section and tab their own document.
-- `sheets` lists every page that hasn't been withdrawn and no other, each with its own label, document, tab, image and binder. Each binder's pages come before the next one's, and no document has another's pages among its own.
-- A page's image changes only by `replace_page` or `replace_document`, and then to the image that you gave for that page. A withdrawal takes out just the pages that you named, or that a new version drops, and they never come back. A binder keeps its section, and its name changes only by `rename_binder`. The rest of what a change does, such as which pages it adds, where they go and which binder they're in, is only tested.
-- `sheets_in` gives exactly the set that `sheets` showed when that edition was circulated, whatever has been done since. `index_in` gives exactly the index that `index` showed just afterward. `has_uncirculated_changes` is true just when the sheets or the index differ from the last edition's.
-- No call changes an edition's mark, and `edition_marked` gives an edition only for that edition's own mark. That it accepts every such mark, and that editions which differ on paper get different marks, are only tested.
-- Following an update's `steps` turns the older sheets into exactly the current ones, or into those of the edition that you named. `replaces_index` is true just when the two indexes differ, and then the last sentence is "Replace the index." Updates are refused only for an unknown edition, or by `instructions_from` while there are uncirculated changes. Each step is what its `action` says, so a `move` never hides a new image, and each of its lists is within one binder, and in a section within one document. `renamings` has just the binders that have sheets in the earlier edition and different names in the two, each with both names and a page that's in it. The other `sentences`, the names in them, that a renaming gives the first page, and that no step could have been part of another, are only tested.
-- A citation holds just the pages from its first to its last that hadn't been withdrawn, in the order that they had then, and they never change until you remove it. It gives each one's current label and tab, and says whether it was replaced or withdrawn. It's provisional just when one of its labels hasn't been circulated, and otherwise its tabs are final too. Its printed `text` is only tested.
+- In every set, labels sort in reading order across all sections, and a new one fits between any two.
+- In the current set, and so in each as it's circulated, tabs sort in reading order within each section.
+- Each label is in its binder's section. A sheet has a tab if it's in a section, and otherwise has none.
+- No two labels print alike, and their text sorts by the rule under [Labels](#labels).
+- Typed as it's printed, a label finds its own page, and a section and tab find their own document.
+
+**Binders**
+- Binders stand in the order of their sections. Each keeps the section that you gave it. Reading a section from small letters is only tested.
+- No two binders have exactly the same name, and a name changes only by `rename_binder`.
+- `rename_binder` accepts the binder's own name, and then changes nothing. It accepts any other name if it's visible and doesn't look like another binder's, and refuses the rest. What counts as visible or alike is only tested.
+- A rename gives that binder the trimmed name. It changes no other name, no binder's place, section or pages, and no label, tab or citation.
+- Each entry in `index` has its binder's name.
+
+**Pages and changes**
+- `sheets` lists every page that hasn't been withdrawn and no other, each with its own label, document, tab, image and binder.
+- Each binder's pages come before the next one's, and no document has another's pages among its own.
+- A page's image changes only by `replace_page` or `replace_document`, and then to the image that you gave for that page.
+- A withdrawal takes out just the pages that you named, or that a new version drops, and they never come back.
 - A change that's refused changes nothing.
-- Any bundle that's saved loads again, as the same bundle. A save is refused if any one byte has changed, or if its checksum is wrong. All of the above holds for a loaded bundle too, and no bytes can make `load` panic.
-- No index, sum or check in the library's own code can fail and end your process, on any bundle that loads. That leaves out the two counters [below](#whats-checked-at-run-time), running out of memory, and Stet's own libraries, such as the one for Unicode.
+
+The rest of what a change does is only tested, such as which pages it adds, where they go, and which binder they're in.
+
+**Editions and marks**
+- `sheets_in` and `index_in` give exactly what `sheets` and `index` showed just after that edition was circulated, whatever has been done since.
+- `has_uncirculated_changes` is true just when the sheets or the index differ from the last edition's.
+- No call changes an edition's mark.
+- `edition_marked` gives an edition only for that edition's own mark. That it accepts every such mark, and that editions which differ on paper get different marks, are only tested.
+
+**Updates**
+- Following the `steps` turns the held sheets into exactly the current ones, or into those of the edition that you named.
+- Each step does what its `action` says, so a `move` never hides a new image.
+- A step takes sheets from one binder, and puts sheets in one binder. In a section, the sheets that it takes or puts in are from one document.
+- `replaces_index` is true just when the two indexes differ, and then the last sentence is "Replace the index."
+- `renamings` lists just the binders whose names differ in the two editions and that have sheets in the earlier one. So it leaves out a binder that was empty then. Each has both names and one of the binder's pages. That it's the first page is only tested.
+- An update is refused only for an unknown edition, or by `instructions_from` while there are uncirculated changes.
+
+**Citations**
+- A citation holds the pages from its first to its last, apart from any that were already withdrawn. It keeps just those pages, in the order that they had then, until you remove it.
+- It gives each page's current label and tab, and says whether the page was replaced or withdrawn.
+- It's provisional just when one of its labels hasn't been circulated. Otherwise its labels and tabs are final.
+
+**Saves and crashes**
+- Any bundle that's saved loads again, as the same bundle.
+- A save is refused if any one byte has changed, or if its checksum is wrong. No bytes can make `load` panic.
+- The library's own code can't end your process by going out of range, overflowing or failing a check. That leaves out the cases [below](#whats-checked-at-run-time), running out of memory, and Stet's own libraries, such as the one for Unicode.
 
 ## What's only tested
-Random histories are run against a plain model, with sections and without. A simulated clerk follows the printed `sentences` from every earlier edition, and forward or back between two editions, and has to end with the right sheets and index, in binders with the right names. Names often pass from one binder to another in those histories. Random copies of one bundle are shown each other's marks, and have to accept just the editions that are alike on paper. A simulated reader works out which pages the printed index and citations mean. Those tests and worked examples cover what each change does and when it's refused, which label a new page gets, which tab a new document gets, plain numbering before circulation, that a change leaves the uncirculated labels and tabs of other sections alone, where a new binder goes within its section, what the index says, looking up a label or a tab that isn't in use, and that updates leave correct sheets alone.
+Random histories are run against a plain model, with sections and without. A simulated clerk follows the printed `sentences` from every earlier edition, and forward or back between two editions, and has to end with the right sheets and index, in binders with the right names. Names often pass from one binder to another in those histories. Random copies of one bundle are shown each other's marks, and have to accept just the editions that are alike on paper. A simulated reader works out which pages the printed index and citations mean. Those tests and worked examples cover what each change does and when it's refused, which label a new page gets, which tab a new document gets, plain numbering before circulation, that a change leaves the uncirculated labels and tabs of other sections alone, where a new binder goes within its section, what the index says, looking up a label or a tab that isn't in use, that updates leave correct sheets alone, and that no step could have been part of another.
 
 Worked examples cover a save that's cut short, and saves that earlier versions wrote. Those have their marks and indexes written out, so that a later version can't change them unnoticed. Names are tried with every space and invisible character in Unicode. The C++ class, its way of comparing labels, and reading from several threads are tested under the address and undefined-behaviour sanitizers.
 
