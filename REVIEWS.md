@@ -27,3 +27,22 @@ All of it was through the C++ class, in callers that aren't committed.
 - 100,000 documents of one page in 2,000 binders. Adding them took 13 s in all, renaming every binder 1 s, and loading, the index or an update about 0.2 s each.
 - 1,000 editions that each used the same gap and renamed the binder, which took 2 s.
 - Four threads at a time reading one bundle and loading its save, 800 times over, with no growth in memory.
+
+## 2027-01-07, a second look (at 678e724)
+I found no new bug. The code hasn't changed since the review above, so its bug and its four questions still stand.
+
+### For the owner to decide
+Each of these is as README.md or NOTES.md allows, but could hurt a user.
+1. **Should a citation go by the edition that the lawyer was reading?** Claim is A/1–A/4. Circulate, give A/2 a new image, and withdraw A/3, without circulating again. Counsel, who holds the only edition there is, now cites A/1–A/4. The citation reads "A/1–A/2 (tab 1), A/4 (tab 1)", isn't provisional, and stays so after the next edition. It never says that A/2 isn't the page that counsel read, or that A/3 was cited and withdrawn. Entered before those two changes, it reads "A/1 (tab 1), A/2 (tab 1, replaced), A/3 (tab 1, withdrawn), A/4 (tab 1)". So whether a lawyer is warned depends on when the citation is typed in, and `cite` can't be given an edition.
+2. **Should a new version stay spread over its document's binders?** Report is C/1–C/900, split into three binders of 300 pages. Circulate, and replace it with a version of 900 pages that keeps none. The sentences empty all three binders, and then say "Insert the 900 pages C/901–C/1800 (tab 1) at the front of Exhibits 3." More splits can spread it out, but only into new binders, and the first two stay on the shelf with no sheets.
+3. **Should a split be possible to undo?** Claim is A/1–A/2, and Defence is A/3–A/4. Circulate, and split at A/3 by mistake. Moving Defence back, to the end of the first binder or after Claim, is refused as already circulated, though no label would change and the split hasn't gone out. Only an earlier save brings it back.
+4. **Should a binder that has only withdrawn pages cost its section the plain numbers?** Claim is A/1–A/3 in Pleadings, split at A/3. Circulate, withdraw A/3, and add a Reply of 120 pages. It's A/2A–A/2Z94, whether it's put after Claim or at the end of Pleadings, though no sheet follows it. So `end_of`, the way out in question 2 of the review above, works only if it's given the emptied binder.
+
+### What I tried
+The review above followed the instructions, so I looked at what each change does, at the printed citations and index, and at the C++ program around the library. It was all through the C++ class, in callers that aren't committed, on an archive from README.md's own commands in a fresh clone.
+- 6,000 random histories against a model of my own. After every change it checked each page's place, binder and image, the refusals, plain numbering before circulation, the index and the exact text of every citation. A draft that came and went left no trace, and documents of one page had tabs that matched their labels.
+- 1,500 saves from each of the two earliest finished versions (e2a0146 and b5e772a), which the review above didn't try. All loaded with the same sheets, index and citations, and their marks lasted through a split, a new title, a rename and a new section.
+- A save cut at every length, zeroed from every byte on, and with zeros or a line end added. All were refused.
+- All 18,278 sections, typed in small letters, each with its label and tab looked up.
+- Calls before `main` and at exit, after `fork`, on a stack of 32 KB, and from 6,000 short-lived threads, with no growth in memory. Valgrind found no leak or bad access in a shorter run. The library also links into a shared one, and the header compiles as C++20 and C++23.
+- A bundle of 100,000 pages in which each of 10,000 documents was moved, given a new version and withdrawn, at under 2 ms a document for each. Citations cost by the page: with 2,000 of 1,000 pages each, listing them took 2.7 s and about 700 MB.
