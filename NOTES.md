@@ -1,7 +1,7 @@
 # Notes
 
 ## Open questions
-- **How should someone who holds a set hear that a binder was renamed?** The ticket doesn't say, but under rule 4 they have to be able to tell which binder an instruction means. So their instructions have a sentence such as "Rename Exhibts, which starts with page C/1, to Exhibits." Is that the wording that you want?
+None.
 
 ## Rules that must always hold
 1. Once a page has been circulated, its label never changes.
@@ -16,6 +16,7 @@
 10. A change never alters a label or a tab in a section that it doesn't touch.
 11. Renaming a binder never changes a label, a tab or a citation.
 12. No two binders on the shelf have the same name.
+13. A citation of an edition reads exactly as if I'd entered it just after that edition went out.
 
 ## Other rules
 - A binder may have a section of one to three letters, which never changes. Binders with no section stand first, and then the sections in alphabetical order. A new binder goes behind the others of its section, and a split leaves both halves in it.
@@ -41,6 +42,7 @@
 - Names and titles are trimmed, and have to have something visible in them.
 - A binder's name, when it's added or renamed, has to differ from the others, in every section, by more than the kind or amount of space, invisible characters, or how an accent was typed. Capitals count as a difference, and so does a like letter from another alphabet.
 - A citation may run across documents. It doesn't take in pages that are inserted later, so "6–9" may become "6–7, 8–9". If one of its documents is moved, it may become "8–9, 1–2".
+- A citation of an edition is checked for its edition first, then for its first and last pages, and then for their order. An end that the edition's index lists as withdrawn isn't one of its sheets.
 - A cited page counts as replaced while its image isn't the one that was cited. To accept the new one, cite it again.
 - A label or a tab may be typed with small letters or leading zeros.
 - A mark's number has to be typed as it's printed. With a leading zero, or as 0, it's refused as a mark that the bundle doesn't have.
