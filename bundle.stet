@@ -69,7 +69,7 @@ pub type Bundle {
   claim every method except [withdraw_pages, withdraw_document, replace_document, withdraw] {
     page.keeps_standing(old @pages, @pages)
   }
-  claim every method except [cite, remove_citation] { @citations == old @citations }
+  claim every method except [cite, cite_in, remove_citation] { @citations == old @citations }
   claim every method except [rename_binder] {
     every binder in old @binders { @binders.has(binder) }
   }

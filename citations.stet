@@ -71,6 +71,31 @@ spec fn Bundle.is_range(self, cited: [Cited], first: PageId, last: PageId) -> Bo
     and every i in 1..cited.size { @comes_before(cited[i - 1].page, cited[i].page) }
 }
 
+// Cites an edition's sheets from `first` to `last`, with the images that they had there. So the
+// citation tells of any that has been replaced or withdrawn since, however late it's entered.
+export fn Bundle.cite_in(edit self, edition: Edition, first: PageId, last: PageId) -> CitationId
+    fails Problem {
+  claim if fails { identical(self, old self) }
+
+  if not 1 <= edition <= @latest_edition { fail :unknown_edition }
+  (start, end) = (@position_in(edition, first), @position_in(edition, last))
+  if end < start { fail :out_of_order }
+
+  // Circulated pages never leave the order or change places in it, so it's every edition's too.
+  @citations.push(@pagination.order[start..end + 1].filter_map(page => {
+    Cited { page, image: (try @pages[page].filing_in(edition)).image }
+  }))
+
+  @citations.size - 1
+}
+
+// Returns where one of an edition's sheets is in today's order.
+fn Bundle.position_in(self, edition: Edition, page: PageId) -> Size fails Problem {
+  if not 0 <= page < @pages.size { fail :unknown_page }
+  if @pages[page].filing_in(edition) is none { fail :not_in_edition }
+  @pagination.order.find(page) else never
+}
+
 export fn Bundle.remove_citation(edit self, id: CitationId) fails Problem {
   claim if fails { identical(self, old self) }
   claim succeeds == ((old @citations).get(id) is some(some(_)))

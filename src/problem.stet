@@ -23,6 +23,7 @@ pub table Problem      | message: Str {
   bad_section          | "a section has to be one to three letters from A to Z"
   bad_tab              | "that isn't a tab"
   unknown_tab          | "no document in that section has that tab"
+  not_in_edition       | "that page isn't one of that edition's sheets"
 }
 
 export fn Problem.explanation(self) -> Str { @message }

@@ -22,6 +22,7 @@ type Kind =
   | rename_binder
   | split
   | cite
+  | cite_in
   | remove_citation
   | circulate
 
@@ -178,6 +179,34 @@ fn Model.replace_document(edit self, edit real: Bundle, document: Int, seed: Int
   }
 }
 
+// Tries any two pages that were ever circulated, and then cites a few of the edition's sheets.
+fn Model.cite_in(edit self, edit real: Bundle, change: Change) {
+  expect real.cite_in(@editions.size + 1, 0, 0) fails :unknown_edition
+  if @circulated.is_empty() { return }
+
+  edition = 1 + Int(change.a) % @editions.size
+  held = leaves_of(@editions[edition - 1].sheets)
+  pages = @circulated.keys()
+  (first, last) = (pages[Int(change.b) % pages.size], pages[Int(change.c) % pages.size])
+  match (held.find_where(leaf => leaf.page == first), held.find_where(leaf => leaf.page == last)) {
+    (some(start), some(end)) if start <= end => {
+      @citations[real.cite_in(edition, first, last)] = copy held[start..end + 1]
+    }
+    (some(_), some(_)) => expect real.cite_in(edition, first, last) fails :out_of_order
+    else => expect real.cite_in(edition, first, last) fails :not_in_edition
+  }
+
+  if held.is_empty() { return }
+  cited = held[Int(change.c) % held.size..].first_items(1 + Int(change.b) % 4)
+  @citations[real.cite_in(edition, cited[0].page, cited[cited.size - 1].page)] = copy cited
+}
+
+fn leaves_of(sheets: [Sheet]) -> List<Leaf> {
+  sheets.map(sheet => {
+    Leaf { page: sheet.page, document: sheet.document, image: sheet.image, binder: sheet.binder }
+  })
+}
+
 fn Model.remove_citation(edit self, edit real: Bundle, choice: Int) {
   for id in @removed_citations { expect real.remove_citation(id) fails :unknown_citation }
   if @citations.is_empty() { return }
@@ -239,6 +268,7 @@ fn Model.apply(edit self, edit real: Bundle, change: Change) {
       expect not @citations.has(id) and not @removed_citations.has(id)
       @citations[id] = copy @leaves[at..end]
     }
+    :cite_in => @cite_in(edit real, change)
     :remove_citation => @remove_citation(edit real, Int(change.a))
     :circulate => @circulate(edit real)
   }
@@ -316,9 +346,7 @@ fn Model.check_editions(self, real: Bundle, change: Change) {
 
 fn Model.check(self, real: Bundle, change: Change) {
   sheets = real.sheets()
-  expect @leaves == sheets.map(sheet => {
-    Leaf { page: sheet.page, document: sheet.document, image: sheet.image, binder: sheet.binder }
-  })
+  expect @leaves == leaves_of(sheets)
 
   expect real.list_binders().map(binder => (binder.id, binder.name, section_text(binder.section)))
     == @binders.map(binder => (binder, @names[binder], @section_of[binder]))
