@@ -45,7 +45,7 @@ int main() {
 | Change documents | `add_document`, `replace_document`, `withdraw_document`, `move_document`, `retitle` |
 | Change pages | `insert_pages`, `replace_page`, `withdraw_pages` |
 | Find pages and documents | `pages_of`, `page_labelled`, `document_at_tab`, `index` |
-| Cite pages | `cite`, `remove_citation`, `current_citations` |
+| Cite pages | `cite`, `cite_in`, `remove_citation`, `current_citations` |
 | Issue an edition | `circulate`, `edition`, `mark_of`, `has_uncirculated_changes` |
 | Print a set | `sheets`, `sheets_in`, `index`, `index_in` |
 | Update a set | `edition_marked`, `instructions_from`, `instructions_between` |
@@ -58,6 +58,13 @@ The comments in dist/c/bundle.h describe each call. One that's refused throws `h
 **You answer for a replacement being the same page.** `replace_page` and `replace_document` accept any image, even one that another page has, so a wrong one puts an unrelated page under a circulated label.
 
 The index is part of a set, so a new title has to be circulated like any other change. If the index that someone holds is out of date, their instructions have `replaces_index` set, and end with the sentence "Replace the index."
+
+## Citing an edition
+`cite(first, last)` goes by the master copy as it is now. **If the pages were read from a circulated set, use `cite_in(edition, first, last)`.** That holds the edition's sheets from the first page to the last, with the images that they had there, so it tells of changes that were made before it was entered:
+
+    A/1 (tab 1), A/2 (tab 1, replaced), A/3 (tab 1, withdrawn), A/4 (tab 1)
+
+It refuses an edition that hasn't been circulated with `unknown_edition`, a first or last page that isn't one of its sheets with `not_in_edition`, and ends that are the wrong way round with `out_of_order`. An id that no page ever had is `unknown_page`.
 
 ## Renaming a binder
 `rename_binder(binder, name)` takes a name by the rules for a new binder's, or the one that it already has. `list_binders` gives the new name at once, and the old one is free. If the binder is in the index, its new name has to be circulated, as a new title does. Earlier editions keep their names and marks, so **print an edition with the `binder_name` in its index entries,** and not with the names from `list_binders`.

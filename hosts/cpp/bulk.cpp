@@ -73,6 +73,7 @@ auto new_version(double kept, double added) {
 
 int main() {
   expect_quick("move", false, [](Case &c) { c.bundle.move_document(c.middle, after(c.last)); });
+  expect_quick("cite an edition", true, [](Case &c) { c.bundle.cite_in(1, c.pages[0], c.pages.back()); });
   for (bool is_circulated : {false, true}) {
     auto each = [&](const char *name, auto change) { expect_quick(name, is_circulated, change); };
     each("add", [](Case &c) { c.bundle.add_document("A", new_images(page_count), after(c.first)); });

@@ -321,6 +321,10 @@ class Bundle {
   CitationId cite(PageId first, PageId last) {
     return CitationId(detail::checked(bundle_Bundle_cite(&raw_, int64_t(first), int64_t(last))).ok);
   }
+  CitationId cite_in(Edition edition, PageId first, PageId last) {
+    auto result = bundle_Bundle_cite_in(&raw_, edition, int64_t(first), int64_t(last));
+    return CitationId(detail::checked(result).ok);
+  }
   void remove_citation(CitationId citation) {
     detail::checked(bundle_Bundle_remove_citation(&raw_, int64_t(citation)));
   }

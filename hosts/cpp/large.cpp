@@ -79,6 +79,9 @@ int main(int argc, char **) {
   timed("list the first index", [&] { EXPECT(bundle.index_in(1).size() == document_count); });
   timed("list the citations", [&] { EXPECT(bundle.current_citations().size() == document_count); });
 
+  timed("cite all of the first edition", [&] { bundle.cite_in(1, first[0].page, first.back().page); });
+  EXPECT(bundle.current_citations().back().pages.size() == first.size());
+
   timed("look for changes", [&] { EXPECT(!bundle.has_uncirculated_changes()); });
 
   std::string mark;

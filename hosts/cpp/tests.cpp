@@ -45,6 +45,22 @@ void a_draft_is_renumbered_and_citations_follow() {
   EXPECT(bundle.edition() == 0 && bundle.has_uncirculated_changes());
 }
 
+void a_citation_can_go_by_an_edition() {
+  Draft draft;
+  Bundle &bundle = draft.bundle;
+  std::vector<PageId> pages = bundle.pages_of(draft.claim);
+  Edition read = bundle.circulate();
+  bundle.replace_page(pages[1], 31);
+  bundle.withdraw_pages({pages[2]});
+  Edition next = bundle.circulate();
+
+  CitationId late = bundle.cite_in(read, pages[0], pages[2]);
+  EXPECT(is_refused(bundle_Problem_not_in_edition, [&] { bundle.cite_in(next, pages[0], pages[2]); }));
+  std::vector<Citation> citations = bundle.current_citations();
+  EXPECT(citations.size() == 1 && citations[0].id == late);
+  EXPECT(citations[0].text == "1, 2 (replaced), 3 (withdrawn)");
+}
+
 void the_index_shows_inserted_and_withdrawn_pages() {
   auto [bundle, binder, claim, contract] = Draft();
   bundle.circulate();
@@ -208,6 +224,7 @@ void bad_input_throws_and_changes_nothing() {
 
 int main() {
   a_draft_is_renumbered_and_citations_follow();
+  a_citation_can_go_by_an_edition();
   the_index_shows_inserted_and_withdrawn_pages();
   every_edition_can_be_brought_up_to_date();
   binders_and_labels_sort_by_section();
