@@ -163,7 +163,9 @@ The rest of what a change does is only tested, such as which pages it adds, wher
 - An update is refused only for an unknown edition, or by `instructions_from` while there are uncirculated changes.
 
 **Citations**
-- A citation holds the pages from its first to its last, apart from any that were already withdrawn. It keeps just those pages, in the order that they had then, until you remove it.
+- `cite` holds the pages from its first to its last, apart from any that were already withdrawn.
+- `cite_in` holds just the pages and images that `cite` would have held straight after that edition went out. It's refused only for an unknown edition, an end that isn't one of its sheets, or ends that are out of order.
+- A citation keeps just those pages, in the order that they had then, until you remove it.
 - It gives each page's current label and tab, and says whether the page was replaced or withdrawn.
 - It's provisional just when one of its labels hasn't been circulated. Otherwise its labels and tabs are final.
 

@@ -194,6 +194,7 @@ fn sections_by_page(binders: [Binder], pages: [Page]) -> List<Section> {
 export fn Bundle.circulate(edit self) -> Edition {
   claim result == @latest_edition and result == old @latest_edition + 1
   claim every id, each in old @pages { @pages[id].filing_in(result) == each.current_filing() }
+  claim every page in @pages { page.filing_in(result) == page.current_filing() }
 
   // The labels that are frozen are the ones that the set showed.
   claim every each in (old self).sheets() { @pagination.frozen[each.page] == some(each.label) }

@@ -76,6 +76,18 @@ spec fn Bundle.is_range(self, cited: [Cited], first: PageId, last: PageId) -> Bo
 export fn Bundle.cite_in(edit self, edition: Edition, first: PageId, last: PageId) -> CitationId
     fails Problem {
   claim if fails { identical(self, old self) }
+  claim if succeeds {
+    result == old @citations.size and @citations[..result] == old @citations
+  }
+
+  claim succeeds
+    == (1 <= edition <= @latest_edition
+      and @is_sheet_in(first, edition)
+      and @is_sheet_in(last, edition)
+      and not @comes_before(last, first))
+  claim if succeeds {
+    @citations[result] is some(cited) and @is_range_in(edition, cited, first, last)
+  }
 
   if not 1 <= edition <= @latest_edition { fail :unknown_edition }
   (start, end) = (@position_in(edition, first), @position_in(edition, last))
@@ -87,6 +99,35 @@ export fn Bundle.cite_in(edit self, edition: Edition, first: PageId, last: PageI
   }))
 
   @citations.size - 1
+}
+
+spec fn Bundle.is_sheet_in(self, id: PageId, edition: Edition) -> Bool {
+  @pages.get(id) is some(page) and page.filing_in(edition) is not none
+}
+
+// It has each of the edition's sheets from `first` to `last` and no other, in reading order, with
+// the image that the sheet had.
+spec fn Bundle.is_range_in(
+  self,
+  edition: Edition,
+  cited: [Cited],
+  first: PageId,
+  last: PageId,
+) -> Bool {
+  is_complete = every id in 0..@pages.size {
+    cited.any(each => each.page == id)
+      == (@is_sheet_in(id, edition)
+        and not @comes_before(id, first)
+        and not @comes_before(last, id))
+  }
+
+  is_complete
+    and (every each in cited {
+      @pages.get(each.page) is some(page) and page.filing_in(edition)?.image == each.image
+    })
+    and every i in 0..cited.size {
+      every j in i + 1..cited.size { @comes_before(cited[i].page, cited[j].page) }
+    }
 }
 
 // Returns where one of an edition's sheets is in today's order.
