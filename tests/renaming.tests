@@ -206,3 +206,33 @@ test "a new binder that takes another's old name isn't mistaken for it, going fo
     "Replace the index.",
   ]
 }
+
+test "whoever holds an emptied binder is told its new name, going forward or back" {
+  var bundle = Bundle()
+  (emptied, supplement) = (bundle.add_binder("Exhibits", "C"), bundle.add_binder("Supplement", "D"))
+  contract = bundle.add_document("Contract", [101], :end_of(emptied))
+  invoice = bundle.add_document("Invoice", [102], :end_of(supplement))
+  _ = bundle.circulate()
+  bundle.withdraw_document(contract)
+  _ = bundle.circulate()
+
+  bundle.rename_binder(emptied, "Authorities")
+  bundle.rename_binder(supplement, "Exhibits")
+  _ = bundle.add_document("Award", [103], :end_of(emptied))
+  _ = bundle.add_document("Tender", [104], :before(invoice))
+  _ = bundle.circulate()
+  expect bundle.instructions_from(2).sentences == [
+    "Rename Exhibits, which is empty, to Authorities.",
+    "Rename Supplement, which starts with page D/1, to Exhibits.",
+    "Insert page C/2 (tab 2) at the front of Authorities.",
+    "Insert page D/0A (tab 0A) at the front of Exhibits.",
+    "Replace the index.",
+  ]
+  expect bundle.instructions_between(3, 2).sentences == [
+    "Remove page C/2 (tab 2) from Authorities.",
+    "Remove page D/0A (tab 0A) from Exhibits.",
+    "Rename Authorities, which is empty, to Exhibits.",
+    "Rename Exhibits, which starts with page D/1, to Supplement.",
+    "Replace the index.",
+  ]
+}
