@@ -31,9 +31,11 @@ pub fn sort_key(label: Str) -> Text {
   key
 }
 
+// It has every binder that's in the index, even an empty one.
 fn shelf_of(set: PrintedSet) -> Shelf {
   names = Map.of(set.index, entry => (entry.binder, entry.binder_name))
   var shelf = Shelf()
+  for _, name in names { shelf[name] = [] }
   for sheet in set.sheets {
     shelf.get_or_insert(names[sheet.binder], [])
       .push(Paper { label: "{sheet.label}", image: sheet.image, tab: printed(sheet.tab) })
@@ -68,22 +70,35 @@ fn pull_fresh(edit fresh: Shelf, range: Str, count: Int, tab: Text?) -> List<Pap
   pull(edit fresh, binder, range, count, tab)
 }
 
-// Follows sentences that each rename a binder. Afterward no two that are in use may share a name.
-fn rename(edit shelf: Shelf, sentences: [Text]) {
+// Follows sentences that each rename a binder. Afterward no two may share a name, even if one is
+// empty. But going back, the steps have emptied the later binders, and those are put aside.
+fn rename(edit shelf: Shelf, sentences: [Text], is_going_back: Bool) {
   var renamed = Shelf()
   for sentence in sentences {
-    ["Rename", from, "which", "starts", "with", "page", first, "to", to] =
-      words_of(sentence) else panic("can't read: {sentence}")
+    words = words_of(sentence)
+    (from, to) = (words[1], words[words.size - 1])
+
+    // An earlier index may have an empty binder that the later one doesn't.
+    if is_going_back { _ = shelf.get_or_insert(from, []) }
     papers = shelf.swap_remove(from) else panic("there's no {from}")
-    expect papers[0].label == first and from != to and not renamed.has(to)
+    state = if papers.first() is some(first) {
+      "starts with page {first.label}"
+    } else {
+      "is empty"
+    }
+
+    expect sentence == "Rename {from}, which {state}, to {to}."
+    expect from != to and not renamed.has(to)
     renamed[to] = papers
   }
 
   for name, papers in renamed {
-    expect shelf.get_or_insert(name, []).is_empty()
+    if shelf.get(name) is some(other) { expect is_going_back and other.is_empty() }
     shelf[name] = papers
   }
 }
+
+fn edition_of(set: PrintedSet) -> Int { set.mark.cut('-').0.to_int() else panic("it has no mark") }
 
 fn words_of(sentence: Str) -> List<Str> {
   sentence.trim_suffix(".").words().map(word => word.trim_suffix(","))
@@ -111,6 +126,11 @@ pub fn are_alike_on_paper(a: PrintedSet, b: PrintedSet) -> Bool {
   shelf_of(a) == shelf_of(b) and lines_of(a.index) == lines_of(b.index)
 }
 
+fn in_use(take shelf: Shelf) -> Shelf {
+  shelf.retain((_, papers) => not papers.is_empty())
+  shelf
+}
+
 pub fn expect_to_reach(held: PrintedSet, sentences: [Text], wanted: PrintedSet) {
   var shelf = shelf_of(held), fresh = shelf_of(wanted), index = lines_of(held.index)
   var renamings = List<Text>()
@@ -121,7 +141,7 @@ pub fn expect_to_reach(held: PrintedSet, sentences: [Text], wanted: PrintedSet) 
       continue
     }
 
-    rename(edit shelf, replace(edit renamings, []))
+    rename(edit shelf, replace(edit renamings, []), edition_of(wanted) < edition_of(held))
     if sentence == "Replace the index." {
       expect at == sentences.size - 1 and index != lines_of(wanted.index)
       index = lines_of(wanted.index)
@@ -153,7 +173,6 @@ pub fn expect_to_reach(held: PrintedSet, sentences: [Text], wanted: PrintedSet) 
     }
   }
 
-  shelf.retain((_, papers) => not papers.is_empty())
-  expect renamings.is_empty() and shelf == shelf_of(wanted)
+  expect renamings.is_empty() and in_use(shelf) == in_use(shelf_of(wanted))
   expect index == lines_of(wanted.index)
 }

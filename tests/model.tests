@@ -44,6 +44,8 @@ type Model {
   citations: Map<Int, List<Leaf>> = Map(),
   removed_citations: List<Int> = [],
   editions: List<PrintedSet> = [],
+  // What `names` was as each edition went out.
+  past_names: List<List<Text>> = [],
   // The document of each page that has been circulated.
   circulated: Map<Int, Int> = Map(),
   // The section that each move was to. One that passes only withdrawn pages leaves `leaves` alone.
@@ -285,9 +287,10 @@ fn Model.circulate(edit self, edit real: Bundle) {
     index: real.index(),
   })
 
+  @past_names.push(@names)
   for index, held in @editions {
     expect set_in(real, index + 1) == held
-    check_instructions(held, real.instructions_from(index + 1), @last_set())
+    @check_instructions(index, real.instructions_from(index + 1), @editions.size - 1)
   }
 }
 
@@ -303,9 +306,19 @@ fn set_in(real: Bundle, edition: Int) -> PrintedSet {
   }
 }
 
-fn check_instructions(held: PrintedSet, instructions: Instructions, wanted: PrintedSet) {
+// `from` and `to` are positions in `editions`.
+fn Model.check_instructions(self, from: Int, instructions: Instructions, to: Int) {
+  (held, wanted) = (@editions[from], @editions[to])
   clerk.expect_to_reach(held, instructions.sentences, wanted)
   expect instructions.replaces_index == instructions.sentences.has("Replace the index.")
+
+  // Each binder in the earlier index is renamed if its name differs, in the order of the shelf.
+  listed =
+    @binders.filter(binder => @editions[min(from, to)].index.any(entry => entry.binder == binder))
+  expect instructions.renamings.map(each => (each.binder, each.from, each.to))
+    == listed
+      .map(binder => (binder, @past_names[from][binder], @past_names[to][binder]))
+      .filter(((_, was, now)) => was != now)
 
   // Sheets that are already right are left alone.
   expect instructions.steps.all(step => step.take_out.all(sheet => not wanted.sheets.has(sheet)))
@@ -340,8 +353,7 @@ fn Model.check_editions(self, real: Bundle, change: Change) {
   (held, wanted) = (Int(change.a) % @editions.size, Int(change.b) % @editions.size)
   expect set_in(real, held + 1) == @editions[held]
   expect real.edition_marked(@editions[held].mark) == held + 1
-  instructions = real.instructions_between(held + 1, wanted + 1)
-  check_instructions(@editions[held], instructions, @editions[wanted])
+  @check_instructions(held, real.instructions_between(held + 1, wanted + 1), wanted)
 }
 
 fn Model.check(self, real: Bundle, change: Change) {
