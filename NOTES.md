@@ -35,10 +35,10 @@ None.
 - A new version of a document keeps only the labels of the pages that the caller says it replaces, and those have to stay in their order. Its other pages go just before the next page that's kept, or else at its end.
 - A document that's put before or after another goes in the binder of that one's first or last page. A withdrawn document can't be used as a place.
 - A document may run across binders, and then has an index entry in each. Nothing can be put at the end of a binder that ends in the middle of one.
-- Binders have no size limit, and can't be reordered or removed. An empty one isn't mentioned in instructions.
+- Binders have no size limit, and can't be reordered or removed. One that's in neither edition's index isn't mentioned in instructions.
 - A binder can be renamed at any time, and its old name is free at once. The name that it already has is always accepted, even one that only an earlier version of the library allowed.
 - An edition keeps the names that it went out with. A new name for a binder that's in the index has to be circulated, as a new title does, and the index is then replaced.
-- The steps in instructions call each binder by its name in the later of the two editions. A binder that has sheets in the earlier one, under another name, is renamed before the steps, or after them when going back.
+- The steps in instructions call each binder by its name in the later of the two editions. A binder that's in the earlier one's index, under another name, is renamed before the steps, or after them when going back. It's said to be empty, or to start with a page, as it was in the earlier one.
 - Names and titles are trimmed, and have to have something visible in them.
 - A binder's name, when it's added or renamed, has to differ from the others, in every section, by more than the kind or amount of space, invisible characters, or how an accent was typed. Capitals count as a difference, and so does a like letter from another alphabet.
 - A citation may run across documents. It doesn't take in pages that are inserted later, so "6–9" may become "6–7, 8–9". If one of its documents is moved, it may become "8–9, 1–2".

@@ -69,13 +69,16 @@ It refuses an edition that hasn't been circulated with `unknown_edition`, a firs
 ## Renaming a binder
 `rename_binder(binder, name)` takes a name by the rules for a new binder's, or the one that it already has. `list_binders` gives the new name at once, and the old one is free. If the binder is in the index, its new name has to be circulated, as a new title does. Earlier editions keep their names and marks, so **print an edition with the `binder_name` in its index entries,** and not with the names from `list_binders`.
 
-If a binder in someone's set has been renamed since, their instructions list it in `renamings`, and begin with a sentence for it. That gives its first page, since two binders may be swapping names. The steps then use the new name:
+If a binder in someone's index has been renamed since, their instructions list it in `renamings`, in shelf order, and begin with a sentence for it. That gives its first page, since two binders may be swapping names. If all its pages had been withdrawn, `first` has no value, and the sentence says that it's empty. The steps then use the new name:
 
+    Rename Witnesses, which is empty, to Statements.
     Rename Exhibts, which starts with page C/1, to Exhibits.
     Insert page C/3 (tab 2) after C/2 in Exhibits.
     Replace the index.
 
 Going back to an earlier edition, the steps come first, with the names that the holder has, and the renamings follow.
+
+**Tell holders to put aside any binder that isn't in their index,** both before an update and after it. It's empty, and they won't hear if it's renamed, so another binder may come to have its name.
 
 ## Sections and tabs
 A binder's section is one to three letters, and never changes. Leave it out of `add_binder` for a binder with none. Those stand first on the shelf, and then the sections in alphabetical order: A, AA, B. Each section is numbered through its binders as if it were the whole bundle, so pages at its end get plain numbers, whatever follows.
@@ -159,7 +162,7 @@ The rest of what a change does is only tested, such as which pages it adds, wher
 - Each step does what its `action` says, so a `move` never hides a new image.
 - A step takes sheets from one binder, and puts sheets in one binder. In a section, the sheets that it takes or puts in are from one document.
 - `replaces_index` is true just when the two indexes differ, and then the last sentence is "Replace the index."
-- `renamings` lists just the binders whose names differ in the two editions and that have sheets in the earlier one. So it leaves out a binder that was empty then. Each has both names and one of the binder's pages. That it's the first page is only tested.
+- `renamings` lists, in shelf order, just the binders that are in the earlier edition's index and whose names differ in the two. That index has every binder that had a sheet. Each renaming has both names, and the binder's first page in that edition, or none if it was empty.
 - An update is refused only for an unknown edition, or by `instructions_from` while there are uncirculated changes.
 
 **Citations**

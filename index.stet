@@ -63,6 +63,15 @@ export fn Bundle.index_in(self, edition: Edition) -> List<IndexEntry> fails Prob
     every entry in result { 0 <= entry.binder < @binders.size }
   }
 
+  // It has every binder that has one of the edition's sheets.
+  claim if succeeds {
+    every page in @pages {
+      if page.filing_in(edition) is some(filing) {
+        result.any(entry => entry.binder == filing.binder)
+      }
+    }
+  }
+
   if not 1 <= edition <= @latest_edition { fail :unknown_edition }
 
   entries_of(@listings_in(edition))
@@ -164,6 +173,8 @@ fn entries_of(listings: [Listing]) -> List<IndexEntry> {
   claim every entry in result {
     listings.any(each => each.binder == entry.binder and each.binder_name == entry.binder_name)
   }
+
+  claim every each in listings { result.any(entry => entry.binder == each.binder) }
 
   listings.chunks_by(each => (each.document, each.binder)).map(run => {
     spans = span.spans_of(List.filled_by(run.size, offset => Member {

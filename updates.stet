@@ -5,12 +5,13 @@ part of bundle
 import ./src/update { Step }
 
 // A binder that needs a new name. Two binders may be swapping theirs, so it's told by its first
-// page.
-pub data Renaming { binder: BinderId, first: Label, from: Text, to: Text }
+// page in the earlier edition. That's none if it had no sheets then.
+pub data Renaming { binder: BinderId, first: Label?, from: Text, to: Text }
 
 // Steps to follow in order, and a sentence for each, for whoever holds the set.
 pub data Instructions {
-  // Each has a sentence too. Those come before the steps', or after them when going back.
+  // They are in shelf order, and each has a sentence too. Those come before the steps', or after
+  // them when going back.
   renamings: List<Renaming>,
   steps: List<Step>,
   // The index that's held is out of date. The sentences then end with one more, which says so.
@@ -38,7 +39,7 @@ export fn Bundle.instructions_from(self, held: Edition) -> Instructions fails Pr
   }
 
   claim if succeeds {
-    @are_renamings(result.renamings, @sheets_in(held), held, @latest_edition)
+    @are_renamings(result.renamings, @sheets_in(held), @index_in(held), held, @latest_edition)
   }
 
   claim if succeeds { result.says_what_it_does() }
@@ -65,7 +66,8 @@ export fn Bundle.instructions_between(self, held: Edition, wanted: Edition) -> I
   }
 
   claim if succeeds {
-    @are_renamings(result.renamings, @sheets_in(min(held, wanted)), held, wanted)
+    earlier = min(held, wanted)
+    @are_renamings(result.renamings, @sheets_in(earlier), @index_in(earlier), held, wanted)
   }
 
   claim if succeeds { result.says_what_it_does() }
@@ -78,17 +80,24 @@ fn Bundle.instructions_for(self, held: Edition, wanted: Edition, sheets: [Sheet]
   proved require sheet.are_in_label_order(sheets)
   proved require every each in sheets { 0 <= each.binder < @binders.size }
 
-  replaces_index = @index_in(held) != @index_in(wanted)
+  (held_index, index) = (@index_in(held), @index_in(wanted))
+  replaces_index = held_index != index
   held_sheets = @sheets_in(held)
   steps = update.steps_between(held_sheets, sheets)
 
   // The steps use the later edition's names, since only then did every binder have one of its own.
   is_going_back = wanted < held
   names = @names_in(max(held, wanted))
-  renamings = @renamings_in(if is_going_back { sheets } else { held_sheets[..] }, held, wanted)
+  renamings = if is_going_back {
+    @renamings_in(sheets, index, held, wanted)
+  } else {
+    @renamings_in(held_sheets, held_index, held, wanted)
+  }
+
   filing = steps.map(step => sentence_for(step, names))
   renaming = renamings.map(each => {
-    "Rename {each.from}, which starts with page {each.first}, to {each.to}."
+    state = if each.first is some(first) { "starts with page {first}" } else { "is empty" }
+    "Rename {each.from}, which {state}, to {each.to}."
   })
 
   var sentences = if is_going_back { filing + renaming } else { renaming + filing }
@@ -96,27 +105,59 @@ fn Bundle.instructions_for(self, held: Edition, wanted: Edition, sheets: [Sheet]
   Instructions { renamings, steps, replaces_index, sentences }
 }
 
-fn Bundle.renamings_in(self, set: [Sheet], held: Edition, wanted: Edition) -> List<Renaming> {
+// `set` and `index` are the earlier edition's.
+fn Bundle.renamings_in(
+  self,
+  set: [Sheet],
+  index: [IndexEntry],
+  held: Edition,
+  wanted: Edition,
+) -> List<Renaming> {
   proved require every each in set { 0 <= each.binder < @binders.size }
-  claim @are_renamings(result, set, held, wanted)
+  claim @are_renamings(result, set, index, held, wanted)
 
+  firsts = first_labels(set, @binders.size)
   (from, to) = (@names_in(held), @names_in(wanted))
+  listed = Set.of(index.map(entry => entry.binder))
   var renamings = List<Renaming>()
-  for each in set {
-    binder = each.binder
-    if from[binder] == to[binder] or renamings.last()?.binder == binder { continue }
-    renamings.push(Renaming { binder, first: each.label, from: from[binder], to: to[binder] })
+  for at, each in @binders {
+    invariant every done in renamings { rank(@binders, done.binder) < at }
+
+    binder = each.id
+    if from[binder] == to[binder] or not listed.has(binder) { continue }
+    renamings.push(Renaming { binder, first: firsts[binder], from: from[binder], to: to[binder] })
   }
 
   renamings
 }
 
-// They are for just those of a set's binders whose names differ in two editions, and each gives a
-// page that's in its binder.
+// Returns the label of each binder's first sheet, by binder.
+fn first_labels(set: [Sheet], binders: Size) -> List<Label?> {
+  proved require every each in set { 0 <= each.binder < binders }
+  claim result.size == binders
+  claim every binder, first in result { first == first_label(set, binder) }
+
+  var firsts = List<Label?>.filled(binders, none)
+  for at, each in set {
+    invariant every binder, first in firsts { first == first_label(set[..at], binder) }
+
+    if firsts[each.binder] is none { firsts[each.binder] = each.label }
+  }
+
+  firsts
+}
+
+spec fn first_label(set: [Sheet], binder: BinderId) -> Label? {
+  set.first_where(each => each.binder == binder)?.label
+}
+
+// They are for just those of an index's binders whose names differ in two editions, in shelf order.
+// Each gives the first of the set's sheets that's in its binder, if any is.
 spec fn Bundle.are_renamings(
   self,
   renamings: [Renaming],
   set: [Sheet],
+  index: [IndexEntry],
   held: Edition,
   wanted: Edition,
 ) -> Bool {
@@ -126,11 +167,16 @@ spec fn Bundle.are_renamings(
     each.from == @name_in(each.binder, held)
       and each.to == @name_in(each.binder, wanted)
       and each.from != each.to
-      and set.any(filed => filed.binder == each.binder and filed.label == each.first)
+      and index.any(entry => entry.binder == each.binder)
+      and each.first == first_label(set, each.binder)
   })
-    and every filed in set {
-      @name_in(filed.binder, held) == @name_in(filed.binder, wanted)
-        or renamings.any(each => each.binder == filed.binder)
+    and (every binder in @binders {
+      not index.any(entry => entry.binder == binder.id)
+        or @name_in(binder.id, held) == @name_in(binder.id, wanted)
+        or renamings.any(each => each.binder == binder.id)
+    })
+    and every i in 1..renamings.size {
+      rank(@binders, renamings[i - 1].binder) < rank(@binders, renamings[i].binder)
     }
 }
 

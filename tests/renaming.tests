@@ -148,14 +148,15 @@ test "a name that isn't in the index is no change" {
   expect sentences_of(edit bundle).is_empty()
 }
 
-test "renaming a binder that has only withdrawn pages changes just the index" {
+test "a new name for a binder that has only withdrawn pages has to be circulated too" {
   var bundle = circulated()
   bundle.withdraw_document(bundle.document_at_tab("C", "1"))
   _ = bundle.circulate()
   bundle.rename_binder(exhibits, "Exhibits")
   expect bundle.has_uncirculated_changes()
   _ = bundle.circulate()
-  expect bundle.instructions_from(2).sentences == ["Replace the index."]
+  expect bundle.instructions_from(2).sentences
+    == ["Rename Exhibts, which is empty, to Exhibits.", "Replace the index."]
 }
 
 test "whoever holds a set is told to rename a binder before a step uses its new name" {

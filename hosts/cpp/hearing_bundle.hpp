@@ -121,7 +121,7 @@ struct Step {
 
 struct Renaming {
   BinderId binder;
-  Label first;
+  std::optional<Label> first;  // None if the binder is empty.
   std::string from, to;
 };
 
@@ -232,7 +232,9 @@ inline Step step(const bundle_Step &raw) {
 }
 
 inline Renaming renaming(const bundle_Renaming &raw) {
-  return {BinderId(raw.binder), label(raw.first), text(raw.from), text(raw.to)};
+  Renaming renaming{BinderId(raw.binder), std::nullopt, text(raw.from), text(raw.to)};
+  if (raw.first.is_some) renaming.first = label(raw.first.value);
+  return renaming;
 }
 
 inline std::vector<PageId> pages(bundle_IntListOrProblem result) {

@@ -158,7 +158,14 @@ void a_binder_can_be_renamed() {
   EXPECT(bundle.index_in(1)[0].binder_name == "Volume 1");
   std::vector<Renaming> renamings = bundle.instructions_from(bundle.edition_marked(mark)).renamings;
   EXPECT(renamings.size() == 1 && renamings[0].binder == draft.binder);
-  EXPECT(renamings[0].first.text == "1" && renamings[0].from == "Volume 1" && renamings[0].to == "卷一");
+  EXPECT(renamings[0].first->text == "1" && renamings[0].from == "Volume 1" && renamings[0].to == "卷一");
+
+  for (DocumentId document : {draft.claim, draft.contract}) bundle.withdraw_document(document);
+  Edition emptied = bundle.circulate();
+  bundle.rename_binder(draft.binder, "Spare");
+  bundle.circulate();
+  renamings = bundle.instructions_from(emptied).renamings;
+  EXPECT(renamings.size() == 1 && !renamings[0].first && renamings[0].to == "Spare");
 }
 
 void a_set_from_another_copy_is_refused() {
