@@ -1,0 +1,97 @@
+// Worked examples of adding pages where others were withdrawn.
+
+import ../bundle { Bundle, NewPage, Place }
+import ./clerk
+
+const pleadings = 0
+const claim_form = 0
+
+// Claim has four pages, and has been circulated as edition 1.
+fn circulated(section: Str? = "A") -> Bundle {
+  var bundle = Bundle()
+  _ = bundle.add_binder("Pleadings", section.map(letters => letters.bytes))
+  _ = bundle.add_document("Claim", [101, 102, 103, 104], :end_of(pleadings))
+  _ = bundle.circulate()
+  bundle
+}
+
+fn images(count: Size) -> List<Int> { List.filled_by(count, at => 1000 + at) }
+
+fn lines_of(bundle: Bundle) -> List<Text> {
+  bundle.index().map(entry => "{clerk.printed(entry.tab) else "-"} {entry.title} {entry.pages}")
+}
+
+// Withdraws Claim's last page, and adds 120 by a new version or by inserting them.
+fn lengthened(take bundle: Bundle, is_new_version: Bool) -> Bundle {
+  bundle.withdraw_pages([3])
+  if is_new_version {
+    kept = [0, 1, 2].map(page => NewPage { image: 101 + page, replaces: page })
+    added = images(120).map(image => NewPage { image, replaces: none })
+    _ = bundle.replace_document(claim_form, kept + added)
+  } else {
+    _ = bundle.insert_pages(images(120), :after, 2)
+  }
+
+  bundle
+}
+
+test "pages at a document's end go behind its withdrawn ones, and so get plain numbers" {
+  is_new_version = each(true, false)
+  expect lines_of(lengthened(circulated(none), is_new_version))
+    == ["- Claim 1–3, 4 (withdrawn), 5–124"]
+
+  var bundle = lengthened(circulated(), is_new_version)
+  expect lines_of(bundle) == ["1 Claim A/1–A/3, A/4 (withdrawn), A/5–A/124"]
+  _ = bundle.circulate()
+  expect bundle.instructions_from(1).sentences == [
+    "Remove page A/4 (tab 1) from Pleadings.",
+    "Insert the 120 pages A/5–A/124 (tab 1) after A/3 in Pleadings.",
+    "Replace the index.",
+  ]
+}
+
+// Adds Defence, of two pages, and circulates it.
+fn with_defence(take bundle: Bundle) -> Bundle {
+  _ = bundle.add_document("Defence", [105, 106], :end_of(pleadings))
+  _ = bundle.circulate()
+  bundle
+}
+
+const defence = 1
+
+test "a document after the last that was circulated goes behind a withdrawn one" {
+  var bundle = with_defence(circulated()), plain = with_defence(circulated(none))
+  bundle.withdraw_document(defence)
+  plain.withdraw_document(defence)
+  _ = bundle.add_document("Amended Defence", images(120), :after(claim_form))
+  _ = plain.add_document("Amended Defence", images(120), :after(claim_form))
+  expect lines_of(bundle)[1..] == ["2 Defence A/5–A/6 (withdrawn)", "3 Amended Defence A/7–A/126"]
+  expect lines_of(plain)[2] == "- Amended Defence 7–126"
+}
+
+test "a document stays in front of a withdrawn one just if a circulated sheet follows" {
+  var bundle = circulated()
+  _ = bundle.add_document("Defence", [105, 106], :end_of(pleadings))
+  is_reply_circulated = each(true, false)
+  if not is_reply_circulated { _ = bundle.circulate() }
+  _ = bundle.add_document("Reply", [107], :end_of(pleadings))
+  if is_reply_circulated { _ = bundle.circulate() }
+
+  bundle.withdraw_document(defence)
+  _ = bundle.add_document("Amended Defence", images(2), :after(claim_form))
+  expect lines_of(bundle)[1..]
+    == if is_reply_circulated {
+      ["1A Amended Defence A/4A–A/4B", "2 Defence A/5–A/6 (withdrawn)", "3 Reply A/7"]
+    } else {
+      ["2 Defence A/5–A/6 (withdrawn)", "3 Amended Defence A/7–A/8", "4 Reply A/9"]
+    }
+}
+
+test "a document that's moved after another goes behind a withdrawn one, wherever it was" {
+  var bundle = with_defence(circulated())
+  place = each(Place.before(claim_form), Place.after(claim_form), Place.end_of(pleadings))
+  late = bundle.add_document("Amended Defence", images(2), place)
+  bundle.withdraw_document(defence)
+  bundle.move_document(late, :after(claim_form))
+  expect lines_of(bundle)[1..] == ["2 Defence A/5–A/6 (withdrawn)", "3 Amended Defence A/7–A/8"]
+}
