@@ -7,6 +7,7 @@ import ../src/section { section_text }
 import ../src/sheet { Sheet }
 import ./clerk { PrintedSet }
 import ./numbering
+import ./placing { Slot }
 import ./reader { Mention }
 
 type Kind =
@@ -120,6 +121,20 @@ fn Model.put(edit self, at: Int, pages: [Int], images: [Int], document: Int, bin
   }
 }
 
+fn Model.slots(self, real: Bundle) -> List<Slot> { placing.slots_of(real, @circulated) }
+
+// Checks which withdrawn pages a document went behind, if it was put after another.
+fn Model.check_place(self, real: Bundle, before: [Slot], document: Int, place: Place) {
+  :after(other) = place else return
+  first = real.pages_of(document)[0]
+  if other == document {
+    placing.expect_at(before, placing.find(before, first), @slots(real), first)
+  } else {
+    rest = before.filter(slot => slot.document != document)
+    placing.expect_at(rest, placing.after(rest, other), @slots(real), first)
+  }
+}
+
 fn Model.add(edit self, edit real: Bundle, change: Change) {
   (place, at, binder) = @place(change)
 
@@ -130,8 +145,9 @@ fn Model.add(edit self, edit real: Bundle, change: Change) {
     return
   }
 
-  title = "Letter {@last_image}"
+  (title, before) = ("Letter {@last_image}", @slots(real))
   document = real.add_document(title, images, place)
+  @check_place(real, before, document, place)
   @titles[document] = title
   @put(at, real.pages_of(document), images, document, binder)
 }
@@ -143,13 +159,31 @@ fn Model.move(edit self, edit real: Bundle, document: Int, change: Change) {
   } else if @is_inside_document(at) {
     expect real.move_document(document, place) fails :inside_document
   } else {
+    before = @slots(real)
     real.move_document(document, place)
+    @check_place(real, before, document, place)
     @moves.push(@section_of[binder])
     moved = @leaves.filter(leaf => leaf.document == document).map(leaf => Leaf { ..leaf, binder })
     @leaves = @leaves[..at].filter(leaf => leaf.document != document)
       + moved
       + @leaves[at..].filter(leaf => leaf.document != document)
   }
+}
+
+fn Model.insert(edit self, edit real: Bundle, at: Int, change: Change) {
+  (leaf, before) = (@leaves[at], @slots(real))
+  images = @new_images(1 + Int(change.a) % 2)
+  is_after = change.b % 2 == 0
+  pages = real.insert_pages(images, if is_after { :after } else { :before }, leaf.page)
+  @put(if is_after { at + 1 } else { at }, pages, images, leaf.document, leaf.binder)
+
+  var gap = placing.find(before, leaf.page)
+  if is_after {
+    is_last = gap == placing.last_sheet_of(before, leaf.document)
+    gap = if is_last { placing.end_of(before, leaf.document) } else { gap + 1 }
+  }
+
+  placing.expect_at(before, gap, @slots(real), pages[0])
 }
 
 // Each old page is kept, corrected or dropped, and may get a new page in front of it.
@@ -173,8 +207,23 @@ fn Model.replace_document(edit self, edit real: Bundle, document: Int, seed: Int
 
   binders.grow_to(version.size, @leaves[end - 1].binder)
 
+  before = copy real
   pages = real.replace_document(document, version)
   expect pages.size == version.size
+  if version[version.size - 1].replaces is none {
+    slots = @slots(before)
+    placing.expect_at(slots, placing.end_of(slots, document), @slots(real), pages[pages.size - 1])
+  }
+
+  // In one binder, it makes no difference which of the dropped pages were withdrawn first.
+  if @leaves[start].binder == @leaves[end - 1].binder {
+    first = before.pages_of(document).filter(page => not pages.has(page) and rng.below(3) > 0)
+    var other = copy before
+    other.withdraw_pages(first.last_items(end - start - 1))
+    _ = other.replace_document(document, version)
+    expect other == real
+  }
+
   @leaves.remove_range(start, end)
   for i, new_page in version {
     @put(start + i, [new_page.replaces else pages[i]], [new_page.image], document, binders[i])
@@ -227,12 +276,7 @@ fn Model.apply(edit self, edit real: Bundle, change: Change) {
   match change.kind {
     :add => @add(edit real, change)
     :move => @move(edit real, leaf.document, change)
-    :insert => {
-      images = @new_images(1 + Int(change.a) % 2)
-      is_after = change.b % 2 == 0
-      pages = real.insert_pages(images, if is_after { :after } else { :before }, leaf.page)
-      @put(if is_after { at + 1 } else { at }, pages, images, leaf.document, leaf.binder)
-    }
+    :insert => @insert(edit real, at, change)
     :withdraw_page => {
       real.withdraw_pages([leaf.page])
       _ = @leaves.remove(at)
