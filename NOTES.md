@@ -17,6 +17,7 @@ None.
 11. Renaming a binder never changes a label, a tab or a citation.
 12. No two binders on the shelf have the same name.
 13. A citation of an edition reads exactly as if I'd entered it just after that edition went out.
+14. In a document that's in one binder, a new version gets the same labels whether I withdrew a page first or the version drops it.
 
 ## Other rules
 - A binder may have a section of one to three letters, which never changes. Binders with no section stand first, and then the sections in alphabetical order. A new binder goes behind the others of its section, and a split leaves both halves in it.
@@ -34,6 +35,7 @@ None.
 - A page that's withdrawn before it's ever circulated has no label and no tab, even if its document has one, and isn't in the index. A citation of it says so.
 - A new version of a document keeps only the labels of the pages that the caller says it replaces, and those have to stay in their order. Its other pages go just before the next page that's kept, or else at its end.
 - A document that's put before or after another goes in the binder of that one's first or last page. A withdrawn document can't be used as a place.
+- When a document is moved after another, its own pages don't count as lying between that one and the withdrawn pages that follow. One that's moved after itself doesn't pass any.
 - A document may run across binders, and then has an index entry in each. Nothing can be put at the end of a binder that ends in the middle of one.
 - Binders have no size limit, and can't be reordered or removed. One that's in neither edition's index isn't mentioned in instructions.
 - A binder can be renamed at any time, and its old name is free at once. The name that it already has is always accepted, even one that only an earlier version of the library allowed.

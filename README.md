@@ -119,6 +119,16 @@ A label in a section begins with it and a slash, as in A/212A. Labels sort by se
 
 A gap never fills up. Labels grow by a character or two for each edition that puts a page in the narrowest part of the same gap.
 
+So that a withdrawal doesn't cost the end of a section its plain numbers, these hold with sections or without:
+- Pages that are added at a document's end, by a new version or by inserting after its last sheet, go behind its own withdrawn pages in that binder. So if A/4 was the last page and is withdrawn, they are A/5, A/6, …
+- A document that's added or moved `after` another goes behind the withdrawn pages that directly follow in that binder, unless a circulated sheet follows in the section.
+
+## Limits
+- **A split of circulated pages can't be undone,** even before the split itself has gone out, since a circulated document can't be moved.
+- **A new version's last pages all go in one binder.** Those behind the last page that it keeps go in the binder where the document ended, even if it ran across several.
+- **Withdrawn pages can still force inserted labels,** such as A/4A, though no sheet follows. That happens if they are in a later binder of the section, or when the document before theirs grows.
+- **The index can show a withdrawn page's tab out of order.** A document that lands between another's withdrawn and remaining pages gets a tab that sorts among the sheets, so the index may read 2, 1A, 2.
+
 ## What's proved
 These rules hold for every call that returns, on a new bundle or a loaded one. They all have the same limits:
 - They are about one copy of a bundle. A second copy, or one that's loaded from an older save, can give a label or a tab to something else. See [Marks](#marks).
@@ -178,7 +188,7 @@ The rest of what a change does is only tested, such as which pages it adds, wher
 - The library's own code can't end your process by going out of range, overflowing or failing a check. That leaves out the cases [below](#whats-checked-at-run-time), running out of memory, and Stet's own libraries, such as the one for Unicode.
 
 ## What's only tested
-Random histories are run against a plain model, with sections and without. A simulated clerk follows the printed `sentences` from every earlier edition, and forward or back between two editions, and has to end with the right sheets and index, in binders with the right names. Names often pass from one binder to another in those histories. Random copies of one bundle are shown each other's marks, and have to accept just the editions that are alike on paper. A simulated reader works out which pages the printed index and citations mean. Those tests and worked examples cover what each change does and when it's refused, which label a new page gets, which tab a new document gets, plain numbering before circulation, that a change leaves the uncirculated labels and tabs of other sections alone, where a new binder goes within its section, what the index says, looking up a label or a tab that isn't in use, that updates leave correct sheets alone, and that no step could have been part of another.
+Random histories are run against a plain model, with sections and without. A simulated clerk follows the printed `sentences` from every earlier edition, and forward or back between two editions, and has to end with the right sheets and index, in binders with the right names. Names often pass from one binder to another in those histories. Random copies of one bundle are shown each other's marks, and have to accept just the editions that are alike on paper. A simulated reader works out which pages the printed index and citations mean. Those tests and worked examples cover what each change does and when it's refused, which label a new page gets, which withdrawn pages it goes behind, that a new version in one binder gets the same labels whether a page was withdrawn first or dropped, which tab a new document gets, plain numbering before circulation, that a change leaves the uncirculated labels and tabs of other sections alone, where a new binder goes within its section, what the index says, looking up a label or a tab that isn't in use, that updates leave correct sheets alone, and that no step could have been part of another.
 
 Worked examples cover a save that's cut short, and saves that earlier versions wrote. Those have their marks and indexes written out, so that a later version can't change them unnoticed. Names are tried with every space and invisible character in Unicode. The C++ class, its way of comparing labels, and reading from several threads are tested under the address and undefined-behaviour sanitizers.
 

@@ -115,9 +115,9 @@ export fn Bundle.add_document(edit self, title: [u8], images: [ImageId], place: 
 
   checked_title = read_name(title)
   if images.is_empty() { fail :no_pages }
-  gap = @gap_at(place)
-
   document = @titles.size
+  gap = @gap_at(place, document)
+
   @titles.push(checked_title)
   @tabs.add_document()
   @fill(document, images.map(image => Addition { gap, image }))
@@ -144,7 +144,7 @@ export fn Bundle.move_document(edit self, document: DocumentId, place: Place) fa
     fail :already_circulated
   }
 
-  gap = @gap_at(place)
+  gap = @gap_at(place, document)
 
   start = @position_of(pages[0])
   proof fill_one_block(self, document, pages)
@@ -162,6 +162,7 @@ export fn Bundle.move_document(edit self, document: DocumentId, place: Place) fa
 }
 
 // Adds pages to a document, on one side of a page that it already has. Returns the new pages.
+// After its last sheet, they go behind its own withdrawn pages in that binder.
 export fn Bundle.insert_pages(
   edit self,
   images: [ImageId],
@@ -176,7 +177,8 @@ export fn Bundle.insert_pages(
   first = @pages.size
   gap = match side {
     :before => @gap_before(page)
-    :after => @gap_after(page)
+    :after if @is_inside_document(@position_of(page) + 1) => @gap_after(page)
+    :after => @gap_at_end(page)
   }
 
   @fill(@pages[page].document, images.map(image => Addition { gap, image }))
@@ -275,7 +277,8 @@ export fn Bundle.replace_document(
   @standing_in(document)
 }
 
-// Each new page goes just before the next page that's kept, or else behind the old `last` one.
+// Each new page goes just before the next page that's kept, or else at the end. `last` is the old
+// version's last page.
 fn Bundle.additions_in(self, version: [NewPage], last: PageId) -> List<Addition> {
   proved require @is_standing(last)
 
@@ -294,7 +297,7 @@ fn Bundle.additions_in(self, version: [NewPage], last: PageId) -> List<Addition>
   claim @suit(result, document) and @adjoin(result, document)
 
   positions = @pagination.positions()
-  var additions = List<Addition>(), gap = @gap_after(last)
+  var additions = List<Addition>(), gap = @gap_at_end(last)
   for at, new_page in reverse version {
     invariant @suits_binders(gap) and @suits_document(gap.at, document)
     invariant @adjoins(gap, document) and every each in additions { @adjoins(each.gap, document) }
@@ -369,7 +372,7 @@ spec fn Bundle.suit(self, additions: [Addition], document: DocumentId) -> Bool {
   }
 }
 
-// Each gap is beside a page that the document has, and in its binder.
+// Each gap is beside one of the document's standing pages.
 spec fn Bundle.adjoin(self, additions: [Addition], document: DocumentId) -> Bool {
   opaque
 
@@ -377,11 +380,7 @@ spec fn Bundle.adjoin(self, additions: [Addition], document: DocumentId) -> Bool
 }
 
 spec fn Bundle.adjoins(self, gap: Gap, document: DocumentId) -> Bool {
-  any id, page in @pages {
-    @is_standing_in(id, document)
-      and page.filing.binder == gap.binder
-      and gap.at - 1 <= @pagination.position(id) <= gap.at
-  }
+  any id in 0..@pages.size { @is_standing_in(id, document) and @is_beside(gap, id) }
 }
 
 // The document has no pages yet, and they all go in one binder.

@@ -2,7 +2,8 @@
 
 part of bundle
 
-// Where a document goes.
+// Where a document goes. After another, it's behind the withdrawn pages that directly follow in
+// that binder, unless a circulated sheet follows in the section.
 pub type Place = end_of(BinderId) | before(DocumentId) | after(DocumentId)
 
 pub type Side = before | after
@@ -59,6 +60,18 @@ spec fn Bundle.leads_to(self, a: Gap, b: Gap, document: DocumentId) -> Bool {
     }
 }
 
+// The gap is in a page's binder. It's just before the page, or else behind it with only that
+// document's pages between.
+spec fn Bundle.is_beside(self, gap: Gap, id: PageId) -> Bool {
+  @pages.get(id) is some(page)
+    and page.filing.binder == gap.binder
+    and @pagination.position(id) <= gap.at
+    and every other, between in @pages {
+      not @pagination.position(id) < @pagination.position(other) < gap.at
+        or between.document == page.document
+    }
+}
+
 fn Bundle.page_at(self, at: Int) -> read Page {
   require 0 <= at < @pagination.order.size
 
@@ -72,13 +85,16 @@ fn Bundle.position_of(self, page: PageId) -> Size {
   @pagination.order.find(page) else never
 }
 
-fn Bundle.gap_at(self, place: Place) -> Gap fails Problem {
+// Returns where a document goes, whether it's new or being moved.
+fn Bundle.gap_at(self, place: Place, placed: DocumentId) -> Gap fails Problem {
+  proved require @is_uncirculated(placed)
   claim if succeeds { @suits_binders(result) and @is_between_documents(result.at) }
 
   match place {
     :end_of(binder) => @gap_at_end_of(binder)
     :before(document) => @gap_before_document(document)
-    :after(document) => @gap_after_document(document)
+    :after(document) if document == placed => @gap_after_document(document)
+    :after(document) => @past_withdrawn(@gap_after_document(document), placed)
   }
 }
 
@@ -101,15 +117,62 @@ fn Bundle.gap_after_document(self, document: DocumentId) -> Gap fails Problem {
   claim if succeeds { @suits_binders(result) and @is_between_documents(result.at) }
 
   pages = @standing_pages_of(document)
-  var gap = @gap_after(pages[pages.size - 1])
-  while gap.at < @pagination.order.size and @page_at(gap.at).is_in(document, gap.binder) {
+  @gap_at_end(pages[pages.size - 1])
+}
+
+// Returns the end of the document whose `last` sheet this is. That's behind its withdrawn pages in
+// the binder, so that they don't keep new pages from having plain numbers.
+fn Bundle.gap_at_end(self, last: PageId) -> Gap {
+  proved require @is_standing(last)
+
+  spec next = @pagination.position(last) + 1
+
+  claim @suits_binders(result) and @suits_document(result.at, @pages[last].document)
+  claim @is_beside(result, last) and next <= result.at
+  claim if @is_between_documents(next) { @is_between_documents(result.at) }
+
+  var gap = @gap_after(last)
+  while gap.at < @pagination.order.size
+      and @page_at(gap.at).is_in(@pages[last].document, gap.binder) {
+    invariant @suits_binders(gap) and @suits_document(gap.at, @pages[last].document)
+    invariant @is_beside(gap, last) and next <= gap.at
+
     // Only withdrawn pages are passed, so no document is parted.
-    invariant @suits_binders(gap) and @is_between_documents(gap.at)
+    invariant if @is_between_documents(next) { @is_between_documents(gap.at) }
 
     gap.at += 1
   }
 
   gap
+}
+
+// Steps over the withdrawn pages that directly follow in the binder, unless a circulated sheet
+// follows in the section. A document that's being moved is about to leave, so it isn't in the way.
+fn Bundle.past_withdrawn(self, gap: Gap, placed: DocumentId) -> Gap {
+  proved require @suits_binders(gap) and @is_between_documents(gap.at) and @is_uncirculated(placed)
+  claim @suits_binders(result) and @is_between_documents(result.at)
+
+  var end = gap.at
+  for at in gap.at..@pagination.order.size {
+    invariant @suits_binders(Gap { ..gap, at: end }) and @is_between_documents(end)
+    invariant every i in gap.at..at { @page_at(i).is_withdrawn or @page_at(i).document == placed }
+
+    page = @page_at(at)
+    if page.filing.binder != gap.binder { break }
+    if page.is_withdrawn { end = at + 1 } else if page.document != placed { break }
+  }
+
+  if end == gap.at or @has_circulated_sheet_behind(gap) { gap } else { Gap { ..gap, at: end } }
+}
+
+// Whether there's one anywhere in the rest of the gap's section.
+fn Bundle.has_circulated_sheet_behind(self, gap: Gap) -> Bool {
+  proved require gap.at <= @pagination.order.size and 0 <= gap.binder < @binders.size
+
+  next = @pagination.order[gap.at..].first_where(
+    id => @pagination.is_frozen(id) and not @pages[id].is_withdrawn
+  ) else return false
+  @pagination.frozen[next]?.section == @binders[@rank_of(gap.binder)].section
 }
 
 fn Bundle.gap_before(self, page: PageId) -> Gap {

@@ -95,3 +95,42 @@ test "a document that's moved after another goes behind a withdrawn one, whereve
   bundle.move_document(late, :after(claim_form))
   expect lines_of(bundle)[1..] == ["2 Defence A/5–A/6 (withdrawn)", "3 Amended Defence A/7–A/8"]
 }
+
+test "a document that's moved after itself stays where it is" {
+  var bundle = with_defence(circulated())
+  late = bundle.add_document("Amended Defence", images(2), :after(claim_form))
+  bundle.withdraw_document(defence)
+  before = copy bundle
+  bundle.move_document(late, :after(late))
+  expect bundle == before
+}
+
+test "a circulated sheet holds a document back from a later binder, but not from another section" {
+  (section, line) = each(("A", "1A Amended Defence A/4A"), ("B", "3 Amended Defence A/7"))
+  var bundle = with_defence(circulated())
+  _ = bundle.add_document("Reply", [107], :end_of(bundle.add_binder("Replies", section)))
+  _ = bundle.circulate()
+  bundle.withdraw_document(defence)
+  _ = bundle.add_document("Amended Defence", images(1), :after(claim_form))
+  expect lines_of(bundle).has(line)
+}
+
+test "a document goes behind the withdrawn pages of one whose new version hasn't gone out" {
+  var bundle = with_defence(circulated())
+  _ = bundle.replace_document(defence, [NewPage { image: 107, replaces: none }])
+  _ = bundle.add_document("Particulars", images(1), :after(claim_form))
+  expect lines_of(bundle)[1..]
+    == ["2 Defence A/5–A/6 (withdrawn)", "1A Particulars A/7", "2 Defence A/8"]
+}
+
+test "withdrawn pages still force inserted labels from a later binder, or on a document that grows" {
+  var split = with_defence(circulated()), grown = with_defence(circulated())
+  _ = split.split_binder(split.page_labelled("A/5"), "Pleadings 2")
+  split.withdraw_document(defence)
+  _ = split.add_document("Amended Defence", images(1), :after(claim_form))
+  expect lines_of(split)[1] == "1A Amended Defence A/4A"
+
+  grown.withdraw_document(defence)
+  _ = grown.insert_pages(images(1), :after, 3)
+  expect lines_of(grown)[0] == "1 Claim A/1–A/4A"
+}

@@ -84,6 +84,12 @@ int main() {
       c.bundle.circulate();
       c.bundle.split_binder(c.pages[9], "Volume 2");
     });
+    each("add behind withdrawn pages", [](Case &c) {
+      c.bundle.withdraw_document(c.last);
+      c.bundle.withdraw_pages({c.pages.begin() + 1, c.pages.end()});
+      c.bundle.add_document("A", new_images(page_count), after(c.middle));
+      c.bundle.insert_pages(new_images(page_count), Side::after, c.pages[0]);
+    });
     each("cite", [](Case &c) { c.bundle.cite(c.pages.front(), c.pages.back()); });
     each("withdraw a document", [](Case &c) { c.bundle.withdraw_document(c.middle); });
     each("withdraw pages", [](Case &c) {
