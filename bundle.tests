@@ -712,8 +712,23 @@ test "a binder can be given its own name, even one that only earlier versions ac
   expect bundle.list_binders() == circulated().list_binders()
 }
 
+// The last version that accepted these names wrote this, so never write it again. It also put A/1A
+// and A/1B, which isn't circulated yet, in front of their document's withdrawn A/2.
+const misnamed_save: [u8] = embed "golden/misnamed.save"
+
+test "a save keeps the names, labels and marks that it got under earlier rules" {
+  var bundle = Bundle.load(misnamed_save)
+  names: List<Text> = ["Affidavits", "Af\u{fb01}davits", "Vol\n1", "\u{2800}"]
+  for binder, name in names { bundle.rename_binder(binder, name) }
+  expect bundle == Bundle.load(misnamed_save)
+  expect bundle.list_binders().map(binder => binder.name) == names
+  expect bundle.index_lines()
+    == ["0 Claim A/1–A/1B, A/2 (withdrawn)", "1 Statement B/1", "2 Contract C/1", "3 \u{2800} D/1"]
+  expect [bundle.mark_of(1), bundle.mark_of(2)] == ["1-0DBEDB8D", "2-F156C2BD"]
+}
+
 test "an older save's binders can be renamed, and its editions keep their marks and indexes" {
-  older = Bundle.load(each(first_save, marked_save, sectioned_save, retitled_save))
+  older = Bundle.load(each(first_save, marked_save, sectioned_save, retitled_save, misnamed_save))
   var bundle = copy older
   for binder in older.list_binders() { bundle.rename_binder(binder.id, "Box {binder.id}") }
   _ = bundle.circulate()
