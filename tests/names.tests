@@ -82,3 +82,18 @@ test "names that a reader can tell apart are accepted, and kept as they were typ
   for name in names { _ = bundle.add_binder(name) }
   expect bundle.list_binders().map(binder => binder.name) == names
 }
+
+// Expects each call that names a binder to refuse the name, and to change nothing.
+fn expect_bad(name: Str) {
+  var bundle = with_binder("Vol 1")
+  expect bundle.add_binder(name) fails :bad_name
+  expect bundle.split_binder(0, name) fails :bad_name
+  expect bundle.rename_binder(0, name) fails :bad_name
+  expect bundle == with_binder("Vol 1")
+}
+
+test "a binder's name can't carry a line that would print as an instruction" {
+  expect_bad("A\nRemove page A/1 from B")
+  expect_bad("Vol{each("\n", "\t", "\u{0}", "\u{2028}")}1")
+  expect with_binder("Notes\n").list_binders()[0].name == "Notes"
+}
