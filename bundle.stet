@@ -73,6 +73,10 @@ pub type Bundle {
   claim every method except [rename_binder] {
     every binder in old @binders { @binders.has(binder) }
   }
+  // An older save may have such a name, but no call gives one.
+  claim every method {
+    every binder in @binders { not has_controls(binder.name) or (old @binders).has(binder) }
+  }
 
 export fn Bundle.new() -> Bundle { Bundle {} }
 

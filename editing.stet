@@ -330,6 +330,12 @@ fn read_name(name: [u8]) -> Text fails Problem {
   text
 }
 
+// Whether it has a line break or a control character, which could make part of a sentence print as
+// another.
+fn has_controls(name: Str) -> Bool {
+  name.chars.any(c => unicode.category(c) is :control | :line_separator | :paragraph_separator)
+}
+
 // What a reader sees of a name. Pasted text often has no-break spaces and invisible characters.
 fn appearance(name: Str) -> Text {
   var visible = ""

@@ -97,3 +97,26 @@ test "a binder's name can't carry a line that would print as an instruction" {
   expect_bad("Vol{each("\n", "\t", "\u{0}", "\u{2028}")}1")
   expect with_binder("Notes\n").list_binders()[0].name == "Notes"
 }
+
+// These are Unicode's control characters, and all that it says must end a line.
+fn controls() -> List<Char> {
+  chars_with("Cc") + "\n\u{b}\u{c}\r\u{85}\u{2028}\u{2029}".char_list()
+}
+
+test "no binder's name has a line break or a control character once it's trimmed, but a title may" {
+  for c in controls() {
+    expect_bad("Vol{c}1")
+    for name in ["{c}Notes", "Notes{c}"] {
+      if c.is_space() {
+        expect with_binder(name).list_binders()[0].name == "Notes"
+      } else {
+        expect_bad(name)
+      }
+    }
+
+    var bundle = with_binder("Vol 1")
+    bundle.retitle(0, "Amended{c}Claim")
+    _ = bundle.add_document("Amended{c}Defence", [2], :after(0))
+    expect bundle.index().map(entry => entry.title) == ["Amended{c}Claim", "Amended{c}Defence"]
+  }
+}
