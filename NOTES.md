@@ -1,7 +1,7 @@
 # Notes
 
 ## Open questions
-None.
+- **Should a binder's name be refused for a mark that changes the direction of text, such as U+202E?** The ticket says "any kind of line break or control character". That's taken as Unicode's control characters (Cc), U+2028 and U+2029. Direction marks are still accepted and count as invisible, since Arabic and Hebrew names use some of them. But an override can make the rest of a sentence print backward.
 
 ## Rules that must always hold
 1. Once a page has been circulated, its label never changes.

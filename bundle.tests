@@ -725,6 +725,7 @@ test "a save keeps the names, labels and marks that it got under earlier rules" 
   expect bundle.index_lines()
     == ["0 Claim A/1–A/1B, A/2 (withdrawn)", "1 Statement B/1", "2 Contract C/1", "3 \u{2800} D/1"]
   expect [bundle.mark_of(1), bundle.mark_of(2)] == ["1-0DBEDB8D", "2-F156C2BD"]
+  expect bundle.add_binder("Vol 1") fails :duplicate_binder
 }
 
 test "an older save's binders can be renamed, and its editions keep their marks and indexes" {

@@ -101,11 +101,13 @@ export fn Bundle.rename_binder(edit self, binder: BinderId, name: [u8]) fails Pr
   @binders[at].name = text
 }
 
-// The name is the binder's own, or else it's visible and doesn't look like another's.
+// The name is the binder's own, or else it's visible, is plain text on one line, and doesn't look
+// like another's.
 spec fn Bundle.may_be_named(self, binder: BinderId, name: Str) -> Bool {
   seen = appearance(name)
   is_free = every other in @binders { other.id == binder or appearance(other.name) != seen }
-  0 <= binder < @binders.size and (name == name_of(@binders, binder) or (seen != "" and is_free))
+  is_good = seen != "" and not has_controls(name)
+  0 <= binder < @binders.size and (name == name_of(@binders, binder) or (is_good and is_free))
 }
 
 // Adds a document that has a page for each image.
@@ -359,6 +361,7 @@ fn Bundle.read_binder_name(self, binder: BinderId, name: [u8]) -> Text fails Pro
   text = read_name(name)
 
   // Update instructions call a binder by its name.
+  if has_controls(text) { fail :bad_name }
   seen = appearance(text)
   if @binders.any(other => other.id != binder and appearance(other.name) == seen) {
     fail :duplicate_binder

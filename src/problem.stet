@@ -1,7 +1,7 @@
 // Why a call was refused. A call that's refused changes nothing.
 
 pub table Problem      | message: Str {
-  bad_name             | "a name or title has to be UTF-8, and can't be blank"
+  bad_name             | "a name or title has to be UTF-8, and can't be blank, and a name can't have a line break or a control character"
   bad_label            | "that isn't a page label"
   bad_save             | "that isn't a saved bundle, or it has been damaged"
   duplicate_binder     | "another binder already has that name"

@@ -55,11 +55,18 @@ test "no call takes a name or a title that has nothing to see" {
 
 test "no kind or amount of space tells two binders apart" {
   c = each(spaces())
-  expect_alike("Volume 1", each("Volume{c}1", "{c}Volume {c}1{c}"))
+  expect_alike("Volume 1", "{c}Volume 1{c}")
+  if not controls().has(c) {
+    expect_alike("Volume 1", each("Volume{c}1", "{c}Volume {c}1{c}"))
+  }
 }
 
 test "no character that leaves no trace tells two binders apart" {
-  for c in traceless() { expect_alike("Pièces 1", "{c} Pie{c}\u{300}ces {c} 1{c}") }
+  refused = controls()
+  for c in traceless() {
+    name = "{c} Pie{c}\u{300}ces {c} 1{c}"
+    if refused.has(c) { expect_bad(name) } else { expect_alike("Pièces 1", name) }
+  }
 }
 
 test "the way that an accent was typed doesn't tell two binders apart" {
