@@ -127,3 +127,12 @@ test "no binder's name has a line break or a control character once it's trimmed
     expect bundle.index().map(entry => entry.title) == ["Amended{c}Claim", "Amended{c}Defence"]
   }
 }
+
+test "a pasted ligature, a wide digit or a blank Braille cell doesn't tell two binders apart" {
+  var bundle = with_binder("Affidavits")
+  _ = bundle.add_binder("Vol 1")
+  name = each("Af\u{fb01}davits", "Vol \u{ff11}", "Vol\u{2800}1")
+  expect bundle.add_binder(name) fails :duplicate_binder
+}
+
+test "a blank Braille cell is no name" { expect_bad("\u{2800}") }
