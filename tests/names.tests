@@ -12,7 +12,8 @@ fn chars_with(property: Str) -> List<Char> {
   })
 }
 
-fn spaces() -> List<Char> { chars_with("White_Space") }
+// The last is the blank Braille cell.
+fn spaces() -> List<Char> { chars_with("White_Space") + ['\u{2800}'] }
 
 // These leave neither a mark nor a gap.
 fn traceless() -> List<Char> {
@@ -75,6 +76,18 @@ test "the way that an accent was typed doesn't tell two binders apart" {
   }
 }
 
+test "no compatibility form tells two binders apart" {
+  var tried = 0
+  for c in chars_with("Changes_When_NFKC_Casefolded") {
+    name = "Vol {c} 1"
+    if unicode.nfkd(name) == unicode.nfd(name) { continue }
+    expect_alike(name, unicode.nfkd(name))
+    tried += 1
+  }
+
+  expect tried > 3000
+}
+
 test "names that a reader can tell apart are accepted, and kept as they were typed" {
   names: List<Text> = [
     "Volume 1",
@@ -84,6 +97,8 @@ test "names that a reader can tell apart are accepted, and kept as they were typ
     "Volume a",
     "Volume a\u{300}",
     "卷\u{3000}一",
+    "Af\u{fb01}davits\u{2800}",
+    "Volume \u{2801}",
   ]
   var bundle = Bundle()
   for name in names { _ = bundle.add_binder(name) }
