@@ -41,8 +41,8 @@
 - A binder can be renamed at any time, and its old name is free at once. The name that it already has is always accepted, even one that only an earlier version of the library allowed.
 - An edition keeps the names that it went out with. A new name for a binder that's in the index has to be circulated, as a new title does, and the index is then replaced.
 - The steps in instructions call each binder by its name in the later of the two editions. A binder that's in the earlier one's index, under another name, is renamed before the steps, or after them when going back. It's said to be empty, or to start with a page, as it was in the earlier one.
-- Names and titles are trimmed, and have to have something visible in them.
-- A binder's name, when it's added or renamed, has to differ from the others, in every section, by more than the kind or amount of space, invisible characters, or how an accent was typed. Capitals count as a difference, and so does a like letter from another alphabet.
+- Names and titles are trimmed, and have to have something visible in them. The blank Braille cell, U+2800, counts as a space for that and for whether names clash, but isn't trimmed.
+- A binder's name, when it's added or renamed, has to differ from the others, in every section, by more than the kind or amount of space, invisible characters, how an accent was typed, or Unicode's compatibility forms. So "Vol ²" clashes with "Vol 2". Capitals count as a difference, and so does a like letter from another alphabet.
 - A citation may run across documents. It doesn't take in pages that are inserted later, so "6–9" may become "6–7, 8–9". If one of its documents is moved, it may become "8–9, 1–2".
 - A citation of an edition is checked for its edition first, then for its first and last pages, and then for their order. An end that the edition's index lists as withdrawn isn't one of its sheets.
 - A cited page counts as replaced while its image isn't the one that was cited. To accept the new one, cite it again.

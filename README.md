@@ -69,6 +69,8 @@ It refuses an edition that hasn't been circulated with `unknown_edition`, a firs
 ## Names and titles
 Both are trimmed, and have to have something visible in them. A binder's name is printed in instructions, so it also can't have a line break or a control character, such as a tab. Those are all refused with `bad_name`. A binder from an older save keeps such a name, and its sentences print it, until you rename it.
 
+A name that looks like another binder's is refused with `duplicate_binder`. That includes one that differs only by Unicode's compatibility forms, such as a ligature or a full-width digit. A name that's accepted is kept as it was typed.
+
 ## Renaming a binder
 `rename_binder(binder, name)` takes a name by the rules for a new binder's, or the one that it already has. `list_binders` gives the new name at once, and the old one is free. If the binder is in the index, its new name has to be circulated, as a new title does. Earlier editions keep their names and marks, so **print an edition with the `binder_name` in its index entries,** and not with the names from `list_binders`.
 
@@ -194,7 +196,7 @@ The rest of what a change does is only tested, such as which pages it adds, wher
 ## What's only tested
 Random histories are run against a plain model, with sections and without. A simulated clerk follows the printed `sentences` from every earlier edition, and forward or back between two editions, and has to end with the right sheets and index, in binders with the right names. Names often pass from one binder to another in those histories. Random copies of one bundle are shown each other's marks, and have to accept just the editions that are alike on paper. A simulated reader works out which pages the printed index and citations mean. Those tests and worked examples cover what each change does and when it's refused, which label a new page gets, which withdrawn pages it goes behind, that a new version in one binder gets the same labels whether a page was withdrawn first or dropped, which tab a new document gets, plain numbering before circulation, that a change leaves the uncirculated labels and tabs of other sections alone, where a new binder goes within its section, what the index says, looking up a label or a tab that isn't in use, that updates leave correct sheets alone, and that no step could have been part of another.
 
-Worked examples cover a save that's cut short, and saves that earlier versions wrote. Those have their marks and indexes written out, so that a later version can't change them unnoticed. Names are tried with every space, control character and invisible character in Unicode. The C++ class, its way of comparing labels, and reading from several threads are tested under the address and undefined-behaviour sanitizers.
+Worked examples cover a save that's cut short, and saves that earlier versions wrote. Those have their marks and indexes written out, so that a later version can't change them unnoticed. Names are tried with every space, control character, invisible character and compatibility form in Unicode. The C++ class, its way of comparing labels, and reading from several threads are tested under the address and undefined-behaviour sanitizers.
 
 ## What's checked at run time
 Each `load` checks the save's checksum and that it's consistent. The checksum has 32 bits, so it could miss wider damage about once in four billion times, and it doesn't catch forgery. Passing a `Side`, a `Place`, a `Label` or a section's number that isn't one ends the process. So does counting more than 2^56 editions, which takes a forged save, or that many pages in a span.

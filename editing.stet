@@ -338,15 +338,22 @@ fn has_controls(name: Str) -> Bool {
   name.chars.any(c => unicode.category(c) is :control | :line_separator | :paragraph_separator)
 }
 
-// What a reader sees of a name. Pasted text often has no-break spaces and invisible characters.
+const blank_braille_cell: Char = '\u{2800}'
+
+// What a reader sees of a name. Pasted text often has ligatures, no-break spaces and invisible
+// characters.
 fn appearance(name: Str) -> Text {
   var visible = ""
   for c in name.chars {
     is_invisible = unicode.is_default_ignorable(c) or unicode.category(c) == :control
-    if c.is_space() or not is_invisible { visible.push_char(c) }
+    if c.is_space() or c == blank_braille_cell {
+      visible.push(' ')
+    } else if not is_invisible {
+      visible.push_char(c)
+    }
   }
 
-  unicode.nfc(unicode.words(visible).join(" "))
+  unicode.words(unicode.nfkc(visible)).join(" ")
 }
 
 fn read_section(letters: [u8]) -> Section fails Problem {
