@@ -87,6 +87,31 @@ test "a document is found by its section and tab" {
   expect bundle.document_at_tab(each("", "A1"), "1") fails :bad_section
 }
 
+test "a label or a tab may have spaces around it, as a mark may, but a section may not" {
+  bundle = circulated()
+  space = each(" ", "\t\r\n", "\u{a0}", "\u{3000}")
+  (front, back) = each((space, space), (space, ""), ("", space))
+  expect bundle.page_labelled("{front}a/2{back}") == bundle.pages_of(claim_form)[1]
+  expect bundle.document_at_tab("A", "{front}1{back}") == claim_form
+
+  for text in ["A/{space}2", "{space}{space}"] {
+    expect bundle.page_labelled(text) fails :bad_label
+  }
+
+  for text in ["1{space}A", "{space}{space}"] {
+    expect bundle.document_at_tab("A", text) fails :bad_tab
+  }
+
+  expect bundle.document_at_tab("{front}A{back}", "1") fails :bad_section
+}
+
+test "a label or a tab that isn't UTF-8 is refused, after its section" {
+  bundle = circulated()
+  expect bundle.page_labelled([0xa0, '1']) fails :bad_label
+  expect bundle.document_at_tab("A", [0xa0, '1']) fails :bad_tab
+  expect bundle.document_at_tab("", [0xa0, '1']) fails :bad_section
+}
+
 test "tabs are renumbered until they are circulated" {
   var bundle = circulated()
   reply = bundle.add_document("Reply", [1], :end_of(pleadings))
