@@ -46,5 +46,5 @@
 - A citation may run across documents. It doesn't take in pages that are inserted later, so "6–9" may become "6–7, 8–9". If one of its documents is moved, it may become "8–9, 1–2".
 - A citation of an edition is checked for its edition first, then for its first and last pages, and then for their order. An end that the edition's index lists as withdrawn isn't one of its sheets.
 - A cited page counts as replaced while its image isn't the one that was cited. To accept the new one, cite it again.
-- A label or a tab may be typed with small letters or leading zeros.
+- A label or a tab may be typed with small letters or leading zeros, and with any kind of space around it, as a mark may.
 - A mark's number has to be typed as it's printed. With a leading zero, or as 0, it's refused as a mark that the bundle doesn't have.

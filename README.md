@@ -111,7 +111,7 @@ A save from before there were marks still loads, and its editions get marks and 
 Sets from that time have no mark, and the bundle can't tell if their titles are out of date, so give each a new index with its first mark. Earlier versions of the library can't load a save that this one wrote.
 
 ## Labels
-A label in a section begins with it and a slash, as in A/212A. Labels sort by section, as the binders do, and then from the left, numbers by value and letters by the alphabet, with a dot before A. In C++, compare `Label`s, or `Tab`s, and not their text.
+A label in a section begins with it and a slash, as in A/212A. Labels sort by section, as the binders do, and then from the left, numbers by value and letters by the alphabet, with a dot before A. In C++, compare `Label`s, or `Tab`s, and not their text. `page_labelled` and `document_at_tab` accept spaces around a label or a tab, but not around a section that's given by itself.
 
 | Between | Come |
 |-|-|
@@ -194,7 +194,7 @@ The rest of what a change does is only tested, such as which pages it adds, wher
 - The library's own code can't end your process by going out of range, overflowing or failing a check. That leaves out the cases [below](#whats-checked-at-run-time), running out of memory, and Stet's own libraries, such as the one for Unicode.
 
 ## What's only tested
-Random histories are run against a plain model, with sections and without. A simulated clerk follows the printed `sentences` from every earlier edition, and forward or back between two editions, and has to end with the right sheets and index, in binders with the right names. Names often pass from one binder to another in those histories. Random copies of one bundle are shown each other's marks, and have to accept just the editions that are alike on paper. A simulated reader works out which pages the printed index and citations mean. Those tests and worked examples cover what each change does and when it's refused, which label a new page gets, which withdrawn pages it goes behind, that a new version in one binder gets the same labels whether a page was withdrawn first or dropped, which tab a new document gets, plain numbering before circulation, that a change leaves the uncirculated labels and tabs of other sections alone, where a new binder goes within its section, what the index says, looking up a label or a tab that isn't in use, that updates leave correct sheets alone, and that no step could have been part of another.
+Random histories are run against a plain model, with sections and without. A simulated clerk follows the printed `sentences` from every earlier edition, and forward or back between two editions, and has to end with the right sheets and index, in binders with the right names. Names often pass from one binder to another in those histories. Random copies of one bundle are shown each other's marks, and have to accept just the editions that are alike on paper. A simulated reader works out which pages the printed index and citations mean. Those tests and worked examples cover what each change does and when it's refused, which label a new page gets, which withdrawn pages it goes behind, that a new version in one binder gets the same labels whether a page was withdrawn first or dropped, which tab a new document gets, plain numbering before circulation, that a change leaves the uncirculated labels and tabs of other sections alone, where a new binder goes within its section, what the index says, looking up a label or a tab that isn't in use or has spaces around it, that updates leave correct sheets alone, and that no step could have been part of another.
 
 Worked examples cover a save that's cut short, and saves that earlier versions wrote. Those have their marks and indexes written out, so that a later version can't change them unnoticed. Names are tried with every space, control character, invisible character and compatibility form in Unicode. The C++ class, its way of comparing labels, and reading from several threads are tested under the address and undefined-behaviour sanitizers.
 

@@ -3,6 +3,8 @@
 part of label
 
 pub spec fn Label.printed(self) -> [u8] {
+  claim every byte in result { '!' <= byte <= '~' }
+
   if @section == no_section { return @printed_from(0) }
   section.printed(@section) + ['/'] + @printed_from(0)
 }
@@ -10,6 +12,7 @@ pub spec fn Label.printed(self) -> [u8] {
 pub spec fn Label.printed_from(self, depth: Int) -> [u8] {
   decreases @parts.size - depth
   claim not result.has('/')
+  claim every byte in result { '!' <= byte <= '~' }
 
   if not 0 <= depth < @parts.size { return [] }
   printed_part(depth, @parts[depth]) + @printed_from(depth + 1)
