@@ -47,7 +47,6 @@ export fn Bundle.split_binder(edit self, page: PageId, name: [u8]) -> BinderId f
       @pages[other] == if is_moved { was.refiled(binder.id) } else { was }
     }
 
-    invariant @past_binders.ends_by(@latest_edition)
     invariant past.has_ids_within(@past_binders, @binders.size)
     invariant every other, was in old @pages {
       every edition in 1..=@latest_edition {

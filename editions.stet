@@ -131,6 +131,7 @@ pub proof fn a_late_citation_is_the_same(
 
   claim late == early
 
+  // The edition's sheets are the pages that were standing then, and their labels keep their order.
   prove every id in 0..later.pages.size {
     later.is_sheet_in(id, edition) == earlier.is_standing(id)
   }
@@ -153,6 +154,7 @@ pub proof fn a_late_citation_is_the_same(
     every j in i + 1..early.size { earlier.comes_before(early[i].page, early[j].page) }
   }
 
+  // So the early citation is still that range of the edition, and there's only one.
   prove later.is_range_in(edition, early, first, last)
   a_range_is_unique(later, edition, late, early, first, last)
 }

@@ -154,7 +154,6 @@ fn Bundle.past_withdrawn(self, gap: Gap, placed: DocumentId) -> Gap {
 
   var end = gap.at
   for at in gap.at..@pagination.order.size {
-    invariant @suits_binders(Gap { ..gap, at: end }) and @is_between_documents(end)
     invariant every i in gap.at..at { @page_at(i).is_withdrawn or @page_at(i).document == placed }
 
     page = @page_at(at)
