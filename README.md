@@ -83,7 +83,7 @@ If a binder in someone's index has been renamed since, their instructions list i
 
 Going back to an earlier edition, the steps come first, with the names that the holder has, and the renamings follow.
 
-**Tell holders to put aside any binder that isn't in their index,** both before an update and after it. It's empty, and they won't hear if it's renamed, so another binder may come to have its name.
+**Tell holders to put aside any binder that isn't in their index,** both before an update and after it. It's empty, and they won't hear if it's renamed, so another binder may come to have its name. Someone who missed the editions in which a binder had sheets may be told to rename an empty one that they never had, and can skip that.
 
 ## Sections and tabs
 A binder's section is one to three letters, and never changes. Leave it out of `add_binder` for a binder with none. Those stand first on the shelf, and then the sections in alphabetical order: A, AA, B. Each section is numbered through its binders as if it were the whole bundle, so pages at its end get plain numbers, whatever follows.
