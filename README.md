@@ -133,6 +133,7 @@ So that a withdrawal doesn't cost the end of a section its plain numbers, these 
 - **A new version's last pages all go in one binder.** Those behind the last page that it keeps go in the binder where the document ended, even if it ran across several.
 - **Withdrawn pages can still force inserted labels,** such as A/4A, though no sheet follows. That happens if they are in a later binder of the section, or when the document before theirs grows.
 - **The index can show a withdrawn page's tab out of order.** A document that lands between another's withdrawn and remaining pages gets a tab that sorts among the sheets, so the index may read 2, 1A, 2.
+- **A binder's name can make a sentence print backward.** Direction marks are accepted, since Arabic and Hebrew names need some, and an override such as U+202E turns the rest of the sentence round.
 
 ## What's proved
 These rules hold for every call that returns, on a new bundle or a loaded one. They all have the same limits:
@@ -202,4 +203,4 @@ Worked examples cover a save that's cut short, and saves that earlier versions w
 Each `load` checks the save's checksum and that it's consistent. The checksum has 32 bits, so it could miss wider damage about once in four billion times, and it doesn't catch forgery. Passing a `Side`, a `Place`, a `Label` or a section's number that isn't one ends the process. So does counting more than 2^56 editions, which takes a forged save, or that many pages in a span.
 
 ## Size and speed
-[large.cpp](hosts/cpp/large.cpp) takes a bundle from 100,000 pages to about 200,000 over 30 editions, with sections or without, in about 270 MB. There a change takes about a millisecond, and an index, the citations, a mark or an update about a tenth of a second. Looking up a mark takes as long, and `has_uncirculated_changes` about 15 ms. Looking up a label that hasn't been circulated takes about 10 ms, and such a tab about 3 ms, so take many of them from one call of `sheets`. [bulk.cpp](hosts/cpp/bulk.cpp) checks that a change of 40,000 pages stays quick too.
+[large.cpp](hosts/cpp/large.cpp) takes a bundle from 100,000 pages to about 200,000 over 30 editions, with sections or without, in about 270 MB. There a change takes about a millisecond, and an index, the citations, a mark or an update about a tenth of a second. Looking up a mark takes as long, and `has_uncirculated_changes` about 15 ms. Looking up a label that hasn't been circulated takes about 10 ms, and such a tab about 3 ms, so take many of them from one call of `sheets`. [bulk.cpp](hosts/cpp/bulk.cpp) checks that a change of 40,000 pages stays quick too. Citations cost by the page, so listing 2,000 of 1,000 pages each takes about 3 s and 700 MB.
