@@ -5,10 +5,10 @@ import random
 import ../bundle { Bundle, Instructions, NewPage, Place }
 import ../src/section { section_text }
 import ../src/sheet { Sheet }
-import ./clerk { PrintedSet }
-import ./numbering
-import ./placing { Slot }
-import ./reader { Mention }
+import ./helpers/clerk { PrintedSet }
+import ./helpers/numbering
+import ./helpers/placing { Slot }
+import ./helpers/reader { Mention }
 
 type Kind =
   | add

@@ -2,7 +2,7 @@
 
 import ../bundle { Bundle }
 import ../src/section { section_text }
-import ./clerk
+import ./helpers/clerk
 
 const pleadings = 0
 const exhibits = 1

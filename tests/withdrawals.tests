@@ -1,7 +1,7 @@
 // Worked examples of adding pages where others were withdrawn.
 
 import ../bundle { Bundle, NewPage, Place }
-import ./clerk
+import ./helpers/clerk
 
 const pleadings = 0
 const claim_form = 0

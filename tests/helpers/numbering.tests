@@ -1,7 +1,7 @@
 // Checks the labels and tabs of a bundle, going by what's printed.
 
-import ../bundle { Bundle }
-import ../src/label { Label }
+import ../../bundle { Bundle }
+import ../../src/label { Label }
 import ./clerk { PrintedSet }
 
 fn number_of(text: Str) -> Label {

@@ -1,8 +1,8 @@
 // Someone with a shelf of binders, who knows only what's printed. A binder's name is one word.
 
-import ../bundle { IndexEntry }
-import ../src/sheet { Sheet }
-import ../src/tabs { Tab, tab_text }
+import ../../bundle { IndexEntry }
+import ../../src/sheet { Sheet }
+import ../../src/tabs { Tab, tab_text }
 
 // All that's sent out with an edition.
 pub data PrintedSet { mark: Text, sheets: List<Sheet>, index: List<IndexEntry> }

@@ -1,6 +1,6 @@
 // Works out from the index where new pages belong among withdrawn ones, which the model leaves out.
 
-import ../bundle { Bundle }
+import ../../bundle { Bundle }
 
 // A page in the index. `page` is none if it has been withdrawn.
 pub data Slot { page: Int?, document: Int, binder: Int, section: Int, is_circulated: Bool }
