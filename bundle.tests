@@ -1,3 +1,5 @@
+import ./tests/helpers/shown { citations_of, images_of, labels_of, lines_of }
+
 // Binder 0 has a claim on pages 1 to 3 and a defence on 4 and 5. Binder 1 has a contract on 6 to 9.
 // A page's id is one less than its first number, and its image is a hundred more.
 fn draft() -> Bundle {
@@ -20,24 +22,12 @@ fn circulated() -> Bundle {
   bundle
 }
 
-// Returns the current labels, with a bar between binders.
-fn Bundle.shown(self) -> Text {
-  sheets = @sheets()
-  @binders
-    .map(binder => {
-      sheets.filter(sheet => sheet.binder == binder.id).map(sheet => "{sheet.label}").join(" ")
-    })
-    .join(" | ")
-}
-
-fn Bundle.images(self) -> List<ImageId> { @sheets().map(sheet => sheet.image) }
-
 test "one sequence runs through the binders, and is renumbered until it's circulated" {
   var bundle = draft()
-  expect bundle.shown() == "1 2 3 4 5 | 6 7 8 9"
+  expect labels_of(bundle) == "1 2 3 4 5 | 6 7 8 9"
   _ = bundle.add_document("Notice", [1, 2], :before(claim_form))
-  expect bundle.shown() == "1 2 3 4 5 6 7 | 8 9 10 11"
-  expect bundle.images()[..3] == [1, 2, 101]
+  expect labels_of(bundle) == "1 2 3 4 5 6 7 | 8 9 10 11"
+  expect images_of(bundle)[..3] == [1, 2, 101]
 }
 
 test "late documents get inserted labels, in the binder that they were put in" {
@@ -46,15 +36,15 @@ test "late documents get inserted labels, in the binder that they were put in" {
   _ = bundle.add_document("Tender", [3], :before(contract))
   _ = bundle.add_document("Rejoinder", [4], :end_of(0))
   _ = bundle.add_document("Invoice", [5], :end_of(1))
-  expect bundle.shown() == "1 2 3 4 5 5A 5B 5C | 5D 6 7 8 9 10"
-  expect bundle.images()[5..9] == [1, 2, 4, 3]
+  expect labels_of(bundle) == "1 2 3 4 5 5A 5B 5C | 5D 6 7 8 9 10"
+  expect images_of(bundle)[5..9] == [1, 2, 4, 3]
 }
 
 test "binders can be filled in any order" {
   var bundle = Bundle()
   for name in ["A", "B", "C"] { _ = bundle.add_binder(name) }
   for binder in [2, 0, 1] { _ = bundle.add_document("Letter", [binder], :end_of(binder)) }
-  expect bundle.images() == [0, 1, 2]
+  expect images_of(bundle) == [0, 1, 2]
 }
 
 test "an edition stays as it was circulated" {
@@ -96,8 +86,8 @@ test "a withdrawal closes the gap before circulation, and leaves it afterward" {
   var early = draft(), late = circulated()
   early.withdraw_document(defence)
   late.withdraw_document(defence)
-  expect early.shown() == "1 2 3 | 4 5 6 7"
-  expect late.shown() == "1 2 3 | 6 7 8 9"
+  expect labels_of(early) == "1 2 3 | 4 5 6 7"
+  expect labels_of(late) == "1 2 3 | 6 7 8 9"
 }
 
 test "a withdrawn label isn't used again, even at the end" {
@@ -106,7 +96,7 @@ test "a withdrawn label isn't used again, even at the end" {
   _ = bundle.circulate()
   _ = bundle.add_document("Reply", [1], :after(defence))
   _ = bundle.add_document("Invoice", [2], :end_of(1))
-  expect bundle.shown() == "1 2 3 4 5A | 6 7 8 10"
+  expect labels_of(bundle) == "1 2 3 4 5A | 6 7 8 10"
 }
 
 test "a page that's added and withdrawn between editions leaves no trace" {
@@ -115,14 +105,14 @@ test "a page that's added and withdrawn between editions leaves no trace" {
   bundle.withdraw_pages(added)
   expect not bundle.has_uncirculated_changes()
   _ = bundle.insert_pages([3], :before, 1)
-  expect bundle.shown() == "1 1A 2 3 4 5 | 6 7 8 9"
+  expect labels_of(bundle) == "1 1A 2 3 4 5 | 6 7 8 9"
 }
 
 test "a replaced page keeps its label" {
   var bundle = circulated()
   bundle.replace_page(1, 202)
-  expect bundle.shown() == "1 2 3 4 5 | 6 7 8 9"
-  expect bundle.images()[..3] == [101, 202, 103]
+  expect labels_of(bundle) == "1 2 3 4 5 | 6 7 8 9"
+  expect images_of(bundle)[..3] == [101, 202, 103]
   expect bundle.sheets_in(1) == circulated().sheets()
 }
 
@@ -133,14 +123,14 @@ test "a new version keeps the labels of the pages that it replaces, and no other
   var bundle = circulated()
   version = [added(1), standing_for(5, 106), added(2), standing_for(7, 3), added(4)]
   expect bundle.replace_document(contract, version) == [9, 5, 10, 7, 11]
-  expect bundle.shown() == "1 2 3 4 5 | 5A 6 7A 8 10"
-  expect bundle.images()[5..] == [1, 106, 2, 3, 4]
+  expect labels_of(bundle) == "1 2 3 4 5 | 5A 6 7A 8 10"
+  expect images_of(bundle)[5..] == [1, 106, 2, 3, 4]
 }
 
 test "a version that shares no page with the old one gets labels of its own" {
   var bundle = circulated()
   _ = bundle.replace_document(claim_form, [added(1), added(2)])
-  expect bundle.shown() == "3A 3B 4 5 | 6 7 8 9"
+  expect labels_of(bundle) == "3A 3B 4 5 | 6 7 8 9"
 }
 
 test "bad withdrawals and replacements are refused" {
@@ -157,45 +147,45 @@ test "bad withdrawals and replacements are refused" {
     standing_for(6, 1),
     standing_for(each(5, 6), 2),
   ]) fails :out_of_order
-  expect bundle.shown() == "1 2 3 | 6 7 8 9"
+  expect labels_of(bundle) == "1 2 3 | 6 7 8 9"
 }
 
 test "a document can be moved until it's circulated" {
   var bundle = draft()
   bundle.move_document(contract, :before(defence))
-  expect bundle.images() == [101, 102, 103, 106, 107, 108, 109, 104, 105]
+  expect images_of(bundle) == [101, 102, 103, 106, 107, 108, 109, 104, 105]
   bundle.move_document(claim_form, :end_of(1))
   bundle.move_document(defence, each(Place.before(defence), Place.after(defence)))
-  expect bundle.images() == [106, 107, 108, 109, 104, 105, 101, 102, 103]
-  expect bundle.shown() == "1 2 3 4 5 6 | 7 8 9"
+  expect images_of(bundle) == [106, 107, 108, 109, 104, 105, 101, 102, 103]
+  expect labels_of(bundle) == "1 2 3 4 5 6 | 7 8 9"
 
   _ = bundle.circulate()
   expect bundle.move_document(contract, :end_of(1)) fails :already_circulated
   late = bundle.add_document("Reply", [1], :end_of(1))
   bundle.move_document(late, :after(contract))
-  expect bundle.shown() == "1 2 3 4 4A 5 6 | 7 8 9"
+  expect labels_of(bundle) == "1 2 3 4 4A 5 6 | 7 8 9"
 }
 
 test "a late document that's moved past only withdrawn pages is renumbered" {
   var bundle = circulated()
   bundle.withdraw_document(defence)
   late = bundle.add_document("Reply", [1], :end_of(0))
-  expect bundle.shown() == "1 2 3 5A | 6 7 8 9"
+  expect labels_of(bundle) == "1 2 3 5A | 6 7 8 9"
   bundle.move_document(late, :after(claim_form))
-  expect bundle.shown() == "1 2 3 3A | 6 7 8 9"
+  expect labels_of(bundle) == "1 2 3 3A | 6 7 8 9"
 }
 
 test "a binder can be split, even in the middle of a document" {
   var bundle = circulated()
   second = bundle.split_binder(1, "Pleadings 2")
-  expect bundle.shown() == "1 | 2 3 4 5 | 6 7 8 9"
+  expect labels_of(bundle) == "1 | 2 3 4 5 | 6 7 8 9"
   expect bundle.list_binders().map(binder => binder.id) == [0, second, 1]
   expect bundle.add_document("Reply", [1], :end_of(0)) fails :inside_document
   expect bundle.split_binder(3, "Exhibits") fails :duplicate_binder
 
   bundle.withdraw_pages([1, 2])
   _ = bundle.add_document("Reply", [1], :end_of(0))
-  expect bundle.shown() == "1 1A | 4 5 | 6 7 8 9"
+  expect labels_of(bundle) == "1 1A | 4 5 | 6 7 8 9"
 }
 
 test "instructions say what to remove, insert and replace, a run at a time" {
@@ -268,12 +258,6 @@ test "instructions never carry a label that could still change" {
   expect bundle.instructions_between(1, 3) fails :unknown_edition
 }
 
-fn lines_of(index: [IndexEntry]) -> List<Text> {
-  index.map(entry => "{entry.binder} {entry.title} {entry.pages}")
-}
-
-fn Bundle.index_lines(self) -> List<Text> { lines_of(@index()) }
-
 test "the index accounts for every circulated label" {
   var bundle = circulated()
   bundle.withdraw_pages([0, 2])
@@ -282,13 +266,13 @@ test "the index accounts for every circulated label" {
   _ = bundle.add_document("Reply", [2, 3], :after(claim_form))
   _ = bundle.insert_pages([4], :after, 5)
   _ = bundle.split_binder(7, "Exhibits 2")
-  expect bundle.index_lines() == [
-    "0 Notice 0A",
-    "0 Claim 1 (withdrawn), 2, 3 (withdrawn)",
-    "0 Reply 3A–3B",
-    "0 Defence 4–5 (withdrawn)",
-    "1 Contract 6–7",
-    "2 Contract 8–9",
+  expect lines_of(bundle.index()) == [
+    "binder 0: Notice 0A",
+    "binder 0: Claim 1 (withdrawn), 2, 3 (withdrawn)",
+    "binder 0: Reply 3A–3B",
+    "binder 0: Defence 4–5 (withdrawn)",
+    "binder 1: Contract 6–7",
+    "binder 2: Contract 8–9",
   ]
   expect bundle.index().map(entry => entry.is_provisional)
     == [true, false, true, false, true, false]
@@ -299,7 +283,8 @@ test "the index of a draft shows only what's in it now" {
   var bundle = draft()
   bundle.withdraw_document(claim_form)
   bundle.retitle(defence, "Defence and Counterclaim")
-  expect bundle.index_lines() == ["0 Defence and Counterclaim 1–2", "1 Contract 3–6"]
+  expect lines_of(bundle.index())
+    == ["binder 0: Defence and Counterclaim 1–2", "binder 1: Contract 3–6"]
   expect bundle.retitle(3, "Reply") fails :unknown_document
   expect bundle.retitle(defence, "") fails :bad_name
   expect Bundle().index().is_empty()
@@ -318,7 +303,7 @@ test "an edition's index keeps its titles, and the binders of its withdrawn page
   bundle.retitle(contract, "Fixture")
   if each(false, true) { _ = bundle.circulate() }
   expect bundle.index_in(1) == circulated().index() and bundle.index_in(2) == second
-  expect lines_of(second)[2..] == ["1 Charterparty 6–7, 8 (withdrawn), 9"]
+  expect lines_of(second)[2..] == ["binder 1: Charterparty 6–7, 8 (withdrawn), 9"]
   expect bundle.index_in(each(-1, 0, 4)) fails :unknown_edition
 }
 
@@ -343,7 +328,7 @@ test "a new title has to be circulated, and then the index is replaced" {
   bundle.retitle(1, "Contract of 3 May")
   _ = bundle.circulate()
   expect bundle.instructions_from(1).sentences == ["Replace the index."]
-  expect lines_of(bundle.index_in(1)) == ["0 Claim 1", "0 Contract 2"]
+  expect lines_of(bundle.index_in(1)) == ["binder 0: Claim 1", "binder 0: Contract 2"]
   expect bundle.mark_of(1) == two_pages().mark_of(1)
 }
 
@@ -367,9 +352,11 @@ test "a set that missed a document's coming and going needs only a new index" {
     == ["Remove page 1A from Volume 1.", "Replace the index."]
   expect bundle.instructions_from(1).sentences == ["Replace the index."]
   expect bundle.instructions_from(1).replaces_index
-  expect lines_of(bundle.index_in(1)) == ["0 Claim 1", "0 Contract 2"]
-  expect lines_of(bundle.index_in(2)) == ["0 Claim 1", "0 Reply 1A", "0 Contract 2"]
-  expect lines_of(bundle.index_in(3)) == ["0 Claim 1", "0 Reply 1A (withdrawn)", "0 Contract 2"]
+  expect lines_of(bundle.index_in(1)) == ["binder 0: Claim 1", "binder 0: Contract 2"]
+  expect lines_of(bundle.index_in(2))
+    == ["binder 0: Claim 1", "binder 0: Reply 1A", "binder 0: Contract 2"]
+  expect lines_of(bundle.index_in(3))
+    == ["binder 0: Claim 1", "binder 0: Reply 1A (withdrawn)", "binder 0: Contract 2"]
 }
 
 test "the index is replaced if only a count of pages differs" {
@@ -378,7 +365,7 @@ test "the index is replaced if only a count of pages differs" {
   _ = bundle.circulate()
   _ = bundle.insert_pages([104], :after, added[0])
   _ = bundle.circulate()
-  expect lines_of(bundle.index_in(each(2, 3))) == ["0 Claim 1", "0 Contract 1A–2"]
+  expect lines_of(bundle.index_in(each(2, 3))) == ["binder 0: Claim 1", "binder 0: Contract 1A–2"]
   expect bundle.index()[1].spans[0].page_count == 3
   expect bundle.instructions_from(2).sentences
     == ["Insert page 1B after 1A in Volume 1.", "Replace the index."]
@@ -497,16 +484,14 @@ test "a label finds its page" {
   expect bundle.page_labelled("p. 1") fails :bad_label
 }
 
-fn Bundle.citation_texts(self) -> List<Text> { @current_citations().map(citation => citation.text) }
-
 test "a citation follows its pages through renumbering" {
   var bundle = draft()
   _ = bundle.cite(3, 4)
-  expect bundle.citation_texts() == ["4–5"]
+  expect citations_of(bundle) == ["4–5"]
   _ = bundle.add_document("Notice", [1, 2], :before(claim_form))
-  expect bundle.citation_texts() == ["6–7"]
+  expect citations_of(bundle) == ["6–7"]
   bundle.move_document(defence, :end_of(1))
-  expect bundle.citation_texts() == ["10–11"]
+  expect citations_of(bundle) == ["10–11"]
   expect bundle.current_citations()[0].is_provisional
   _ = bundle.circulate()
   expect not bundle.current_citations()[0].is_provisional
@@ -516,14 +501,14 @@ test "a citation keeps the order that its pages had when they were cited" {
   var bundle = draft()
   _ = bundle.cite(1, 4)
   bundle.move_document(defence, :before(claim_form))
-  expect bundle.citation_texts() == ["4–5, 1–2"]
+  expect citations_of(bundle) == ["4–5, 1–2"]
 }
 
 test "a citation is provisional while any one of its labels may change" {
   var bundle = circulated()
   late = bundle.insert_pages([1], :after, 1)[0]
   for (first, last) in [(1, late), (late, 2), (1, 2), (0, 1)] { _ = bundle.cite(first, last) }
-  expect bundle.citation_texts() == ["2–2A", "2A–3", "2–3", "1–2"]
+  expect citations_of(bundle) == ["2–2A", "2A–3", "2–3", "1–2"]
   expect bundle.current_citations().map(citation => citation.is_provisional)
     == [true, true, true, false]
 
@@ -536,7 +521,7 @@ test "a citation doesn't take in a page that's put inside it" {
   _ = bundle.cite(5, 8)
   _ = bundle.insert_pages([1], :after, 6)
   _ = bundle.cite(5, 8)
-  expect bundle.citation_texts() == ["6–7, 8–9", "6–9"]
+  expect citations_of(bundle) == ["6–7, 8–9", "6–9"]
 }
 
 test "a citation says which pages were replaced or withdrawn" {
@@ -545,7 +530,7 @@ test "a citation says which pages were replaced or withdrawn" {
   bundle.replace_page(6, 207)
   bundle.withdraw_pages([7])
   _ = bundle.cite(5, 8)
-  expect bundle.citation_texts() == ["6, 7 (replaced), 8 (withdrawn), 9", "6–7, 9"]
+  expect citations_of(bundle) == ["6, 7 (replaced), 8 (withdrawn), 9", "6–7, 9"]
 }
 
 test "a citation of a page that was never circulated doesn't pass to the next page" {
@@ -553,7 +538,7 @@ test "a citation of a page that was never circulated doesn't pass to the next pa
   _ = bundle.cite(0, 0)
   _ = bundle.cite(0, 2)
   bundle.withdraw_pages([0, 1])
-  expect bundle.citation_texts()
+  expect citations_of(bundle)
     == ["(1 page withdrawn before circulation)", "1 (and 2 pages withdrawn before circulation)"]
   expect bundle.current_citations()[0].pages
     == [CitedPage { page: 0, label: none, tab: none, status: :withdrawn }]
@@ -615,16 +600,24 @@ test "marks and indexes last through edits, saves and versions of the library" {
   bundle = Bundle.load(each(bundle.save(), copy marked_save))
   for at, mark in first_marks { expect bundle.mark_of(at + 1) == mark }
   expect [bundle.index_in(1), bundle.index_in(2)] == indexes
-  expect lines_of(bundle.index_in(1)) == ["0 Claim 1–3", "0 Defence 4–5", "1 Contract 6–9"]
-  expect lines_of(bundle.index_in(2))
-    == ["0 Claim 1–3", "0 Defence 4–5 (withdrawn)", "1 Contract 6–7", "2 Contract 8–9"]
-  expect lines_of(bundle.index_in(3))[..3]
-    == ["0 Claim 1–1A, 2 (withdrawn)", "3 Claim 3", "3 Défense 4–5 (withdrawn)"]
+  expect lines_of(bundle.index_in(1))
+    == ["binder 0: Claim 1–3", "binder 0: Defence 4–5", "binder 1: Contract 6–9"]
+  expect lines_of(bundle.index_in(2)) == [
+    "binder 0: Claim 1–3",
+    "binder 0: Defence 4–5 (withdrawn)",
+    "binder 1: Contract 6–7",
+    "binder 2: Contract 8–9",
+  ]
+  expect lines_of(bundle.index_in(3))[..3] == [
+    "binder 0: Claim 1–1A, 2 (withdrawn)",
+    "binder 3: Claim 3",
+    "binder 3: Défense 4–5 (withdrawn)",
+  ]
 }
 
 test "a save from before there were sections gives the citations and sentences that it did" {
   bundle = Bundle.load(marked_save)
-  expect bundle.citation_texts() == ["1 (replaced), 2 (withdrawn), 3, 4–5 (withdrawn)"]
+  expect citations_of(bundle) == ["1 (replaced), 2 (withdrawn), 3, 4–5 (withdrawn)"]
   expect bundle.instructions_from(1).sentences == [
     "Replace page 1 in Pleadings.",
     "Insert page 1A after 1 in Pleadings.",
@@ -656,7 +649,7 @@ test "an older save can have a section added, and its labels, tabs and marks the
   expect bundle.mark_of(4) == sectioned_mark
 
   _ = bundle.add_document("Invoice", [302], :end_of(2))
-  expect bundle.index_lines()[5..] == ["2 Invoice 10", "4 Award A/1"]
+  expect lines_of(bundle.index())[5..] == ["binder 2: Invoice 10", "binder 4, tab 1: Award A/1"]
   expect bundle.index()[5].tab is none and bundle.index()[6].tab.map(tab => tab_text(tab)) == "1"
   expect bundle.document_at_tab("A", "1") == bundle.index()[6].document
 }
@@ -687,11 +680,16 @@ test "an older save's editions get the titles that it has, and its binders for w
   _ = bundle.split_binder(1, "Volume 3")
   _ = bundle.circulate()
   bundle = Bundle.load(bundle.save())
-  expect lines_of(bundle.index_in(1)) == ["0 Claim 1", "0 Contract of 3 May 2–3"]
-  expect lines_of(bundle.index_in(2))
-    == ["0 Claim 1", "0 Contract of 3 May 2", "1 Contract of 3 May 3 (withdrawn)"]
-  expect lines_of(bundle.index_in(3)) == ["0 Claim 1", "1 Contract of 3 May 2, 3 (withdrawn)"]
-  expect lines_of(bundle.index_in(4)) == ["0 Claim 1", "2 Charterparty 2, 3 (withdrawn)"]
+  expect lines_of(bundle.index_in(1)) == ["binder 0: Claim 1", "binder 0: Contract of 3 May 2–3"]
+  expect lines_of(bundle.index_in(2)) == [
+    "binder 0: Claim 1",
+    "binder 0: Contract of 3 May 2",
+    "binder 1: Contract of 3 May 3 (withdrawn)",
+  ]
+  expect lines_of(bundle.index_in(3))
+    == ["binder 0: Claim 1", "binder 1: Contract of 3 May 2, 3 (withdrawn)"]
+  expect lines_of(bundle.index_in(4))
+    == ["binder 0: Claim 1", "binder 2: Charterparty 2, 3 (withdrawn)"]
 }
 
 test "a save still loads if it has names that only earlier versions accepted" {
@@ -722,8 +720,12 @@ test "a save keeps the names, labels and marks that it got under earlier rules" 
   for binder, name in names { bundle.rename_binder(binder, name) }
   expect bundle == Bundle.load(misnamed_save)
   expect bundle.list_binders().map(binder => binder.name) == names
-  expect bundle.index_lines()
-    == ["0 Claim A/1–A/1B, A/2 (withdrawn)", "1 Statement B/1", "2 Contract C/1", "3 \u{2800} D/1"]
+  expect lines_of(bundle.index()) == [
+    "binder 0, tab 1: Claim A/1–A/1B, A/2 (withdrawn)",
+    "binder 1, tab 1: Statement B/1",
+    "binder 2, tab 1: Contract C/1",
+    "binder 3, tab 1: \u{2800} D/1",
+  ]
   expect [bundle.mark_of(1), bundle.mark_of(2)] == ["1-0DBEDB8D", "2-F156C2BD"]
   expect bundle.add_binder("Vol 1") fails :duplicate_binder
 }

@@ -1,6 +1,7 @@
 // Worked examples of citing an edition.
 
 import ../bundle { Bundle }
+import ./helpers/shown { citations_of }
 
 // Claim was A/1–A/4 in edition 1. Since then A/2 has a new image, A/3 was withdrawn, and A/1A was
 // inserted.
@@ -19,10 +20,6 @@ fn cite(edit bundle: Bundle, edition: Int, first: Str, last: Str) {
   _ = bundle.cite_in(edition, bundle.page_labelled(first), bundle.page_labelled(last))
 }
 
-fn texts_of(bundle: Bundle) -> List<Text> {
-  bundle.current_citations().map(citation => citation.text)
-}
-
 test "a citation that's entered late says what has changed since its edition" {
   texts: List<Text> = [
     "A/1 (tab 1), A/2 (tab 1, replaced), A/3 (tab 1, withdrawn), A/4 (tab 1)",
@@ -31,7 +28,7 @@ test "a citation that's entered late says what has changed since its edition" {
   var bundle = amended()
   cite(edit bundle, 1, "A/1", "A/4")
   cite(edit bundle, 1, "A/3", "A/3")
-  expect texts_of(bundle) == texts
+  expect citations_of(bundle) == texts
   expect bundle.current_citations().map(each => (each.pages.size, each.is_provisional))
     == [(4, false), (1, false)]
 
@@ -39,7 +36,7 @@ test "a citation that's entered late says what has changed since its edition" {
   bundle = Bundle.load(bundle.save())
   cite(edit bundle, 1, "A/1", "A/4")
   cite(edit bundle, 1, "A/3", "A/3")
-  expect texts_of(bundle) == texts + texts
+  expect citations_of(bundle) == texts + texts
 }
 
 test "a citation of the current set is the same with its edition or without" {

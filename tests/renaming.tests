@@ -1,8 +1,7 @@
 // Worked examples of renaming a binder.
 
 import ../bundle { Bundle }
-import ../src/section { section_text }
-import ./helpers/clerk
+import ./helpers/shown { citations_of, lines_of, sentences_of, shelf_of }
 
 const pleadings = 0
 const exhibits = 1
@@ -27,22 +26,6 @@ fn circulated() -> Bundle {
   bundle
 }
 
-fn shelf_of(bundle: Bundle) -> List<Text> {
-  bundle.list_binders().map(binder => "{section_text(binder.section)}: {binder.name}")
-}
-
-fn index_of(bundle: Bundle) -> List<Text> {
-  bundle.index().map(entry => {
-    "{entry.binder} {clerk.printed(entry.tab) else "no tab"} {entry.title} {entry.pages}"
-  })
-}
-
-// Circulates the bundle, and returns the sentences for whoever holds edition 1.
-fn sentences_of(edit bundle: Bundle) -> List<Text> {
-  _ = bundle.circulate()
-  bundle.instructions_from(1).sentences
-}
-
 fn swap_names(edit bundle: Bundle) {
   bundle.rename_binder(pleadings, "Spare")
   bundle.rename_binder(exhibits, "Pleadings")
@@ -53,8 +36,8 @@ test "a new name is trimmed, changes no label, tab or citation, and goes out wit
   var bundle = draft()
   bundle.rename_binder(exhibits, "  Exhibits ")
   expect shelf_of(bundle) == ["A: Pleadings", "C: Exhibits"]
-  expect index_of(bundle)[2] == "1 1 Contract C/1–C/2"
-  expect bundle.current_citations().map(citation => citation.text) == ["C/2 (tab 1)"]
+  expect lines_of(bundle.index())[2] == "binder 1, tab 1: Contract C/1–C/2"
+  expect citations_of(bundle) == ["C/2 (tab 1)"]
 
   _ = bundle.circulate()
   _ = bundle.add_document("Invoice", [107], :end_of(exhibits))
@@ -69,7 +52,8 @@ test "a renamed binder keeps its place on the shelf, and its pages" {
   expect shelf_of(bundle) == ["A: Pleadings 1", "A: Pleadings 2", "C: Exhibts"]
   bundle.rename_binder(pleadings, "Statements of case")
   expect shelf_of(bundle) == ["A: Statements of case", "A: Pleadings 2", "C: Exhibts"]
-  expect index_of(bundle)[..2] == ["0 1 Claim A/1–A/2", "2 2 Defence A/3–A/4"]
+  expect lines_of(bundle.index())[..2]
+    == ["binder 0, tab 1: Claim A/1–A/2", "binder 2, tab 2: Defence A/3–A/4"]
 }
 
 test "a name that's taken or blank is refused, and so is an unknown binder" {

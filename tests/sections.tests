@@ -1,8 +1,8 @@
 // Worked examples of sections and tabs.
 
-import ../bundle { Bundle, IndexEntry, NewPage }
-import ../src/section { section_text }
-import ../src/tabs { Tab, tab_text }
+import ../bundle { Bundle, NewPage }
+import ./helpers/clerk
+import ./helpers/shown { citations_of, labels_of, lines_of, sentences_of, shelf_of }
 
 const exhibits = 0
 const pleadings = 1
@@ -22,10 +22,6 @@ fn circulated() -> Bundle {
   _ = bundle.add_document("Contract", [105, 106], :end_of(exhibits))
   _ = bundle.circulate()
   bundle
-}
-
-fn shelf_of(bundle: Bundle) -> List<Text> {
-  bundle.list_binders().map(binder => "{section_text(binder.section)}: {binder.name}")
 }
 
 test "binders stand by section, and a new one goes behind the others of its own" {
@@ -54,8 +50,6 @@ test "a binder in a bad section, or with a name that another section has, isn't 
   expect bundle == circulated()
 }
 
-fn labels_of(bundle: Bundle) -> Text { bundle.sheets().map(sheet => "{sheet.label}").join(" ") }
-
 test "each section is numbered through its binders, as if it were the whole bundle" {
   var bundle = circulated()
   for (name, section) in [("More pleadings", "A"), ("Statements", "B")] {
@@ -64,7 +58,7 @@ test "each section is numbered through its binders, as if it were the whole bund
 
   _ = bundle.add_document("Note", [3], :end_of(bundle.add_binder("Cover")))
   _ = bundle.add_document("Tender", [4], :before(contract))
-  expect labels_of(bundle) == "1 A/1 A/2 A/3 A/4 A/5 A/6 B/1 B/2 C/0A C/1 C/2"
+  expect labels_of(bundle) == "1 | A/1 A/2 A/3 A/4 | A/5 A/6 | B/1 B/2 | C/0A C/1 C/2"
 }
 
 test "a label is looked up in its own section" {
@@ -151,12 +145,6 @@ test "a document among another's withdrawn pages gets a tab that sorts in the se
   expect tabs.map(each => bundle.document_at_tab("A", each)) == [before, after]
 }
 
-fn shown(tab: Tab?) -> Text { tab.map(given => tab_text(given)) else "-" }
-
-fn lines_of(index: [IndexEntry]) -> List<Text> {
-  index.map(entry => "{shown(entry.tab)} {entry.title} {entry.pages}")
-}
-
 test "late documents get inserted tabs, and earlier editions stay as they were" {
   var bundle = circulated()
   _ = bundle.add_document("Particulars", [1, 2], :after(claim_form))
@@ -165,19 +153,24 @@ test "late documents get inserted tabs, and earlier editions stay as they were" 
   _ = bundle.add_document("Letter", [4], :after(claim_form))
   _ = bundle.insert_pages([5], :after, bundle.page_labelled("A/3"))
   expect lines_of(bundle.index()) == [
-    "0A Request A/0A",
-    "1 Claim A/1–A/2",
-    "1.1 Letter A/2.1",
-    "1A Particulars A/2A–A/2B",
-    "2 Defence A/3–A/4",
-    "1 Contract C/1–C/2",
+    "binder 1, tab 0A: Request A/0A",
+    "binder 1, tab 1: Claim A/1–A/2",
+    "binder 1, tab 1.1: Letter A/2.1",
+    "binder 1, tab 1A: Particulars A/2A–A/2B",
+    "binder 1, tab 2: Defence A/3–A/4",
+    "binder 0, tab 1: Contract C/1–C/2",
   ]
-  expect labels_of(bundle) == "A/0A A/1 A/2 A/2.1 A/2A A/2B A/3 A/3A A/4 C/1 C/2"
-  expect bundle.sheets().map(sheet => shown(sheet.tab)).join(" ") == "0A 1 1 1.1 1A 1A 2 2 2 1 1"
+  expect labels_of(bundle) == "A/0A A/1 A/2 A/2.1 A/2A A/2B A/3 A/3A A/4 | C/1 C/2"
+  expect bundle.sheets().map(sheet => clerk.printed(sheet.tab) else "-").join(" ")
+    == "0A 1 1 1.1 1A 1A 2 2 2 1 1"
 
-  expect lines_of(bundle.index_in(1))
-    == ["1 Claim A/1–A/2", "2 Defence A/3–A/4", "1 Contract C/1–C/2"]
-  expect bundle.sheets_in(1).map(sheet => shown(sheet.tab)).join(" ") == "1 1 2 2 1 1"
+  expect lines_of(bundle.index_in(1)) == [
+    "binder 1, tab 1: Claim A/1–A/2",
+    "binder 1, tab 2: Defence A/3–A/4",
+    "binder 0, tab 1: Contract C/1–C/2",
+  ]
+  expect bundle.sheets_in(1).map(sheet => clerk.printed(sheet.tab) else "-").join(" ")
+    == "1 1 2 2 1 1"
   expect bundle.index_in(1) == circulated().index() and bundle.mark_of(1) == circulated().mark_of(1)
 }
 
@@ -186,7 +179,8 @@ test "a cited page gives its tab, unless it was withdrawn before it was circulat
   added = bundle.insert_pages([1], :after, 2)
   _ = bundle.cite(1, 3)
   bundle.withdraw_pages(added + [3])
-  expect bundle.current_citations()[0].pages.map(page => shown(page.tab)) == ["1", "2", "-", "2"]
+  expect bundle.current_citations()[0].pages.map(page => clerk.printed(page.tab) else "-")
+    == ["1", "2", "-", "2"]
 }
 
 test "a mark depends on the sections" {
@@ -215,24 +209,24 @@ test "a mark depends on the tabs" {
     bundle
   })
 
-  expect lines_of(bundles[0].index()) == ["1 Claim A/1", "1 Claim A/2"]
-  expect lines_of(bundles[1].index()) == ["1 Claim A/1", "2 Claim A/2"]
+  expect lines_of(bundles[0].index())
+    == ["binder 0, tab 1: Claim A/1", "binder 1, tab 1: Claim A/2"]
+  expect lines_of(bundles[1].index())
+    == ["binder 0, tab 1: Claim A/1", "binder 1, tab 2: Claim A/2"]
   expect bundles[0].mark_of(1) != bundles[1].mark_of(1)
 }
-
-fn citation_of(bundle: Bundle) -> Text { bundle.current_citations()[0].text }
 
 test "a citation gives the tab of each run, and no run leaves its document" {
   var bundle = circulated()
   _ = bundle.cite(bundle.page_labelled("A/2"), bundle.page_labelled("C/1"))
-  expect citation_of(bundle) == "A/2 (tab 1), A/3–A/4 (tab 2), C/1 (tab 1)"
+  expect citations_of(bundle) == ["A/2 (tab 1), A/3–A/4 (tab 2), C/1 (tab 1)"]
 
   bundle.replace_page(bundle.page_labelled("A/4"), 1)
   _ = bundle.circulate()
-  expect citation_of(bundle) == "A/2 (tab 1), A/3 (tab 2), A/4 (tab 2, replaced), C/1 (tab 1)"
+  expect citations_of(bundle) == ["A/2 (tab 1), A/3 (tab 2), A/4 (tab 2, replaced), C/1 (tab 1)"]
 
   bundle.withdraw_document(defence)
-  expect citation_of(bundle) == "A/2 (tab 1), A/3–A/4 (tab 2, withdrawn), C/1 (tab 1)"
+  expect citations_of(bundle) == ["A/2 (tab 1), A/3–A/4 (tab 2, withdrawn), C/1 (tab 1)"]
 }
 
 test "a run with no section may cross documents, but stops at a section" {
@@ -242,7 +236,7 @@ test "a run with no section may cross documents, but stops at a section" {
   lost = bundle.insert_pages([3], :after, 0)
   _ = bundle.cite(bundle.page_labelled("1"), 1)
   bundle.withdraw_pages(lost)
-  expect citation_of(bundle) == "1–2, A/1–A/2 (tab 1) (and 1 page withdrawn before circulation)"
+  expect citations_of(bundle) == ["1–2, A/1–A/2 (tab 1) (and 1 page withdrawn before circulation)"]
 }
 
 test "a citation follows its document into another section, and out of one" {
@@ -253,20 +247,14 @@ test "a citation follows its document into another section, and out of one" {
   note = bundle.add_document("Note", [1], :end_of(statements))
   page = bundle.pages_of(note)[0]
   _ = bundle.cite(page, page)
-  expect citation_of(bundle) == "B/1 (tab 1)" and bundle.current_citations()[0].is_provisional
+  expect citations_of(bundle) == ["B/1 (tab 1)"] and bundle.current_citations()[0].is_provisional
 
   bundle.move_document(note, :end_of(more))
-  expect citation_of(bundle) == "A/5 (tab 3)"
+  expect citations_of(bundle) == ["A/5 (tab 3)"]
   bundle.move_document(note, :end_of(cover))
-  expect citation_of(bundle) == "1" and lines_of(bundle.index())[0] == "- Note 1"
+  expect citations_of(bundle) == ["1"] and lines_of(bundle.index())[0] == "binder 4: Note 1"
   bundle.move_document(note, :before(contract))
-  expect citation_of(bundle) == "C/0A (tab 0A)"
-}
-
-// Circulates the changes, and returns what whoever holds edition 1 is told.
-fn sentences_of(edit bundle: Bundle) -> List<Text> {
-  _ = bundle.circulate()
-  bundle.instructions_from(1).sentences
+  expect citations_of(bundle) == ["C/0A (tab 0A)"]
 }
 
 test "long documents at the end of a section get plain numbers, and a step each" {
@@ -291,7 +279,7 @@ test "a withdrawn document keeps its tab" {
     "Replace the index.",
   ]
   expect lines_of(bundle.index())[1..3]
-    == ["2 Defence A/3–A/4 (withdrawn)", "3 Amended Defence A/5"]
+    == ["binder 1, tab 2: Defence A/3–A/4 (withdrawn)", "binder 1, tab 3: Amended Defence A/5"]
   expect bundle.document_at_tab("A", "2") == defence
 }
 
@@ -310,7 +298,8 @@ test "a document that's split has its tab in both binders" {
     "Insert page A/5 (tab 3) after A/4 in Pleadings 2.",
     "Replace the index.",
   ]
-  expect lines_of(bundle.index())[1..3] == ["2 Defence A/3", "2 Defence A/4"]
+  expect lines_of(bundle.index())[1..3]
+    == ["binder 1, tab 2: Defence A/3", "binder 2, tab 2: Defence A/4"]
   expect bundle.index()[1..3].map(entry => entry.binder) == [pleadings, second]
 }
 

@@ -1,7 +1,7 @@
 // Worked examples of adding pages where others were withdrawn.
 
 import ../bundle { Bundle, NewPage, Place }
-import ./helpers/clerk
+import ./helpers/shown { lines_of }
 
 const pleadings = 0
 const claim_form = 0
@@ -16,10 +16,6 @@ fn circulated(section: Str? = "A") -> Bundle {
 }
 
 fn images(count: Size) -> List<Int> { List.filled_by(count, at => 1000 + at) }
-
-fn lines_of(bundle: Bundle) -> List<Text> {
-  bundle.index().map(entry => "{clerk.printed(entry.tab) else "-"} {entry.title} {entry.pages}")
-}
 
 // Withdraws Claim's last page, and adds 120 by a new version or by inserting them.
 fn lengthened(take bundle: Bundle, is_new_version: Bool) -> Bundle {
@@ -37,11 +33,11 @@ fn lengthened(take bundle: Bundle, is_new_version: Bool) -> Bundle {
 
 test "pages at a document's end go behind its withdrawn ones, and so get plain numbers" {
   is_new_version = each(true, false)
-  expect lines_of(lengthened(circulated(none), is_new_version))
-    == ["- Claim 1–3, 4 (withdrawn), 5–124"]
+  expect lines_of(lengthened(circulated(none), is_new_version).index())
+    == ["binder 0: Claim 1–3, 4 (withdrawn), 5–124"]
 
   var bundle = lengthened(circulated(), is_new_version)
-  expect lines_of(bundle) == ["1 Claim A/1–A/3, A/4 (withdrawn), A/5–A/124"]
+  expect lines_of(bundle.index()) == ["binder 0, tab 1: Claim A/1–A/3, A/4 (withdrawn), A/5–A/124"]
   _ = bundle.circulate()
   expect bundle.instructions_from(1).sentences == [
     "Remove page A/4 (tab 1) from Pleadings.",
@@ -65,8 +61,11 @@ test "a document after the last that was circulated goes behind a withdrawn one"
   plain.withdraw_document(defence)
   _ = bundle.add_document("Amended Defence", images(120), :after(claim_form))
   _ = plain.add_document("Amended Defence", images(120), :after(claim_form))
-  expect lines_of(bundle)[1..] == ["2 Defence A/5–A/6 (withdrawn)", "3 Amended Defence A/7–A/126"]
-  expect lines_of(plain)[2] == "- Amended Defence 7–126"
+  expect lines_of(bundle.index())[1..] == [
+    "binder 0, tab 2: Defence A/5–A/6 (withdrawn)",
+    "binder 0, tab 3: Amended Defence A/7–A/126",
+  ]
+  expect lines_of(plain.index())[2] == "binder 0: Amended Defence 7–126"
 }
 
 test "a document stays in front of a withdrawn one just if a circulated sheet follows" {
@@ -79,11 +78,19 @@ test "a document stays in front of a withdrawn one just if a circulated sheet fo
 
   bundle.withdraw_document(defence)
   _ = bundle.add_document("Amended Defence", images(2), :after(claim_form))
-  expect lines_of(bundle)[1..]
+  expect lines_of(bundle.index())[1..]
     == if is_reply_circulated {
-      ["1A Amended Defence A/4A–A/4B", "2 Defence A/5–A/6 (withdrawn)", "3 Reply A/7"]
+      [
+        "binder 0, tab 1A: Amended Defence A/4A–A/4B",
+        "binder 0, tab 2: Defence A/5–A/6 (withdrawn)",
+        "binder 0, tab 3: Reply A/7",
+      ]
     } else {
-      ["2 Defence A/5–A/6 (withdrawn)", "3 Amended Defence A/7–A/8", "4 Reply A/9"]
+      [
+        "binder 0, tab 2: Defence A/5–A/6 (withdrawn)",
+        "binder 0, tab 3: Amended Defence A/7–A/8",
+        "binder 0, tab 4: Reply A/9",
+      ]
     }
 }
 
@@ -93,7 +100,8 @@ test "a document that's moved after another goes behind a withdrawn one, whereve
   late = bundle.add_document("Amended Defence", images(2), place)
   bundle.withdraw_document(defence)
   bundle.move_document(late, :after(claim_form))
-  expect lines_of(bundle)[1..] == ["2 Defence A/5–A/6 (withdrawn)", "3 Amended Defence A/7–A/8"]
+  expect lines_of(bundle.index())[1..]
+    == ["binder 0, tab 2: Defence A/5–A/6 (withdrawn)", "binder 0, tab 3: Amended Defence A/7–A/8"]
 }
 
 test "a document that's moved after itself stays where it is" {
@@ -106,21 +114,27 @@ test "a document that's moved after itself stays where it is" {
 }
 
 test "a circulated sheet holds a document back from a later binder, but not from another section" {
-  (section, line) = each(("A", "1A Amended Defence A/4A"), ("B", "3 Amended Defence A/7"))
+  (section, line) = each(
+    ("A", "binder 0, tab 1A: Amended Defence A/4A"),
+    ("B", "binder 0, tab 3: Amended Defence A/7"),
+  )
   var bundle = with_defence(circulated())
   _ = bundle.add_document("Reply", [107], :end_of(bundle.add_binder("Replies", section)))
   _ = bundle.circulate()
   bundle.withdraw_document(defence)
   _ = bundle.add_document("Amended Defence", images(1), :after(claim_form))
-  expect lines_of(bundle).has(line)
+  expect lines_of(bundle.index()).has(line)
 }
 
 test "a document goes behind the withdrawn pages of one whose new version hasn't gone out" {
   var bundle = with_defence(circulated())
   _ = bundle.replace_document(defence, [NewPage { image: 107, replaces: none }])
   _ = bundle.add_document("Particulars", images(1), :after(claim_form))
-  expect lines_of(bundle)[1..]
-    == ["2 Defence A/5–A/6 (withdrawn)", "1A Particulars A/7", "2 Defence A/8"]
+  expect lines_of(bundle.index())[1..] == [
+    "binder 0, tab 2: Defence A/5–A/6 (withdrawn)",
+    "binder 0, tab 1A: Particulars A/7",
+    "binder 0, tab 2: Defence A/8",
+  ]
 }
 
 test "withdrawn pages still force inserted labels from a later binder, or on a document that grows" {
@@ -128,9 +142,9 @@ test "withdrawn pages still force inserted labels from a later binder, or on a d
   _ = split.split_binder(split.page_labelled("A/5"), "Pleadings 2")
   split.withdraw_document(defence)
   _ = split.add_document("Amended Defence", images(1), :after(claim_form))
-  expect lines_of(split)[1] == "1A Amended Defence A/4A"
+  expect lines_of(split.index())[1] == "binder 0, tab 1A: Amended Defence A/4A"
 
   grown.withdraw_document(defence)
   _ = grown.insert_pages(images(1), :after, 3)
-  expect lines_of(grown)[0] == "1 Claim A/1–A/4A"
+  expect lines_of(grown.index())[0] == "binder 0, tab 1: Claim A/1–A/4A"
 }
