@@ -1,29 +1,10 @@
+import ./tests/helpers/examples {
+  added, claim_form, contract, defence, plain, plain_draft, standing_for, two_pages,
+}
 import ./tests/helpers/shown { citations_of, images_of, labels_of, lines_of }
 
-// Binder 0 has a claim on pages 1 to 3 and a defence on 4 and 5. Binder 1 has a contract on 6 to 9.
-// A page's id is one less than its first number, and its image is a hundred more.
-fn draft() -> Bundle {
-  var bundle = Bundle()
-  pleadings = bundle.add_binder("Pleadings")
-  exhibits = bundle.add_binder("Exhibits")
-  _ = bundle.add_document("Claim", [101, 102, 103], :end_of(pleadings))
-  _ = bundle.add_document("Defence", [104, 105], :end_of(pleadings))
-  _ = bundle.add_document("Contract", [106, 107, 108, 109], :end_of(exhibits))
-  bundle
-}
-
-const claim_form = 0
-const defence = 1
-const contract = 2
-
-fn circulated() -> Bundle {
-  var bundle = draft()
-  _ = bundle.circulate()
-  bundle
-}
-
 test "one sequence runs through the binders, and is renumbered until it's circulated" {
-  var bundle = draft()
+  var bundle = plain_draft()
   expect labels_of(bundle) == "1 2 3 4 5 | 6 7 8 9"
   _ = bundle.add_document("Notice", [1, 2], :before(claim_form))
   expect labels_of(bundle) == "1 2 3 4 5 6 7 | 8 9 10 11"
@@ -31,7 +12,7 @@ test "one sequence runs through the binders, and is renumbered until it's circul
 }
 
 test "late documents get inserted labels, in the binder that they were put in" {
-  var bundle = circulated()
+  var bundle = plain()
   _ = bundle.add_document("Reply", [1, 2], :after(defence))
   _ = bundle.add_document("Tender", [3], :before(contract))
   _ = bundle.add_document("Rejoinder", [4], :end_of(0))
@@ -48,7 +29,7 @@ test "binders can be filled in any order" {
 }
 
 test "an edition stays as it was circulated" {
-  var bundle = draft()
+  var bundle = plain_draft()
   first = bundle.sheets()
   expect bundle.has_uncirculated_changes()
   expect bundle.circulate() == 1
@@ -62,7 +43,7 @@ test "an edition stays as it was circulated" {
 }
 
 test "bad additions are refused" {
-  var bundle = draft()
+  var bundle = plain_draft()
   expect bundle.add_binder(" Exhibits ") fails :duplicate_binder
   expect bundle.add_binder(" ") fails :bad_name
   expect bundle.add_document([0xff], [1], :end_of(0)) fails :bad_name
@@ -83,7 +64,7 @@ test "a name that prints as nothing is blank" {
 }
 
 test "a withdrawal closes the gap before circulation, and leaves it afterward" {
-  var early = draft(), late = circulated()
+  var early = plain_draft(), late = plain()
   early.withdraw_document(defence)
   late.withdraw_document(defence)
   expect labels_of(early) == "1 2 3 | 4 5 6 7"
@@ -91,7 +72,7 @@ test "a withdrawal closes the gap before circulation, and leaves it afterward" {
 }
 
 test "a withdrawn label isn't used again, even at the end" {
-  var bundle = circulated()
+  var bundle = plain()
   bundle.withdraw_pages([4, 8])
   _ = bundle.circulate()
   _ = bundle.add_document("Reply", [1], :after(defence))
@@ -100,27 +81,24 @@ test "a withdrawn label isn't used again, even at the end" {
 }
 
 test "a page that's added and withdrawn between editions leaves no trace" {
-  var bundle = circulated()
-  added = bundle.insert_pages([1, 2], :after, 0)
-  bundle.withdraw_pages(added)
+  var bundle = plain()
+  inserted = bundle.insert_pages([1, 2], :after, 0)
+  bundle.withdraw_pages(inserted)
   expect not bundle.has_uncirculated_changes()
   _ = bundle.insert_pages([3], :before, 1)
   expect labels_of(bundle) == "1 1A 2 3 4 5 | 6 7 8 9"
 }
 
 test "a replaced page keeps its label" {
-  var bundle = circulated()
+  var bundle = plain()
   bundle.replace_page(1, 202)
   expect labels_of(bundle) == "1 2 3 4 5 | 6 7 8 9"
   expect images_of(bundle)[..3] == [101, 202, 103]
-  expect bundle.sheets_in(1) == circulated().sheets()
+  expect bundle.sheets_in(1) == plain().sheets()
 }
 
-fn added(image: ImageId) -> NewPage { NewPage { image, replaces: none } }
-fn standing_for(page: PageId, image: ImageId) -> NewPage { NewPage { image, replaces: page } }
-
 test "a new version keeps the labels of the pages that it replaces, and no others" {
-  var bundle = circulated()
+  var bundle = plain()
   version = [added(1), standing_for(5, 106), added(2), standing_for(7, 3), added(4)]
   expect bundle.replace_document(contract, version) == [9, 5, 10, 7, 11]
   expect labels_of(bundle) == "1 2 3 4 5 | 5A 6 7A 8 10"
@@ -128,13 +106,13 @@ test "a new version keeps the labels of the pages that it replaces, and no other
 }
 
 test "a version that shares no page with the old one gets labels of its own" {
-  var bundle = circulated()
+  var bundle = plain()
   _ = bundle.replace_document(claim_form, [added(1), added(2)])
   expect labels_of(bundle) == "3A 3B 4 5 | 6 7 8 9"
 }
 
 test "bad withdrawals and replacements are refused" {
-  var bundle = circulated()
+  var bundle = plain()
   bundle.withdraw_document(defence)
   expect bundle.withdraw_document(defence) fails :withdrawn_document
   expect bundle.add_document("Reply", [1], :after(defence)) fails :withdrawn_document
@@ -151,7 +129,7 @@ test "bad withdrawals and replacements are refused" {
 }
 
 test "a document can be moved until it's circulated" {
-  var bundle = draft()
+  var bundle = plain_draft()
   bundle.move_document(contract, :before(defence))
   expect images_of(bundle) == [101, 102, 103, 106, 107, 108, 109, 104, 105]
   bundle.move_document(claim_form, :end_of(1))
@@ -167,7 +145,7 @@ test "a document can be moved until it's circulated" {
 }
 
 test "a late document that's moved past only withdrawn pages is renumbered" {
-  var bundle = circulated()
+  var bundle = plain()
   bundle.withdraw_document(defence)
   late = bundle.add_document("Reply", [1], :end_of(0))
   expect labels_of(bundle) == "1 2 3 5A | 6 7 8 9"
@@ -176,7 +154,7 @@ test "a late document that's moved past only withdrawn pages is renumbered" {
 }
 
 test "a binder can be split, even in the middle of a document" {
-  var bundle = circulated()
+  var bundle = plain()
   second = bundle.split_binder(1, "Pleadings 2")
   expect labels_of(bundle) == "1 | 2 3 4 5 | 6 7 8 9"
   expect bundle.list_binders().map(binder => binder.id) == [0, second, 1]
@@ -189,7 +167,7 @@ test "a binder can be split, even in the middle of a document" {
 }
 
 test "instructions say what to remove, insert and replace, a run at a time" {
-  var bundle = circulated()
+  var bundle = plain()
   bundle.replace_page(0, 201)
   bundle.withdraw_pages([3, 4, 5])
   _ = bundle.insert_pages([1, 2], :after, 1)
@@ -207,7 +185,7 @@ test "instructions say what to remove, insert and replace, a run at a time" {
 }
 
 test "pages that only change binders aren't printed again" {
-  var bundle = circulated()
+  var bundle = plain()
   _ = bundle.split_binder(6, "Exhibits 2")
   bundle.replace_page(7, 208)
   _ = bundle.circulate()
@@ -221,7 +199,7 @@ test "pages that only change binders aren't printed again" {
 }
 
 test "pages that were both replaced and moved are changed a run at a time" {
-  var bundle = circulated()
+  var bundle = plain()
   for page in bundle.pages_of(contract) { bundle.replace_page(page, 201 + page) }
   _ = bundle.circulate()
   _ = bundle.split_binder(6, "Exhibits 2")
@@ -235,7 +213,7 @@ test "pages that were both replaced and moved are changed a run at a time" {
 }
 
 test "a set that missed an edition skips what came and went" {
-  var bundle = circulated()
+  var bundle = plain()
   reply = bundle.add_document("Reply", [1], :after(defence))
   bundle.replace_page(0, 201)
   _ = bundle.circulate()
@@ -248,7 +226,7 @@ test "a set that missed an edition skips what came and went" {
 }
 
 test "instructions never carry a label that could still change" {
-  var bundle = circulated()
+  var bundle = plain()
   bundle.withdraw_pages([0])
   _ = bundle.circulate()
   _ = bundle.insert_pages([1], :after, 1)
@@ -259,7 +237,7 @@ test "instructions never carry a label that could still change" {
 }
 
 test "the index accounts for every circulated label" {
-  var bundle = circulated()
+  var bundle = plain()
   bundle.withdraw_pages([0, 2])
   bundle.withdraw_document(defence)
   _ = bundle.add_document("Notice", [1], :before(claim_form))
@@ -280,7 +258,7 @@ test "the index accounts for every circulated label" {
 }
 
 test "the index of a draft shows only what's in it now" {
-  var bundle = draft()
+  var bundle = plain_draft()
   bundle.withdraw_document(claim_form)
   bundle.retitle(defence, "Defence and Counterclaim")
   expect lines_of(bundle.index())
@@ -291,7 +269,7 @@ test "the index of a draft shows only what's in it now" {
 }
 
 test "an edition's index keeps its titles, and the binders of its withdrawn pages" {
-  var bundle = circulated()
+  var bundle = plain()
   bundle.withdraw_pages([7])
   bundle.retitle(contract, "Charter")
   bundle.retitle(contract, "Charterparty")
@@ -302,19 +280,9 @@ test "an edition's index keeps its titles, and the binders of its withdrawn page
   _ = bundle.insert_pages([1], :after, 6)
   bundle.retitle(contract, "Fixture")
   if each(false, true) { _ = bundle.circulate() }
-  expect bundle.index_in(1) == circulated().index() and bundle.index_in(2) == second
+  expect bundle.index_in(1) == plain().index() and bundle.index_in(2) == second
   expect lines_of(second)[2..] == ["binder 1: Charterparty 6–7, 8 (withdrawn), 9"]
   expect bundle.index_in(each(-1, 0, 4)) fails :unknown_edition
-}
-
-// Volume 1 has Claim at page 1 and Contract at page 2, and has been circulated as edition 1.
-fn two_pages() -> Bundle {
-  var bundle = Bundle()
-  binder = bundle.add_binder("Volume 1")
-  _ = bundle.add_document("Claim", [101], :end_of(binder))
-  _ = bundle.add_document("Contract", [102], :end_of(binder))
-  _ = bundle.circulate()
-  bundle
 }
 
 test "a new title has to be circulated, and then the index is replaced" {
@@ -361,9 +329,9 @@ test "a set that missed a document's coming and going needs only a new index" {
 
 test "the index is replaced if only a count of pages differs" {
   var bundle = two_pages()
-  added = bundle.insert_pages([103], :before, 1)
+  inserted = bundle.insert_pages([103], :before, 1)
   _ = bundle.circulate()
-  _ = bundle.insert_pages([104], :after, added[0])
+  _ = bundle.insert_pages([104], :after, inserted[0])
   _ = bundle.circulate()
   expect lines_of(bundle.index_in(each(2, 3))) == ["binder 0: Claim 1", "binder 0: Contract 1A–2"]
   expect bundle.index()[1].spans[0].page_count == 3
@@ -375,9 +343,9 @@ test "the index is replaced if only a withdrawn page's binder differs" {
   var bundle = two_pages()
   bundle.withdraw_document(1)
   _ = bundle.circulate()
-  added = bundle.insert_pages([103], :after, 0)
-  _ = bundle.split_binder(added[0], "Volume 2")
-  bundle.withdraw_pages(added)
+  inserted = bundle.insert_pages([103], :after, 0)
+  _ = bundle.split_binder(inserted[0], "Volume 2")
+  bundle.withdraw_pages(inserted)
   expect bundle.sheets() == bundle.sheets_in(2) and bundle.has_uncirculated_changes()
   _ = bundle.circulate()
   expect bundle.instructions_from(2).sentences == ["Replace the index."]
@@ -475,17 +443,17 @@ test "text that isn't a mark is refused as that" {
 }
 
 test "a label finds its page" {
-  var bundle = circulated()
+  var bundle = plain()
   bundle.withdraw_pages([1])
-  added = bundle.insert_pages([1], :after, 0)
+  inserted = bundle.insert_pages([1], :after, 0)
   expect bundle.page_labelled("2") == 1
-  expect bundle.page_labelled("1a") == added[0]
+  expect bundle.page_labelled("1a") == inserted[0]
   expect bundle.page_labelled("1B") fails :unknown_page
   expect bundle.page_labelled("p. 1") fails :bad_label
 }
 
 test "a citation follows its pages through renumbering" {
-  var bundle = draft()
+  var bundle = plain_draft()
   _ = bundle.cite(3, 4)
   expect citations_of(bundle) == ["4–5"]
   _ = bundle.add_document("Notice", [1, 2], :before(claim_form))
@@ -498,14 +466,14 @@ test "a citation follows its pages through renumbering" {
 }
 
 test "a citation keeps the order that its pages had when they were cited" {
-  var bundle = draft()
+  var bundle = plain_draft()
   _ = bundle.cite(1, 4)
   bundle.move_document(defence, :before(claim_form))
   expect citations_of(bundle) == ["4–5, 1–2"]
 }
 
 test "a citation is provisional while any one of its labels may change" {
-  var bundle = circulated()
+  var bundle = plain()
   late = bundle.insert_pages([1], :after, 1)[0]
   for (first, last) in [(1, late), (late, 2), (1, 2), (0, 1)] { _ = bundle.cite(first, last) }
   expect citations_of(bundle) == ["2–2A", "2A–3", "2–3", "1–2"]
@@ -517,7 +485,7 @@ test "a citation is provisional while any one of its labels may change" {
 }
 
 test "a citation doesn't take in a page that's put inside it" {
-  var bundle = circulated()
+  var bundle = plain()
   _ = bundle.cite(5, 8)
   _ = bundle.insert_pages([1], :after, 6)
   _ = bundle.cite(5, 8)
@@ -525,7 +493,7 @@ test "a citation doesn't take in a page that's put inside it" {
 }
 
 test "a citation says which pages were replaced or withdrawn" {
-  var bundle = circulated()
+  var bundle = plain()
   _ = bundle.cite(5, 8)
   bundle.replace_page(6, 207)
   bundle.withdraw_pages([7])
@@ -534,7 +502,7 @@ test "a citation says which pages were replaced or withdrawn" {
 }
 
 test "a citation of a page that was never circulated doesn't pass to the next page" {
-  var bundle = draft()
+  var bundle = plain_draft()
   _ = bundle.cite(0, 0)
   _ = bundle.cite(0, 2)
   bundle.withdraw_pages([0, 1])
@@ -545,7 +513,7 @@ test "a citation of a page that was never circulated doesn't pass to the next pa
 }
 
 test "a citation can be removed, and bad ones are refused" {
-  var bundle = circulated()
+  var bundle = plain()
   first = bundle.cite(0, 0)
   second = bundle.cite(1, 1)
   bundle.remove_citation(first)
@@ -559,20 +527,20 @@ test "a citation can be removed, and bad ones are refused" {
 
 // Has something of everything that the first version could save.
 fn eventful() -> Bundle {
-  var bundle = circulated()
+  var bundle = plain()
   _ = bundle.cite(0, 4)
   bundle.remove_citation(bundle.cite(1, 1))
   bundle.withdraw_document(defence)
   bundle.replace_page(0, 201)
   _ = bundle.split_binder(7, "Exhibits 2")
   _ = bundle.circulate()
-  added = bundle.insert_pages([1, 2], :after, 0)
-  bundle.withdraw_pages(added[..1])
+  inserted = bundle.insert_pages([1, 2], :after, 0)
+  bundle.withdraw_pages(inserted[..1])
   bundle
 }
 
 test "a saved bundle loads as it was" {
-  bundle = each(Bundle(), draft(), eventful())
+  bundle = each(Bundle(), plain_draft(), eventful())
   expect Bundle.load(bundle.save()) == bundle
 }
 
@@ -693,13 +661,13 @@ test "an older save's editions get the titles that it has, and its binders for w
 }
 
 test "a save still loads if it has names that only earlier versions accepted" {
-  var saved = circulated().saved()
+  var saved = plain().saved()
   saved.binders[1].name = each("Pleadings\u{200b}", "\u{200b}")
   expect Bundle.load(saved.sealed()).list_binders() == saved.binders
 }
 
 test "a binder can be given its own name, even one that only earlier versions accepted" {
-  var saved = circulated().saved()
+  var saved = plain().saved()
   saved.binders[1].name = each("Pleadings\u{200b}", "\u{200b}")
   var bundle = Bundle.load(saved.sealed())
   for binder in saved.binders { bundle.rename_binder(binder.id, binder.name) }
@@ -707,7 +675,7 @@ test "a binder can be given its own name, even one that only earlier versions ac
 
   expect bundle.rename_binder(1, "\u{200b}Pleadings") fails :duplicate_binder
   bundle.rename_binder(1, "Exhibits")
-  expect bundle.list_binders() == circulated().list_binders()
+  expect bundle.list_binders() == plain().list_binders()
 }
 
 // The last version that accepted these names wrote this, so never write it again. It also put A/1A
@@ -817,7 +785,7 @@ test "a save whose sections and tabs contradict it is refused" {
 }
 
 test "a save that has a withdrawn page in the middle of another document is refused" {
-  var bundle = circulated()
+  var bundle = plain()
   bundle.withdraw_document(defence)
   _ = bundle.add_document("Reply", [1, 2], :after(claim_form))
   var saved = bundle.saved()

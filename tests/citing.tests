@@ -1,15 +1,13 @@
 // Worked examples of citing an edition.
 
 import ../bundle { Bundle }
+import ./helpers/examples { claim_only }
 import ./helpers/shown { citations_of }
 
 // Claim was A/1–A/4 in edition 1. Since then A/2 has a new image, A/3 was withdrawn, and A/1A was
 // inserted.
 fn amended() -> Bundle {
-  var bundle = Bundle()
-  pleadings = bundle.add_binder("Pleadings", "A")
-  _ = bundle.add_document("Claim", [101, 102, 103, 104], :end_of(pleadings))
-  _ = bundle.circulate()
+  var bundle = claim_only()
   bundle.replace_page(bundle.page_labelled("A/2"), 202)
   bundle.withdraw_pages([bundle.page_labelled("A/3")])
   _ = bundle.insert_pages([105], :after, bundle.page_labelled("A/1"))

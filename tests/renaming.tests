@@ -1,93 +1,74 @@
 // Worked examples of renaming a binder.
 
 import ../bundle { Bundle }
+import ./helpers/examples { binder_named, end_of, lettered, lettered_draft, rename }
 import ./helpers/shown { citations_of, lines_of, sentences_of, shelf_of }
 
-const pleadings = 0
-const exhibits = 1
-
-// Section A has Claim and Defence, and section C has Contract. Each has two pages, and C/2 is
-// cited.
-fn draft() -> Bundle {
-  var bundle = Bundle()
-  _ = bundle.add_binder("Pleadings", "A")
-  _ = bundle.add_binder("Exhibts", "C")
-  _ = bundle.add_document("Claim", [101, 102], :end_of(pleadings))
-  _ = bundle.add_document("Defence", [103, 104], :end_of(pleadings))
-  _ = bundle.add_document("Contract", [105, 106], :end_of(exhibits))
-  cited = bundle.page_labelled("C/2")
-  _ = bundle.cite(cited, cited)
-  bundle
-}
-
-fn circulated() -> Bundle {
-  var bundle = draft()
-  _ = bundle.circulate()
-  bundle
-}
-
 fn swap_names(edit bundle: Bundle) {
-  bundle.rename_binder(pleadings, "Spare")
-  bundle.rename_binder(exhibits, "Pleadings")
-  bundle.rename_binder(pleadings, "Exhibts")
+  rename(edit bundle, "Pleadings", "Spare")
+  rename(edit bundle, "Exhibits", "Pleadings")
+  rename(edit bundle, "Spare", "Exhibits")
 }
 
 test "a new name is trimmed, changes no label, tab or citation, and goes out with the next edition" {
-  var bundle = draft()
-  bundle.rename_binder(exhibits, "  Exhibits ")
-  expect shelf_of(bundle) == ["A: Pleadings", "C: Exhibits"]
-  expect lines_of(bundle.index())[2] == "binder 1, tab 1: Contract C/1–C/2"
+  var bundle = lettered_draft()
+  cited = bundle.page_labelled("C/2")
+  _ = bundle.cite(cited, cited)
+  rename(edit bundle, "Exhibits", "  Evidence ")
+  expect shelf_of(bundle) == ["A: Pleadings", "C: Evidence"]
+  expect lines_of(bundle.index())[2] == "binder 0, tab 1: Contract C/1–C/2"
   expect citations_of(bundle) == ["C/2 (tab 1)"]
 
   _ = bundle.circulate()
-  _ = bundle.add_document("Invoice", [107], :end_of(exhibits))
+  _ = bundle.add_document("Invoice", [107], end_of(bundle, "Evidence"))
   expect sentences_of(edit bundle)
-    == ["Insert page C/3 (tab 2) after C/2 in Exhibits.", "Replace the index."]
+    == ["Insert page C/3 (tab 2) after C/2 in Evidence.", "Replace the index."]
 }
 
 test "a renamed binder keeps its place on the shelf, and its pages" {
-  var bundle = draft()
+  var bundle = lettered_draft()
   _ = bundle.split_binder(bundle.page_labelled("A/3"), "Pleadings 2")
-  bundle.rename_binder(pleadings, "Pleadings 1")
-  expect shelf_of(bundle) == ["A: Pleadings 1", "A: Pleadings 2", "C: Exhibts"]
-  bundle.rename_binder(pleadings, "Statements of case")
-  expect shelf_of(bundle) == ["A: Statements of case", "A: Pleadings 2", "C: Exhibts"]
+  rename(edit bundle, "Pleadings", "Pleadings 1")
+  expect shelf_of(bundle) == ["A: Pleadings 1", "A: Pleadings 2", "C: Exhibits"]
+  rename(edit bundle, "Pleadings 1", "Statements of case")
+  expect shelf_of(bundle) == ["A: Statements of case", "A: Pleadings 2", "C: Exhibits"]
   expect lines_of(bundle.index())[..2]
-    == ["binder 0, tab 1: Claim A/1–A/2", "binder 2, tab 2: Defence A/3–A/4"]
+    == ["binder 1, tab 1: Claim A/1–A/2", "binder 2, tab 2: Defence A/3–A/4"]
 }
 
 test "a name that's taken or blank is refused, and so is an unknown binder" {
-  var bundle = draft()
-  expect bundle.rename_binder(exhibits, each("Pleadings", " Pleadings ")) fails :duplicate_binder
-  expect bundle.rename_binder(exhibits, each("", "   ")) fails :bad_name
-  expect bundle.rename_binder(exhibits, [0xff]) fails :bad_name
-  expect bundle.rename_binder(each(-1, 2), "Exhibits") fails :unknown_binder
-  expect bundle == draft()
+  var bundle = lettered_draft()
+  expect rename(edit bundle, "Exhibits", each("Pleadings", " Pleadings ")) fails :duplicate_binder
+  expect rename(edit bundle, "Exhibits", each("", "   ")) fails :bad_name
+  expect rename(edit bundle, "Exhibits", [0xff]) fails :bad_name
+  expect bundle.rename_binder(each(-1, 2), "Evidence") fails :unknown_binder
+  expect bundle == lettered_draft()
 }
 
 test "a binder never clashes with itself" {
-  before = each(draft(), circulated())
+  before = each(lettered_draft(), lettered())
   var bundle = copy before
+  pleadings = binder_named(bundle, "Pleadings")
   bundle.rename_binder(pleadings, each("Pleadings", " Pleadings "))
   expect bundle == before
 
   for name in ["Main  pleadings", "Main pleadings", "Main Pleadings"] {
     bundle.rename_binder(pleadings, name)
-    expect shelf_of(bundle) == ["A: {name}", "C: Exhibts"]
+    expect shelf_of(bundle) == ["A: {name}", "C: Exhibits"]
   }
 }
 
 test "an old name is free straight away" {
-  var bundle = each(draft(), circulated())
+  var bundle = each(lettered_draft(), lettered())
   swap_names(edit bundle)
   _ = bundle.add_binder("Spare", "B")
   bundle = Bundle.load(bundle.save())
-  expect shelf_of(bundle) == ["A: Exhibts", "B: Spare", "C: Pleadings"]
+  expect shelf_of(bundle) == ["A: Exhibits", "B: Spare", "C: Pleadings"]
   expect bundle.add_binder("Pleadings") fails :duplicate_binder
 }
 
 test "a name that never went out isn't in the instructions" {
-  var bundle = circulated()
+  var bundle = lettered()
   statements = bundle.add_binder("Witnesses", "B")
   bundle.rename_binder(statements, "Statements")
   _ = bundle.add_document("Note", [107], :end_of(statements))
@@ -96,35 +77,36 @@ test "a name that never went out isn't in the instructions" {
 }
 
 test "each edition's mark goes by the names that it went out with" {
-  var bundle = circulated(), early = draft()
-  early.rename_binder(exhibits, "Exhibits")
+  var bundle = lettered(), early = lettered_draft()
+  rename(edit early, "Exhibits", "Evidence")
   for _ in 0..2 { _ = early.circulate() }
 
-  for name in ["Exibits", "Exhibits"] { bundle.rename_binder(exhibits, name) }
+  exhibits = binder_named(bundle, "Exhibits")
+  for name in ["Evidense", "Evidence"] { bundle.rename_binder(exhibits, name) }
   _ = bundle.circulate()
-  bundle.rename_binder(exhibits, "Evidence")
+  bundle.rename_binder(exhibits, "Documents")
   if each(false, true) { bundle = Bundle.load(bundle.save()) }
-  expect bundle.edition_marked(circulated().mark_of(1)) == 1
+  expect bundle.edition_marked(lettered().mark_of(1)) == 1
   expect bundle.edition_marked(early.mark_of(2)) == 2
   expect bundle.edition_marked(early.mark_of(1)) fails :unknown_mark
 }
 
 test "a new name has to be circulated, and earlier indexes keep the old one" {
-  var bundle = circulated()
-  bundle.rename_binder(exhibits, "Exhibits")
-  expect bundle.index()[2].binder_name == "Exhibits" and bundle.has_uncirculated_changes()
+  var bundle = lettered()
+  rename(edit bundle, "Exhibits", "Evidence")
+  expect bundle.index()[2].binder_name == "Evidence" and bundle.has_uncirculated_changes()
   expect bundle.instructions_from(1) fails :uncirculated_changes
-  bundle.rename_binder(exhibits, "Exhibts")
+  rename(edit bundle, "Evidence", "Exhibits")
   expect not bundle.has_uncirculated_changes()
 
-  bundle.rename_binder(exhibits, "Exhibits")
+  rename(edit bundle, "Exhibits", "Evidence")
   _ = bundle.circulate()
   expect not bundle.has_uncirculated_changes() and bundle.instructions_from(1).replaces_index
-  expect bundle.index_in(1) == circulated().index() and bundle.index_in(2) == bundle.index()
+  expect bundle.index_in(1) == lettered().index() and bundle.index_in(2) == bundle.index()
 }
 
 test "a name that isn't in the index is no change" {
-  var bundle = draft()
+  var bundle = lettered_draft()
   spare = bundle.add_binder("Spare")
   _ = bundle.circulate()
   bundle.rename_binder(spare, "Cover")
@@ -133,52 +115,51 @@ test "a name that isn't in the index is no change" {
 }
 
 test "a new name for a binder that has only withdrawn pages has to be circulated too" {
-  var bundle = circulated()
+  var bundle = lettered()
   bundle.withdraw_document(bundle.document_at_tab("C", "1"))
   _ = bundle.circulate()
-  bundle.rename_binder(exhibits, "Exhibits")
+  rename(edit bundle, "Exhibits", "Evidence")
   expect bundle.has_uncirculated_changes()
   _ = bundle.circulate()
   expect bundle.instructions_from(2).sentences
-    == ["Rename Exhibts, which is empty, to Exhibits.", "Replace the index."]
+    == ["Rename Exhibits, which is empty, to Evidence.", "Replace the index."]
 }
 
 test "whoever holds a set is told to rename a binder before a step uses its new name" {
-  var bundle = circulated()
-  bundle.rename_binder(exhibits, "Exhibits")
+  var bundle = lettered()
+  rename(edit bundle, "Exhibits", "Evidence")
   _ = bundle.add_document("Invoice", [107], :before(bundle.document_at_tab("C", "1")))
   expect sentences_of(edit bundle) == [
-    "Rename Exhibts, which starts with page C/1, to Exhibits.",
-    "Insert page C/0A (tab 0A) at the front of Exhibits.",
+    "Rename Exhibits, which starts with page C/1, to Evidence.",
+    "Insert page C/0A (tab 0A) at the front of Evidence.",
     "Replace the index.",
   ]
-  expect bundle.instructions_from(1).renamings.map(each => each.binder) == [exhibits]
+  expect bundle.instructions_from(1).renamings.map(each => each.binder)
+    == [binder_named(bundle, "Evidence")]
 }
 
 test "binders that swap names are told apart by their first pages" {
-  var bundle = circulated()
+  var bundle = lettered()
   swap_names(edit bundle)
   expect sentences_of(edit bundle) == [
-    "Rename Pleadings, which starts with page A/1, to Exhibts.",
-    "Rename Exhibts, which starts with page C/1, to Pleadings.",
+    "Rename Pleadings, which starts with page A/1, to Exhibits.",
+    "Rename Exhibits, which starts with page C/1, to Pleadings.",
     "Replace the index.",
   ]
 
   // A set that missed their coming and going needs nothing.
-  bundle.rename_binder(exhibits, "Spare")
-  bundle.rename_binder(pleadings, "Pleadings")
-  bundle.rename_binder(exhibits, "Exhibts")
+  swap_names(edit bundle)
   expect sentences_of(edit bundle).is_empty()
 }
 
 test "a new binder that takes another's old name isn't mistaken for it, going forward or back" {
-  var bundle = circulated()
-  bundle.rename_binder(pleadings, "Claims")
+  var bundle = lettered()
+  rename(edit bundle, "Pleadings", "Claims")
   _ = bundle.split_binder(bundle.page_labelled("A/3"), "Pleadings")
   _ = bundle.circulate()
 
   // What's done later makes no difference.
-  bundle.rename_binder(pleadings, "Statements of case")
+  rename(edit bundle, "Claims", "Statements of case")
   if each(false, true) { _ = bundle.circulate() }
   expect bundle.instructions_between(1, 2).sentences == [
     "Rename Pleadings, which starts with page A/1, to Claims.",

@@ -1,31 +1,12 @@
 // Worked examples of sections and tabs.
 
-import ../bundle { Bundle, NewPage }
+import ../bundle { Bundle }
 import ./helpers/clerk
+import ./helpers/examples { added, binder_named, claim_form, contract, defence, end_of, lettered }
 import ./helpers/shown { citations_of, labels_of, lines_of, sentences_of, shelf_of }
 
-const exhibits = 0
-const pleadings = 1
-
-const claim_form = 0
-const defence = 1
-const contract = 2
-
-// Section A has Claim and Defence, and section C has Contract. Each has two pages, and they have
-// been circulated as edition 1.
-fn circulated() -> Bundle {
-  var bundle = Bundle()
-  _ = bundle.add_binder("Exhibits", "C")
-  _ = bundle.add_binder("Pleadings", "A")
-  _ = bundle.add_document("Claim", [101, 102], :end_of(pleadings))
-  _ = bundle.add_document("Defence", [103, 104], :end_of(pleadings))
-  _ = bundle.add_document("Contract", [105, 106], :end_of(exhibits))
-  _ = bundle.circulate()
-  bundle
-}
-
 test "binders stand by section, and a new one goes behind the others of its own" {
-  var bundle = circulated()
+  var bundle = lettered()
   _ = bundle.add_binder("Statements", "b")
   _ = bundle.add_binder("Annexes", "AA")
   _ = bundle.add_binder("More pleadings", "A")
@@ -37,21 +18,21 @@ test "binders stand by section, and a new one goes behind the others of its own"
 }
 
 test "both halves of a split binder are in its section" {
-  var bundle = circulated()
+  var bundle = lettered()
   _ = bundle.add_binder("More pleadings", "A")
   _ = bundle.split_binder(3, "Pleadings 2")
   expect shelf_of(bundle) == ["A: Pleadings", "A: Pleadings 2", "A: More pleadings", "C: Exhibits"]
 }
 
 test "a binder in a bad section, or with a name that another section has, isn't added" {
-  var bundle = circulated()
+  var bundle = lettered()
   expect bundle.add_binder("Annexes", each("A1", "ABCD", "É", "")) fails :bad_section
   expect bundle.add_binder("Exhibits", "D") fails :duplicate_binder
-  expect bundle == circulated()
+  expect bundle == lettered()
 }
 
 test "each section is numbered through its binders, as if it were the whole bundle" {
-  var bundle = circulated()
+  var bundle = lettered()
   for (name, section) in [("More pleadings", "A"), ("Statements", "B")] {
     _ = bundle.add_document("Note", [1, 2], :end_of(bundle.add_binder(name, section)))
   }
@@ -62,14 +43,14 @@ test "each section is numbered through its binders, as if it were the whole bund
 }
 
 test "a label is looked up in its own section" {
-  bundle = circulated()
+  bundle = lettered()
   expect bundle.page_labelled("a/03") == bundle.pages_of(defence)[0]
   expect bundle.page_labelled(each("3", "A/9", "B/1")) fails :unknown_page
   expect bundle.page_labelled(each("A/", "/3", "A3", "ABCD/1", "A/A/1", "A /1")) fails :bad_label
 }
 
 test "a document is found by its section and tab" {
-  var bundle = circulated()
+  var bundle = lettered()
   late = bundle.add_document("Particulars", [1], :after(claim_form))
   bundle.withdraw_document(defence)
   if each(false, true) { bundle = Bundle.load(bundle.save()) }
@@ -82,7 +63,7 @@ test "a document is found by its section and tab" {
 }
 
 test "a label or a tab may have spaces around it, as a mark may, but a section may not" {
-  bundle = circulated()
+  bundle = lettered()
   space = each(" ", "\t\r\n", "\u{a0}", "\u{3000}")
   (front, back) = each((space, space), (space, ""), ("", space))
   expect bundle.page_labelled("{front}a/2{back}") == bundle.pages_of(claim_form)[1]
@@ -100,16 +81,16 @@ test "a label or a tab may have spaces around it, as a mark may, but a section m
 }
 
 test "a label or a tab that isn't UTF-8 is refused, after its section" {
-  bundle = circulated()
+  bundle = lettered()
   expect bundle.page_labelled([0xa0, '1']) fails :bad_label
   expect bundle.document_at_tab("A", [0xa0, '1']) fails :bad_tab
   expect bundle.document_at_tab("", [0xa0, '1']) fails :bad_section
 }
 
 test "tabs are renumbered until they are circulated" {
-  var bundle = circulated()
-  reply = bundle.add_document("Reply", [1], :end_of(pleadings))
-  rejoinder = bundle.add_document("Rejoinder", [2], :end_of(pleadings))
+  var bundle = lettered()
+  reply = bundle.add_document("Reply", [1], end_of(bundle, "Pleadings"))
+  rejoinder = bundle.add_document("Rejoinder", [2], end_of(bundle, "Pleadings"))
   expect ["3", "4"].map(tab => bundle.document_at_tab("A", tab)) == [reply, rejoinder]
 
   bundle.withdraw_document(reply)
@@ -119,9 +100,9 @@ test "tabs are renumbered until they are circulated" {
 }
 
 test "a document keeps its tab through a new title, and a version that has none of its pages" {
-  var bundle = circulated()
+  var bundle = lettered()
   bundle.retitle(claim_form, "Amended Claim")
-  _ = bundle.replace_document(claim_form, [NewPage { image: 1, replaces: none }])
+  _ = bundle.replace_document(claim_form, [added(1)])
   if each(false, true) { _ = bundle.circulate() }
   expect bundle.document_at_tab("A", "1") == claim_form
   expect bundle.document_at_tab("A", "1A") fails :unknown_tab
@@ -129,10 +110,10 @@ test "a document keeps its tab through a new title, and a version that has none 
 
 test "a document among another's withdrawn pages gets a tab that sorts in the set" {
   (withdrawn, tab) = each((2, "1A"), (3, "3"))
-  var bundle = circulated()
+  var bundle = lettered()
   _ = bundle.split_binder(3, "Pleadings 2")
   bundle.withdraw_pages([withdrawn])
-  letter = bundle.add_document("Letter", [1], :end_of(pleadings))
+  letter = bundle.add_document("Letter", [1], end_of(bundle, "Pleadings"))
   _ = bundle.circulate()
   expect bundle.page_labelled("A/3A") == bundle.pages_of(letter)[0]
   expect bundle.document_at_tab("A", tab) == letter
@@ -146,7 +127,7 @@ test "a document among another's withdrawn pages gets a tab that sorts in the se
 }
 
 test "late documents get inserted tabs, and earlier editions stay as they were" {
-  var bundle = circulated()
+  var bundle = lettered()
   _ = bundle.add_document("Particulars", [1, 2], :after(claim_form))
   _ = bundle.add_document("Request", [3], :before(claim_form))
   _ = bundle.circulate()
@@ -171,14 +152,14 @@ test "late documents get inserted tabs, and earlier editions stay as they were" 
   ]
   expect bundle.sheets_in(1).map(sheet => clerk.printed(sheet.tab) else "-").join(" ")
     == "1 1 2 2 1 1"
-  expect bundle.index_in(1) == circulated().index() and bundle.mark_of(1) == circulated().mark_of(1)
+  expect bundle.index_in(1) == lettered().index() and bundle.mark_of(1) == lettered().mark_of(1)
 }
 
 test "a cited page gives its tab, unless it was withdrawn before it was circulated" {
-  var bundle = circulated()
-  added = bundle.insert_pages([1], :after, 2)
+  var bundle = lettered()
+  inserted = bundle.insert_pages([1], :after, 2)
   _ = bundle.cite(1, 3)
-  bundle.withdraw_pages(added + [3])
+  bundle.withdraw_pages(inserted + [3])
   expect bundle.current_citations()[0].pages.map(page => clerk.printed(page.tab) else "-")
     == ["1", "2", "-", "2"]
 }
@@ -217,7 +198,7 @@ test "a mark depends on the tabs" {
 }
 
 test "a citation gives the tab of each run, and no run leaves its document" {
-  var bundle = circulated()
+  var bundle = lettered()
   _ = bundle.cite(bundle.page_labelled("A/2"), bundle.page_labelled("C/1"))
   expect citations_of(bundle) == ["A/2 (tab 1), A/3–A/4 (tab 2), C/1 (tab 1)"]
 
@@ -230,7 +211,7 @@ test "a citation gives the tab of each run, and no run leaves its document" {
 }
 
 test "a run with no section may cross documents, but stops at a section" {
-  var bundle = circulated()
+  var bundle = lettered()
   cover = bundle.add_binder("Cover")
   for image in [1, 2] { _ = bundle.add_document("Note", [image], :end_of(cover)) }
   lost = bundle.insert_pages([3], :after, 0)
@@ -240,7 +221,7 @@ test "a run with no section may cross documents, but stops at a section" {
 }
 
 test "a citation follows its document into another section, and out of one" {
-  var bundle = circulated()
+  var bundle = lettered()
   statements = bundle.add_binder("Statements", "b")
   more = bundle.add_binder("More pleadings", "A")
   cover = bundle.add_binder("Cover")
@@ -258,21 +239,29 @@ test "a citation follows its document into another section, and out of one" {
 }
 
 test "long documents at the end of a section get plain numbers, and a step each" {
-  var bundle = circulated()
-  _ = bundle.add_document("Reply", List.filled_by(120, at => 1000 + at), :end_of(pleadings))
-  _ = bundle.add_document("Rejoinder", List.filled_by(90, at => 2000 + at), :end_of(pleadings))
+  var bundle = lettered()
+  _ = bundle.add_document(
+    "Reply",
+    List.filled_by(120, at => 1000 + at),
+    end_of(bundle, "Pleadings"),
+  )
+  _ = bundle.add_document(
+    "Rejoinder",
+    List.filled_by(90, at => 2000 + at),
+    end_of(bundle, "Pleadings"),
+  )
   expect sentences_of(edit bundle) == [
     "Insert the 120 pages A/5–A/124 (tab 3) after A/4 in Pleadings.",
     "Insert the 90 pages A/125–A/214 (tab 4) after A/124 in Pleadings.",
     "Replace the index.",
   ]
-  expect bundle.index().last() == circulated().index().last()
+  expect bundle.index().last() == lettered().index().last()
 }
 
 test "a withdrawn document keeps its tab" {
-  var bundle = circulated()
+  var bundle = lettered()
   bundle.withdraw_document(defence)
-  _ = bundle.add_document("Amended Defence", [1], :end_of(pleadings))
+  _ = bundle.add_document("Amended Defence", [1], end_of(bundle, "Pleadings"))
   expect sentences_of(edit bundle) == [
     "Remove the 2 pages A/3–A/4 (tab 2) from Pleadings.",
     "Insert page A/5 (tab 3) after A/2 in Pleadings.",
@@ -284,13 +273,13 @@ test "a withdrawn document keeps its tab" {
 }
 
 test "a new image is one step, with its tab" {
-  var bundle = circulated()
+  var bundle = lettered()
   bundle.replace_page(bundle.page_labelled("A/4"), 1)
   expect sentences_of(edit bundle) == ["Replace page A/4 (tab 2) in Pleadings."]
 }
 
 test "a document that's split has its tab in both binders" {
-  var bundle = circulated()
+  var bundle = lettered()
   second = bundle.split_binder(bundle.page_labelled("A/4"), "Pleadings 2")
   _ = bundle.add_document("Reply", [1], :end_of(second))
   expect sentences_of(edit bundle) == [
@@ -300,11 +289,12 @@ test "a document that's split has its tab in both binders" {
   ]
   expect lines_of(bundle.index())[1..3]
     == ["binder 1, tab 2: Defence A/3", "binder 2, tab 2: Defence A/4"]
-  expect bundle.index()[1..3].map(entry => entry.binder) == [pleadings, second]
+  expect bundle.index()[1..3].map(entry => entry.binder)
+    == [binder_named(bundle, "Pleadings"), second]
 }
 
 test "pages that are removed, replaced or moved together get a step for each document" {
-  var removed = circulated(), replaced = circulated(), moved = circulated()
+  var removed = lettered(), replaced = lettered(), moved = lettered()
   removed.withdraw_pages([1, 2])
   for page in [1, 2] { replaced.replace_page(page, page) }
   _ = moved.split_binder(1, "Pleadings 2")

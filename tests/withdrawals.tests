@@ -1,19 +1,8 @@
 // Worked examples of adding pages where others were withdrawn.
 
-import ../bundle { Bundle, NewPage, Place }
+import ../bundle { Bundle, Place }
+import ./helpers/examples { added, claim_form, claim_only, defence, end_of, standing_for }
 import ./helpers/shown { lines_of }
-
-const pleadings = 0
-const claim_form = 0
-
-// Claim has four pages, and has been circulated as edition 1.
-fn circulated(section: Str? = "A") -> Bundle {
-  var bundle = Bundle()
-  _ = bundle.add_binder("Pleadings", section.map(letters => letters.bytes))
-  _ = bundle.add_document("Claim", [101, 102, 103, 104], :end_of(pleadings))
-  _ = bundle.circulate()
-  bundle
-}
 
 fn images(count: Size) -> List<Int> { List.filled_by(count, at => 1000 + at) }
 
@@ -21,9 +10,8 @@ fn images(count: Size) -> List<Int> { List.filled_by(count, at => 1000 + at) }
 fn lengthened(take bundle: Bundle, is_new_version: Bool) -> Bundle {
   bundle.withdraw_pages([3])
   if is_new_version {
-    kept = [0, 1, 2].map(page => NewPage { image: 101 + page, replaces: page })
-    added = images(120).map(image => NewPage { image, replaces: none })
-    _ = bundle.replace_document(claim_form, kept + added)
+    kept = [0, 1, 2].map(page => standing_for(page, 101 + page))
+    _ = bundle.replace_document(claim_form, kept + images(120).map(image => added(image)))
   } else {
     _ = bundle.insert_pages(images(120), :after, 2)
   }
@@ -33,10 +21,10 @@ fn lengthened(take bundle: Bundle, is_new_version: Bool) -> Bundle {
 
 test "pages at a document's end go behind its withdrawn ones, and so get plain numbers" {
   is_new_version = each(true, false)
-  expect lines_of(lengthened(circulated(none), is_new_version).index())
+  expect lines_of(lengthened(claim_only(none), is_new_version).index())
     == ["binder 0: Claim 1–3, 4 (withdrawn), 5–124"]
 
-  var bundle = lengthened(circulated(), is_new_version)
+  var bundle = lengthened(claim_only(), is_new_version)
   expect lines_of(bundle.index()) == ["binder 0, tab 1: Claim A/1–A/3, A/4 (withdrawn), A/5–A/124"]
   _ = bundle.circulate()
   expect bundle.instructions_from(1).sentences == [
@@ -48,15 +36,13 @@ test "pages at a document's end go behind its withdrawn ones, and so get plain n
 
 // Adds Defence, of two pages, and circulates it.
 fn with_defence(take bundle: Bundle) -> Bundle {
-  _ = bundle.add_document("Defence", [105, 106], :end_of(pleadings))
+  _ = bundle.add_document("Defence", [105, 106], end_of(bundle, "Pleadings"))
   _ = bundle.circulate()
   bundle
 }
 
-const defence = 1
-
 test "a document after the last that was circulated goes behind a withdrawn one" {
-  var bundle = with_defence(circulated()), plain = with_defence(circulated(none))
+  var bundle = with_defence(claim_only()), plain = with_defence(claim_only(none))
   bundle.withdraw_document(defence)
   plain.withdraw_document(defence)
   _ = bundle.add_document("Amended Defence", images(120), :after(claim_form))
@@ -69,11 +55,11 @@ test "a document after the last that was circulated goes behind a withdrawn one"
 }
 
 test "a document stays in front of a withdrawn one just if a circulated sheet follows" {
-  var bundle = circulated()
-  _ = bundle.add_document("Defence", [105, 106], :end_of(pleadings))
+  var bundle = claim_only()
+  _ = bundle.add_document("Defence", [105, 106], end_of(bundle, "Pleadings"))
   is_reply_circulated = each(true, false)
   if not is_reply_circulated { _ = bundle.circulate() }
-  _ = bundle.add_document("Reply", [107], :end_of(pleadings))
+  _ = bundle.add_document("Reply", [107], end_of(bundle, "Pleadings"))
   if is_reply_circulated { _ = bundle.circulate() }
 
   bundle.withdraw_document(defence)
@@ -95,8 +81,8 @@ test "a document stays in front of a withdrawn one just if a circulated sheet fo
 }
 
 test "a document that's moved after another goes behind a withdrawn one, wherever it was" {
-  var bundle = with_defence(circulated())
-  place = each(Place.before(claim_form), Place.after(claim_form), Place.end_of(pleadings))
+  var bundle = with_defence(claim_only())
+  place = each(Place.before(claim_form), Place.after(claim_form), end_of(bundle, "Pleadings"))
   late = bundle.add_document("Amended Defence", images(2), place)
   bundle.withdraw_document(defence)
   bundle.move_document(late, :after(claim_form))
@@ -105,7 +91,7 @@ test "a document that's moved after another goes behind a withdrawn one, whereve
 }
 
 test "a document that's moved after itself stays where it is" {
-  var bundle = with_defence(circulated())
+  var bundle = with_defence(claim_only())
   late = bundle.add_document("Amended Defence", images(2), :after(claim_form))
   bundle.withdraw_document(defence)
   before = copy bundle
@@ -118,7 +104,7 @@ test "a circulated sheet holds a document back from a later binder, but not from
     ("A", "binder 0, tab 1A: Amended Defence A/4A"),
     ("B", "binder 0, tab 3: Amended Defence A/7"),
   )
-  var bundle = with_defence(circulated())
+  var bundle = with_defence(claim_only())
   _ = bundle.add_document("Reply", [107], :end_of(bundle.add_binder("Replies", section)))
   _ = bundle.circulate()
   bundle.withdraw_document(defence)
@@ -127,8 +113,8 @@ test "a circulated sheet holds a document back from a later binder, but not from
 }
 
 test "a document goes behind the withdrawn pages of one whose new version hasn't gone out" {
-  var bundle = with_defence(circulated())
-  _ = bundle.replace_document(defence, [NewPage { image: 107, replaces: none }])
+  var bundle = with_defence(claim_only())
+  _ = bundle.replace_document(defence, [added(107)])
   _ = bundle.add_document("Particulars", images(1), :after(claim_form))
   expect lines_of(bundle.index())[1..] == [
     "binder 0, tab 2: Defence A/5–A/6 (withdrawn)",
@@ -138,7 +124,7 @@ test "a document goes behind the withdrawn pages of one whose new version hasn't
 }
 
 test "withdrawn pages still force inserted labels from a later binder, or on a document that grows" {
-  var split = with_defence(circulated()), grown = with_defence(circulated())
+  var split = with_defence(claim_only()), grown = with_defence(claim_only())
   _ = split.split_binder(split.page_labelled("A/5"), "Pleadings 2")
   split.withdraw_document(defence)
   _ = split.add_document("Amended Defence", images(1), :after(claim_form))
