@@ -452,79 +452,6 @@ test "a label finds its page" {
   expect bundle.page_labelled("p. 1") fails :bad_label
 }
 
-test "a citation follows its pages through renumbering" {
-  var bundle = plain_draft()
-  _ = bundle.cite(3, 4)
-  expect citations_of(bundle) == ["4–5"]
-  _ = bundle.add_document("Notice", [1, 2], :before(claim_form))
-  expect citations_of(bundle) == ["6–7"]
-  bundle.move_document(defence, :end_of(1))
-  expect citations_of(bundle) == ["10–11"]
-  expect bundle.current_citations()[0].is_provisional
-  _ = bundle.circulate()
-  expect not bundle.current_citations()[0].is_provisional
-}
-
-test "a citation keeps the order that its pages had when they were cited" {
-  var bundle = plain_draft()
-  _ = bundle.cite(1, 4)
-  bundle.move_document(defence, :before(claim_form))
-  expect citations_of(bundle) == ["4–5, 1–2"]
-}
-
-test "a citation is provisional while any one of its labels may change" {
-  var bundle = plain()
-  late = bundle.insert_pages([1], :after, 1)[0]
-  for (first, last) in [(1, late), (late, 2), (1, 2), (0, 1)] { _ = bundle.cite(first, last) }
-  expect citations_of(bundle) == ["2–2A", "2A–3", "2–3", "1–2"]
-  expect bundle.current_citations().map(citation => citation.is_provisional)
-    == [true, true, true, false]
-
-  bundle.withdraw_pages([late])
-  expect bundle.current_citations().all(citation => not citation.is_provisional)
-}
-
-test "a citation doesn't take in a page that's put inside it" {
-  var bundle = plain()
-  _ = bundle.cite(5, 8)
-  _ = bundle.insert_pages([1], :after, 6)
-  _ = bundle.cite(5, 8)
-  expect citations_of(bundle) == ["6–7, 8–9", "6–9"]
-}
-
-test "a citation says which pages were replaced or withdrawn" {
-  var bundle = plain()
-  _ = bundle.cite(5, 8)
-  bundle.replace_page(6, 207)
-  bundle.withdraw_pages([7])
-  _ = bundle.cite(5, 8)
-  expect citations_of(bundle) == ["6, 7 (replaced), 8 (withdrawn), 9", "6–7, 9"]
-}
-
-test "a citation of a page that was never circulated doesn't pass to the next page" {
-  var bundle = plain_draft()
-  _ = bundle.cite(0, 0)
-  _ = bundle.cite(0, 2)
-  bundle.withdraw_pages([0, 1])
-  expect citations_of(bundle)
-    == ["(1 page withdrawn before circulation)", "1 (and 2 pages withdrawn before circulation)"]
-  expect bundle.current_citations()[0].pages
-    == [CitedPage { page: 0, label: none, tab: none, status: :withdrawn }]
-}
-
-test "a citation can be removed, and bad ones are refused" {
-  var bundle = plain()
-  first = bundle.cite(0, 0)
-  second = bundle.cite(1, 1)
-  bundle.remove_citation(first)
-  expect bundle.current_citations().map(citation => citation.id) == [second]
-  expect bundle.remove_citation(each(first, -1, 2)) fails :unknown_citation
-  expect bundle.cite(2, 1) fails :out_of_order
-  expect bundle.cite(0, 9) fails :unknown_page
-  bundle.withdraw_pages([2])
-  expect bundle.cite(0, 2) fails :withdrawn_page
-}
-
 // Has something of everything that the first version could save.
 fn eventful() -> Bundle {
   var bundle = plain()

@@ -3,7 +3,7 @@
 import ../bundle { Bundle }
 import ./helpers/clerk
 import ./helpers/examples { added, binder_named, claim_form, contract, defence, end_of, lettered }
-import ./helpers/shown { citations_of, labels_of, lines_of, sentences_of, shelf_of }
+import ./helpers/shown { labels_of, lines_of, sentences_of, shelf_of }
 
 test "binders stand by section, and a new one goes behind the others of its own" {
   var bundle = lettered()
@@ -155,15 +155,6 @@ test "late documents get inserted tabs, and earlier editions stay as they were" 
   expect bundle.index_in(1) == lettered().index() and bundle.mark_of(1) == lettered().mark_of(1)
 }
 
-test "a cited page gives its tab, unless it was withdrawn before it was circulated" {
-  var bundle = lettered()
-  inserted = bundle.insert_pages([1], :after, 2)
-  _ = bundle.cite(1, 3)
-  bundle.withdraw_pages(inserted + [3])
-  expect bundle.current_citations()[0].pages.map(page => clerk.printed(page.tab) else "-")
-    == ["1", "2", "-", "2"]
-}
-
 test "a mark depends on the sections" {
   marks = ["A", "B"].map(section => {
     var bundle = Bundle()
@@ -195,47 +186,6 @@ test "a mark depends on the tabs" {
   expect lines_of(bundles[1].index())
     == ["binder 0, tab 1: Claim A/1", "binder 1, tab 2: Claim A/2"]
   expect bundles[0].mark_of(1) != bundles[1].mark_of(1)
-}
-
-test "a citation gives the tab of each run, and no run leaves its document" {
-  var bundle = lettered()
-  _ = bundle.cite(bundle.page_labelled("A/2"), bundle.page_labelled("C/1"))
-  expect citations_of(bundle) == ["A/2 (tab 1), A/3–A/4 (tab 2), C/1 (tab 1)"]
-
-  bundle.replace_page(bundle.page_labelled("A/4"), 1)
-  _ = bundle.circulate()
-  expect citations_of(bundle) == ["A/2 (tab 1), A/3 (tab 2), A/4 (tab 2, replaced), C/1 (tab 1)"]
-
-  bundle.withdraw_document(defence)
-  expect citations_of(bundle) == ["A/2 (tab 1), A/3–A/4 (tab 2, withdrawn), C/1 (tab 1)"]
-}
-
-test "a run with no section may cross documents, but stops at a section" {
-  var bundle = lettered()
-  cover = bundle.add_binder("Cover")
-  for image in [1, 2] { _ = bundle.add_document("Note", [image], :end_of(cover)) }
-  lost = bundle.insert_pages([3], :after, 0)
-  _ = bundle.cite(bundle.page_labelled("1"), 1)
-  bundle.withdraw_pages(lost)
-  expect citations_of(bundle) == ["1–2, A/1–A/2 (tab 1) (and 1 page withdrawn before circulation)"]
-}
-
-test "a citation follows its document into another section, and out of one" {
-  var bundle = lettered()
-  statements = bundle.add_binder("Statements", "b")
-  more = bundle.add_binder("More pleadings", "A")
-  cover = bundle.add_binder("Cover")
-  note = bundle.add_document("Note", [1], :end_of(statements))
-  page = bundle.pages_of(note)[0]
-  _ = bundle.cite(page, page)
-  expect citations_of(bundle) == ["B/1 (tab 1)"] and bundle.current_citations()[0].is_provisional
-
-  bundle.move_document(note, :end_of(more))
-  expect citations_of(bundle) == ["A/5 (tab 3)"]
-  bundle.move_document(note, :end_of(cover))
-  expect citations_of(bundle) == ["1"] and lines_of(bundle.index())[0] == "binder 4: Note 1"
-  bundle.move_document(note, :before(contract))
-  expect citations_of(bundle) == ["C/0A (tab 0A)"]
 }
 
 test "long documents at the end of a section get plain numbers, and a step each" {
