@@ -44,23 +44,9 @@ test "an edition stays as it was circulated" {
 
 test "bad additions are refused" {
   var bundle = plain_draft()
-  expect bundle.add_binder(" Exhibits ") fails :duplicate_binder
-  expect bundle.add_binder(" ") fails :bad_name
-  expect bundle.add_document([0xff], [1], :end_of(0)) fails :bad_name
   expect bundle.add_document("Reply", [], :end_of(0)) fails :no_pages
   expect bundle.add_document("Reply", [1], :end_of(2)) fails :unknown_binder
   expect bundle.add_document("Reply", [1], :after(each(-1, 3))) fails :unknown_document
-}
-
-test "two binders can't have names that print alike" {
-  var bundle = Bundle()
-  _ = bundle.add_binder("Pièces 1")
-  expect bundle.add_binder(each("Pièces\u{a0}1", "Pie\u{300}ces 1")) fails :duplicate_binder
-}
-
-test "a name that prints as nothing is blank" {
-  var bundle = Bundle()
-  expect bundle.add_binder(each("\u{200b}", "\u{feff}")) fails :bad_name
 }
 
 test "a withdrawal closes the gap before circulation, and leaves it afterward" {

@@ -1,7 +1,61 @@
-// A name is what a reader sees. These try each character that Unicode says a reader can't see.
+// Worked examples of which names and titles are accepted. A name is what a reader sees, so the
+// later ones try each character that Unicode says a reader can't see.
 
 import unicode
 import ../bundle { Bundle }
+import ./helpers/examples {
+  binder_named, lettered, lettered_draft, plain_draft, rename, swap_names,
+}
+import ./helpers/shown { shelf_of }
+
+test "a new name or title that's taken, blank or not UTF-8 is refused" {
+  var bundle = plain_draft()
+  expect bundle.add_binder(" Exhibits ") fails :duplicate_binder
+  expect bundle.add_binder(" ") fails :bad_name
+  expect bundle.add_document([0xff], [1], :end_of(0)) fails :bad_name
+}
+
+test "two binders can't have names that print alike" {
+  var bundle = Bundle()
+  _ = bundle.add_binder("Pièces 1")
+  expect bundle.add_binder(each("Pièces\u{a0}1", "Pie\u{300}ces 1")) fails :duplicate_binder
+}
+
+test "a name that prints as nothing is blank" {
+  var bundle = Bundle()
+  expect bundle.add_binder(each("\u{200b}", "\u{feff}")) fails :bad_name
+}
+
+test "a name that's taken or blank is refused, and so is an unknown binder" {
+  var bundle = lettered_draft()
+  expect rename(edit bundle, "Exhibits", each("Pleadings", " Pleadings ")) fails :duplicate_binder
+  expect rename(edit bundle, "Exhibits", each("", "   ")) fails :bad_name
+  expect rename(edit bundle, "Exhibits", [0xff]) fails :bad_name
+  expect bundle.rename_binder(each(-1, 2), "Evidence") fails :unknown_binder
+  expect bundle == lettered_draft()
+}
+
+test "a binder never clashes with itself" {
+  before = each(lettered_draft(), lettered())
+  var bundle = copy before
+  pleadings = binder_named(bundle, "Pleadings")
+  bundle.rename_binder(pleadings, each("Pleadings", " Pleadings "))
+  expect bundle == before
+
+  for name in ["Main  pleadings", "Main pleadings", "Main Pleadings"] {
+    bundle.rename_binder(pleadings, name)
+    expect shelf_of(bundle) == ["A: {name}", "C: Exhibits"]
+  }
+}
+
+test "an old name is free straight away" {
+  var bundle = each(lettered_draft(), lettered())
+  swap_names(edit bundle)
+  _ = bundle.add_binder("Spare", "B")
+  bundle = Bundle.load(bundle.save())
+  expect shelf_of(bundle) == ["A: Exhibits", "B: Spare", "C: Pleadings"]
+  expect bundle.add_binder("Pleadings") fails :duplicate_binder
+}
 
 fn chars_with(property: Str) -> List<Char> {
   ranges = unicode.property_ranges(property) else panic("Unicode has no {property}")

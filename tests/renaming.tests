@@ -1,14 +1,8 @@
 // Worked examples of renaming a binder.
 
 import ../bundle { Bundle }
-import ./helpers/examples { binder_named, end_of, lettered, lettered_draft, rename }
+import ./helpers/examples { binder_named, end_of, lettered, lettered_draft, rename, swap_names }
 import ./helpers/shown { citations_of, lines_of, sentences_of, shelf_of }
-
-fn swap_names(edit bundle: Bundle) {
-  rename(edit bundle, "Pleadings", "Spare")
-  rename(edit bundle, "Exhibits", "Pleadings")
-  rename(edit bundle, "Spare", "Exhibits")
-}
 
 test "a new name is trimmed, changes no label, tab or citation, and goes out with the next edition" {
   var bundle = lettered_draft()
@@ -34,37 +28,6 @@ test "a renamed binder keeps its place on the shelf, and its pages" {
   expect shelf_of(bundle) == ["A: Statements of case", "A: Pleadings 2", "C: Exhibits"]
   expect lines_of(bundle.index())[..2]
     == ["binder 1, tab 1: Claim A/1–A/2", "binder 2, tab 2: Defence A/3–A/4"]
-}
-
-test "a name that's taken or blank is refused, and so is an unknown binder" {
-  var bundle = lettered_draft()
-  expect rename(edit bundle, "Exhibits", each("Pleadings", " Pleadings ")) fails :duplicate_binder
-  expect rename(edit bundle, "Exhibits", each("", "   ")) fails :bad_name
-  expect rename(edit bundle, "Exhibits", [0xff]) fails :bad_name
-  expect bundle.rename_binder(each(-1, 2), "Evidence") fails :unknown_binder
-  expect bundle == lettered_draft()
-}
-
-test "a binder never clashes with itself" {
-  before = each(lettered_draft(), lettered())
-  var bundle = copy before
-  pleadings = binder_named(bundle, "Pleadings")
-  bundle.rename_binder(pleadings, each("Pleadings", " Pleadings "))
-  expect bundle == before
-
-  for name in ["Main  pleadings", "Main pleadings", "Main Pleadings"] {
-    bundle.rename_binder(pleadings, name)
-    expect shelf_of(bundle) == ["A: {name}", "C: Exhibits"]
-  }
-}
-
-test "an old name is free straight away" {
-  var bundle = each(lettered_draft(), lettered())
-  swap_names(edit bundle)
-  _ = bundle.add_binder("Spare", "B")
-  bundle = Bundle.load(bundle.save())
-  expect shelf_of(bundle) == ["A: Exhibits", "B: Spare", "C: Pleadings"]
-  expect bundle.add_binder("Pleadings") fails :duplicate_binder
 }
 
 test "a name that never went out isn't in the instructions" {
@@ -176,10 +139,10 @@ test "a new binder that takes another's old name isn't mistaken for it, going fo
 test "whoever holds an emptied binder is told its new name, going forward or back" {
   var bundle = Bundle()
   (emptied, supplement) = (bundle.add_binder("Exhibits", "C"), bundle.add_binder("Supplement", "D"))
-  contract = bundle.add_document("Contract", [101], :end_of(emptied))
+  exhibit = bundle.add_document("Contract", [101], :end_of(emptied))
   invoice = bundle.add_document("Invoice", [102], :end_of(supplement))
   _ = bundle.circulate()
-  bundle.withdraw_document(contract)
+  bundle.withdraw_document(exhibit)
   _ = bundle.circulate()
 
   bundle.rename_binder(emptied, "Authorities")

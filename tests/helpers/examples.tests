@@ -69,5 +69,12 @@ pub fn rename(edit bundle: Bundle, from: Str, to: [u8]) {
   bundle.rename_binder(binder_named(bundle, from), to)
 }
 
+// Gives each binder of `lettered` the other's name.
+pub fn swap_names(edit bundle: Bundle) {
+  rename(edit bundle, "Pleadings", "Spare")
+  rename(edit bundle, "Exhibits", "Pleadings")
+  rename(edit bundle, "Spare", "Exhibits")
+}
+
 pub fn added(image: Int) -> NewPage { NewPage { image, replaces: none } }
 pub fn standing_for(page: Int, image: Int) -> NewPage { NewPage { image, replaces: page } }
