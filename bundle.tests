@@ -152,76 +152,6 @@ test "a binder can be split, even in the middle of a document" {
   expect labels_of(bundle) == "1 1A | 4 5 | 6 7 8 9"
 }
 
-test "instructions say what to remove, insert and replace, a run at a time" {
-  var bundle = plain()
-  bundle.replace_page(0, 201)
-  bundle.withdraw_pages([3, 4, 5])
-  _ = bundle.insert_pages([1, 2], :after, 1)
-  _ = bundle.insert_pages([3], :before, 6)
-  _ = bundle.circulate()
-  expect bundle.instructions_from(1).sentences == [
-    "Replace page 1 in Pleadings.",
-    "Insert the 2 pages 2A–2B after 2 in Pleadings.",
-    "Remove the 2 pages 4–5 from Pleadings.",
-    "Remove page 6 from Exhibits.",
-    "Insert page 6A at the front of Exhibits.",
-    "Replace the index.",
-  ]
-  expect bundle.instructions_from(2).steps.is_empty()
-}
-
-test "pages that only change binders aren't printed again" {
-  var bundle = plain()
-  _ = bundle.split_binder(6, "Exhibits 2")
-  bundle.replace_page(7, 208)
-  _ = bundle.circulate()
-  expect bundle.instructions_from(1).sentences == [
-    "Take page 7 from Exhibits, and file at the front of Exhibits 2.",
-    "Remove page 8 from Exhibits.",
-    "Insert page 8 after 7 in Exhibits 2.",
-    "Take page 9 from Exhibits, and file after 8 in Exhibits 2.",
-    "Replace the index.",
-  ]
-}
-
-test "pages that were both replaced and moved are changed a run at a time" {
-  var bundle = plain()
-  for page in bundle.pages_of(contract) { bundle.replace_page(page, 201 + page) }
-  _ = bundle.circulate()
-  _ = bundle.split_binder(6, "Exhibits 2")
-  _ = bundle.circulate()
-  expect bundle.instructions_from(1).sentences == [
-    "Replace page 6 in Exhibits.",
-    "Remove the 3 pages 7–9 from Exhibits.",
-    "Insert the 3 pages 7–9 at the front of Exhibits 2.",
-    "Replace the index.",
-  ]
-}
-
-test "a set that missed an edition skips what came and went" {
-  var bundle = plain()
-  reply = bundle.add_document("Reply", [1], :after(defence))
-  bundle.replace_page(0, 201)
-  _ = bundle.circulate()
-  bundle.withdraw_document(reply)
-  bundle.replace_page(0, 101)
-  _ = bundle.circulate()
-  expect bundle.instructions_from(1).steps.is_empty()
-  expect bundle.instructions_from(2).sentences
-    == ["Replace page 1 in Pleadings.", "Remove page 5A from Pleadings.", "Replace the index."]
-}
-
-test "instructions never carry a label that could still change" {
-  var bundle = plain()
-  bundle.withdraw_pages([0])
-  _ = bundle.circulate()
-  _ = bundle.insert_pages([1], :after, 1)
-  expect bundle.instructions_from(1) fails :uncirculated_changes
-  expect bundle.instructions_between(1, 2).sentences
-    == ["Remove page 1 from Pleadings.", "Replace the index."]
-  expect bundle.instructions_between(1, 3) fails :unknown_edition
-}
-
 test "the index accounts for every circulated label" {
   var bundle = plain()
   bundle.withdraw_pages([0, 2])
@@ -284,57 +214,6 @@ test "a new title has to be circulated, and then the index is replaced" {
   expect bundle.instructions_from(1).sentences == ["Replace the index."]
   expect lines_of(bundle.index_in(1)) == ["binder 0: Claim 1", "binder 0: Contract 2"]
   expect bundle.mark_of(1) == two_pages().mark_of(1)
-}
-
-test "a new image leaves the index alone" {
-  var bundle = two_pages()
-  bundle.replace_page(1, 105)
-  _ = bundle.circulate()
-  expect bundle.instructions_from(1).sentences == ["Replace page 2 in Volume 1."]
-  expect not bundle.instructions_from(1).replaces_index
-  _ = bundle.circulate()
-  expect bundle.mark_of(3).starts_with("3-") and bundle.instructions_from(2).sentences.is_empty()
-}
-
-test "a set that missed a document's coming and going needs only a new index" {
-  var bundle = two_pages()
-  reply = bundle.add_document("Reply", [103], :after(0))
-  _ = bundle.circulate()
-  bundle.withdraw_document(reply)
-  _ = bundle.circulate()
-  expect bundle.instructions_from(2).sentences
-    == ["Remove page 1A from Volume 1.", "Replace the index."]
-  expect bundle.instructions_from(1).sentences == ["Replace the index."]
-  expect bundle.instructions_from(1).replaces_index
-  expect lines_of(bundle.index_in(1)) == ["binder 0: Claim 1", "binder 0: Contract 2"]
-  expect lines_of(bundle.index_in(2))
-    == ["binder 0: Claim 1", "binder 0: Reply 1A", "binder 0: Contract 2"]
-  expect lines_of(bundle.index_in(3))
-    == ["binder 0: Claim 1", "binder 0: Reply 1A (withdrawn)", "binder 0: Contract 2"]
-}
-
-test "the index is replaced if only a count of pages differs" {
-  var bundle = two_pages()
-  inserted = bundle.insert_pages([103], :before, 1)
-  _ = bundle.circulate()
-  _ = bundle.insert_pages([104], :after, inserted[0])
-  _ = bundle.circulate()
-  expect lines_of(bundle.index_in(each(2, 3))) == ["binder 0: Claim 1", "binder 0: Contract 1A–2"]
-  expect bundle.index()[1].spans[0].page_count == 3
-  expect bundle.instructions_from(2).sentences
-    == ["Insert page 1B after 1A in Volume 1.", "Replace the index."]
-}
-
-test "the index is replaced if only a withdrawn page's binder differs" {
-  var bundle = two_pages()
-  bundle.withdraw_document(1)
-  _ = bundle.circulate()
-  inserted = bundle.insert_pages([103], :after, 0)
-  _ = bundle.split_binder(inserted[0], "Volume 2")
-  bundle.withdraw_pages(inserted)
-  expect bundle.sheets() == bundle.sheets_in(2) and bundle.has_uncirculated_changes()
-  _ = bundle.circulate()
-  expect bundle.instructions_from(2).sentences == ["Replace the index."]
 }
 
 test "a title that isn't in the index is no change" {

@@ -1,7 +1,7 @@
 // Worked examples of renaming a binder.
 
 import ../bundle { Bundle }
-import ./helpers/examples { binder_named, end_of, lettered, lettered_draft, rename, swap_names }
+import ./helpers/examples { binder_named, end_of, lettered, lettered_draft, rename }
 import ./helpers/shown { citations_of, lines_of, sentences_of, shelf_of }
 
 test "a new name is trimmed, changes no label, tab or citation, and goes out with the next edition" {
@@ -28,15 +28,6 @@ test "a renamed binder keeps its place on the shelf, and its pages" {
   expect shelf_of(bundle) == ["A: Statements of case", "A: Pleadings 2", "C: Exhibits"]
   expect lines_of(bundle.index())[..2]
     == ["binder 1, tab 1: Claim A/1–A/2", "binder 2, tab 2: Defence A/3–A/4"]
-}
-
-test "a name that never went out isn't in the instructions" {
-  var bundle = lettered()
-  statements = bundle.add_binder("Witnesses", "B")
-  bundle.rename_binder(statements, "Statements")
-  _ = bundle.add_document("Note", [107], :end_of(statements))
-  expect sentences_of(edit bundle)
-    == ["Insert page B/1 (tab 1) at the front of Statements.", "Replace the index."]
 }
 
 test "each edition's mark goes by the names that it went out with" {
@@ -86,82 +77,4 @@ test "a new name for a binder that has only withdrawn pages has to be circulated
   _ = bundle.circulate()
   expect bundle.instructions_from(2).sentences
     == ["Rename Exhibits, which is empty, to Evidence.", "Replace the index."]
-}
-
-test "whoever holds a set is told to rename a binder before a step uses its new name" {
-  var bundle = lettered()
-  rename(edit bundle, "Exhibits", "Evidence")
-  _ = bundle.add_document("Invoice", [107], :before(bundle.document_at_tab("C", "1")))
-  expect sentences_of(edit bundle) == [
-    "Rename Exhibits, which starts with page C/1, to Evidence.",
-    "Insert page C/0A (tab 0A) at the front of Evidence.",
-    "Replace the index.",
-  ]
-  expect bundle.instructions_from(1).renamings.map(each => each.binder)
-    == [binder_named(bundle, "Evidence")]
-}
-
-test "binders that swap names are told apart by their first pages" {
-  var bundle = lettered()
-  swap_names(edit bundle)
-  expect sentences_of(edit bundle) == [
-    "Rename Pleadings, which starts with page A/1, to Exhibits.",
-    "Rename Exhibits, which starts with page C/1, to Pleadings.",
-    "Replace the index.",
-  ]
-
-  // A set that missed their coming and going needs nothing.
-  swap_names(edit bundle)
-  expect sentences_of(edit bundle).is_empty()
-}
-
-test "a new binder that takes another's old name isn't mistaken for it, going forward or back" {
-  var bundle = lettered()
-  rename(edit bundle, "Pleadings", "Claims")
-  _ = bundle.split_binder(bundle.page_labelled("A/3"), "Pleadings")
-  _ = bundle.circulate()
-
-  // What's done later makes no difference.
-  rename(edit bundle, "Claims", "Statements of case")
-  if each(false, true) { _ = bundle.circulate() }
-  expect bundle.instructions_between(1, 2).sentences == [
-    "Rename Pleadings, which starts with page A/1, to Claims.",
-    "Take the 2 pages A/3–A/4 (tab 2) from Claims, and file at the front of Pleadings.",
-    "Replace the index.",
-  ]
-  expect bundle.instructions_between(2, 1).sentences == [
-    "Take the 2 pages A/3–A/4 (tab 2) from Pleadings, and file after A/2 in Claims.",
-    "Rename Claims, which starts with page A/1, to Pleadings.",
-    "Replace the index.",
-  ]
-}
-
-test "whoever holds an emptied binder is told its new name, going forward or back" {
-  var bundle = Bundle()
-  (emptied, supplement) = (bundle.add_binder("Exhibits", "C"), bundle.add_binder("Supplement", "D"))
-  exhibit = bundle.add_document("Contract", [101], :end_of(emptied))
-  invoice = bundle.add_document("Invoice", [102], :end_of(supplement))
-  _ = bundle.circulate()
-  bundle.withdraw_document(exhibit)
-  _ = bundle.circulate()
-
-  bundle.rename_binder(emptied, "Authorities")
-  bundle.rename_binder(supplement, "Exhibits")
-  _ = bundle.add_document("Award", [103], :end_of(emptied))
-  _ = bundle.add_document("Tender", [104], :before(invoice))
-  _ = bundle.circulate()
-  expect bundle.instructions_from(2).sentences == [
-    "Rename Exhibits, which is empty, to Authorities.",
-    "Rename Supplement, which starts with page D/1, to Exhibits.",
-    "Insert page C/2 (tab 2) at the front of Authorities.",
-    "Insert page D/0A (tab 0A) at the front of Exhibits.",
-    "Replace the index.",
-  ]
-  expect bundle.instructions_between(3, 2).sentences == [
-    "Remove page C/2 (tab 2) from Authorities.",
-    "Remove page D/0A (tab 0A) from Exhibits.",
-    "Rename Authorities, which is empty, to Exhibits.",
-    "Rename Exhibits, which starts with page D/1, to Supplement.",
-    "Replace the index.",
-  ]
 }

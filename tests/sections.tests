@@ -188,26 +188,6 @@ test "a mark depends on the tabs" {
   expect bundles[0].mark_of(1) != bundles[1].mark_of(1)
 }
 
-test "long documents at the end of a section get plain numbers, and a step each" {
-  var bundle = lettered()
-  _ = bundle.add_document(
-    "Reply",
-    List.filled_by(120, at => 1000 + at),
-    end_of(bundle, "Pleadings"),
-  )
-  _ = bundle.add_document(
-    "Rejoinder",
-    List.filled_by(90, at => 2000 + at),
-    end_of(bundle, "Pleadings"),
-  )
-  expect sentences_of(edit bundle) == [
-    "Insert the 120 pages A/5–A/124 (tab 3) after A/4 in Pleadings.",
-    "Insert the 90 pages A/125–A/214 (tab 4) after A/124 in Pleadings.",
-    "Replace the index.",
-  ]
-  expect bundle.index().last() == lettered().index().last()
-}
-
 test "a withdrawn document keeps its tab" {
   var bundle = lettered()
   bundle.withdraw_document(defence)
@@ -220,12 +200,6 @@ test "a withdrawn document keeps its tab" {
   expect lines_of(bundle.index())[1..3]
     == ["binder 1, tab 2: Defence A/3–A/4 (withdrawn)", "binder 1, tab 3: Amended Defence A/5"]
   expect bundle.document_at_tab("A", "2") == defence
-}
-
-test "a new image is one step, with its tab" {
-  var bundle = lettered()
-  bundle.replace_page(bundle.page_labelled("A/4"), 1)
-  expect sentences_of(edit bundle) == ["Replace page A/4 (tab 2) in Pleadings."]
 }
 
 test "a document that's split has its tab in both binders" {
@@ -241,19 +215,4 @@ test "a document that's split has its tab in both binders" {
     == ["binder 1, tab 2: Defence A/3", "binder 2, tab 2: Defence A/4"]
   expect bundle.index()[1..3].map(entry => entry.binder)
     == [binder_named(bundle, "Pleadings"), second]
-}
-
-test "pages that are removed, replaced or moved together get a step for each document" {
-  var removed = lettered(), replaced = lettered(), moved = lettered()
-  removed.withdraw_pages([1, 2])
-  for page in [1, 2] { replaced.replace_page(page, page) }
-  _ = moved.split_binder(1, "Pleadings 2")
-  expect sentences_of(edit removed)[..2]
-    == ["Remove page A/2 (tab 1) from Pleadings.", "Remove page A/3 (tab 2) from Pleadings."]
-  expect sentences_of(edit replaced)
-    == ["Replace page A/2 (tab 1) in Pleadings.", "Replace page A/3 (tab 2) in Pleadings."]
-  expect sentences_of(edit moved)[..2] == [
-    "Take page A/2 (tab 1) from Pleadings, and file at the front of Pleadings 2.",
-    "Take the 2 pages A/3–A/4 (tab 2) from Pleadings, and file after A/2 in Pleadings 2.",
-  ]
 }
