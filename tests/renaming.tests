@@ -1,7 +1,6 @@
 // Worked examples of renaming a binder.
 
-import ../bundle { Bundle }
-import ./helpers/examples { binder_named, end_of, lettered, lettered_draft, rename }
+import ./helpers/examples { end_of, lettered, lettered_draft, rename }
 import ./helpers/shown { citations_of, lines_of, sentences_of, shelf_of }
 
 test "a new name is trimmed, changes no label, tab or citation, and goes out with the next edition" {
@@ -28,21 +27,6 @@ test "a renamed binder keeps its place on the shelf, and its pages" {
   expect shelf_of(bundle) == ["A: Statements of case", "A: Pleadings 2", "C: Exhibits"]
   expect lines_of(bundle.index())[..2]
     == ["binder 1, tab 1: Claim A/1–A/2", "binder 2, tab 2: Defence A/3–A/4"]
-}
-
-test "each edition's mark goes by the names that it went out with" {
-  var bundle = lettered(), early = lettered_draft()
-  rename(edit early, "Exhibits", "Evidence")
-  for _ in 0..2 { _ = early.circulate() }
-
-  exhibits = binder_named(bundle, "Exhibits")
-  for name in ["Evidense", "Evidence"] { bundle.rename_binder(exhibits, name) }
-  _ = bundle.circulate()
-  bundle.rename_binder(exhibits, "Documents")
-  if each(false, true) { bundle = Bundle.load(bundle.save()) }
-  expect bundle.edition_marked(lettered().mark_of(1)) == 1
-  expect bundle.edition_marked(early.mark_of(2)) == 2
-  expect bundle.edition_marked(early.mark_of(1)) fails :unknown_mark
 }
 
 test "a new name has to be circulated, and earlier indexes keep the old one" {

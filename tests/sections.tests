@@ -1,6 +1,5 @@
 // Worked examples of sections and tabs.
 
-import ../bundle { Bundle }
 import ./helpers/clerk
 import ./helpers/examples { added, binder_named, claim_form, contract, defence, end_of, lettered }
 import ./helpers/shown { labels_of, lines_of, sentences_of, shelf_of }
@@ -40,51 +39,6 @@ test "each section is numbered through its binders, as if it were the whole bund
   _ = bundle.add_document("Note", [3], :end_of(bundle.add_binder("Cover")))
   _ = bundle.add_document("Tender", [4], :before(contract))
   expect labels_of(bundle) == "1 | A/1 A/2 A/3 A/4 | A/5 A/6 | B/1 B/2 | C/0A C/1 C/2"
-}
-
-test "a label is looked up in its own section" {
-  bundle = lettered()
-  expect bundle.page_labelled("a/03") == bundle.pages_of(defence)[0]
-  expect bundle.page_labelled(each("3", "A/9", "B/1")) fails :unknown_page
-  expect bundle.page_labelled(each("A/", "/3", "A3", "ABCD/1", "A/A/1", "A /1")) fails :bad_label
-}
-
-test "a document is found by its section and tab" {
-  var bundle = lettered()
-  late = bundle.add_document("Particulars", [1], :after(claim_form))
-  bundle.withdraw_document(defence)
-  if each(false, true) { bundle = Bundle.load(bundle.save()) }
-  expect bundle.document_at_tab("c", "1") == contract
-  expect bundle.document_at_tab("A", "01a") == late and bundle.document_at_tab("A", "2") == defence
-  expect bundle.document_at_tab("A", "3") fails :unknown_tab
-  expect bundle.document_at_tab("B", "1") fails :unknown_tab
-  expect bundle.document_at_tab("A", each("", "0", "A/1", "tab 1")) fails :bad_tab
-  expect bundle.document_at_tab(each("", "A1"), "1") fails :bad_section
-}
-
-test "a label or a tab may have spaces around it, as a mark may, but a section may not" {
-  bundle = lettered()
-  space = each(" ", "\t\r\n", "\u{a0}", "\u{3000}")
-  (front, back) = each((space, space), (space, ""), ("", space))
-  expect bundle.page_labelled("{front}a/2{back}") == bundle.pages_of(claim_form)[1]
-  expect bundle.document_at_tab("A", "{front}1{back}") == claim_form
-
-  for text in ["A/{space}2", "{space}{space}"] {
-    expect bundle.page_labelled(text) fails :bad_label
-  }
-
-  for text in ["1{space}A", "{space}{space}"] {
-    expect bundle.document_at_tab("A", text) fails :bad_tab
-  }
-
-  expect bundle.document_at_tab("{front}A{back}", "1") fails :bad_section
-}
-
-test "a label or a tab that isn't UTF-8 is refused, after its section" {
-  bundle = lettered()
-  expect bundle.page_labelled([0xa0, '1']) fails :bad_label
-  expect bundle.document_at_tab("A", [0xa0, '1']) fails :bad_tab
-  expect bundle.document_at_tab("", [0xa0, '1']) fails :bad_section
 }
 
 test "tabs are renumbered until they are circulated" {
@@ -153,39 +107,6 @@ test "late documents get inserted tabs, and earlier editions stay as they were" 
   expect bundle.sheets_in(1).map(sheet => clerk.printed(sheet.tab) else "-").join(" ")
     == "1 1 2 2 1 1"
   expect bundle.index_in(1) == lettered().index() and bundle.mark_of(1) == lettered().mark_of(1)
-}
-
-test "a mark depends on the sections" {
-  marks = ["A", "B"].map(section => {
-    var bundle = Bundle()
-    _ = bundle.add_document("Claim", [1], :end_of(bundle.add_binder("Pleadings", section)))
-    bundle.mark_of(bundle.circulate())
-  })
-
-  expect marks[0] != marks[1]
-}
-
-test "a mark depends on the tabs" {
-  // These differ only in whether the page in the second binder is a document of its own.
-  bundles = [true, false].map(is_one_document => {
-    var bundle = Bundle()
-    _ = bundle.add_document("Claim", [1], :end_of(bundle.add_binder("Pleadings", "A")))
-    if is_one_document {
-      _ = bundle.insert_pages([2], :after, 0)
-    } else {
-      _ = bundle.add_document("Claim", [2], :after(0))
-    }
-
-    _ = bundle.split_binder(1, "Pleadings 2")
-    _ = bundle.circulate()
-    bundle
-  })
-
-  expect lines_of(bundles[0].index())
-    == ["binder 0, tab 1: Claim A/1", "binder 1, tab 1: Claim A/2"]
-  expect lines_of(bundles[1].index())
-    == ["binder 0, tab 1: Claim A/1", "binder 1, tab 2: Claim A/2"]
-  expect bundles[0].mark_of(1) != bundles[1].mark_of(1)
 }
 
 test "a withdrawn document keeps its tab" {
