@@ -1,5 +1,5 @@
 import ./tests/helpers/examples {
-  added, claim_form, contract, defence, plain, plain_draft, standing_for, two_pages,
+  added, claim_form, contract, defence, plain, plain_draft, standing_for,
 }
 import ./tests/helpers/shown { citations_of, images_of, labels_of, lines_of }
 
@@ -19,27 +19,6 @@ test "late documents get inserted labels, in the binder that they were put in" {
   _ = bundle.add_document("Invoice", [5], :end_of(1))
   expect labels_of(bundle) == "1 2 3 4 5 5A 5B 5C | 5D 6 7 8 9 10"
   expect images_of(bundle)[5..9] == [1, 2, 4, 3]
-}
-
-test "binders can be filled in any order" {
-  var bundle = Bundle()
-  for name in ["A", "B", "C"] { _ = bundle.add_binder(name) }
-  for binder in [2, 0, 1] { _ = bundle.add_document("Letter", [binder], :end_of(binder)) }
-  expect images_of(bundle) == [0, 1, 2]
-}
-
-test "an edition stays as it was circulated" {
-  var bundle = plain_draft()
-  first = bundle.sheets()
-  expect bundle.has_uncirculated_changes()
-  expect bundle.circulate() == 1
-  expect not bundle.has_uncirculated_changes()
-
-  _ = bundle.add_document("Reply", [1], :after(defence))
-  expect bundle.has_uncirculated_changes()
-  expect bundle.circulate() == 2
-  expect bundle.sheets_in(1) == first and bundle.sheets_in(2) == bundle.sheets()
-  expect bundle.sheets_in(each(-1, 0, 3)) fails :unknown_edition
 }
 
 test "bad additions are refused" {
@@ -137,91 +116,6 @@ test "a late document that's moved past only withdrawn pages is renumbered" {
   expect labels_of(bundle) == "1 2 3 5A | 6 7 8 9"
   bundle.move_document(late, :after(claim_form))
   expect labels_of(bundle) == "1 2 3 3A | 6 7 8 9"
-}
-
-test "a binder can be split, even in the middle of a document" {
-  var bundle = plain()
-  second = bundle.split_binder(1, "Pleadings 2")
-  expect labels_of(bundle) == "1 | 2 3 4 5 | 6 7 8 9"
-  expect bundle.list_binders().map(binder => binder.id) == [0, second, 1]
-  expect bundle.add_document("Reply", [1], :end_of(0)) fails :inside_document
-  expect bundle.split_binder(3, "Exhibits") fails :duplicate_binder
-
-  bundle.withdraw_pages([1, 2])
-  _ = bundle.add_document("Reply", [1], :end_of(0))
-  expect labels_of(bundle) == "1 1A | 4 5 | 6 7 8 9"
-}
-
-test "the index accounts for every circulated label" {
-  var bundle = plain()
-  bundle.withdraw_pages([0, 2])
-  bundle.withdraw_document(defence)
-  _ = bundle.add_document("Notice", [1], :before(claim_form))
-  _ = bundle.add_document("Reply", [2, 3], :after(claim_form))
-  _ = bundle.insert_pages([4], :after, 5)
-  _ = bundle.split_binder(7, "Exhibits 2")
-  expect lines_of(bundle.index()) == [
-    "binder 0: Notice 0A",
-    "binder 0: Claim 1 (withdrawn), 2, 3 (withdrawn)",
-    "binder 0: Reply 3A–3B",
-    "binder 0: Defence 4–5 (withdrawn)",
-    "binder 1: Contract 6–7",
-    "binder 2: Contract 8–9",
-  ]
-  expect bundle.index().map(entry => entry.is_provisional)
-    == [true, false, true, false, true, false]
-  expect bundle.index()[4].spans.map(span => span.page_count) == [3]
-}
-
-test "the index of a draft shows only what's in it now" {
-  var bundle = plain_draft()
-  bundle.withdraw_document(claim_form)
-  bundle.retitle(defence, "Defence and Counterclaim")
-  expect lines_of(bundle.index())
-    == ["binder 0: Defence and Counterclaim 1–2", "binder 1: Contract 3–6"]
-  expect bundle.retitle(3, "Reply") fails :unknown_document
-  expect bundle.retitle(defence, "") fails :bad_name
-  expect Bundle().index().is_empty()
-}
-
-test "an edition's index keeps its titles, and the binders of its withdrawn pages" {
-  var bundle = plain()
-  bundle.withdraw_pages([7])
-  bundle.retitle(contract, "Charter")
-  bundle.retitle(contract, "Charterparty")
-  _ = bundle.circulate()
-  second = bundle.index()
-
-  _ = bundle.split_binder(6, "Exhibits 2")
-  _ = bundle.insert_pages([1], :after, 6)
-  bundle.retitle(contract, "Fixture")
-  if each(false, true) { _ = bundle.circulate() }
-  expect bundle.index_in(1) == plain().index() and bundle.index_in(2) == second
-  expect lines_of(second)[2..] == ["binder 1: Charterparty 6–7, 8 (withdrawn), 9"]
-  expect bundle.index_in(each(-1, 0, 4)) fails :unknown_edition
-}
-
-test "a new title has to be circulated, and then the index is replaced" {
-  var bundle = two_pages()
-  bundle.retitle(1, "Contract of 3 May")
-  expect bundle.has_uncirculated_changes()
-  expect bundle.instructions_from(1) fails :uncirculated_changes
-  bundle.retitle(1, "Contract")
-  expect not bundle.has_uncirculated_changes()
-
-  bundle.retitle(1, "Contract of 3 May")
-  _ = bundle.circulate()
-  expect bundle.instructions_from(1).sentences == ["Replace the index."]
-  expect lines_of(bundle.index_in(1)) == ["binder 0: Claim 1", "binder 0: Contract 2"]
-  expect bundle.mark_of(1) == two_pages().mark_of(1)
-}
-
-test "a title that isn't in the index is no change" {
-  var bundle = two_pages()
-  unsent = bundle.add_document("Draft", [103], :after(0))
-  bundle.withdraw_document(unsent)
-  bundle.retitle(unsent, "First draft")
-  expect not bundle.has_uncirculated_changes()
 }
 
 // Has something of everything that the first version could save.

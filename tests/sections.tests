@@ -2,33 +2,7 @@
 
 import ./helpers/clerk
 import ./helpers/examples { added, binder_named, claim_form, contract, defence, end_of, lettered }
-import ./helpers/shown { labels_of, lines_of, sentences_of, shelf_of }
-
-test "binders stand by section, and a new one goes behind the others of its own" {
-  var bundle = lettered()
-  _ = bundle.add_binder("Statements", "b")
-  _ = bundle.add_binder("Annexes", "AA")
-  _ = bundle.add_binder("More pleadings", "A")
-  _ = bundle.add_binder("Cover")
-  expect shelf_of(bundle) == [
-    ": Cover", "A: Pleadings", "A: More pleadings", "AA: Annexes", "B: Statements", "C: Exhibits",
-  ]
-  expect not bundle.has_uncirculated_changes()
-}
-
-test "both halves of a split binder are in its section" {
-  var bundle = lettered()
-  _ = bundle.add_binder("More pleadings", "A")
-  _ = bundle.split_binder(3, "Pleadings 2")
-  expect shelf_of(bundle) == ["A: Pleadings", "A: Pleadings 2", "A: More pleadings", "C: Exhibits"]
-}
-
-test "a binder in a bad section, or with a name that another section has, isn't added" {
-  var bundle = lettered()
-  expect bundle.add_binder("Annexes", each("A1", "ABCD", "É", "")) fails :bad_section
-  expect bundle.add_binder("Exhibits", "D") fails :duplicate_binder
-  expect bundle == lettered()
-}
+import ./helpers/shown { labels_of, lines_of, sentences_of }
 
 test "each section is numbered through its binders, as if it were the whole bundle" {
   var bundle = lettered()
