@@ -1,19 +1,8 @@
-// Worked examples of sections and tabs.
+// Worked examples of which tab a document gets.
 
 import ./helpers/clerk
-import ./helpers/examples { added, binder_named, claim_form, contract, defence, end_of, lettered }
+import ./helpers/examples { added, binder_named, claim_form, defence, end_of, lettered }
 import ./helpers/shown { labels_of, lines_of, sentences_of }
-
-test "each section is numbered through its binders, as if it were the whole bundle" {
-  var bundle = lettered()
-  for (name, section) in [("More pleadings", "A"), ("Statements", "B")] {
-    _ = bundle.add_document("Note", [1, 2], :end_of(bundle.add_binder(name, section)))
-  }
-
-  _ = bundle.add_document("Note", [3], :end_of(bundle.add_binder("Cover")))
-  _ = bundle.add_document("Tender", [4], :before(contract))
-  expect labels_of(bundle) == "1 | A/1 A/2 A/3 A/4 | A/5 A/6 | B/1 B/2 | C/0A C/1 C/2"
-}
 
 test "tabs are renumbered until they are circulated" {
   var bundle = lettered()

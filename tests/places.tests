@@ -1,8 +1,8 @@
 // Worked examples of adding pages where others were withdrawn.
 
 import ../bundle { Bundle, Place }
-import ./helpers/examples { added, claim_form, claim_only, defence, end_of, standing_for }
-import ./helpers/shown { lines_of }
+import ./helpers/examples { added, claim_form, claim_only, defence, end_of, plain, standing_for }
+import ./helpers/shown { labels_of, lines_of }
 
 fn images(count: Size) -> List<Int> { List.filled_by(count, at => 1000 + at) }
 
@@ -133,4 +133,13 @@ test "withdrawn pages still force inserted labels from a later binder, or on a d
   grown.withdraw_document(defence)
   _ = grown.insert_pages(images(1), :after, 3)
   expect lines_of(grown.index())[0] == "binder 0, tab 1: Claim A/1–A/4A"
+}
+
+test "a late document that's moved past only withdrawn pages is renumbered" {
+  var bundle = plain()
+  bundle.withdraw_document(defence)
+  late = bundle.add_document("Reply", [1], :end_of(0))
+  expect labels_of(bundle) == "1 2 3 5A | 6 7 8 9"
+  bundle.move_document(late, :after(claim_form))
+  expect labels_of(bundle) == "1 2 3 3A | 6 7 8 9"
 }
