@@ -3,7 +3,7 @@
 import ../bundle { Bundle, CitedPage }
 import ./helpers/clerk
 import ./helpers/examples {
-  claim_form, claim_only, contract, defence, lettered, plain, plain_draft,
+  claim_form, claim_only, contract, corrected, defence, lettered, plain, plain_draft,
 }
 import ./helpers/shown { citations_of, lines_of }
 
@@ -186,4 +186,27 @@ test "a citation of what an edition doesn't have is refused, and changes nothing
   expect cite(edit bundle, each(0, 3), "A/1", "A/1") fails :unknown_edition
   expect bundle.cite_in(1, 0, each(-1, 5)) fails :unknown_page
   expect bundle == before
+}
+
+test "a citation is checked for its edition, then its first and last pages, and then their order" {
+  var bundle = corrected()
+  expect cite(edit bundle, 1, "A/4", "A/3") fails :out_of_order
+  expect cite(edit bundle, 2, "A/4", "A/3") fails :not_in_edition
+  expect cite(edit bundle, 3, "A/4", "A/3") fails :unknown_edition
+
+  withdrawn = bundle.page_labelled("A/3")
+  expect bundle.cite_in(2, 99, withdrawn) fails :unknown_page
+  expect bundle.cite_in(2, withdrawn, 99) fails :not_in_edition
+}
+
+test "a page counts as replaced just while its image isn't the one in the edition that was cited" {
+  (changed, same) = ("A/1 (tab 1), A/2 (tab 1, replaced)", "A/1–A/2 (tab 1)")
+  var bundle = claim_only()
+  bundle.replace_page(bundle.page_labelled("A/2"), 202)
+  _ = bundle.circulate()
+  for edition in [1, 2] { cite(edit bundle, edition, "A/1", "A/2") }
+  expect citations_of(bundle) == [changed, same]
+
+  bundle.replace_page(bundle.page_labelled("A/2"), 102)
+  expect citations_of(bundle) == [same, changed]
 }

@@ -4,7 +4,7 @@
 import unicode
 import ../bundle { Bundle }
 import ./helpers/examples {
-  binder_named, lettered, lettered_draft, plain_draft, rename, swap_names,
+  binder_named, claim_only, lettered, lettered_draft, plain_draft, rename, swap_names,
 }
 import ./helpers/shown { shelf_of }
 
@@ -205,3 +205,11 @@ test "a pasted ligature, a wide digit or a blank Braille cell doesn't tell two b
 }
 
 test "a blank Braille cell is no name" { expect_bad("\u{2800}") }
+
+test "a name may have a mark that changes the direction of text, which counts as invisible" {
+  var bundle = claim_only()
+  _ = bundle.add_binder("Vol\u{202e}1")
+  expect bundle.add_binder("Vol1") fails :duplicate_binder
+  _ = bundle.add_binder("Vol 1")
+  expect shelf_of(bundle) == [": Vol\u{202e}1", ": Vol 1", "A: Pleadings"]
+}

@@ -1,4 +1,4 @@
-// Worked examples of adding pages where others were withdrawn.
+// Worked examples of where new pages go among withdrawn ones.
 
 import ../bundle { Bundle, Place }
 import ./helpers/examples { added, claim_form, claim_only, defence, end_of, plain, standing_for }
@@ -142,4 +142,33 @@ test "a late document that's moved past only withdrawn pages is renumbered" {
   expect labels_of(bundle) == "1 2 3 5A | 6 7 8 9"
   bundle.move_document(late, :after(claim_form))
   expect labels_of(bundle) == "1 2 3 3A | 6 7 8 9"
+}
+
+test "a page goes straight beside the one that it's put by, and a document before all of another" {
+  var bundle = claim_only()
+  bundle.withdraw_pages(["A/1", "A/3"].map(label => bundle.page_labelled(label)))
+  _ = bundle.insert_pages([1], :before, bundle.page_labelled("A/2"))
+  _ = bundle.insert_pages([2], :after, bundle.page_labelled("A/2"))
+  _ = bundle.insert_pages([3], :before, bundle.page_labelled("A/4"))
+  _ = bundle.add_document("Notice", [4], :before(claim_form))
+  expect labels_of(bundle) == "A/0A A/1A A/2 A/2A A/3A A/4"
+  expect lines_of(bundle.index()) == [
+    "binder 0, tab 0A: Notice A/0A",
+    "binder 0, tab 1: Claim A/1 (withdrawn), A/1A–A/2A, A/3 (withdrawn), A/3A–A/4",
+  ]
+}
+
+test "a document ends in the binder of its last sheet, even if it has withdrawn pages in the next" {
+  var bundle = claim_only()
+  second = bundle.split_binder(bundle.page_labelled("A/4"), "Pleadings 2")
+  bundle.withdraw_pages([bundle.page_labelled("A/4")])
+  _ = bundle.insert_pages([1], :after, bundle.page_labelled("A/3"))
+  _ = bundle.add_document("Defence", [2], :after(claim_form))
+  _ = bundle.add_document("Reply", [3], :end_of(second))
+  expect lines_of(bundle.index()) == [
+    "binder 0, tab 1: Claim A/1–A/3A",
+    "binder 0, tab 2: Defence A/3B",
+    "binder 1, tab 1: Claim A/4 (withdrawn)",
+    "binder 1, tab 3: Reply A/5",
+  ]
 }

@@ -2,7 +2,8 @@
 
 import ../bundle { Bundle }
 import ./helpers/examples {
-  binder_named, contract, defence, end_of, lettered, plain, rename, swap_names, two_pages,
+  binder_named, claim_only, contract, corrected, defence, end_of, lettered, plain, rename,
+  swap_names, two_pages,
 }
 import ./helpers/shown { lines_of, sentences_of }
 
@@ -251,6 +252,35 @@ test "whoever holds an emptied binder is told its new name, going forward or bac
     "Remove page D/0A (tab 0A) from Exhibits.",
     "Rename Authorities, which is empty, to Exhibits.",
     "Rename Exhibits, which starts with page D/1, to Supplement.",
+    "Replace the index.",
+  ]
+}
+
+test "a binder that a split has emptied is renamed by the page that it had in the earlier edition" {
+  var bundle = claim_only()
+  _ = bundle.split_binder(bundle.page_labelled("A/1"), "Claims")
+  rename(edit bundle, "Pleadings", "Spare")
+  expect sentences_of(edit bundle) == [
+    "Rename Pleadings, which starts with page A/1, to Spare.",
+    "Take the 4 pages A/1–A/4 (tab 1) from Spare, and file at the front of Claims.",
+    "Replace the index.",
+  ]
+  expect bundle.instructions_between(2, 1).sentences == [
+    "Take the 4 pages A/1–A/4 (tab 1) from Claims, and file at the front of Spare.",
+    "Rename Spare, which starts with page A/1, to Pleadings.",
+    "Replace the index.",
+  ]
+
+  for edition in [1, 2] {
+    same = bundle.instructions_between(edition, edition)
+    expect same.sentences.is_empty() and same.steps.is_empty() and same.renamings.is_empty()
+  }
+}
+
+test "going back restores an old image and a withdrawn page" {
+  expect corrected().instructions_between(2, 1).sentences == [
+    "Replace page A/2 (tab 1) in Pleadings.",
+    "Insert page A/3 (tab 1) after A/2 in Pleadings.",
     "Replace the index.",
   ]
 }

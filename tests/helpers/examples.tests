@@ -53,6 +53,14 @@ pub fn claim_only(section: Str? = "A") -> Bundle {
   circulated(bundle)
 }
 
+// In edition 2 of `claim_only`, A/2 has a new image and A/3 is withdrawn.
+pub fn corrected() -> Bundle {
+  var bundle = claim_only()
+  bundle.replace_page(bundle.page_labelled("A/2"), 202)
+  bundle.withdraw_pages([bundle.page_labelled("A/3")])
+  circulated(bundle)
+}
+
 fn circulated(take bundle: Bundle) -> Bundle {
   _ = bundle.circulate()
   bundle
