@@ -117,7 +117,7 @@ export fn Bundle.add_document(edit self, title: [u8], images: [ImageId], place: 
   checked_title = read_name(title)
   if images.is_empty() { fail :no_pages }
   document = @titles.size
-  gap = @gap_at(place, document)
+  gap = @gap_for_document(place, document)
 
   @titles.push(checked_title)
   @tabs.add_document()
@@ -145,7 +145,7 @@ export fn Bundle.move_document(edit self, document: DocumentId, place: Place) fa
     fail :already_circulated
   }
 
-  gap = @gap_at(place, document)
+  gap = @gap_for_document(place, document)
 
   start = @position_of(pages[0])
   proof fill_one_block(self, document, pages)
@@ -177,9 +177,9 @@ export fn Bundle.insert_pages(
 
   first = @pages.size
   gap = match side {
-    :before => @gap_before(page)
-    :after if @is_inside_document(@position_of(page) + 1) => @gap_after(page)
-    :after => @gap_at_end(page)
+    :before => @gap_before_page(page)
+    :after if @is_inside_document(@position_of(page) + 1) => @gap_after_page(page)
+    :after => @gap_behind_own_withdrawn(page)
   }
 
   @fill(@pages[page].document, images.map(image => Addition { gap, image }))
@@ -298,7 +298,7 @@ fn Bundle.additions_in(self, version: [NewPage], last: PageId) -> List<Addition>
   claim @suit(result, document) and @adjoin(result, document)
 
   positions = @pagination.positions()
-  var additions = List<Addition>(), gap = @gap_at_end(last)
+  var additions = List<Addition>(), gap = @gap_behind_own_withdrawn(last)
   for at, new_page in reverse version {
     invariant @suits_binders(gap) and @suits_document(gap.at, document)
     invariant @adjoins(gap, document) and every each in additions { @adjoins(each.gap, document) }

@@ -86,15 +86,15 @@ fn Bundle.position_of(self, page: PageId) -> Size {
 }
 
 // Returns where a document goes, whether it's new or being moved.
-fn Bundle.gap_at(self, place: Place, placed: DocumentId) -> Gap fails Problem {
+fn Bundle.gap_for_document(self, place: Place, placed: DocumentId) -> Gap fails Problem {
   proved require @is_uncirculated(placed)
   claim if succeeds { @suits_binders(result) and @is_between_documents(result.at) }
 
   match place {
-    :end_of(binder) => @gap_at_end_of(binder)
+    :end_of(binder) => @gap_at_binder_end(binder)
     :before(document) => @gap_before_document(document)
     :after(document) if document == placed => @gap_after_document(document)
-    :after(document) => @past_withdrawn(@gap_after_document(document), placed)
+    :after(document) => @gap_behind_any_withdrawn(@gap_after_document(document), placed)
   }
 }
 
@@ -103,7 +103,7 @@ fn Bundle.gap_at(self, place: Place, placed: DocumentId) -> Gap fails Problem {
 fn Bundle.gap_before_document(self, document: DocumentId) -> Gap fails Problem {
   claim if succeeds { @suits_binders(result) and @is_between_documents(result.at) }
 
-  var gap = @gap_before(@standing_pages_of(document)[0])
+  var gap = @gap_before_page(@standing_pages_of(document)[0])
   while gap.at > 0 and @page_at(gap.at - 1).is_in(document, gap.binder) {
     invariant @suits_binders(gap) and @is_between_documents(gap.at)
 
@@ -117,12 +117,12 @@ fn Bundle.gap_after_document(self, document: DocumentId) -> Gap fails Problem {
   claim if succeeds { @suits_binders(result) and @is_between_documents(result.at) }
 
   pages = @standing_pages_of(document)
-  @gap_at_end(pages[pages.size - 1])
+  @gap_behind_own_withdrawn(pages[pages.size - 1])
 }
 
 // Returns the end of the document whose `last` sheet this is. That's behind its withdrawn pages in
 // the binder, so that they don't keep new pages from having plain numbers.
-fn Bundle.gap_at_end(self, last: PageId) -> Gap {
+fn Bundle.gap_behind_own_withdrawn(self, last: PageId) -> Gap {
   proved require @is_standing(last)
 
   spec next = @pagination.position(last) + 1
@@ -131,7 +131,7 @@ fn Bundle.gap_at_end(self, last: PageId) -> Gap {
   claim @is_beside(result, last) and next <= result.at
   claim if @is_between_documents(next) { @is_between_documents(result.at) }
 
-  var gap = @gap_after(last)
+  var gap = @gap_after_page(last)
   while gap.at < @pagination.order.size
       and @page_at(gap.at).is_in(@pages[last].document, gap.binder) {
     invariant @suits_binders(gap) and @suits_document(gap.at, @pages[last].document)
@@ -148,7 +148,7 @@ fn Bundle.gap_at_end(self, last: PageId) -> Gap {
 
 // Steps over the withdrawn pages that directly follow in the binder, unless a circulated sheet
 // follows in the section. A document that's being moved is about to leave, so it isn't in the way.
-fn Bundle.past_withdrawn(self, gap: Gap, placed: DocumentId) -> Gap {
+fn Bundle.gap_behind_any_withdrawn(self, gap: Gap, placed: DocumentId) -> Gap {
   proved require @suits_binders(gap) and @is_between_documents(gap.at) and @is_uncirculated(placed)
   claim @suits_binders(result) and @is_between_documents(result.at)
 
@@ -174,21 +174,21 @@ fn Bundle.has_circulated_sheet_behind(self, gap: Gap) -> Bool {
   @pagination.frozen[next]?.section == @binders[@rank_of(gap.binder)].section
 }
 
-fn Bundle.gap_before(self, page: PageId) -> Gap {
+fn Bundle.gap_before_page(self, page: PageId) -> Gap {
   proved require @is_standing(page)
   claim @suits_binders(result) and @suits_document(result.at, @pages[page].document)
 
   Gap { at: @position_of(page), binder: @pages[page].filing.binder }
 }
 
-fn Bundle.gap_after(self, page: PageId) -> Gap {
+fn Bundle.gap_after_page(self, page: PageId) -> Gap {
   proved require @is_standing(page)
   claim @suits_binders(result) and @suits_document(result.at, @pages[page].document)
 
   Gap { at: @position_of(page) + 1, binder: @pages[page].filing.binder }
 }
 
-fn Bundle.gap_at_end_of(self, binder: BinderId) -> Gap fails Problem {
+fn Bundle.gap_at_binder_end(self, binder: BinderId) -> Gap fails Problem {
   claim if succeeds { @suits_binders(result) and @is_between_documents(result.at) }
 
   if not 0 <= binder < @binders.size { fail :unknown_binder }
