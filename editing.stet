@@ -176,12 +176,7 @@ export fn Bundle.insert_pages(
   @check_standing(page)
 
   first = @pages.size
-  gap = match side {
-    :before => @gap_before_page(page)
-    :after if @is_inside_document(@position_of(page) + 1) => @gap_after_page(page)
-    :after => @gap_behind_own_withdrawn(page)
-  }
-
+  gap = @gap_for_pages(side, page)
   @fill(@pages[page].document, images.map(image => Addition { gap, image }))
   List.filled_by(images.size, offset => first + offset)
 }
