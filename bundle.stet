@@ -8,6 +8,7 @@ part editing
 part editions
 part index
 part marks
+part names
 part places
 part saving
 part updates
