@@ -1,5 +1,6 @@
 // Numbers the pages of a hearing bundle, for a C++ program that keeps the images and prints them.
 
+part additions
 part blocks
 part citations
 part consistency

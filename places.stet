@@ -1,4 +1,5 @@
 // Finds where in the reading order new pages go. Start from `gap_for_document` or `gap_for_pages`.
+// A new version of a document has many gaps, and `additions_in` chooses those.
 //
 // A circulated page stays in the order when it's withdrawn, and a page that's put in front of it
 // needs an inserted label. So at the end of a document, new pages go behind withdrawn ones.
