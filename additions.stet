@@ -7,9 +7,10 @@ data Addition { gap: Gap, image: ImageId }
 
 // Adds pages to a document. It rebuilds the whole order, so give it all of a change's pages at
 // once.
-fn Bundle.fill(edit self, document: DocumentId, additions: [Addition]) {
-  proved require 0 <= document < @titles.size and @suit(additions, document)
-  proved require @adjoin(additions, document) or @begin(additions, document)
+fn Bundle.add_pages(edit self, document: DocumentId, additions: [Addition]) {
+  proved require 0 <= document < @titles.size and @are_in_suitable_gaps(additions, document)
+  proved require @are_beside_pages_of(additions, document)
+    or @are_first_pages_of(additions, document)
 
   @pagination.insert(additions.map(each => each.gap.at))
   @pages.append(additions.map(each => Page {
@@ -17,7 +18,7 @@ fn Bundle.fill(edit self, document: DocumentId, additions: [Addition]) {
     filing: Filing { binder: each.gap.binder, image: each.image },
   }))
 
-  proof filling_keeps_the_sections(old self, @pages, @pagination, document, additions)
+  proof adding_keeps_the_sections(old self, @pages, @pagination, document, additions)
 }
 
 // Each new page goes just before the next page that's kept, or else at the end. `last` is the old
@@ -37,13 +38,14 @@ fn Bundle.additions_in(self, version: [NewPage], last: PageId) -> List<Addition>
     }
   }
 
-  claim @suit(result, document) and @adjoin(result, document)
+  claim @are_in_suitable_gaps(result, document) and @are_beside_pages_of(result, document)
 
   positions = @pagination.positions()
   var additions = List<Addition>(), gap = @gap_behind_own_withdrawn(last)
   for at, new_page in reverse version {
     invariant @suits_binders(gap) and @suits_document(gap.at, document)
-    invariant @adjoins(gap, document) and every each in additions { @adjoins(each.gap, document) }
+    invariant @touches_document(gap, document)
+      and every each in additions { @touches_document(each.gap, document) }
     invariant every i in 0..at {
       if version[i].replaces is some(page) { @pagination.position(page) < gap.at }
     }
@@ -67,7 +69,7 @@ fn Bundle.additions_in(self, version: [NewPage], last: PageId) -> List<Addition>
 }
 
 // Each gap suits the document, and they are in order.
-spec fn Bundle.suit(self, additions: [Addition], document: DocumentId) -> Bool {
+spec fn Bundle.are_in_suitable_gaps(self, additions: [Addition], document: DocumentId) -> Bool {
   every i, each in additions {
     @suits_binders(each.gap)
       and @suits_document(each.gap.at, document)
@@ -76,19 +78,19 @@ spec fn Bundle.suit(self, additions: [Addition], document: DocumentId) -> Bool {
 }
 
 // Each gap is beside one of the document's standing pages.
-spec fn Bundle.adjoin(self, additions: [Addition], document: DocumentId) -> Bool {
+spec fn Bundle.are_beside_pages_of(self, additions: [Addition], document: DocumentId) -> Bool {
   opaque
 
-  every each in additions { @adjoins(each.gap, document) }
+  every each in additions { @touches_document(each.gap, document) }
 }
 
 // The gap is beside one of the document's standing pages.
-spec fn Bundle.adjoins(self, gap: Gap, document: DocumentId) -> Bool {
+spec fn Bundle.touches_document(self, gap: Gap, document: DocumentId) -> Bool {
   any id in 0..@pages.size { @is_standing_in(id, document) and @is_beside(gap, id) }
 }
 
 // The document has no pages yet, and they all go in one binder.
-spec fn Bundle.begin(self, additions: [Addition], document: DocumentId) -> Bool {
+spec fn Bundle.are_first_pages_of(self, additions: [Addition], document: DocumentId) -> Bool {
   opaque
 
   (every page in @pages { page.document != document })

@@ -166,7 +166,7 @@ proof fn moving_keeps_the_sections(
   prove was.tabs.frozen.get(document) is not some(some(_))
 }
 
-proof fn filling_keeps_the_sections(
+proof fn adding_keeps_the_sections(
   was: Bundle,
   pages: [Page],
   numbered: Pagination,
@@ -176,7 +176,8 @@ proof fn filling_keeps_the_sections(
   spec first = was.pages.size
   spec positions = additions.map(each => each.gap.at)
 
-  require was.adjoin(additions, document) or was.begin(additions, document)
+  require was.are_beside_pages_of(additions, document)
+    or was.are_first_pages_of(additions, document)
   require pages.size == first + additions.size and numbered.frozen.size == pages.size
   require every id, page in pages {
     if id < first {

@@ -118,7 +118,7 @@ export fn Bundle.add_document(edit self, title: [u8], images: [ImageId], place: 
 
   @titles.push(checked_title)
   @tabs.add_document()
-  @fill(document, images.map(image => Addition { gap, image }))
+  @add_pages(document, images.map(image => Addition { gap, image }))
   document
 }
 
@@ -174,7 +174,7 @@ export fn Bundle.insert_pages(
 
   first = @pages.size
   gap = @gap_for_pages(side, page)
-  @fill(@pages[page].document, images.map(image => Addition { gap, image }))
+  @add_pages(@pages[page].document, images.map(image => Addition { gap, image }))
   List.filled_by(images.size, offset => first + offset)
 }
 
@@ -259,7 +259,7 @@ export fn Bundle.replace_document(
   is_kept = Set.of(kept)
   if old_pages.filter(page => is_kept.has(page)) != kept { fail :out_of_order }
 
-  @fill(document, @additions_in(version, old_pages[old_pages.size - 1]))
+  @add_pages(document, @additions_in(version, old_pages[old_pages.size - 1]))
   for new_page in version {
     invariant @pages.size >= old @pages.size
 
