@@ -8,6 +8,7 @@ part dividers
 part editing
 part editions
 part index
+part lookups
 part marks
 part names
 part places

@@ -1,5 +1,6 @@
-// Keeps what the index showed in earlier editions, for each document or page where that has since
-// been changed. Whatever has no record here has always been as it is now.
+// Keeps what a value was in earlier editions, if it has since been changed. A bundle has one of
+// these for documents' titles, one for withdrawn pages' binders and one for binders' names.
+// Whatever has no record here has always been as it is now.
 
 import ./page { Edition }
 
