@@ -1,12 +1,9 @@
 // Numbers the pages of a hearing bundle, for a C++ program that keeps the images and prints them.
 
 part additions
-part blocks
 part citations
 part consistency
-part dividers
 part editing
-part editions
 part index
 part lookups
 part marks
@@ -14,6 +11,12 @@ part names
 part places
 part saving
 part updates
+
+// These have only proofs and the terms that they use, so nothing in them runs.
+part citation_proofs
+part edition_proofs
+part move_proofs
+part section_proofs
 
 // A panic would end the caller's process, so every index, sum and `never` has to be proved.
 must only panic explicitly
@@ -106,6 +109,10 @@ fn Bundle.names_in(self, edition: Edition) -> List<Str> {
   List.filled_by(names.size, id => @past_names.value_in(id, edition) else names[id])
 }
 
+spec fn Bundle.name_in(self, binder: BinderId, edition: Edition) -> Str {
+  @past_names.value_in(binder, edition) else name_of(@binders, binder)
+}
+
 // Returns the pages of a document that haven't been withdrawn, in reading order.
 export fn Bundle.pages_of(self, document: DocumentId) -> List<PageId> fails Problem {
   claim succeeds == (0 <= document < @titles.size)
@@ -144,6 +151,10 @@ fn Bundle.standing_pages_of(self, document: DocumentId) -> List<PageId> fails Pr
 
 spec fn Bundle.is_standing(self, id: PageId) -> Bool {
   @pages.get(id) is some(page) and not page.is_withdrawn
+}
+
+spec fn Bundle.is_uncirculated(self, document: DocumentId) -> Bool {
+  every id, page in @pages { page.document != document or @pagination.frozen[id] is none }
 }
 
 spec fn Bundle.comes_before(self, a: PageId, b: PageId) -> Bool {

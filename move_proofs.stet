@@ -1,10 +1,6 @@
-// Why moving one block of the order moves a document, all of it and nothing else.
+// Proves that moving one block of the order moves a document, all of it and nothing else.
 
 part of bundle
-
-spec fn Bundle.is_uncirculated(self, document: DocumentId) -> Bool {
-  every id, page in @pages { page.document != document or @pagination.frozen[id] is none }
-}
 
 proof fn fill_one_block(bundle: Bundle, document: DocumentId, pages: [PageId]) {
   require pages.size > 0, bundle.are_pages_of(pages, document)

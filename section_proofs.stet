@@ -1,4 +1,4 @@
-// Why every document stays in one section, behind a tab that sorts with the others.
+// Proves that every document stays in one section, behind a tab that sorts with the others.
 
 part of bundle
 
