@@ -8,14 +8,17 @@ import ./src/update { Step }
 // page in the earlier edition. That's none if it had no sheets then.
 pub data Renaming { binder: BinderId, first: Label?, from: Text, to: Text }
 
-// Steps to follow in order, and a sentence for each, for whoever holds the set.
+// What whoever holds a set has to do. Print `sentences` for them. The rest is the same as data.
 pub data Instructions {
-  // They are in shelf order, and each has a sentence too. Those come before the steps', or after
-  // them when going back.
+  // They are in shelf order.
   renamings: List<Renaming>,
+  // They have to be followed in order.
   steps: List<Step>,
-  // The index that's held is out of date. The sentences then end with one more, which says so.
+  // The index that's held is out of date.
   replaces_index: Bool,
+  // One for each renaming and then one for each step, so `sentences[i]` needn't be about
+  // `steps[i]`. Going back, the steps' come first. If the index is replaced, one more at the end
+  // says so.
   sentences: List<Text>,
 }
 
@@ -46,7 +49,8 @@ export fn Bundle.instructions_from(self, held: Edition) -> Instructions fails Pr
 
   if @has_uncirculated_changes() { fail :uncirculated_changes }
 
-  @instructions_for(held, @latest_edition, @sheets())
+  current = Issue { edition: @latest_edition, sheets: @sheets(), index: @index_in(@latest_edition) }
+  @instructions_for(@issue_of(held), current)
 }
 
 // Returns the instructions that turn one edition into another, whatever has changed since.
@@ -72,53 +76,46 @@ export fn Bundle.instructions_between(self, held: Edition, wanted: Edition) -> I
 
   claim if succeeds { result.says_what_it_does() }
 
-  @instructions_for(held, wanted, @sheets_in(wanted))
+  @instructions_for(@issue_of(held), @issue_of(wanted))
 }
 
-fn Bundle.instructions_for(self, held: Edition, wanted: Edition, sheets: [Sheet]) -> Instructions
-    fails Problem {
-  proved require sheet.are_in_label_order(sheets)
-  proved require every each in sheets { 0 <= each.binder < @binders.size }
+// An edition's sheets and index.
+data Issue { edition: Edition, sheets: List<Sheet>, index: List<IndexEntry> }
 
-  (held_index, index) = (@index_in(held), @index_in(wanted))
-  replaces_index = held_index != index
-  held_sheets = @sheets_in(held)
-  steps = update.steps_between(held_sheets, sheets)
+fn Bundle.issue_of(self, edition: Edition) -> Issue fails Problem {
+  Issue { edition, sheets: @sheets_in(edition), index: @index_in(edition) }
+}
+
+fn Bundle.instructions_for(self, held: Issue, wanted: Issue) -> Instructions {
+  proved require sheet.are_in_label_order(wanted.sheets)
+  proved require every each in held.sheets + wanted.sheets { 0 <= each.binder < @binders.size }
+
+  steps = update.steps_between(held.sheets, wanted.sheets)
 
   // The steps use the later edition's names, since only then did every binder have one of its own.
-  is_going_back = wanted < held
-  names = @names_in(max(held, wanted))
-  renamings = if is_going_back {
-    @renamings_in(sheets, index, held, wanted)
+  // So binders are renamed while they have the earlier edition's sheets in them.
+  var renamings = List<Renaming>(), sentences = List<Text>()
+  if held.edition <= wanted.edition {
+    renamings = @renamings_in(held, held.edition, wanted.edition)
+    sentences = renaming_sentences(renamings) + step_sentences(steps, @names_in(wanted.edition))
   } else {
-    @renamings_in(held_sheets, held_index, held, wanted)
+    renamings = @renamings_in(wanted, held.edition, wanted.edition)
+    sentences = step_sentences(steps, @names_in(held.edition)) + renaming_sentences(renamings)
   }
 
-  filing = steps.map(step => sentence_for(step, names))
-  renaming = renamings.map(each => {
-    state = if each.first is some(first) { "starts with page {first}" } else { "is empty" }
-    "Rename {each.from}, which {state}, to {each.to}."
-  })
-
-  var sentences = if is_going_back { filing + renaming } else { renaming + filing }
+  replaces_index = held.index != wanted.index
   if replaces_index { sentences.push(index_sentence) }
   Instructions { renamings, steps, replaces_index, sentences }
 }
 
-// `set` and `index` are the earlier edition's.
-fn Bundle.renamings_in(
-  self,
-  set: [Sheet],
-  index: [IndexEntry],
-  held: Edition,
-  wanted: Edition,
-) -> List<Renaming> {
-  proved require every each in set { 0 <= each.binder < @binders.size }
-  claim @are_renamings(result, set, index, held, wanted)
+fn Bundle.renamings_in(self, earlier: Issue, held: Edition, wanted: Edition) -> List<Renaming> {
+  proved require earlier.edition == min(held, wanted)
+  proved require every each in earlier.sheets { 0 <= each.binder < @binders.size }
+  claim @are_renamings(result, earlier.sheets, earlier.index, held, wanted)
 
-  firsts = first_labels(set, @binders.size)
+  firsts = first_labels(earlier.sheets, @binders.size)
   (from, to) = (@names_in(held), @names_in(wanted))
-  listed = Set.of(index.map(entry => entry.binder))
+  listed = Set.of(earlier.index.map(entry => entry.binder))
   var renamings = List<Renaming>()
   for at, each in @binders {
     invariant every done in renamings { rank(@binders, done.binder) < at }
@@ -195,7 +192,22 @@ spec fn are_named(sheets: [Sheet], names: [Str]) -> Bool {
   every each in sheets { 0 <= each.binder < names.size }
 }
 
-fn sentence_for(step: Step, names: [Str]) -> Text {
+fn renaming_sentences(renamings: [Renaming]) -> List<Text> {
+  renamings.map(each => {
+    state = if each.first is some(first) { "starts with page {first}" } else { "is empty" }
+    "Rename {each.from}, which {state}, to {each.to}."
+  })
+}
+
+fn step_sentences(steps: [Step], names: [Str]) -> List<Text> {
+  proved require every step in steps {
+    step.is_what_it_says() and are_named(step.take_out, names) and are_named(step.put_in, names)
+  }
+
+  steps.map(step => step_sentence(step, names))
+}
+
+fn step_sentence(step: Step, names: [Str]) -> Text {
   proved require step.is_what_it_says()
   proved require are_named(step.take_out, names) and are_named(step.put_in, names)
 

@@ -129,6 +129,7 @@ struct Instructions {
   std::vector<Renaming> renamings;
   std::vector<Step> steps;
   bool replaces_index;
+  // These cover the renamings and the index too, so sentences[i] needn't be about steps[i].
   std::vector<std::string> sentences;
 };
 
