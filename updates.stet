@@ -45,7 +45,7 @@ export fn Bundle.instructions_from(self, held: Edition) -> Instructions fails Pr
     @are_renamings(result.renamings, @sheets_in(held), @index_in(held), held, @latest_edition)
   }
 
-  claim if succeeds { result.says_what_it_does() }
+  claim if succeeds { @has_its_sentences(result, held, @latest_edition) }
 
   if @has_uncirculated_changes() { fail :uncirculated_changes }
 
@@ -74,7 +74,7 @@ export fn Bundle.instructions_between(self, held: Edition, wanted: Edition) -> I
     @are_renamings(result.renamings, @sheets_in(earlier), @index_in(earlier), held, wanted)
   }
 
-  claim if succeeds { result.says_what_it_does() }
+  claim if succeeds { @has_its_sentences(result, held, wanted) }
 
   @instructions_for(@issue_of(held), @issue_of(wanted))
 }
@@ -177,15 +177,25 @@ spec fn Bundle.are_renamings(
     }
 }
 
-// After a sentence for each renaming and step comes the one about the index, if it's needed, and
-// nothing else.
-spec fn Instructions.says_what_it_does(self) -> Bool {
-  count = @renamings.size + @steps.size
-  if @replaces_index {
-    @sentences.size == count + 1 and @sentences[count] == index_sentence
-  } else {
-    @sentences.size == count
-  }
+// The sentences are the renamings' and the steps', each in their order, and then the one about the
+// index if it's needed. The wording of each comes from the code, and is only tested.
+spec fn Bundle.has_its_sentences(
+  self,
+  given: Instructions,
+  held: Edition,
+  wanted: Edition,
+) -> Bool {
+  names = @names_in(max(held, wanted))
+  if not every step in given.steps { can_be_worded(step, names) } { return false }
+
+  renaming = given.renamings.map(each => renaming_sentence(each))
+  filing = given.steps.map(step => step_sentence(step, names))
+  body = if wanted < held { filing + renaming } else { renaming + filing }
+  given.sentences == if given.replaces_index { body + [index_sentence] } else { body }
+}
+
+spec fn can_be_worded(step: Step, names: [Str]) -> Bool {
+  step.is_what_it_says() and are_named(step.take_out, names) and are_named(step.put_in, names)
 }
 
 spec fn are_named(sheets: [Sheet], names: [Str]) -> Bool {
@@ -193,23 +203,22 @@ spec fn are_named(sheets: [Sheet], names: [Str]) -> Bool {
 }
 
 fn renaming_sentences(renamings: [Renaming]) -> List<Text> {
-  renamings.map(each => {
-    state = if each.first is some(first) { "starts with page {first}" } else { "is empty" }
-    "Rename {each.from}, which {state}, to {each.to}."
-  })
+  renamings.map(each => renaming_sentence(each))
+}
+
+fn renaming_sentence(renaming: Renaming) -> Text {
+  state = if renaming.first is some(first) { "starts with page {first}" } else { "is empty" }
+  "Rename {renaming.from}, which {state}, to {renaming.to}."
 }
 
 fn step_sentences(steps: [Step], names: [Str]) -> List<Text> {
-  proved require every step in steps {
-    step.is_what_it_says() and are_named(step.take_out, names) and are_named(step.put_in, names)
-  }
+  proved require every step in steps { can_be_worded(step, names) }
 
   steps.map(step => step_sentence(step, names))
 }
 
 fn step_sentence(step: Step, names: [Str]) -> Text {
-  proved require step.is_what_it_says()
-  proved require are_named(step.take_out, names) and are_named(step.put_in, names)
+  proved require can_be_worded(step, names)
 
   match step.action {
     :remove => "Remove {pages_text(step.take_out)} from {names[step.take_out[0].binder]}."
