@@ -15,6 +15,13 @@ compile demo
 dist/demo > dist/demo.txt
 diff hosts/cpp/demo.txt dist/demo.txt
 
+# README.md's example has to print what it says, when it's built by the commands that it gives.
+readme_block() { sed -n "/^\`\`\`$1\$/,/^\`\`\`\$/p" README.md | sed '1d;$d'; }
+readme_block cpp > dist/example.cpp
+readme_block sh | sed '/^stet /d; s| example.cpp| dist/example.cpp|' | sh -e > dist/example.txt
+readme_block text | diff - dist/example.txt
+test -s dist/example.txt
+
 compile tests -g -fsanitize=address,undefined -fno-sanitize-recover=all
 dist/tests
 
