@@ -160,6 +160,7 @@ fn Bundle.set_of(
 
   order = @pagination.order
   var sheets = List<Sheet>()
+  sheets.reserve(order.size)
   for at, id in order {
     invariant every done in sheets { 0 <= @pagination.position(done.page) < at }
     invariant every done in sheets {
